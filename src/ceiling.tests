@@ -1,8 +1,10 @@
+import ./split { Minutes }
+
 // Returns the minutes that are charged of each entry, when all of them begin as held.
 fn charged_of(held: [Minutes], rate: Rate, ceiling: Cents?) -> List<Int> {
   day = Date.from_day_number(0)
   var work = held.map(minutes => Work { day, split: Split { held: minutes } })
-  charge(edit work, rate, ceiling)
+  charge(edit work, ceiling.map(cents => affordable(rate, cents)))
   work.map(each => Int(each.split.charged))
 }
 
@@ -19,9 +21,9 @@ test "the ceiling divides an entry, and holds all that follow it" {
 }
 
 test "time that costs exactly the ceiling is charged" {
-  expect charged_of([20, 20, 20], 10_000, 9999) == [20, 20, 20]
-  expect charged_of([20, 20, 20], 10_000, 9998) == [20, 20, 19]
+  expect charged_of([20, 20, 20], 10_000, 10_000) == [20, 20, 20]
+  expect charged_of([20, 20, 20], 10_000, 9999) == [20, 20, 19]
 }
 
-// After rounding, an entry's first minute costs 166 cents here, and its second 167.
-test "a cheaper minute doesn't jump the queue" { expect charged_of([3, 3], 9980, 332) == [1, 0] }
+// After rounding, one minute costs 166 cents here, and two cost 333.
+test "a minute that's a cent too dear is held" { expect charged_of([3, 3], 9980, 332) == [1, 0] }
