@@ -60,3 +60,21 @@ pub Clients is row_ids.Table {
 }
 
 pub fn clients(_: Staff<Text>) -> sql.Writable<Clients, sql.Everyone> { Clients.rows() }
+
+// Everyone may see whom the firm works for.
+pub fn listed_clients() -> sql.Rows<Clients> { Clients.rows().read_only() }
+
+pub type WorkOrders {}
+
+WorkOrders is tables.Shared {
+  name = "work_order"
+  fixed = ["client_id"]
+}
+
+pub WorkOrders is row_ids.Table {
+  Key = Int
+  fn column() -> row_ids.Column { WorkOrders.whole().ids_in("id") }
+}
+
+pub fn work_orders(_: Staff<Text>) -> sql.Writable<WorkOrders, sql.Everyone> { WorkOrders.rows() }
+pub fn listed_work_orders() -> sql.Rows<WorkOrders> { WorkOrders.rows().read_only() }

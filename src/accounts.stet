@@ -1,19 +1,25 @@
 // Partners add accounts, and hand out their tokens.
+import error
 import json { Json }
 import sql { Row }
 import server/auth
-import server/db { Tx }
+import server/db { Page, Tx }
 import server/http { Created, Staff }
+import server/owned
 import server/row
 import server/verbs { Verbs }
 import ./access { Role }
 
 pub fn add_routes(edit router: http.Router<Text>) {
   router.change("POST /accounts", add_account)
+  router.read("GET /accounts", list_accounts)
 
   // A token is never stored, so a retry can't be sent the same one. It gets a new one.
   router.change("POST /accounts/:id/token", replace_token, key: :ignored)
 }
+
+// A list's `after` and `limit`, from the query string.
+pub type Paging = owned.Wanted<200>
 
 pub type Name = Text where 1 <= it.char_count() <= 100
 
@@ -32,4 +38,15 @@ fn replace_token(partner: Staff<Text>, edit tx: Tx, id: Int) -> http.Response {
   token = auth.new_token()
   tx.must_change("update {access.accounts(partner)} set token_hash = {token.hash} where id = {id}")
   http.json_with_token(201, "token", token)
+}
+
+pub data Account is Json, Row { id: Int, name: Text, role: Role }
+
+fn list_accounts(partner: Staff<Text>, paging: Paging) -> Page<Account> {
+  db.page<Account>(access.accounts(partner), "id", paging.page())
+}
+
+pub fn find(partner: Staff<Text>, edit tx: Tx, id: Int) -> Account {
+  tx.find<Account>(access.accounts(partner), id)
+    else fail error.not_found("There's no such account.")
 }

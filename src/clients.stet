@@ -2,14 +2,17 @@
 import error
 import json { Json }
 import sql { Row }
-import server/db { Tx }
-import server/http { Created, Staff }
+import server/db { Page, Tx }
+import server/http { Created, SignedIn, Staff }
 import server/row_ids { Id }
 import server/verbs { Verbs }
 import ./access { Clients }
-import ./accounts { Name }
+import ./accounts { Name, Paging }
 
-pub fn add_routes(edit router: http.Router<Text>) { router.change("POST /clients", add_client) }
+pub fn add_routes(edit router: http.Router<Text>) {
+  router.change("POST /clients", add_client)
+  router.read("GET /clients", list_clients)
+}
 
 pub data Client is Json, Row { id: Id<Clients>, name: Text }
 data NewClient is Json { name: Name }
@@ -20,4 +23,12 @@ fn add_client(partner: Staff<Text>, edit tx: Tx, new: NewClient) -> Created<Clie
     on conflict (name) do nothing returning *
     """)
   Created(added else fail error.conflict("Another client has that name.", code: "name_taken"))
+}
+
+fn list_clients(_: SignedIn<Text>, paging: Paging) -> Page<Client> {
+  db.page<Client>(access.listed_clients(), "id", paging.page())
+}
+
+pub fn find(partner: Staff<Text>, edit tx: Tx, id: Int) -> Client {
+  tx.find<Client>(access.clients(partner), id) else fail error.not_found("There's no such client.")
 }

@@ -25,5 +25,17 @@ pub Migrations is db.Schema {
       "create_client",
       "create table client (id bigserial primary key, name text not null unique)",
     ),
+    db.step(
+      "create_work_order",
+      """
+        create table work_order (
+          id bigserial primary key,
+          client_id bigint not null references client,
+          title text not null,
+          lead_id bigint not null references account);
+        create index work_order_by_client on work_order (client_id, id);
+        create index work_order_by_lead on work_order (lead_id)
+        """,
+    ),
   ]
 }

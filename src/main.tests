@@ -50,3 +50,31 @@ test "a partner adds clients, each with its own name" {
     expect partner().post("/clients", `{"name":""}`).status() == 400
   })
 }
+
+// ## Work orders and lines
+
+// A work order, with its client, its lead and a consultant.
+data Project { client: Int, order: Int, lead: Person, ann: Person }
+
+fn add_project(name: Str = "Acme") -> Project {
+  (lead, ann) = (add_person("{name}'s lead"), add_person("{name}'s Ann"))
+  client = partner().post("/clients", json.object().put("name", name).finish()).int_at("id")
+  body = json.object().put("client_id", client).put("title", "Audit").put("lead_id", lead.id)
+  Project { client, order: partner().post("/work-orders", body.finish()).int_at("id"), lead, ann }
+}
+
+test "a work order needs a real client and lead, and everyone can list them" {
+  with_server(() => {
+    (acme, bolt) = (add_project(), add_project("Bolt"))
+    expect partner().post("/work-orders", `{"client_id":9,"title":"A","lead_id":1}`).status() == 404
+    expect partner().post("/work-orders", `{"client_id":1,"title":"A","lead_id":9}`).status() == 404
+    expect partner().put("/work-orders/{bolt.order}/lead", `{"lead_id":9}`).status() == 404
+    expect partner().put("/work-orders/{bolt.order}/lead", `{"lead_id":1}`).status() == 200
+
+    listed = acme.ann.api.get("/work-orders?client_id={bolt.client}")
+    expect listed.int_at("items.size") == 1 and listed.int_at("items.0.lead_id") == 1
+    expect acme.ann.api.get("/clients").text_at("items.1.name") == "Bolt"
+    expect partner().get("/accounts").text_at("items.1.name") == "Acme's lead"
+    expect acme.ann.api.get("/accounts").status() == 403
+  })
+}
