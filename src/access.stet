@@ -78,3 +78,31 @@ pub WorkOrders is row_ids.Table {
 
 pub fn work_orders(_: Staff<Text>) -> sql.Writable<WorkOrders, sql.Everyone> { WorkOrders.rows() }
 pub fn listed_work_orders() -> sql.Rows<WorkOrders> { WorkOrders.rows().read_only() }
+
+pub type Lines {}
+
+Lines is tables.Shared {
+  name = "line"
+  fixed = ["work_order_id", "rate_cents"]
+}
+
+pub Lines is row_ids.Table {
+  Key = Int
+  fn column() -> row_ids.Column { Lines.whole().ids_in("id") }
+}
+
+pub fn lines(_: Staff<Text>) -> sql.Writable<Lines, sql.Everyone> { Lines.rows() }
+
+// Everyone may see what there is to log time against, but not its price.
+pub data LineTitle is Json, Row { id: Int, work_order_id: Int, title: Text }
+
+pub fn line_titles() -> sql.Rows<LineTitle> {
+  "select id, work_order_id, title from {Lines.rows()}"
+}
+
+pub type RetainerTerms {}
+RetainerTerms is tables.Shared { name = "retainer_term" }
+
+pub fn retainer_terms(_: Staff<Text>) -> sql.Writable<RetainerTerms, sql.Everyone> {
+  RetainerTerms.rows()
+}

@@ -1,5 +1,6 @@
 // The tables, and the rules that the database keeps whichever route or program writes to it.
 import server/db
+import server/db_rules
 import server/idempotency_sql
 
 pub type Migrations {}
@@ -37,5 +38,25 @@ pub Migrations is db.Schema {
         create index work_order_by_lead on work_order (lead_id)
         """,
     ),
+    db.step(
+      "create_line",
+      """
+        create table line (
+          id bigserial primary key,
+          work_order_id bigint not null references work_order,
+          title text not null,
+          rate_cents bigint not null check (rate_cents > 0),
+          ceiling_cents bigint check (ceiling_cents >= 0),
+          hold_days integer check (hold_days >= 0));
+        create index line_by_work_order on line (work_order_id, id);
+        create table retainer_term (
+          line_id bigint not null references line,
+          from_month text not null,
+          minutes integer not null check (minutes >= 0),
+          primary key (line_id, from_month))
+        """,
+    ),
+    // A refund is worked out at the line's rate, so that has to be the rate that was charged.
+    db_rules.on_update("rate_is_final", "line", "new.rate_cents = old.rate_cents"),
   ]
 }

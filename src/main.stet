@@ -12,12 +12,14 @@ import ./access { Role }
 import ./accounts
 import ./clients
 import ./database
+import ./lines
 import ./work_orders
 
 fn add_routes(edit router: http.Router<Text>) {
   accounts.add_routes(edit router)
   clients.add_routes(edit router)
   work_orders.add_routes(edit router)
+  lines.add_routes(edit router)
   router.health("/healthz", () => true)
 }
 

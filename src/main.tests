@@ -78,3 +78,35 @@ test "a work order needs a real client and lead, and everyone can list them" {
     expect acme.ann.api.get("/accounts").status() == 403
   })
 }
+
+// A minute on these lines costs 100 cents. `terms` has the body's other fields.
+fn Project.post_line(self, terms: Str) -> Reply {
+  partner().post("/work-orders/{@order}/lines", `{"title":"Advice","rate_cents":6000` + "{terms}}")
+}
+
+fn Project.add_capped_line(self, ceiling_cents: Int) -> Int {
+  @post_line(`,"ceiling_cents":` + "{ceiling_cents}").int_at("id")
+}
+
+// Its retainer is 100 minutes a month.
+fn Project.add_retainer_line(self) -> Int {
+  @post_line(`,"retainer":{"from_month":"2027-01","minutes":100}`).int_at("id")
+}
+
+test "a line has a ceiling or a retainer, and only partners see its price" {
+  with_server(() => {
+    acme = add_project()
+    (capped, retained) = (acme.add_capped_line(5000), acme.add_retainer_line())
+    expect acme.post_line("").text_at("code") == "no_ceiling"
+    expect acme.post_line(`,"ceiling_cents":-1`).status() == 400
+    expect acme.post_line(`,"retainer":{"from_month":"2027-13","minutes":1}`).status() == 400
+
+    expect partner().get("/lines/{capped}").int_at("ceiling_cents") == 5000
+    expect partner().get("/lines/{retained}").json_at("retainer")
+      == `[{"from_month":"2027-01","minutes":100}]`
+    expect acme.lead.api.get("/lines/{capped}").status() == 403
+    listed = acme.ann.api.get("/work-orders/{acme.order}/lines")
+    expect listed.int_at("items.size") == 2 and not listed.contains("cents")
+    expect acme.ann.api.get("/work-orders/9/lines").status() == 404
+  })
+}
