@@ -12,6 +12,13 @@ import server/tables
 // ## Callers
 // A handler that takes a Staff is for partners alone.
 
+// Anyone who's signed in. Leading is per work order, and isn't a role.
+pub type User = MaybeStaff<Text>
+
+pub fn account_id(user: User) -> Int {
+  user.caller.id.to_int() else panic("sign_in only returns an account's id")
+}
+
 // In order of rank, since the library knows a role by its number.
 pub type Role = consultant | partner
 pub Role is Json
@@ -105,4 +112,37 @@ RetainerTerms is tables.Shared { name = "retainer_term" }
 
 pub fn retainer_terms(_: Staff<Text>) -> sql.Writable<RetainerTerms, sql.Everyone> {
   RetainerTerms.rows()
+}
+
+pub type Entries {}
+
+Entries is tables.Shared {
+  name = "entry"
+  fixed = ["line_id", "consultant_id", "day"]
+}
+
+pub Entries is row_ids.Table {
+  Key = Int
+  fn column() -> row_ids.Column { Entries.whole().ids_in("id") }
+}
+
+// A partner sees every entry, and others see their own and those on the work orders that they lead.
+pub fn visible_entries(user: User) -> sql.Rows<Entries> {
+  if user.staff is not none { return Entries.rows().read_only() }
+  me = account_id(user)
+  Entries.rows().where_any(["consultant_id = {me}", is_led_by(me)]).read_only()
+}
+
+fn is_led_by(lead_id: Int) -> sql.Where<Entries> {
+  """
+    line_id in (
+      select line.id from {Lines.rows()} join {WorkOrders.rows()} on work_order.id = line.work_order_id
+      where work_order.lead_id = {lead_id})
+    """
+}
+
+// A partner may correct anyone's, since its consultant may have left.
+pub fn correctable_entries(user: User) -> sql.Writable<Entries, sql.Everyone> {
+  if user.staff is not none { return Entries.rows() }
+  Entries.rows().restrict_to("consultant_id = {account_id(user)}")
 }

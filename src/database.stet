@@ -58,5 +58,23 @@ pub Migrations is db.Schema {
     ),
     // A refund is worked out at the line's rate, so that has to be the rate that was charged.
     db_rules.on_update("rate_is_final", "line", "new.rate_cents = old.rate_cents"),
+    db.step(
+      "create_entry",
+      """
+        create table entry (
+          id bigserial primary key,
+          line_id bigint not null references line,
+          consultant_id bigint not null references account,
+          day date not null,
+          version bigint not null default 1,
+          minutes integer not null check (minutes between 0 and 1440),
+          note text not null,
+          status text not null default 'pending' check (status in ('pending', 'approved', 'rejected')),
+          approved_minutes integer not null default 0 check (approved_minutes between 0 and 1440));
+        create index entry_by_line on entry (line_id, id);
+        create index entry_by_consultant on entry (consultant_id, id);
+        create index entry_pending on entry (id) where status = 'pending'
+        """,
+    ),
   ]
 }

@@ -12,6 +12,7 @@ import ./access { Role }
 import ./accounts
 import ./clients
 import ./database
+import ./entries
 import ./lines
 import ./work_orders
 
@@ -20,6 +21,7 @@ fn add_routes(edit router: http.Router<Text>) {
   clients.add_routes(edit router)
   work_orders.add_routes(edit router)
   lines.add_routes(edit router)
+  entries.add_routes(edit router)
   router.health("/healthz", () => true)
 }
 

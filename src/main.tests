@@ -110,3 +110,56 @@ test "a line has a ceiling or a retainer, and only partners see its price" {
     expect acme.ann.api.get("/work-orders/9/lines").status() == 404
   })
 }
+
+// ## Timesheets
+
+fn Person.log(self, line: Int, day: Str, minutes: Int) -> Reply {
+  body = json.object().put("line_id", line).put("day", day).put("minutes", minutes)
+  @api.post("/entries", body.finish())
+}
+
+test "time is logged on a real line, on a day that has begun" {
+  with_server(() => {
+    acme = add_project()
+    line = acme.add_capped_line(5000)
+    logged = acme.ann.log(line, "2027-03-01", 1440)
+    expect logged.text_at("status") == "pending" and logged.int_at("approved_minutes") == 0
+    expect acme.ann.log(9, "2027-03-01", 60).status() == 404
+    for minutes in [-1, 0, 1441] {
+      expect acme.ann.log(line, "2027-03-01", minutes).status() == 400
+    }
+
+    for day in ["2027-03-02", "9999-12-31", "2027-02-29", "0000-01-01"] {
+      expect acme.ann.log(line, day, 60).status() == 400
+    }
+
+    scenarios.wait(1h)  // It's now March 2 in Kiribati.
+    expect acme.ann.log(line, "2027-03-02", 60).status() == 201
+  })
+}
+
+test "an entry is seen by its consultant, its lead and partners" {
+  with_server(() => {
+    (acme, bolt) = (add_project(), add_project("Bolt"))
+    line = acme.add_capped_line(5000)
+    id = acme.ann.log(line, "2027-02-01", 60).int_at("id")
+    _ = bolt.ann.log(line, "2027-02-03", 30)
+    for api in [acme.ann.api, acme.lead.api, partner()] {
+      expect api.get("/entries/{id}").status() == 200
+    }
+
+    for api in [bolt.ann.api, bolt.lead.api] { expect api.get("/entries/{id}").status() == 404 }
+    expect acme.ann.api.get("/entries").int_at("items.size") == 1
+    expect bolt.lead.api.get("/entries").int_at("items.size") == 0
+    for (query, count) in [
+      ("status=pending&line_id={line}", 2),
+      ("status=approved", 0),
+      ("line_id=9", 0),
+      ("consultant_id={bolt.ann.id}", 1),
+      ("from=2027-02-03", 1),
+      ("through=2027-02-01", 1),
+    ] {
+      expect acme.lead.api.get("/entries?{query}").int_at("items.size") == count
+    }
+  })
+}

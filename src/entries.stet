@@ -1,0 +1,79 @@
+// Timesheet entries: one consultant's time on one line, on one day.
+import error
+import json { Json }
+import sql { Row }
+import time { Date }
+import server/db { Page, Tx }
+import server/http { Created }
+import server/row
+import server/row_ids { Id }
+import server/verbs { Verbs }
+import ./access { Entries, LineTitle, User }
+import ./accounts { Paging }
+import ./split { Minutes }
+
+pub fn add_routes(edit router: http.Router<Text>) {
+  router.change("POST /entries", log_time)
+  router.read("GET /entries", list_entries)
+  router.query("GET /entries/:id", find)
+}
+
+pub type Status = pending | approved | rejected
+pub Status is Json, Row
+
+// `minutes`, `note` and `status` are those of the latest version, which may not be approved yet.
+pub data Entry is Json, Row {
+  id: Id<Entries>,
+  line_id: Int,
+  consultant_id: Int,
+  day: Date,
+  version: Int,
+  minutes: Minutes,
+  note: Text,
+  status: Status,
+  approved_minutes: Minutes,
+}
+
+pub type Note = Text where it.char_count() <= 1000
+
+type Worked = Minutes where it >= 1
+data NewEntry is Json { line_id: Int, day: Date, minutes: Worked, note: Note = "" }
+
+// Whether it's that day yet anywhere. The earliest time zone is 14 hours ahead of UTC.
+pub fn has_begun(day: Date, now: Moment) -> Bool { day <= time.date(now + 14h) }
+
+fn log_time(user: User, edit tx: Tx, new: NewEntry) -> Created<Entry> {
+  if not has_begun(new.day, Clock.now()) {
+    fail error.bad_request("That day hasn't begun.", code: "future_day")
+  }
+
+  line = tx.find<LineTitle>(access.line_titles(), new.line_id)
+    else fail error.not_found("There's no such line.")
+  Created(row.required(tx.execute_one<Entry>("""
+    insert into {access.correctable_entries(user)} (line_id, consultant_id, day, minutes, note)
+    values ({line.id}, {access.account_id(user)}, {new.day}, {new.minutes}, {new.note}) returning *
+    """)))
+}
+
+pub fn find(user: User, edit tx: Tx, id: Int) -> Entry {
+  tx.find<Entry>(access.visible_entries(user), id)
+    else fail error.not_found("There's no such entry.")
+}
+
+data Filter is http.Query {
+  line_id: Int? = none,
+  consultant_id: Int? = none,
+  status: Status? = none,
+  from: Date? = none,
+  through: Date? = none,
+}
+
+fn list_entries(user: User, filter: Filter, paging: Paging) -> Page<Entry> {
+  var rows = access.visible_entries(user)
+  if filter.line_id is some(id) { rows = rows.where("line_id = {id}") }
+  if filter.consultant_id is some(id) { rows = rows.where("consultant_id = {id}") }
+  if filter.status is some(status) { rows = rows.where("status = {status}") }
+  if filter.from is some(day) { rows = rows.where("day >= {day}") }
+  if filter.through is some(day) { rows = rows.where("day <= {day}") }
+  db.page<Entry>(rows, "id", paging.page())
+}
