@@ -146,3 +146,10 @@ pub fn correctable_entries(user: User) -> sql.Writable<Entries, sql.Everyone> {
   if user.staff is not none { return Entries.rows() }
   Entries.rows().restrict_to("consultant_id = {account_id(user)}")
 }
+
+// Nobody reviews their own time, not even a partner.
+pub fn reviewable_entries(user: User) -> sql.Writable<Entries, sql.Everyone> {
+  me = account_id(user)
+  others = Entries.rows().where("consultant_id <> {me}")
+  if user.staff is not none { others } else { others.where(is_led_by(me)) }
+}

@@ -12,6 +12,7 @@ import ./access { Role }
 import ./accounts
 import ./clients
 import ./database
+import ./reviews
 import ./entries
 import ./lines
 import ./work_orders
@@ -22,6 +23,7 @@ fn add_routes(edit router: http.Router<Text>) {
   work_orders.add_routes(edit router)
   lines.add_routes(edit router)
   entries.add_routes(edit router)
+  reviews.add_routes(edit router)
   router.health("/healthz", () => true)
 }
 

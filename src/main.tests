@@ -2,6 +2,7 @@
 // starts on 2027-03-01.
 import json
 import keys { FakeKeys }
+import tasks
 import server/db { Schema }
 import server/scenarios { Reply, TestClient, anonymous, as_user }
 import server/test_db
@@ -161,5 +162,72 @@ test "an entry is seen by its consultant, its lead and partners" {
     ] {
       expect acme.lead.api.get("/entries?{query}").int_at("items.size") == count
     }
+  })
+}
+
+// ## Reviews and corrections
+
+fn review(api: TestClient, entry: Int, verdict: Str, version: Int = 1) -> Reply {
+  api.post("/entries/{entry}/{verdict}", json.object().put("version", version).finish())
+}
+
+fn correct(api: TestClient, entry: Int, minutes: Int) -> Reply {
+  api.post("/entries/{entry}/corrections", json.object().put("minutes", minutes).finish())
+}
+
+test "only the current lead or a partner reviews, and never their own time" {
+  with_server(() => {
+    (acme, bolt, pat) = (add_project(), add_project("Bolt"), add_person("pat", "partner"))
+    line = acme.add_capped_line(5000)
+    ids = [acme.ann, acme.lead, pat].map(person => person.log(line, "2027-02-01", 60).int_at("id"))
+    for verdict in ["approve", "reject"] {
+      expect review(acme.ann.api, ids[0], verdict).status() == 403
+      expect review(acme.lead.api, ids[1], verdict).status() == 403
+      expect review(pat.api, ids[2], verdict).status() == 403
+      expect review(bolt.lead.api, ids[0], verdict).status() == 404
+    }
+
+    expect review(pat.api, ids[1], "approve").int_at("approved_minutes") == 60
+    expect review(acme.lead.api, ids[2], "reject").int_at("approved_minutes") == 0
+
+    new_lead = json.object().put("lead_id", bolt.lead.id).finish()
+    expect partner().put("/work-orders/{acme.order}/lead", new_lead).status() == 200
+    expect review(acme.lead.api, ids[0], "approve").status() == 404
+    expect review(bolt.lead.api, ids[0], "approve").status() == 200
+  })
+}
+
+test "a correction only counts once that version is approved" {
+  with_server(() => {
+    acme = add_project()
+    (ann, lead) = (acme.ann.api, acme.lead.api)
+    id = acme.ann.log(acme.add_capped_line(5000), "2027-02-01", 60).int_at("id")
+    expect review(lead, id, "approve").status() == 200
+    expect review(lead, id, "reject").text_at("code") == "already_reviewed"
+
+    expect correct(lead, id, 90).status() == 403
+    expect correct(add_person("bo").api, id, 90).status() == 404
+    corrected = ann.post("/entries/{id}/corrections", `{"minutes":90,"note":"and a call"}`)
+    expect corrected.int_at("version") == 2 and corrected.int_at("approved_minutes") == 60
+    expect review(lead, id, "approve", 1).text_at("code") == "stale_version"
+    expect review(lead, id, "reject", 2).int_at("approved_minutes") == 60
+
+    expect correct(partner(), id, 0).text_at("note") == "and a call"
+    expect review(lead, id, "approve", 3).int_at("approved_minutes") == 0
+  })
+}
+
+test "an approval that races a correction doesn't approve the new minutes" {
+  with_server(() => {
+    acme = add_project()
+    id = acme.ann.log(acme.add_capped_line(5000), "2027-02-01", 60).int_at("id")
+    statuses = simulate(only: [], () => tasks.map_index(2, i => {
+      if i == 0 { return review(acme.lead.api, id, "approve").status() }
+      correct(acme.ann.api, id, 600).status()
+    }))
+
+    entry = partner().get("/entries/{id}")
+    expect entry.text_at("status") == "pending" and entry.int_at("minutes") == 600
+    expect (statuses[0], entry.int_at("approved_minutes")) is (200, 60) | (409, 0)
   })
 }
