@@ -1,0 +1,97 @@
+// What one line adds to an invoice: the difference between a run's decision and all that the
+// earlier invoices said. That's how a correction is carried forward without touching them.
+import json { Json }
+import sql { Row }
+import time { Date }
+import ./allocation { Agreement, Entry, invoiced_charge }
+import ./ceiling { Work, charged_in, cost }
+import ./split { Split }
+
+// How many minutes each part gains. It's negative for a part that loses some.
+pub data Change is Json, Row {
+  covered: Int = 0,
+  charged: Int = 0,
+  held: Int = 0,
+  written_off: Int = 0,
+}
+
+pub fn Change.total(self) -> Int { @covered + @charged + @held + @written_off }
+
+pub data Bill {
+  changes: List<Change>,  // one for each entry
+  cents: Int,             // negative for a credit
+  still_held: Int,        // minutes, on the whole line
+}
+
+pub fn of_line(entries: [Entry], agreed: Agreement, through: Date) -> Bill {
+  // Together with the earlier invoices, it accounts for each approved minute once.
+  claim result.changes.size == entries.size
+  claim every i, change in result.changes { accounts_for(entries[i], change) }
+
+  // What was billed before plus this bill is the price of all the charged time, within the ceiling.
+  spec billed_before = cost(agreed.rate, invoiced_charge(entries))
+  claim billed_before + result.cents
+    == cost(agreed.rate, invoiced_charge(entries) + result.changes.sum(change => change.charged))
+  claim if agreed.ceiling is some(most) and billed_before <= most {
+    billed_before + result.cents <= most
+  }
+
+  decided = allocation.allocate(entries, agreed, through)
+  changes = List.filled_by(entries.size, at => difference(entries[at].invoiced, decided[at].split))
+  before = entries.sum(entry => Int(entry.invoiced.charged))
+  after = decided.sum(each => Int(each.split.charged))
+  proof changes_add_up(entries, changes, decided)
+  Bill {
+    changes,
+    cents: ceiling.price(agreed.rate, after) - ceiling.price(agreed.rate, before),
+    still_held: decided.sum(each => Int(each.split.held)),
+  }
+}
+
+fn difference(before: Split, after: Split) -> Change {
+  Change {
+    covered: after.covered - before.covered,
+    charged: after.charged - before.charged,
+    held: after.held - before.held,
+    written_off: after.written_off - before.written_off,
+  }
+}
+
+// Why an entry is on an invoice.
+pub type Kind =
+  | work        // It's on no earlier invoice.
+  | held_over   // Time that was held is now covered, charged or written off.
+  | adjustment  // It was corrected, or a retainer now covers time that was charged.
+
+pub Kind is Json, Row
+
+pub fn kind_of(change: Change, was_invoiced: Bool) -> Kind {
+  if not was_invoiced { return :work }
+  if change.total() != 0 or change.charged < 0 { :adjustment } else { :held_over }
+}
+
+spec fn accounts_for(entry: Entry, change: Change) -> Bool {
+  covered = entry.invoiced.covered + change.covered
+  charged = entry.invoiced.charged + change.charged
+  held = entry.invoiced.held + change.held
+  written_off = entry.invoiced.written_off + change.written_off
+  covered >= 0
+    and charged >= 0
+    and held >= 0
+    and written_off >= 0
+    and covered + charged + held + written_off == entry.approved
+}
+
+proof fn changes_add_up(entries: [Entry], changes: [Change], decided: [Work]) {
+  require changes.size == entries.size, decided.size == entries.size
+  require every i in 0..entries.size {
+    entries[i].invoiced.charged + changes[i].charged == decided[i].split.charged
+  }
+
+  claim invoiced_charge(entries) + changes.sum(change => change.charged) == charged_in(decided)
+
+  last = entries.size - 1
+  if last >= 0 {
+    changes_add_up(entries[..last], changes[..last], decided[..last])
+  }
+}
