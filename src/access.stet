@@ -126,6 +126,8 @@ pub Entries is row_ids.Table {
   fn column() -> row_ids.Column { Entries.whole().ids_in("id") }
 }
 
+pub fn entries(_: Staff<Text>) -> sql.Writable<Entries, sql.Everyone> { Entries.rows() }
+
 // A partner sees every entry, and others see their own and those on the work orders that they lead.
 pub fn visible_entries(user: User) -> sql.Rows<Entries> {
   if user.staff is not none { return Entries.rows().read_only() }

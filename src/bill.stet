@@ -17,6 +17,15 @@ pub data Change is Json, Row {
 
 pub fn Change.total(self) -> Int { @covered + @charged + @held + @written_off }
 
+pub fn sum(changes: [Change]) -> Change {
+  Change {
+    covered: changes.sum(change => change.covered),
+    charged: changes.sum(change => change.charged),
+    held: changes.sum(change => change.held),
+    written_off: changes.sum(change => change.written_off),
+  }
+}
+
 pub data Bill {
   changes: List<Change>,  // one for each entry
   cents: Int,             // negative for a credit

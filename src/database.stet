@@ -76,5 +76,20 @@ pub Migrations is db.Schema {
         create index entry_pending on entry (id) where status = 'pending'
         """,
     ),
+    // These four parts are what the entry's invoices add up to, so only a billing run moves them.
+    db.step(
+      "add_invoiced_minutes",
+      """
+        alter table entry
+          add column covered integer not null default 0 check (covered >= 0),
+          add column charged integer not null default 0 check (charged >= 0),
+          add column held integer not null default 0 check (held >= 0),
+          add column written_off integer not null default 0 check (written_off >= 0),
+          add column first_invoice_id bigint,
+          add column is_unbilled boolean not null generated always as (
+            held > 0 or approved_minutes <> covered + charged + held + written_off) stored;
+        create index entry_unbilled on entry (line_id) where is_unbilled
+        """,
+    ),
   ]
 }

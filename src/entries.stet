@@ -39,14 +39,17 @@ pub type Note = Text where it.char_count() <= 1000
 type Worked = Minutes where it >= 1
 data NewEntry is Json { line_id: Int, day: Date, minutes: Worked, note: Note = "" }
 
-// Whether it's that day yet anywhere. The earliest time zone is 14 hours ahead of UTC.
-pub fn has_begun(day: Date, now: Moment) -> Bool { day <= time.date(now + 14h) }
+// Returns the latest day that has begun anywhere, which is 14 hours ahead of UTC.
+pub fn latest_day() -> Date { time.date(Clock.now() + 14h) }
 
-fn log_time(user: User, edit tx: Tx, new: NewEntry) -> Created<Entry> {
-  if not has_begun(new.day, Clock.now()) {
+pub fn check_has_begun(day: Date) {
+  if day > latest_day() {
     fail error.bad_request("That day hasn't begun.", code: "future_day")
   }
+}
 
+fn log_time(user: User, edit tx: Tx, new: NewEntry) -> Created<Entry> {
+  check_has_begun(new.day)
   line = tx.find<LineTitle>(access.line_titles(), new.line_id)
     else fail error.not_found("There's no such line.")
   Created(row.required(tx.execute_one<Entry>("""

@@ -12,6 +12,7 @@ import ./access { Role }
 import ./accounts
 import ./clients
 import ./database
+import ./unbilled
 import ./reviews
 import ./entries
 import ./lines
@@ -24,6 +25,7 @@ fn add_routes(edit router: http.Router<Text>) {
   lines.add_routes(edit router)
   entries.add_routes(edit router)
   reviews.add_routes(edit router)
+  unbilled.add_routes(edit router)
   router.health("/healthz", () => true)
 }
 

@@ -231,3 +231,35 @@ test "an approval that races a correction doesn't approve the new minutes" {
     expect (statuses[0], entry.int_at("approved_minutes")) is (200, 60) | (409, 0)
   })
 }
+
+// ## Billing
+
+// Logs time and approves it, and returns the entry's id.
+fn Project.work(self, line: Int, day: Str, minutes: Int) -> Int {
+  id = @ann.log(line, day, minutes).int_at("id")
+  expect review(@lead.api, id, "approve").status() == 200
+  id
+}
+
+// The minutes at `path` that are covered, charged, held and written off.
+fn parts(reply: Reply, path: Str) -> List<Int> {
+  ["covered", "charged", "held", "written_off"].map(part => reply.int_at("{path}.{part}"))
+}
+
+test "a preview has the client's approved time, line by line" {
+  with_server(() => {
+    (acme, bolt) = (add_project(), add_project("Bolt"))
+    (capped, retained) = (acme.add_capped_line(5000), acme.add_retainer_line())
+    _ = acme.add_retainer_line()
+    _ = acme.work(capped, "2027-02-01", 80)
+    _ = acme.work(retained, "2027-03-01", 130)
+    _ = acme.ann.log(retained, "2027-02-02", 60)
+    _ = bolt.work(bolt.add_capped_line(5000), "2027-02-01", 10)
+
+    preview = partner().get("/clients/{acme.client}/unbilled")
+    expect preview.int_at("total_cents") == 8000 and preview.int_at("lines.size") == 2
+    expect parts(preview, "lines.0.minutes") == [0, 50, 30, 0]
+    expect parts(preview, "lines.1.minutes") == [100, 30, 0, 0]
+    expect partner().get("/clients/9/unbilled").status() == 404
+  })
+}

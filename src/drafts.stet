@@ -1,0 +1,130 @@
+// Works out what a client's next invoice would say, and saves nothing.
+import json { Json }
+import sql { Row }
+import time { Date }
+import server/db { Tx }
+import server/http { Staff }
+import ./access
+import ./allocation { Agreement, Days }
+import ./bill { Change, Kind }
+import ./ceiling { Cents, Rate }
+import ./lines
+import ./split { Minutes, Split }
+
+// For the routes that draft, since that reads the whole history of each line that's open.
+pub const limits = http.Options { time_limit: 5m, cpu: 5s, memory: 1 << 30 }
+
+// One line's part of an invoice.
+pub data Subtotal is Json, Row {
+  line_id: Int,
+  work_order: Text,
+  title: Text,
+  rate_cents: Rate,
+  minutes: Change,
+  cents: Int,
+  still_held: Int,
+}
+
+// One entry's part of an invoice.
+pub data Item is Json, Row {
+  entry_id: Int,
+  line_id: Int,
+  day: Date,
+  consultant: Text,
+  kind: Kind,
+  first_invoice_id: Int?,  // the earlier invoice that this follows on from
+  minutes: Change,
+}
+
+pub data Draft { subtotal: Subtotal, items: List<Item> }
+
+data OpenLine is Row {
+  id: Int,
+  work_order: Text,
+  title: Text,
+  rate_cents: Rate,
+  ceiling_cents: Cents?,
+  hold_days: Days?,
+}
+
+// Returns a draft for each line that has something to bill, or time that stays held.
+pub fn for_client(partner: Staff<Text>, edit tx: Tx, client_id: Int, through: Date) -> List<Draft> {
+  // A line with a retainer is always looked at, since a larger one can cover time that was charged.
+  open_lines = tx.all<OpenLine>("""
+    select line.id, work_order.title as work_order, line.title, rate_cents, ceiling_cents, hold_days
+    from {access.lines(partner)} join {access.work_orders(partner)} on work_order.id = line.work_order_id
+    where work_order.client_id = {client_id} and (
+      exists (select 1 from {access.entries(partner)} where entry.line_id = line.id and is_unbilled)
+      or exists (select 1 from {access.retainer_terms(partner)} where retainer_term.line_id = line.id))
+    order by line.id
+    """)
+
+  var drafts = List<Draft>()
+  for line in open_lines {
+    draft = for_line(partner, edit tx, line, through)
+    if not draft.items.is_empty() or draft.subtotal.still_held > 0 { drafts.push(draft) }
+  }
+
+  drafts
+}
+
+data Billable is Row {
+  id: Int,
+  day: Date,
+  consultant: Text,
+  approved_minutes: Minutes,
+  invoiced: Split,
+  first_invoice_id: Int?,
+}
+
+fn for_line(partner: Staff<Text>, edit tx: Tx, line: OpenLine, through: Date) -> Draft {
+  // The ceiling and the retainer are measured against these, so they include every entry that was
+  // ever invoiced. None of those is after `through`, which never goes back.
+  rows = tx.all<Billable>("""
+    select entry.id, day, account.name as consultant, approved_minutes,
+      covered, charged, held, written_off, first_invoice_id
+    from {access.entries(partner)} join {access.accounts(partner)} on account.id = entry.consultant_id
+    where line_id = {line.id} and day <= {through}
+      and (approved_minutes > 0 or first_invoice_id is not null)
+    order by day, entry.id
+    """)
+  agreed = Agreement {
+    rate: line.rate_cents,
+    ceiling: line.ceiling_cents,
+    retainer: lines.retainer_of(partner, edit tx, line.id),
+    hold_days: line.hold_days,
+  }
+
+  entries = rows.map(row => {
+    allocation.Entry { day: row.day, approved: row.approved_minutes, invoiced: row.invoiced }
+  })
+
+  billed = bill.of_line(entries, agreed, through)
+
+  var items = List<Item>()
+  for at, row in rows {
+    minutes = billed.changes[at]
+    if minutes == Change {} { continue }
+    items.push(Item {
+      entry_id: row.id,
+      line_id: line.id,
+      day: row.day,
+      consultant: row.consultant,
+      kind: bill.kind_of(minutes, row.first_invoice_id is not none),
+      first_invoice_id: row.first_invoice_id,
+      minutes,
+    })
+  }
+
+  subtotal = Subtotal {
+    line_id: line.id,
+    work_order: line.work_order,
+    title: line.title,
+    rate_cents: line.rate_cents,
+    minutes: bill.sum(billed.changes),
+    cents: billed.cents,
+    still_held: billed.still_held,
+  }
+
+  Draft { subtotal, items }
+}
