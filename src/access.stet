@@ -155,3 +155,27 @@ pub fn reviewable_entries(user: User) -> sql.Writable<Entries, sql.Everyone> {
   others = Entries.rows().where("consultant_id <> {me}")
   if user.staff is not none { others } else { others.where(is_led_by(me)) }
 }
+
+pub type Invoices {}
+Invoices is tables.Shared { name = "invoice" }
+
+pub Invoices is row_ids.Table {
+  Key = Int
+  fn column() -> row_ids.Column { Invoices.whole().ids_in("id") }
+}
+
+pub type InvoiceLines {}
+InvoiceLines is tables.Shared { name = "invoice_line" }
+
+pub type InvoiceItems {}
+InvoiceItems is tables.Shared { name = "invoice_item" }
+
+pub fn invoices(_: Staff<Text>) -> sql.Writable<Invoices, sql.Everyone> { Invoices.rows() }
+
+pub fn invoice_lines(_: Staff<Text>) -> sql.Writable<InvoiceLines, sql.Everyone> {
+  InvoiceLines.rows()
+}
+
+pub fn invoice_items(_: Staff<Text>) -> sql.Writable<InvoiceItems, sql.Everyone> {
+  InvoiceItems.rows()
+}

@@ -91,5 +91,50 @@ pub Migrations is db.Schema {
         create index entry_unbilled on entry (line_id) where is_unbilled
         """,
     ),
+    db.step(
+      "create_invoice",
+      """
+        create table invoice (
+          id bigserial primary key,
+          client_id bigint not null references client,
+          client text not null,
+          number bigint not null,
+          through date not null,
+          issued_at timestamptz not null default now(),
+          total_cents bigint not null,
+          item_count bigint not null,
+          unique (client_id, number));
+        create table invoice_line (
+          invoice_id bigint not null references invoice,
+          line_id bigint not null references line,
+          work_order text not null,
+          title text not null,
+          rate_cents bigint not null,
+          covered bigint not null,
+          charged bigint not null,
+          held bigint not null,
+          written_off bigint not null,
+          cents bigint not null,
+          still_held bigint not null,
+          primary key (invoice_id, line_id));
+        create index invoice_line_by_line on invoice_line (line_id);
+        create table invoice_item (
+          invoice_id bigint not null,
+          entry_id bigint not null references entry,
+          line_id bigint not null,
+          day date not null,
+          consultant text not null,
+          kind text not null,
+          first_invoice_id bigint references invoice,
+          covered integer not null,
+          charged integer not null,
+          held integer not null,
+          written_off integer not null,
+          primary key (entry_id, invoice_id),
+          foreign key (invoice_id, line_id) references invoice_line);
+        create index invoice_item_in_order on invoice_item (invoice_id, line_id, day, entry_id);
+        alter table entry add foreign key (first_invoice_id) references invoice
+        """,
+    ),
   ]
 }

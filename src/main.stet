@@ -12,6 +12,7 @@ import ./access { Role }
 import ./accounts
 import ./clients
 import ./database
+import ./invoices
 import ./unbilled
 import ./reviews
 import ./entries
@@ -26,6 +27,7 @@ fn add_routes(edit router: http.Router<Text>) {
   entries.add_routes(edit router)
   reviews.add_routes(edit router)
   unbilled.add_routes(edit router)
+  invoices.add_routes(edit router)
   router.health("/healthz", () => true)
 }
 

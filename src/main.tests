@@ -263,3 +263,42 @@ test "a preview has the client's approved time, line by line" {
     expect partner().get("/clients/9/unbilled").status() == 404
   })
 }
+
+fn Project.bill(self, through: Str = "2027-02-28", api: TestClient = partner()) -> Reply {
+  api.post("/clients/{@client}/invoices", json.object().put("through", through).finish())
+}
+
+// Each of an invoice's items, as its entry, its kind and its four parts.
+fn items_of(invoice: Reply) -> List<Text> {
+  page = partner().get("/invoices/{invoice.int_at("id")}/items")
+  List.filled_by(Size(page.int_at("items.size")), i => {
+    minutes = parts(page, "items.{i}.minutes")
+    "{page.int_at("items.{i}.entry_id")} {page.text_at("items.{i}.kind")} {minutes}"
+  })
+}
+
+test "a run bills approved time up to its day, once" {
+  with_server(() => {
+    (acme, bolt) = (add_project(), add_project("Bolt"))
+    line = acme.add_capped_line(9000)
+    (february, january) = (acme.work(line, "2027-02-01", 60), acme.work(line, "2027-01-31", 60))
+    _ = acme.ann.log(line, "2027-01-04", 60)
+    _ = review(acme.lead.api, acme.ann.log(line, "2027-01-05", 60).int_at("id"), "reject")
+    _ = bolt.work(bolt.add_capped_line(9000), "2027-01-04", 10)
+
+    first = acme.bill("2027-01-31")
+    expect first.status() == 201 and first.text_at("client") == "Acme"
+    expect first.int_at("total_cents") == 6000
+      and items_of(first) == ["{january} work [0, 60, 0, 0]"]
+    expect acme.bill("2027-01-31").text_at("code") == "nothing_to_bill"
+    expect acme.bill("2027-01-30").text_at("code") == "through_too_early"
+    expect acme.bill("2027-03-02").text_at("code") == "future_day"
+
+    second = acme.bill()
+    expect second.int_at("total_cents") == 3000 and second.int_at("number") == 2
+    expect items_of(second) == ["{february} work [0, 30, 30, 0]"]
+    expect acme.bill().text_at("code") == "nothing_to_bill"
+    expect bolt.bill().int_at("number") == 1
+    expect partner().get("/clients/{acme.client}/invoices").int_at("items.size") == 2
+  })
+}

@@ -1,0 +1,115 @@
+// Billing runs, and the invoices that they issue. An invoice keeps its own copy of all that it
+// shows, so no later change to a client, a line or an entry can reach it.
+import error
+import format
+import json { Json }
+import sql { Row }
+import time { Date }
+import server/db { Page, Tx }
+import server/http { Created, Staff }
+import server/row
+import server/row_ids { Id }
+import server/verbs { Verbs }
+import ./access { Invoices }
+import ./accounts { Paging }
+import ./clients
+import ./drafts { Draft, Item, Subtotal }
+import ./entries
+
+pub fn add_routes(edit router: http.Router<Text>) {
+  router.with(drafts.limits, group => group.change("POST /clients/:id/invoices", run_billing))
+  router.query("GET /clients/:id/invoices", list_invoices)
+  router.query("GET /invoices/:id", show_invoice)
+  router.query("GET /invoices/:id/items", list_items)
+}
+
+data Heading is Json, Row {
+  id: Id<Invoices>,
+  client_id: Int,
+  client: Text,
+  number: Int,  // 1, 2, 3 and so on, for each client
+  through: Date,
+  issued_at: Moment,
+  total_cents: Int,
+  item_count: Int,
+}
+
+data Invoice is Json { heading: format.Flat<Heading>, lines: List<Subtotal> }
+Invoice is row_ids.Searchable { skip lines }
+
+data Run is Json { through: Date }
+
+// Two runs for one client conflict, so the second is run again and finds nothing left to bill.
+fn run_billing(partner: Staff<Text>, edit tx: Tx, id: Int, run: Run) -> Created<Invoice> {
+  client = clients.find(partner, edit tx, id)
+  entries.check_has_begun(run.through)
+  last = tx.one<Heading>("""
+    select * from {access.invoices(partner)} where client_id = {id} order by number desc limit 1
+    """)
+  if last is some(previous) and run.through < previous.through {
+    fail error.conflict("The last invoice already goes past that day.", code: "through_too_early")
+  }
+
+  var billed = drafts.for_client(partner, edit tx, id, run.through)
+  billed.retain(draft => not draft.items.is_empty())
+  if billed.is_empty() {
+    fail error.conflict("There's nothing to bill.", code: "nothing_to_bill")
+  }
+
+  number = (last?.number else 0) + 1
+  total_cents = billed.sum(draft => draft.subtotal.cents)
+  item_count = billed.sum(draft => draft.items.size)
+  invoice_id = row.required(tx.execute_one<Int>("""
+    insert into {access.invoices(partner)} (client_id, client, number, through, total_cents, item_count)
+    values ({id}, {client.name}, {number}, {run.through}, {total_cents}, {item_count}) returning id
+    """))
+  save_drafts(partner, edit tx, invoice_id, billed)
+  Created(show_invoice(partner, edit tx, invoice_id))
+}
+
+data NewLine is Row { invoice_id: Int, subtotal: Subtotal }
+data NewItem is Row { invoice_id: Int, item: Item }
+
+fn save_drafts(partner: Staff<Text>, edit tx: Tx, invoice_id: Int, billed: [Draft]) {
+  (lines, items) = (access.invoice_lines(partner), access.invoice_items(partner))
+  _ = tx.insert_all(lines, billed.map(draft => NewLine { invoice_id, subtotal: draft.subtotal }))
+  _ = tx.insert_all(items, billed.flat_map(draft => draft.items.map(item => NewItem {
+    invoice_id,
+    item,
+  })))
+
+  // Each entry moves by just what the invoice says of it.
+  tx.execute("""
+    update {access.entries(partner)}
+    set first_invoice_id = coalesce(first_invoice_id, {invoice_id}),
+      (covered, charged, held, written_off) = (
+        select entry.covered + item.covered, entry.charged + item.charged,
+          entry.held + item.held, entry.written_off + item.written_off
+        from {items} item where item.invoice_id = {invoice_id} and item.entry_id = entry.id)
+    where id in (select item.entry_id from {items} item where item.invoice_id = {invoice_id})
+    """)
+}
+
+fn find(partner: Staff<Text>, edit tx: Tx, id: Int) -> Heading {
+  tx.find<Heading>(access.invoices(partner), id)
+    else fail error.not_found("There's no such invoice.")
+}
+
+fn show_invoice(partner: Staff<Text>, edit tx: Tx, id: Int) -> Invoice {
+  heading = find(partner, edit tx, id)
+  lines = tx.all<Subtotal>(
+    "select * from {access.invoice_lines(partner)} where invoice_id = {id} order by line_id"
+  )
+  Invoice { heading: format.Flat(heading), lines }
+}
+
+fn list_invoices(partner: Staff<Text>, edit tx: Tx, id: Int, paging: Paging) -> Page<Heading> {
+  _ = clients.find(partner, edit tx, id)
+  tx.page<Heading>(access.invoices(partner).where("client_id = {id}"), "number", paging.page())
+}
+
+fn list_items(partner: Staff<Text>, edit tx: Tx, id: Int, paging: Paging) -> Page<Item> {
+  _ = find(partner, edit tx, id)
+  items = access.invoice_items(partner).where("invoice_id = {id}")
+  tx.page<Item>(items, "line_id, day, entry_id", paging.page())
+}
