@@ -1,5 +1,6 @@
 // Timesheet entries: one consultant's time on one line, on one day.
 import error
+import format
 import json { Json }
 import sql { Row }
 import time { Date }
@@ -10,12 +11,12 @@ import server/row_ids { Id }
 import server/verbs { Verbs }
 import ./access { Entries, LineTitle, User }
 import ./accounts { Paging }
-import ./split { Minutes }
+import ./split { Minutes, Split }
 
 pub fn add_routes(edit router: http.Router<Text>) {
   router.change("POST /entries", log_time)
   router.read("GET /entries", list_entries)
-  router.query("GET /entries/:id", find)
+  router.query("GET /entries/:id", show_entry)
 }
 
 pub type Status = pending | approved | rejected
@@ -32,6 +33,15 @@ pub data Entry is Json, Row {
   note: Text,
   status: Status,
   approved_minutes: Minutes,
+  invoiced: Split,  // what its invoices add up to
+}
+
+// `split` always adds up to the approved minutes. It differs from `invoiced` from when time is
+// approved until the next billing run.
+pub data EntryReply is Json { entry: format.Flat<Entry>, split: Split }
+
+pub fn Entry.reply(self) -> EntryReply {
+  EntryReply { entry: format.Flat(self), split: @invoiced.corrected_to(@approved_minutes) }
 }
 
 pub type Note = Text where it.char_count() <= 1000
@@ -48,20 +58,23 @@ pub fn check_has_begun(day: Date) {
   }
 }
 
-fn log_time(user: User, edit tx: Tx, new: NewEntry) -> Created<Entry> {
+fn log_time(user: User, edit tx: Tx, new: NewEntry) -> Created<EntryReply> {
   check_has_begun(new.day)
   line = tx.find<LineTitle>(access.line_titles(), new.line_id)
     else fail error.not_found("There's no such line.")
-  Created(row.required(tx.execute_one<Entry>("""
+  entry = row.required(tx.execute_one<Entry>("""
     insert into {access.correctable_entries(user)} (line_id, consultant_id, day, minutes, note)
     values ({line.id}, {access.account_id(user)}, {new.day}, {new.minutes}, {new.note}) returning *
-    """)))
+    """))
+  Created(entry.reply())
 }
 
 pub fn find(user: User, edit tx: Tx, id: Int) -> Entry {
   tx.find<Entry>(access.visible_entries(user), id)
     else fail error.not_found("There's no such entry.")
 }
+
+fn show_entry(user: User, edit tx: Tx, id: Int) -> EntryReply { find(user, edit tx, id).reply() }
 
 data Filter is http.Query {
   line_id: Int? = none,
@@ -71,12 +84,13 @@ data Filter is http.Query {
   through: Date? = none,
 }
 
-fn list_entries(user: User, filter: Filter, paging: Paging) -> Page<Entry> {
+fn list_entries(user: User, filter: Filter, paging: Paging) -> Page<EntryReply> {
   var rows = access.visible_entries(user)
   if filter.line_id is some(id) { rows = rows.where("line_id = {id}") }
   if filter.consultant_id is some(id) { rows = rows.where("consultant_id = {id}") }
   if filter.status is some(status) { rows = rows.where("status = {status}") }
   if filter.from is some(day) { rows = rows.where("day >= {day}") }
   if filter.through is some(day) { rows = rows.where("day <= {day}") }
-  db.page<Entry>(rows, "id", paging.page())
+  page = db.page<Entry>(rows, "id", paging.page())
+  Page { items: page.items.map(entry => entry.reply()), next: page.next }
 }

@@ -302,3 +302,72 @@ test "a run bills approved time up to its day, once" {
     expect partner().get("/clients/{acme.client}/invoices").int_at("items.size") == 2
   })
 }
+
+// ## Adjustments
+
+fn Project.amend(self, entry: Int, minutes: Int) {
+  version = correct(@ann.api, entry, minutes).int_at("version")
+  expect review(@lead.api, entry, "approve", version).status() == 200
+}
+
+fn split_of(entry: Int) -> List<Int> { parts(partner().get("/entries/{entry}"), "split") }
+
+test "a correction is an adjustment on the next invoice, and the last one stays as it was" {
+  with_server(() => {
+    acme = add_project()
+    entry = acme.work(acme.add_capped_line(100_000), "2027-02-01", 60)
+    expect split_of(entry) == [0, 0, 60, 0]
+    first = acme.bill()
+    path = "/invoices/{first.int_at("id")}"
+    items = partner().get("{path}/items").body
+
+    _ = correct(acme.ann.api, entry, 5)
+    expect acme.bill().text_at("code") == "nothing_to_bill"
+    acme.amend(entry, 45)
+    expect split_of(entry) == [0, 45, 0, 0]
+    credit = acme.bill()
+    expect credit.int_at("total_cents") == -1500
+    expect items_of(credit) == ["{entry} adjustment [0, -15, 0, 0]"]
+
+    acme.amend(entry, 0)
+    expect acme.bill().int_at("total_cents") == -4500
+    acme.amend(entry, 70)
+    last = acme.bill()
+    expect items_of(last) == ["{entry} adjustment [0, 70, 0, 0]"]
+    expect partner().get("/invoices/{last.int_at("id")}/items").int_at("items.0.first_invoice_id")
+      == first.int_at("id")
+
+    expect partner().get(path).body == first.body and partner().get("{path}/items").body == items
+  })
+}
+
+test "a correction that's undone before the run bills nothing" {
+  with_server(() => {
+    acme = add_project()
+    entry = acme.work(acme.add_capped_line(5000), "2027-02-01", 60)
+    expect acme.bill().status() == 201
+    acme.amend(entry, 0)
+    acme.amend(entry, 60)
+    expect split_of(entry) == [0, 50, 10, 0] and acme.bill().text_at("code") == "nothing_to_bill"
+  })
+}
+
+test "the room that a correction leaves goes to other entries" {
+  with_server(() => {
+    acme = add_project()
+    lines = [acme.add_capped_line(10_000), acme.add_retainer_line()]
+    early = lines.map(line => acme.work(line, "2027-02-01", 100))
+    late = lines.map(line => acme.work(line, "2027-02-02", 60))
+    expect acme.bill().int_at("total_cents") == 16_000
+
+    for entry in early { acme.amend(entry, 80) }
+    second = acme.bill()
+    expect second.int_at("lines.0.cents") == 0 and second.int_at("lines.1.cents") == -2000
+    expect items_of(second) == [
+      "{early[0]} adjustment [0, -20, 0, 0]",
+      "{late[0]} held_over [0, 20, -20, 0]",
+      "{early[1]} adjustment [-20, 0, 0, 0]",
+      "{late[1]} adjustment [20, -20, 0, 0]",
+    ]
+  })
+}

@@ -6,7 +6,7 @@ import server/db { Tx }
 import server/http
 import server/verbs { Verbs }
 import ./access { User }
-import ./entries { Entry, Note }
+import ./entries { Entry, EntryReply, Note }
 import ./split { Minutes }
 
 pub fn add_routes(edit router: http.Router<Text>) {
@@ -18,19 +18,21 @@ pub fn add_routes(edit router: http.Router<Text>) {
 // Naming the version keeps a lead from approving a correction that they haven't seen.
 data Review is Json { version: Int }
 
-fn approve(user: User, edit tx: Tx, id: Int, review: Review) -> Entry {
+fn approve(user: User, edit tx: Tx, id: Int, review: Review) -> EntryReply {
   entry = awaiting_review(user, edit tx, id, review)
   permitted(tx.execute_one<Entry>("""
     update {access.reviewable_entries(user)} set status = 'approved', approved_minutes = {entry.minutes}
     where id = {id} returning *
     """))
+    .reply()
 }
 
-fn reject(user: User, edit tx: Tx, id: Int, review: Review) -> Entry {
+fn reject(user: User, edit tx: Tx, id: Int, review: Review) -> EntryReply {
   _ = awaiting_review(user, edit tx, id, review)
   permitted(tx.execute_one<Entry>("""
     update {access.reviewable_entries(user)} set status = 'rejected' where id = {id} returning *
     """))
+    .reply()
 }
 
 fn awaiting_review(user: User, edit tx: Tx, id: Int, review: Review) -> Entry {
@@ -49,7 +51,7 @@ fn awaiting_review(user: User, edit tx: Tx, id: Int, review: Review) -> Entry {
 // With 0 minutes, it withdraws the entry. Without a note, it keeps the last one.
 data Correction is Json { minutes: Minutes, note: Note? = none }
 
-fn correct(user: User, edit tx: Tx, id: Int, correction: Correction) -> Entry {
+fn correct(user: User, edit tx: Tx, id: Int, correction: Correction) -> EntryReply {
   entry = entries.find(user, edit tx, id)
   note: Text = correction.note else entry.note
   permitted(tx.execute_one<Entry>("""
@@ -57,6 +59,7 @@ fn correct(user: User, edit tx: Tx, id: Int, correction: Correction) -> Entry {
     set version = version + 1, minutes = {correction.minutes}, note = {note}, status = 'pending'
     where id = {id} returning *
     """))
+    .reply()
 }
 
 // The caller can see the entry, so if no row changed, it's not one of those that they may change.
