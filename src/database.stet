@@ -136,5 +136,50 @@ pub Migrations is db.Schema {
         alter table entry add foreign key (first_invoice_id) references invoice
         """,
     ),
+    db_rules.on_update("invoice_is_final", "invoice", "false"),
+    db_rules.on_delete("invoice_is_kept", "invoice", "false"),
+    db_rules.on_update("invoice_line_is_final", "invoice_line", "false"),
+    db_rules.on_delete("invoice_line_is_kept", "invoice_line", "false"),
+    db_rules.on_update("invoice_item_is_final", "invoice_item", "false"),
+    db_rules.on_delete("invoice_item_is_kept", "invoice_item", "false"),
+    // Since an invoice's count is final and each line has an item, nothing can be added to it
+    // later.
+    db_rules.always(
+      "invoice_is_whole",
+      "invoice",
+      """
+        item_count = (select count(*) from invoice_item where invoice_id = invoice.id)
+        and total_cents = (select sum(cents) from invoice_line where invoice_id = invoice.id)
+        """,
+    ),
+    db_rules.always(
+      "invoice_line_adds_up",
+      "invoice_line",
+      """
+        (select sum(item.covered) = invoice_line.covered and sum(item.charged) = invoice_line.charged
+            and sum(item.held) = invoice_line.held and sum(item.written_off) = invoice_line.written_off
+          from invoice_item item
+          where item.invoice_id = invoice_line.invoice_id and item.line_id = invoice_line.line_id)
+        """,
+    ),
+    db_rules.always(
+      "entry_matches_invoices",
+      "entry",
+      """
+        (select coalesce(sum(item.covered), 0) = entry.covered
+            and coalesce(sum(item.charged), 0) = entry.charged
+            and coalesce(sum(item.held), 0) = entry.held
+            and coalesce(sum(item.written_off), 0) = entry.written_off
+          from invoice_item item where item.entry_id = entry.id)
+        """,
+    ),
+    db_rules.always(
+      "line_is_within_ceiling",
+      "line",
+      """
+        ceiling_cents is null
+        or ceiling_cents >= (select coalesce(sum(cents), 0) from invoice_line where line_id = line.id)
+        """,
+    ),
   ]
 }

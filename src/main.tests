@@ -2,6 +2,7 @@
 // starts on 2027-03-01.
 import json
 import keys { FakeKeys }
+import sql
 import tasks
 import server/db { Schema }
 import server/scenarios { Reply, TestClient, anonymous, as_user }
@@ -369,5 +370,50 @@ test "the room that a correction leaves goes to other entries" {
       "{early[1]} adjustment [-20, 0, 0, 0]",
       "{late[1]} adjustment [20, -20, 0, 0]",
     ]
+  })
+}
+
+// ## The database's own rules
+
+// Returns why the database refused these statements, when they're sent past the server.
+fn refusal_of(statements: [sql.Statement]) -> Text {
+  with db.Pool = db.new_pool(), db.Db = test_db.of_scene() {
+    db.transaction(tx => {
+      for statement in statements { tx.execute(statement) }
+    }) catch e {
+      return "{e.detail()}"
+    }
+  }
+
+  "it was saved"
+}
+
+test "the database keeps an invoice as it is, and a line under its ceiling" {
+  with_server(() => {
+    acme = add_project()
+    line = acme.add_capped_line(5000)
+    _ = acme.add_capped_line(5000)
+    _ = acme.work(line, "2027-02-01", 60)
+    _ = acme.ann.log(line, "2027-02-02", 60)
+    expect acme.bill().status() == 201
+
+    expect refusal_of(["update invoice set client = 'Bolt'"]).contains("invoice_is_final")
+    expect refusal_of(["update invoice_line set title = ''"]).contains("invoice_line_is_final")
+    expect refusal_of(["update invoice_item set kind = 'held_over'"]).contains("item_is_final")
+    expect refusal_of([
+      "update entry set charged = 0, held = 0, first_invoice_id = null",
+      "delete from invoice_item",
+      "delete from invoice_line",
+      "delete from invoice",
+    ]).contains("_is_kept")
+    expect refusal_of([
+      "insert into invoice_item values (1, 2, 1, '2027-02-02', '', 'work', null, 0, 0, 0, 0)",
+    ]).contains("invoice_is_whole")
+    expect refusal_of(["insert into invoice_line values (1, 2, '', '', 1, 0, 0, 0, 0, 0, 0)"])
+      .contains("invoice_line_adds_up")
+    expect refusal_of(["update entry set charged = 0 where id = 1"]).contains("entry_matches")
+    expect refusal_of(["update line set rate_cents = 1"]).contains("rate_is_final")
+    expect refusal_of(["update line set ceiling_cents = 4999"]).contains("within_ceiling")
+    expect refusal_of(["update line set ceiling_cents = 5000"]) == "it was saved"
   })
 }
