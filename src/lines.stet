@@ -2,6 +2,7 @@
 import error
 import json { Json }
 import sql { Row }
+import time { YearMonth }
 import server/db { Page, Tx }
 import server/http { Created, SignedIn, Staff }
 import server/row
@@ -18,9 +19,12 @@ pub fn add_routes(edit router: http.Router<Text>) {
   router.change("POST /work-orders/:id/lines", add_line)
   router.query("GET /work-orders/:id/lines", list_lines)
   router.query("GET /lines/:id", show_line)
+  router.change("PUT /lines/:id/ceiling", set_ceiling)
+  router.change("PUT /lines/:id/hold", set_hold)
+  router.change("PUT /lines/:id/retainer", set_retainer)
 }
 
-pub data Line is Row {
+data Line is Row {
   id: Id<Lines>,
   work_order_id: Int,
   title: Text,
@@ -37,6 +41,7 @@ data LineReply {
   ceiling_cents: Cents?,
   hold_days: Days?,
   retainer: List<Term>,
+  billed_cents: Int,
 }
 
 LineReply is Json { writes_null = true }
@@ -57,7 +62,23 @@ fn show_line(partner: Staff<Text>, edit tx: Tx, id: Int) -> LineReply {
   Line { id: line_id, work_order_id, title, rate_cents, ceiling_cents, hold_days } =
     find(partner, edit tx, id)
   retainer = retainer_of(partner, edit tx, id)
-  LineReply { id: line_id, work_order_id, title, rate_cents, ceiling_cents, hold_days, retainer }
+  billed_cents = billed_on(partner, edit tx, id)
+  LineReply {
+    id: line_id,
+    work_order_id,
+    title,
+    rate_cents,
+    ceiling_cents,
+    hold_days,
+    retainer,
+    billed_cents,
+  }
+}
+
+fn billed_on(partner: Staff<Text>, edit tx: Tx, line_id: Int) -> Int {
+  row.required(tx.one<Int>("""
+    select coalesce(sum(cents), 0)::bigint from {access.invoice_lines(partner)} where line_id = {line_id}
+    """))
 }
 
 data NewLine is Json {
@@ -93,4 +114,44 @@ fn save_term(partner: Staff<Text>, edit tx: Tx, line_id: Int, term: Term) {
 fn list_lines(_: SignedIn<Text>, edit tx: Tx, id: Int, paging: Paging) -> Page<LineTitle> {
   work_orders.check_exists(edit tx, id)
   tx.page<LineTitle>(access.line_titles().where("work_order_id = {id}"), "id", paging.page())
+}
+
+// ## Changing what was agreed
+// None of these moves any time. The next billing run does that.
+
+data NewCeiling is Json { cents: Cents }
+
+fn set_ceiling(partner: Staff<Text>, edit tx: Tx, id: Int, new: NewCeiling) -> LineReply {
+  if new.cents < billed_on(partner, edit tx, id) {
+    fail error.conflict("More than that has already been billed.", code: "below_billed")
+  }
+
+  tx.must_change("update {access.lines(partner)} set ceiling_cents = {new.cents} where id = {id}")
+  show_line(partner, edit tx, id)
+}
+
+// With null, time is held for ever.
+data NewHold is Json { days: Days?? }
+
+fn set_hold(partner: Staff<Text>, edit tx: Tx, id: Int, new: NewHold) -> LineReply {
+  days = error.check_field("days", new.days, "is needed")
+  tx.must_change("update {access.lines(partner)} set hold_days = {days} where id = {id}")
+  show_line(partner, edit tx, id)
+}
+
+data CoveredMonth is Row { month: YearMonth, minutes: Int }
+
+fn set_retainer(partner: Staff<Text>, edit tx: Tx, id: Int, term: Term) -> LineReply {
+  _ = find(partner, edit tx, id)
+  save_term(partner, edit tx, id, term)
+  line = show_line(partner, edit tx, id)
+  covered = tx.all<CoveredMonth>("""
+    select to_char(day, 'YYYY-MM') as month, sum(covered) as minutes
+    from {access.entries(partner)} where line_id = {id} and covered > 0 group by 1
+    """)
+  if covered.any(each => each.minutes > retainer.block_in(line.retainer, each.month)) {
+    fail error.conflict("More than that has already been covered.", code: "below_covered")
+  }
+
+  line
 }

@@ -373,6 +373,73 @@ test "the room that a correction leaves goes to other entries" {
   })
 }
 
+// ## Changing what was agreed
+
+fn set_ceiling(line: Int, cents: Int) -> Reply {
+  partner().put("/lines/{line}/ceiling", json.object().put("cents", cents).finish())
+}
+
+fn set_retainer(line: Int, from_month: Str, minutes: Int) -> Reply {
+  body = json.object().put("from_month", from_month).put("minutes", minutes)
+  partner().put("/lines/{line}/retainer", body.finish())
+}
+
+test "raising a ceiling frees the oldest held time first" {
+  with_server(() => {
+    acme = add_project()
+    line = acme.add_capped_line(0)
+    (newest, oldest) = (acme.work(line, "2027-02-03", 60), acme.work(line, "2026-12-31", 60))
+    (tied, tied_later) = (acme.work(line, "2027-02-02", 60), acme.work(line, "2027-02-02", 60))
+    expect acme.bill().int_at("lines.0.still_held") == 240
+
+    expect set_ceiling(line, 9099).int_at("ceiling_cents") == 9099
+    expect items_of(acme.bill())
+      == ["{oldest} held_over [0, 60, -60, 0]", "{tied} held_over [0, 30, -30, 0]"]
+    expect split_of(tied_later) == [0, 0, 60, 0] and split_of(newest) == [0, 0, 60, 0]
+
+    expect set_ceiling(line, 8999).text_at("code") == "below_billed"
+    expect set_ceiling(line, 9000).int_at("billed_cents") == 9000
+    expect set_ceiling(9, 9000).status() == 404
+  })
+}
+
+test "held time is written off once it's too old, and a higher ceiling doesn't bring it back" {
+  with_server(() => {
+    acme = add_project()
+    line = acme.post_line(`,"ceiling_cents":1000,"hold_days":30`).int_at("id")
+    (older, newer) = (acme.work(line, "2027-01-01", 60), acme.work(line, "2027-01-20", 60))
+    expect parts(acme.bill("2027-01-30"), "lines.0.minutes") == [0, 10, 110, 0]
+    expect items_of(acme.bill("2027-01-31")) == ["{older} held_over [0, 0, -50, 50]"]
+
+    expect partner().put(`/lines/1/hold`, `{}`).status() == 400
+    expect partner().put(`/lines/9/hold`, `{"days":1}`).status() == 404
+    expect partner().put("/lines/{line}/hold", `{"days":null}`).status() == 200
+    expect set_ceiling(line, 3000).status() == 200
+    expect items_of(acme.bill()) == ["{newer} held_over [0, 20, -20, 0]"]
+
+    expect partner().put("/lines/{line}/hold", `{"days":0}`).status() == 200
+    expect items_of(acme.bill()) == ["{newer} held_over [0, 0, -40, 40]"]
+  })
+}
+
+test "a retainer can grow or end, but not take back what it has covered" {
+  with_server(() => {
+    acme = add_project()
+    line = acme.add_retainer_line()
+    (january, february) = (acme.work(line, "2027-01-31", 130), acme.work(line, "2027-02-01", 70))
+    expect parts(acme.bill(), "lines.0.minutes") == [170, 30, 0, 0]
+
+    expect set_retainer(line, "2027-02", 69).text_at("code") == "below_covered"
+    expect set_retainer(line, "2027-01", 120).int_at("retainer.size") == 1
+    expect set_retainer(line, "2027-03", 0).int_at("retainer.size") == 2
+    expect items_of(acme.bill()) == ["{january} adjustment [20, -20, 0, 0]"]
+
+    march = acme.work(line, "2027-03-01", 10)
+    expect items_of(acme.bill("2027-03-01")) == ["{march} work [0, 10, 0, 0]"]
+    expect split_of(february) == [70, 0, 0, 0]
+  })
+}
+
 // ## The database's own rules
 
 // Returns why the database refused these statements, when they're sent past the server.
