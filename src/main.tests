@@ -440,6 +440,40 @@ test "a retainer can grow or end, but not take back what it has covered" {
   })
 }
 
+// ## Unbilled work
+
+fn unbilled(index: Int) -> List<Int> {
+  reply = partner().get("/unbilled")
+  fields = ["client_id", "pending_minutes", "held_minutes", "held_cents", "credit_cents"]
+  fields.map(field => reply.int_at("items.{index}.{field}"))
+}
+
+test "partners see unbilled work by client" {
+  with_server(() => {
+    (acme, bolt) = (add_project(), add_project("Bolt"))
+    (line, retained) = (acme.add_capped_line(5000), bolt.add_retainer_line())
+    _ = acme.work(line, "2027-02-01", 80)
+    _ = acme.ann.log(line, "2027-01-20", 15)
+    entry = bolt.work(retained, "2027-02-01", 130)
+    expect unbilled(0) == [acme.client, 15, 80, 8000, 0]
+    expect unbilled(1) == [bolt.client, 0, 130, 13_000, 0]
+    first = partner().get("/unbilled?limit=1")
+    expect first.text_at("items.0.oldest_day") == "2027-01-20"
+    expect partner().get("/unbilled?after={first.text_at("next")}").text_at("items.0.client")
+      == "Bolt"
+
+    expect acme.bill().status() == 201 and bolt.bill().status() == 201
+    expect unbilled(0) == [acme.client, 15, 30, 3000, 0]
+    expect partner().get("/unbilled").int_at("items.size") == 1
+    expect partner().get("/clients/{acme.client}/unbilled").int_at("lines.0.still_held") == 30
+
+    bolt.amend(entry, 90)
+    _ = correct(bolt.ann.api, entry, 85)
+    expect unbilled(1) == [bolt.client, -5, 0, 0, 3000]
+    expect partner().get("/clients/{bolt.client}/unbilled").int_at("total_cents") == -3000
+  })
+}
+
 // ## The database's own rules
 
 // Returns why the database refused these statements, when they're sent past the server.

@@ -1,15 +1,52 @@
 // What partners see of the work that hasn't been billed.
 import json { Json }
+import sql { Row }
 import time { Date }
-import server/db { Tx }
+import server/db { Page, Tx }
 import server/http { Staff }
 import server/verbs { Verbs }
+import ./access
+import ./accounts { Paging }
 import ./clients
 import ./drafts { Subtotal }
 import ./entries
 
 pub fn add_routes(edit router: http.Router<Text>) {
+  router.read("GET /unbilled", by_client)
   router.with(drafts.limits, group => group.query("GET /clients/:id/unbilled", preview))
+}
+
+// The cents are at the lines' rates, before any retainer or ceiling. The preview applies those.
+data Unbilled is Json, Row {
+  client_id: Int,
+  client: Text,
+  oldest_day: Date,
+  pending_minutes: Int,  // what approving every pending entry would add
+  held_minutes: Int,     // approved, but not yet covered, charged or written off
+  held_cents: Int,
+  credit_cents: Int,  // charged, and since taken away by an approved correction
+}
+
+// Clients with nothing outstanding are left out. The held and credited minutes are those that
+// `Split.corrected_to` would give, worked out here so that the entries stay in the database.
+fn by_client(partner: Staff<Text>, paging: Paging) -> Page<Unbilled> {
+  rows: sql.Rows<Unbilled> = """
+    select client.id as client_id, client.name as client, min(open.day) as oldest_day,
+      sum(open.pending) as pending_minutes, sum(open.held) as held_minutes,
+      round(sum(open.held * rate_cents) / 60)::bigint as held_cents,
+      round(sum(open.credited * rate_cents) / 60)::bigint as credit_cents
+    from (
+      select line_id, day,
+        case when status = 'pending' then minutes - approved_minutes else 0 end as pending,
+        greatest(approved_minutes - covered - charged - written_off, 0) as held,
+        charged - least(charged, greatest(approved_minutes - covered, 0)) as credited
+      from {access.entries(partner)} where is_unbilled or status = 'pending') open
+    join {access.lines(partner)} on line.id = open.line_id
+    join {access.work_orders(partner)} on work_order.id = line.work_order_id
+    join {access.clients(partner)} on client.id = work_order.client_id
+    group by client.id, client.name
+    """
+  db.page<Unbilled>(rows, "client_id", paging.page())
 }
 
 data Preview is Json { through: Date, total_cents: Int, lines: List<Subtotal> }
