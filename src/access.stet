@@ -179,3 +179,12 @@ pub fn invoice_lines(_: Staff<Text>) -> sql.Writable<InvoiceLines, sql.Everyone>
 pub fn invoice_items(_: Staff<Text>) -> sql.Writable<InvoiceItems, sql.Everyone> {
   InvoiceItems.rows()
 }
+
+pub type EntryEvents {}
+EntryEvents is tables.Shared { name = "entry_event" }
+
+// Whoever sees an entry sees its history.
+pub fn entry_events(user: User) -> sql.Writable<EntryEvents, sql.Everyone> {
+  EntryEvents.rows()
+    .where("exists (select 1 from {visible_entries(user)} where entry.id = entry_event.entry_id)")
+}

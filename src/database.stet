@@ -181,5 +181,20 @@ pub Migrations is db.Schema {
         or ceiling_cents >= (select coalesce(sum(cents), 0) from invoice_line where line_id = line.id)
         """,
     ),
+    db.step(
+      "create_entry_event",
+      """
+        create table entry_event (
+          id bigserial primary key,
+          entry_id bigint not null references entry,
+          account_id bigint not null references account,
+          at timestamptz not null default now(),
+          version bigint not null,
+          status text not null,
+          minutes integer not null,
+          note text not null);
+        create index entry_event_by_entry on entry_event (entry_id, id)
+        """,
+    ),
   ]
 }

@@ -17,6 +17,7 @@ pub fn add_routes(edit router: http.Router<Text>) {
   router.change("POST /entries", log_time)
   router.read("GET /entries", list_entries)
   router.query("GET /entries/:id", show_entry)
+  router.query("GET /entries/:id/history", list_history)
 }
 
 pub type Status = pending | approved | rejected
@@ -40,7 +41,7 @@ pub data Entry is Json, Row {
 // approved until the next billing run.
 pub data EntryReply is Json { entry: format.Flat<Entry>, split: Split }
 
-pub fn Entry.reply(self) -> EntryReply {
+fn Entry.reply(self) -> EntryReply {
   EntryReply { entry: format.Flat(self), split: @invoiced.corrected_to(@approved_minutes) }
 }
 
@@ -66,7 +67,7 @@ fn log_time(user: User, edit tx: Tx, new: NewEntry) -> Created<EntryReply> {
     insert into {access.correctable_entries(user)} (line_id, consultant_id, day, minutes, note)
     values ({line.id}, {access.account_id(user)}, {new.day}, {new.minutes}, {new.note}) returning *
     """))
-  Created(entry.reply())
+  Created(record(user, edit tx, entry))
 }
 
 pub fn find(user: User, edit tx: Tx, id: Int) -> Entry {
@@ -93,4 +94,30 @@ fn list_entries(user: User, filter: Filter, paging: Paging) -> Page<EntryReply> 
   if filter.through is some(day) { rows = rows.where("day <= {day}") }
   page = db.page<Entry>(rows, "id", paging.page())
   Page { items: page.items.map(entry => entry.reply()), next: page.next }
+}
+
+// ## History
+
+// Notes who left the entry as it now is, and returns the reply to them.
+pub fn record(user: User, edit tx: Tx, entry: Entry) -> EntryReply {
+  tx.execute("""
+    insert into {access.entry_events(user)} (entry_id, account_id, version, status, minutes, note)
+    values ({entry.id}, {access.account_id(user)}, {entry.version}, {entry.status}, {entry.minutes}, {entry.note})
+    """)
+  entry.reply()
+}
+
+data Event is Json, Row {
+  id: Int,
+  account_id: Int,
+  at: Moment,
+  version: Int,
+  status: Status,
+  minutes: Minutes,
+  note: Text,
+}
+
+fn list_history(user: User, edit tx: Tx, id: Int, paging: Paging) -> Page<Event> {
+  _ = find(user, edit tx, id)
+  tx.page<Event>(access.entry_events(user).where("entry_id = {id}"), "id", paging.page())
 }

@@ -233,6 +233,25 @@ test "an approval that races a correction doesn't approve the new minutes" {
   })
 }
 
+test "an entry's history has each version, and who reviewed it" {
+  with_server(() => {
+    acme = add_project()
+    id = acme.work(acme.add_capped_line(5000), "2027-02-01", 60)
+    _ = correct(acme.ann.api, id, 90)
+    _ = review(partner(), id, "reject", 2)
+
+    history = acme.ann.api.get("/entries/{id}/history")
+    events = List.filled_by(Size(history.int_at("items.size")), i => {
+      (who, minutes) = (history.int_at("items.{i}.account_id"), history.int_at("items.{i}.minutes"))
+      "{who} {history.text_at("items.{i}.status")} {minutes}"
+    })
+
+    (ann, lead) = (acme.ann.id, acme.lead.id)
+    expect events == ["{ann} pending 60", "{lead} approved 60", "{ann} pending 90", "1 rejected 90"]
+    expect add_person("bo").api.get("/entries/{id}/history").status() == 404
+  })
+}
+
 // ## Billing
 
 // Logs time and approves it, and returns the entry's id.

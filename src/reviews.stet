@@ -20,19 +20,19 @@ data Review is Json { version: Int }
 
 fn approve(user: User, edit tx: Tx, id: Int, review: Review) -> EntryReply {
   entry = awaiting_review(user, edit tx, id, review)
-  permitted(tx.execute_one<Entry>("""
+  changed = tx.execute_one<Entry>("""
     update {access.reviewable_entries(user)} set status = 'approved', approved_minutes = {entry.minutes}
     where id = {id} returning *
-    """))
-    .reply()
+    """)
+  entries.record(user, edit tx, permitted(changed))
 }
 
 fn reject(user: User, edit tx: Tx, id: Int, review: Review) -> EntryReply {
   _ = awaiting_review(user, edit tx, id, review)
-  permitted(tx.execute_one<Entry>("""
+  changed = tx.execute_one<Entry>("""
     update {access.reviewable_entries(user)} set status = 'rejected' where id = {id} returning *
-    """))
-    .reply()
+    """)
+  entries.record(user, edit tx, permitted(changed))
 }
 
 fn awaiting_review(user: User, edit tx: Tx, id: Int, review: Review) -> Entry {
@@ -54,12 +54,12 @@ data Correction is Json { minutes: Minutes, note: Note? = none }
 fn correct(user: User, edit tx: Tx, id: Int, correction: Correction) -> EntryReply {
   entry = entries.find(user, edit tx, id)
   note: Text = correction.note else entry.note
-  permitted(tx.execute_one<Entry>("""
+  changed = tx.execute_one<Entry>("""
     update {access.correctable_entries(user)}
     set version = version + 1, minutes = {correction.minutes}, note = {note}, status = 'pending'
     where id = {id} returning *
-    """))
-    .reply()
+    """)
+  entries.record(user, edit tx, permitted(changed))
 }
 
 // The caller can see the entry, so if no row changed, it's not one of those that they may change.
