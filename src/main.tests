@@ -537,3 +537,73 @@ test "the database keeps an invoice as it is, and a line under its ceiling" {
     expect refusal_of(["update line set ceiling_cents = 5000"]) == "it was saved"
   })
 }
+
+// ## Races and failures
+
+test "two runs at once issue one invoice" {
+  with_server(() => {
+    acme = add_project()
+    _ = acme.work(acme.add_capped_line(100_000), "2027-02-01", 60)
+    statuses = simulate(only: [], () => tasks.map_index(2, _ => acme.bill().status()))
+    expect statuses.sorted() == [201, 409]
+    expect test_db.rows("select total_cents from invoice") == [["6000"]]
+  })
+}
+
+test "a run that races a lower ceiling stays under whichever ceiling stands" {
+  with_server(() => {
+    acme = add_project()
+    line = acme.add_capped_line(6000)
+    _ = acme.work(line, "2027-02-01", 60)
+    replies = simulate(only: [], () => {
+      tasks.map_index(2, i => if i == 0 { acme.bill() } else { set_ceiling(line, 1000) })
+    })
+
+    outcome = (replies[0].int_at("total_cents"), replies[1].status())
+    expect outcome is (6000, 409) | (1000, 200)
+  })
+}
+
+test "a correction that's approved during a run is on that invoice or the next" {
+  with_server(() => {
+    acme = add_project()
+    line = acme.add_capped_line(100_000)
+    entry = acme.work(line, "2027-02-01", 60)
+    _ = correct(acme.ann.api, entry, 45)
+    replies = simulate(only: [], () => {
+      tasks.map_index(2, i => if i == 0 {
+        acme.bill()
+      } else {
+        review(acme.lead.api, entry, "approve", 2)
+      })
+    })
+
+    expect replies[1].status() == 200
+    expect (replies[0].int_at("total_cents"), acme.bill().status()) is (6000, 201) | (4500, 409)
+    expect partner().get("/lines/{line}").int_at("billed_cents") == 4500
+  })
+}
+
+test "whatever fails during a run, its retry gets the one invoice" {
+  set_time_limit(5m)
+  with_server(() => {
+    acme = add_project()
+    entry = acme.work(acme.add_capped_line(5000), "2027-02-01", 60)
+    retrying = partner().with_header("idempotency-key", "february")
+    _ = simulate(() => acme.bill(api: retrying))
+    expect acme.bill(api: retrying).int_at("total_cents") == 5000
+    expect test_db.rows("select number from invoice") == [["1"]]
+    expect split_of(entry) == [0, 50, 10, 0]
+  })
+}
+
+test "a retry doesn't log time twice" {
+  with_server(() => {
+    acme = add_project()
+    line = acme.add_capped_line(5000)
+    ann = Person { ..acme.ann, api: acme.ann.api.with_header("idempotency-key", "monday") }
+    _ = simulate(only: [:lost_reply], () => ann.log(line, "2027-02-01", 60))
+    expect ann.log(line, "2027-02-01", 60).status() == 201
+    expect partner().get("/entries").int_at("items.size") == 1
+  })
+}
