@@ -4,6 +4,7 @@ import json
 import keys { FakeKeys }
 import sql
 import tasks
+import server/access_test { Customer }
 import server/db { Schema }
 import server/scenarios { Reply, TestClient, anonymous, as_user }
 import server/test_db
@@ -606,4 +607,49 @@ test "a retry doesn't log time twice" {
     expect ann.log(line, "2027-02-01", 60).status() == 201
     expect partner().get("/entries").int_at("items.size") == 1
   })
+}
+
+// ## Access
+
+fn set_up_project(name: Str) -> Customer {
+  project = add_project(name)
+  line = project.add_retainer_line()
+  body = json.object().put("line_id", line).put("day", "2027-02-01").put("minutes", 120)
+  ids = [1, 2, 3].map(n => {
+    project.ann.api.post("/entries", (copy body).put("note", "{name}'s note {n}").finish())
+      .int_at("id")
+  })
+
+  _ = review(project.lead.api, ids[0], "approve")
+  _ = review(project.lead.api, ids[1], "reject")
+  _ = project.bill()
+  project.amend(ids[0], 150)
+  Customer {
+    people: [project.lead.api, project.ann.api],
+    staff: [partner()],
+    staff_only: [
+      "/accounts/*",
+      "POST /clients",
+      "/clients/:id/*",
+      "POST /work-orders",
+      "POST /work-orders/:id/lines",
+      "/work-orders/:id/lead",
+      "/lines/*",
+      "/invoices/*",
+      "/unbilled",
+    ],
+  }
+}
+
+// This finds each route by itself. It fails if one project's people can see or change another's
+// entries, or if anyone but a partner gets through a partner's route.
+test "each route keeps projects apart" {
+  set_time_limit(5m)
+  access_test.run(with_server, set_up_project, [
+    // Anyone in the firm may log time on any line, so they can all find them.
+    :shared("GET /clients"),
+    :shared("GET /work-orders"),
+    :shared("GET /work-orders/:id/lines"),
+    :shared_input("POST /entries", "line_id"),
+  ])
 }
