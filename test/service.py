@@ -1,0 +1,71 @@
+# Starts the built program for the scripts beside this file, and calls it.
+import contextlib
+import json
+import os
+import subprocess
+import time
+import urllib.error
+import urllib.request
+
+PARTNER = "a token for the test's partner"
+
+
+class Server:
+    def __init__(self, port):
+        self.url = f"http://127.0.0.1:{port}"
+
+    def call(self, method, path, body=None, token=PARTNER):
+        request = urllib.request.Request(
+            self.url + path,
+            method=method,
+            data=None if body is None else json.dumps(body).encode(),
+            headers={"authorization": f"Bearer {token}", "content-type": "application/json"},
+        )
+        try:
+            with urllib.request.urlopen(request, timeout=300) as reply:
+                return reply.status, json.load(reply)
+        except urllib.error.HTTPError as reply:
+            return reply.code, json.load(reply)
+
+    def ok(self, method, path, body=None, token=PARTNER):
+        status, reply = self.call(method, path, body, token)
+        assert status in (200, 201), (method, path, status, reply)
+        return reply
+
+    def items(self, path):
+        page = self.ok("GET", path)
+        yield from page["items"]
+        while page.get("next"):
+            page = self.ok("GET", f"{path}?after={page['next']}")
+            yield from page["items"]
+
+    def add_consultant(self, name):
+        id = self.ok("POST", "/accounts", {"name": name, "role": "consultant"})["id"]
+        return id, self.ok("POST", f"/accounts/{id}/token")["token"]
+
+    def add_order(self, name, lead):
+        client = self.ok("POST", "/clients", {"name": name})["id"]
+        order = self.ok("POST", "/work-orders", {"client_id": client, "title": name, "lead_id": lead})
+        return client, order["id"]
+
+
+@contextlib.contextmanager
+def serve(copy=0):
+    port = int(os.environ["PORT"]) + copy
+    settings = {**os.environ, "PORT": str(port), "ADMIN_TOKEN": PARTNER}
+    with open(f"server-{copy}.log", "w") as log:
+        process = subprocess.Popen([os.environ["PROGRAM"]], env=settings, stdout=log, stderr=log)
+    try:
+        server = Server(port)
+        deadline = time.monotonic() + 60
+        while True:
+            try:
+                urllib.request.urlopen(server.url + "/healthz", timeout=5).close()
+                break
+            except OSError:
+                assert process.poll() is None and time.monotonic() < deadline, open(log.name).read()
+                time.sleep(0.1)
+        yield server
+    finally:
+        process.terminate()
+        process.wait()
