@@ -32,3 +32,10 @@ fn list_clients(_: SignedIn<Text>, paging: Paging) -> Page<Client> {
 pub fn find(partner: Staff<Text>, edit tx: Tx, id: Int) -> Client {
   tx.find<Client>(access.clients(partner), id) else fail error.not_found("There's no such client.")
 }
+
+// Billing runs and changes to a line's terms take this first, so a client's go one at a time.
+// Timesheets don't need it: an approval that a run didn't see is simply on the next invoice.
+pub fn lock(partner: Staff<Text>, edit tx: Tx, id: Int) -> Client {
+  tx.find_for_update<Client>(access.clients(partner), id)
+    else fail error.not_found("There's no such client.")
+}

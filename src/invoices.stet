@@ -39,9 +39,8 @@ Invoice is row_ids.Searchable { skip lines }
 
 data Run is Json { through: Date }
 
-// Two runs for one client conflict, so the second is run again and finds nothing left to bill.
 fn run_billing(partner: Staff<Text>, edit tx: Tx, id: Int, run: Run) -> Created<Invoice> {
-  client = clients.find(partner, edit tx, id)
+  client = clients.lock(partner, edit tx, id)
   entries.check_has_begun(run.through)
   last = tx.one<Heading>("""
     select * from {access.invoices(partner)} where client_id = {id} order by number desc limit 1

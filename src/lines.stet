@@ -12,6 +12,7 @@ import ./access { LineTitle, Lines }
 import ./accounts { Name, Paging }
 import ./allocation { Days }
 import ./ceiling { Cents, Rate }
+import ./clients
 import ./retainer { Term }
 import ./work_orders
 
@@ -90,7 +91,7 @@ data NewLine is Json {
 }
 
 fn add_line(partner: Staff<Text>, edit tx: Tx, id: Int, new: NewLine) -> Created<LineReply> {
-  work_orders.check_exists(edit tx, id)
+  _ = work_orders.find(edit tx, id)
   if new.ceiling_cents is none and new.retainer is none {
     fail error.bad_request("A line needs a ceiling, a retainer or both.", code: "no_ceiling")
   }
@@ -112,16 +113,22 @@ fn save_term(partner: Staff<Text>, edit tx: Tx, line_id: Int, term: Term) {
 }
 
 fn list_lines(_: SignedIn<Text>, edit tx: Tx, id: Int, paging: Paging) -> Page<LineTitle> {
-  work_orders.check_exists(edit tx, id)
+  _ = work_orders.find(edit tx, id)
   tx.page<LineTitle>(access.line_titles().where("work_order_id = {id}"), "id", paging.page())
 }
 
 // ## Changing what was agreed
 // None of these moves any time. The next billing run does that.
 
+fn lock_client_of(partner: Staff<Text>, edit tx: Tx, line_id: Int) {
+  line = find(partner, edit tx, line_id)
+  _ = clients.lock(partner, edit tx, work_orders.find(edit tx, line.work_order_id).client_id)
+}
+
 data NewCeiling is Json { cents: Cents }
 
 fn set_ceiling(partner: Staff<Text>, edit tx: Tx, id: Int, new: NewCeiling) -> LineReply {
+  lock_client_of(partner, edit tx, id)
   if new.cents < billed_on(partner, edit tx, id) {
     fail error.conflict("More than that has already been billed.", code: "below_billed")
   }
@@ -135,6 +142,7 @@ data NewHold is Json { days: Days?? }
 
 fn set_hold(partner: Staff<Text>, edit tx: Tx, id: Int, new: NewHold) -> LineReply {
   days = error.check_field("days", new.days, "is needed")
+  lock_client_of(partner, edit tx, id)
   tx.must_change("update {access.lines(partner)} set hold_days = {days} where id = {id}")
   show_line(partner, edit tx, id)
 }
@@ -142,7 +150,7 @@ fn set_hold(partner: Staff<Text>, edit tx: Tx, id: Int, new: NewHold) -> LineRep
 data CoveredMonth is Row { month: YearMonth, minutes: Int }
 
 fn set_retainer(partner: Staff<Text>, edit tx: Tx, id: Int, term: Term) -> LineReply {
-  _ = find(partner, edit tx, id)
+  lock_client_of(partner, edit tx, id)
   save_term(partner, edit tx, id, term)
   line = show_line(partner, edit tx, id)
   covered = tx.all<CoveredMonth>("""

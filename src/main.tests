@@ -565,6 +565,20 @@ test "a run that races a lower ceiling stays under whichever ceiling stands" {
   })
 }
 
+test "a run that races a smaller retainer stays within whichever retainer stands" {
+  with_server(() => {
+    acme = add_project()
+    line = acme.add_retainer_line()
+    _ = acme.work(line, "2027-02-01", 60)
+    replies = simulate(only: [], () => {
+      tasks.map_index(2, i => if i == 0 { acme.bill() } else { set_retainer(line, "2027-01", 10) })
+    })
+
+    expect (replies[0].int_at("lines.0.minutes.covered"), replies[1].status()) is (60, 409)
+      | (10, 200)
+  })
+}
+
 test "a correction that's approved during a run is on that invoice or the next" {
   with_server(() => {
     acme = add_project()

@@ -2,10 +2,11 @@
 // approved minutes stay as they were until that version is approved.
 import error
 import json { Json }
+import sql
 import server/db { Tx }
 import server/http
 import server/verbs { Verbs }
-import ./access { User }
+import ./access { Entries, User }
 import ./entries { Entry, EntryReply, Note }
 import ./split { Minutes }
 
@@ -19,24 +20,20 @@ pub fn add_routes(edit router: http.Router<Text>) {
 data Review is Json { version: Int }
 
 fn approve(user: User, edit tx: Tx, id: Int, review: Review) -> EntryReply {
-  entry = awaiting_review(user, edit tx, id, review)
-  changed = tx.execute_one<Entry>("""
-    update {access.reviewable_entries(user)} set status = 'approved', approved_minutes = {entry.minutes}
-    where id = {id} returning *
-    """)
-  entries.record(user, edit tx, permitted(changed))
+  change(user, edit tx, access.reviewable_entries(user), id, entry => {
+    check_awaits(entry, review)
+    Entry { ..entry, status: :approved, approved_minutes: entry.minutes }
+  })
 }
 
 fn reject(user: User, edit tx: Tx, id: Int, review: Review) -> EntryReply {
-  _ = awaiting_review(user, edit tx, id, review)
-  changed = tx.execute_one<Entry>("""
-    update {access.reviewable_entries(user)} set status = 'rejected' where id = {id} returning *
-    """)
-  entries.record(user, edit tx, permitted(changed))
+  change(user, edit tx, access.reviewable_entries(user), id, entry => {
+    check_awaits(entry, review)
+    Entry { ..entry, status: :rejected }
+  })
 }
 
-fn awaiting_review(user: User, edit tx: Tx, id: Int, review: Review) -> Entry {
-  entry = entries.find(user, edit tx, id)
+fn check_awaits(entry: Entry, review: Review) {
   if entry.version != review.version {
     fail error.conflict("That isn't the entry's latest version.", code: "stale_version")
   }
@@ -44,25 +41,37 @@ fn awaiting_review(user: User, edit tx: Tx, id: Int, review: Review) -> Entry {
   if entry.status is not :pending {
     fail error.conflict("That version has already been reviewed.", code: "already_reviewed")
   }
-
-  entry
 }
 
 // With 0 minutes, it withdraws the entry. Without a note, it keeps the last one.
 data Correction is Json { minutes: Minutes, note: Note? = none }
 
 fn correct(user: User, edit tx: Tx, id: Int, correction: Correction) -> EntryReply {
-  entry = entries.find(user, edit tx, id)
-  note: Text = correction.note else entry.note
-  changed = tx.execute_one<Entry>("""
-    update {access.correctable_entries(user)}
-    set version = version + 1, minutes = {correction.minutes}, note = {note}, status = 'pending'
-    where id = {id} returning *
-    """)
-  entries.record(user, edit tx, permitted(changed))
+  change(user, edit tx, access.correctable_entries(user), id, entry => {
+    note: Text = correction.note else entry.note
+    Entry {
+      ..entry,
+      version: entry.version + 1,
+      minutes: correction.minutes,
+      note,
+      status: :pending,
+    }
+  })
 }
 
-// The caller can see the entry, so if no row changed, it's not one of those that they may change.
-fn permitted(take changed: Entry?) -> Entry {
-  changed else fail error.forbidden("You may not do that to this entry.")
+// Locks the entry, and saves what `changed` makes of it. One that the user can't see gets 404, and
+// one that isn't among the `permitted` gets 403.
+fn change(
+  user: User,
+  edit tx: Tx,
+  permitted: sql.Writable<Entries, sql.Everyone>,
+  id: Int,
+  changed: fn(Entry) -> Entry fails error.Error,
+) -> EntryReply {
+  _ = entries.find(user, edit tx, id)
+  before = tx.find_for_update<Entry>(permitted, id)
+    else fail error.forbidden("You may not do that to this entry.")
+  after = changed(before)
+  tx.save(permitted, before, after)
+  entries.record(user, edit tx, after)
 }

@@ -17,7 +17,7 @@ pub fn add_routes(edit router: http.Router<Text>) {
   router.change("PUT /work-orders/:id/lead", set_lead)
 }
 
-data WorkOrder is Json, Row { id: Id<WorkOrders>, client_id: Int, title: Text, lead_id: Int }
+pub data WorkOrder is Json, Row { id: Id<WorkOrders>, client_id: Int, title: Text, lead_id: Int }
 data NewWorkOrder is Json { client_id: Int, title: Name, lead_id: Int }
 
 fn add_work_order(partner: Staff<Text>, edit tx: Tx, new: NewWorkOrder) -> Created<WorkOrder> {
@@ -46,7 +46,7 @@ fn set_lead(partner: Staff<Text>, edit tx: Tx, id: Int, new: NewLead) -> WorkOrd
     """))
 }
 
-pub fn check_exists(edit tx: Tx, id: Int) {
-  _ = tx.find<WorkOrder>(access.listed_work_orders(), id)
+pub fn find(edit tx: Tx, id: Int) -> WorkOrder {
+  tx.find<WorkOrder>(access.listed_work_orders(), id)
     else fail error.not_found("There's no such work order.")
 }
