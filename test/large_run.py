@@ -1,0 +1,75 @@
+#!/usr/bin/env python3
+# Bills a line with a long history in one run, a client with many lines, and a line that people are
+# working on. Most entries are put straight into the database, which is quicker than logging them.
+import concurrent.futures
+import os
+import subprocess
+import time
+
+from service import serve
+
+ENTRIES = 20_000
+LINES = ENTRIES // 100
+RATE = 100_000_000  # the highest
+
+
+def sql(statement):
+    subprocess.run(["psql", os.environ["DATABASE_URL"], "-qc", statement], check=True)
+
+
+def timed(method, path, body=None):
+    start = time.monotonic()
+    reply = server.ok(method, path, body)
+    print(f"{time.monotonic() - start:6.2f} s  {method} {path}", flush=True)
+    return reply
+
+
+def add_entries(order, count):
+    sql(f"""
+        insert into entry (line_id, consultant_id, day, minutes, note, status, approved_minutes)
+        select line.id, {ann}, date '2015-01-01' + n % 3650, 6, repeat('n', 1000), 'approved', 6
+        from line, generate_series(1, {count}) n where work_order_id = {order}""")
+
+
+with serve() as server:
+    ann, ann_token = server.add_consultant("a" * 100)
+    run = {"through": "2024-12-31"}
+
+    client, order = server.add_order("Long", 1)
+    half = ENTRIES // 20 * RATE
+    body = {"title": "Advice", "rate_cents": RATE, "ceiling_cents": half // 2}
+    line = server.ok("POST", f"/work-orders/{order}/lines", body)["id"]
+    add_entries(order, ENTRIES)
+    assert timed("GET", "/unbilled")["items"][0]["held_minutes"] == ENTRIES * 6
+    assert timed("GET", f"/clients/{client}/unbilled")["total_cents"] == half // 2
+    invoice = timed("POST", f"/clients/{client}/invoices", run)
+    assert (invoice["item_count"], invoice["total_cents"]) == (ENTRIES, half // 2)
+    assert len(timed("GET", f"/invoices/{invoice['id']}/items")["items"]) == 200
+    timed("PUT", f"/lines/{line}/ceiling", {"cents": half})
+    assert timed("POST", f"/clients/{client}/invoices", run)["item_count"] == ENTRIES // 4
+    timed("PUT", f"/lines/{line}/retainer", {"from_month": "2015-01", "minutes": 100_000_000})
+    assert timed("POST", f"/clients/{client}/invoices", run)["total_cents"] == -half
+    assert len(server.ok("GET", "/entries", token=ann_token)["items"]) == 200
+
+    client, order = server.add_order("Wide", 1)
+    sql(f"""
+        insert into line (work_order_id, title, rate_cents, ceiling_cents)
+        select {order}, repeat('t', 100), 6000, 1000 from generate_series(1, {LINES})""")
+    add_entries(order, 10)
+    assert timed("POST", f"/clients/{client}/invoices", run)["total_cents"] == LINES * 1000
+
+    client, order = server.add_order("Busy", 1)
+    line = server.ok("POST", f"/work-orders/{order}/lines", body)["id"]
+    add_entries(order, ENTRIES // 2)
+    with concurrent.futures.ThreadPoolExecutor(1) as pool:
+        billing = pool.submit(timed, "POST", f"/clients/{client}/invoices", run)
+        approved = 0
+        while not approved or not billing.done():
+            new = {"line_id": line, "day": "2024-01-01", "minutes": 6}
+            entry = server.ok("POST", "/entries", new, ann_token)
+            server.ok("POST", f"/entries/{entry['id']}/approve", {"version": 1})
+            approved += 1
+    billed = billing.result()["item_count"]
+    if billed < ENTRIES // 2 + approved:
+        billed += timed("POST", f"/clients/{client}/invoices", run)["item_count"]
+    assert billed == ENTRIES // 2 + approved
