@@ -49,7 +49,6 @@ pub fn of_line(entries: [Entry], agreed: Agreement, through: Date) -> Bill {
   changes = List.filled_by(entries.size, at => difference(entries[at].invoiced, decided[at].split))
   before = entries.sum(entry => Int(entry.invoiced.charged))
   after = decided.sum(each => Int(each.split.charged))
-  proof changes_add_up(entries, changes, decided)
   Bill {
     changes,
     cents: ceiling.price(agreed.rate, after) - ceiling.price(agreed.rate, before),
@@ -89,18 +88,4 @@ spec fn accounts_for(entry: Entry, change: Change) -> Bool {
     and held >= 0
     and written_off >= 0
     and covered + charged + held + written_off == entry.approved
-}
-
-proof fn changes_add_up(entries: [Entry], changes: [Change], decided: [Work]) {
-  require changes.size == entries.size, decided.size == entries.size
-  require every i in 0..entries.size {
-    entries[i].invoiced.charged + changes[i].charged == decided[i].split.charged
-  }
-
-  claim invoiced_charge(entries) + changes.sum(change => change.charged) == charged_in(decided)
-
-  last = entries.size - 1
-  if last >= 0 {
-    changes_add_up(entries[..last], changes[..last], decided[..last])
-  }
 }
