@@ -16,3 +16,30 @@ Each has the answer that the program gives today.
 5. An issued invoice never changes. A correction is an adjustment on the next one.
 6. No minute is billed twice, even if a run is repeated, or two start at once.
 7. Only the work order's lead or a partner approves time, and nobody approves their own.
+
+## Other rules
+**Timesheets**
+- Anyone with an account may log time on any line, and sees the names of all clients, work orders and lines. Only partners see money.
+- Any account can lead a work order. Partners issue every token, so they're trusted not to sign in as someone else.
+- An entry has 1 to 1,440 minutes, on a day that has begun somewhere in the world. A person's entries for a day aren't added up.
+- A correction changes the minutes and the note. To move time to another line or day, correct it to 0 and log it again.
+- A correction counts once it's approved. Until then, or if it's rejected, the last approved minutes stand.
+- A review names the version that was read, and gets 409 if there's a newer one or it has been reviewed.
+- Minutes that a correction removes come from the entry's held time, then written-off, then charged, then covered.
+
+**Lines**
+- A line needs a ceiling, a retainer or both. Time beyond a retainer is charged at the line's rate, up to its ceiling if it has one.
+- A rate never changes, so a new rate needs a new line. All amounts are in one currency, with no tax.
+- A ceiling can be lowered as far as what's been billed, and a month's retainer as far as what it has covered. A retainer of 0 minutes ends it.
+- A change to a ceiling, a retainer or `hold_days` takes effect at the next run.
+
+**Billing**
+- "Oldest" goes by the day worked, and then by which was logged first. Older time that's approved late doesn't displace time that was already covered or charged.
+- If a correction or a larger retainer makes room in a month, time that was charged in that month is covered instead, and credited.
+- Held time's age is counted to the run's `through`. Written-off time doesn't come back when a ceiling or a retainer grows.
+- `through` can't be in the future, or before that of the client's last invoice.
+- A run that changes nothing gets 409, and issues no invoice. One that only covers, holds or writes off issues an invoice for 0, and a credit has a negative total.
+- A line's running total is rounded to the nearest cent, half up. So the same minutes may differ by a cent between invoices, and an item has minutes but no price.
+- Invoices are numbered from 1 for each client, with no gaps.
+- An item's kind is `work` the first time that its entry appears, `held_over` when its held time is settled, and `adjustment` when it was corrected or credited.
+- `GET /unbilled` values held time at its line's rate, before any retainer or ceiling.

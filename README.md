@@ -1,3 +1,65 @@
 # Timesheets into invoices
 
-A consulting firm's billing service: an HTTP API on Postgres, written in Stet. SPEC.md describes it, and NOTES.md has its rules.
+A consulting firm's billing service: an HTTP API on Postgres 14 or later, written in Stet. Consultants log time on the lines of a client's work order, and its lead approves it. A billing run covers that time from the line's monthly retainer, charges it up to the line's ceiling, and holds the rest or writes it off. Each invoice is the difference from the earlier ones, so a correction becomes an adjustment on the next. NOTES.md has the rules.
+
+## Running it
+Build it with `stet release`. It makes its own tables, and any number of copies can share a database. HOST and PORT move it from 127.0.0.1:8080.
+
+    export DATABASE_URL=postgres://localhost/billing ADMIN_TOKEN=$(openssl rand -hex 16)
+    out/main &
+
+ADMIN_TOKEN signs in as account 1, a partner. This bills three hours against a one-hour retainer and a ceiling of 150.00, and then corrects them to an hour and a half:
+
+    call() { curl -s -X "$2" "127.0.0.1:8080$3" -H "Authorization: Bearer $1" --json "${4:-}"; echo; }
+    call $ADMIN_TOKEN POST /accounts '{"name": "Ann", "role": "consultant"}'
+    ANN=$(call $ADMIN_TOKEN POST /accounts/2/token | cut -d '"' -f 4)
+    call $ADMIN_TOKEN POST /clients '{"name": "Acme"}'
+    call $ADMIN_TOKEN POST /work-orders '{"client_id": 1, "title": "Audit", "lead_id": 1}'
+    call $ADMIN_TOKEN POST /work-orders/1/lines '{"title": "Advice", "rate_cents": 10000,
+      "ceiling_cents": 15000, "retainer": {"from_month": "2026-01", "minutes": 60}}'
+
+    call $ANN POST /entries '{"line_id": 1, "day": "2026-11-03", "minutes": 180}'
+    call $ADMIN_TOKEN POST /entries/1/approve '{"version": 1}'
+    call $ADMIN_TOKEN GET /unbilled
+    call $ADMIN_TOKEN POST /clients/1/invoices '{"through": "2026-11-30"}'  # 60 covered, 90 charged, 30 held
+
+    call $ANN POST /entries/1/corrections '{"minutes": 90}'
+    call $ADMIN_TOKEN POST /entries/1/approve '{"version": 2}'
+    call $ADMIN_TOKEN POST /clients/1/invoices '{"through": "2026-12-31"}'  # a credit of 100.00
+
+## Routes
+Money is in cents, and a rate is for an hour. A list has `items` and `next`, and takes `?after=` and `?limit=`. A write that's repeated with the same `idempotency-key` header is only done once. A `?` marks an optional field.
+
+| Who | Route | Body or query |
+|-|-|-|
+| Anyone signed in | `GET /clients`, `/work-orders`, `/work-orders/:id/lines` | `client_id?`, for work orders |
+| | `POST /entries` | `line_id`, `day`, `minutes`, `note?` |
+| Its consultant, its lead or a partner | `GET /entries`, `/entries/:id`, `/entries/:id/history` | `line_id?`, `consultant_id?`, `status?`, `from?`, `through?`, for the list |
+| Its consultant or a partner | `POST /entries/:id/corrections` | `minutes`, `note?` |
+| Its lead or a partner | `POST /entries/:id/approve`, `/entries/:id/reject` | `version` |
+| A partner | `GET`, `POST /accounts` | `name`, `role` (`consultant` or `partner`) |
+| | `POST /accounts/:id/token` | Returns a new token, which ends the last |
+| | `POST /clients` | `name` |
+| | `POST /work-orders` | `client_id`, `title`, `lead_id` |
+| | `PUT /work-orders/:id/lead` | `lead_id` |
+| | `POST /work-orders/:id/lines` | `title`, `rate_cents`, `ceiling_cents?`, `retainer?`, `hold_days?` |
+| | `GET /lines/:id` | |
+| | `PUT /lines/:id/ceiling` | `cents` |
+| | `PUT /lines/:id/retainer` | `from_month`, `minutes` for that month and later ones |
+| | `PUT /lines/:id/hold` | `days`, or null to hold for ever |
+| | `GET /unbilled` | Totals by client |
+| | `GET /clients/:id/unbilled` | A preview of the next run |
+| | `POST /clients/:id/invoices` | `through`, the last day of work to bill |
+| | `GET /clients/:id/invoices`, `/invoices/:id`, `/invoices/:id/items` | |
+
+## What's checked
+**Proved,** of the calculation for one line (src/allocation.stet and src/bill.stet), for any entries and terms:
+- Each approved minute is in exactly one of the four parts, after a correction and after a run.
+- The line's bills add up to the price of its charged time, to the nearest cent. If it was within its ceiling, it still is.
+- Time is only held or newly written off if one more minute would pass the ceiling, and then no later entry is charged more.
+- Time is only charged, held or newly written off if its month's retainer is used up, and a run never overdraws a retainer.
+- Time is written off when it's too old to hold and no sooner. Billed time stays billed unless a correction removes it.
+
+**Checked at run time:** that the calculation gets its entries oldest first. At each commit, the database checks that no invoice is changed, added to or deleted, that an invoice's total is the sum of its lines, that each entry agrees with its invoices, and that no line is billed past its ceiling.
+
+**Only tested:** loading the right entries and saving the result, who may do what, approvals, the unbilled totals, and races, crashes and retries. The calculation is also compared with a minute-by-minute model. The scripts in test/ need Python and psql, and drive the built server. A run takes about a second for every 5,000 entries that it bills, and is stopped after five minutes, so bill a far larger backlog a few months at a time.
