@@ -494,6 +494,33 @@ test "partners see unbilled work by client" {
   })
 }
 
+// The totals are worked out in SQL, and an entry's split in Stet, so this holds them to one answer.
+test "unbilled totals follow a correction down through each part of an entry" {
+  with_server(() => {
+    acme = add_project()
+    terms = `,"ceiling_cents":3000,"hold_days":0,"retainer":{"from_month":"2027-01","minutes":40}`
+    line = acme.post_line(terms).int_at("id")
+    entry = acme.work(line, "2027-02-01", 90)
+    expect parts(acme.bill(), "lines.0.minutes") == [40, 30, 0, 20]
+    expect partner().get("/unbilled").int_at("items.size") == 0
+
+    for (approved, held, credited) in [
+      (100, 10, 0),
+      (91, 1, 0),
+      (89, 0, 0),
+      (70, 0, 0),
+      (69, 0, 1),
+      (40, 0, 30),
+      (39, 0, 30),
+      (0, 0, 30),
+    ] {
+      acme.amend(entry, approved)
+      expect unbilled(0) == [acme.client, 0, held, held * 100, credited * 100]
+      expect split_of(entry)[1..3] == [30 - credited, held]
+    }
+  })
+}
+
 // ## The database's own rules
 
 // Returns why the database refused these statements, when they're sent past the server.
