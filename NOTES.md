@@ -31,7 +31,7 @@ Each has the answer that the program gives today.
 - A line needs a ceiling, a retainer or both. Time beyond a retainer is charged at the line's rate, up to its ceiling if it has one.
 - A rate never changes, so a new rate needs a new line. All amounts are in one currency, with no tax.
 - A ceiling can be lowered as far as what's been billed, and a month's retainer as far as what it has covered. A retainer of 0 minutes ends it.
-- A change to a ceiling, a retainer or `hold_days` takes effect at the next run.
+- A change to a ceiling, a retainer or `hold_days` takes effect at the next run. It waits for a run that has begun for that client, and so does a new line.
 
 **Billing**
 - "Oldest" goes by the day worked, and then by which was logged first. Older time that's approved late doesn't displace time that was already covered or charged.

@@ -8,6 +8,7 @@ import server/auth
 import server/http { MaybeStaff, SignedIn, Staff }
 import server/row_ids { Id }
 import server/tables
+import ./clients { Lock }
 
 // ## Callers
 // A handler that takes a Staff is for partners alone.
@@ -46,6 +47,8 @@ pub fn sign_in(request: http.SignInRequest, admin_token: keys.Key) -> auth.SignI
 }
 
 // ## Tables
+// The lines, their terms and the invoices can only be written through a function that takes a
+// client's Lock, and it reaches that client's rows alone.
 
 pub type Accounts {}
 
@@ -98,7 +101,14 @@ pub Lines is row_ids.Table {
   fn column() -> row_ids.Column { Lines.whole().ids_in("id") }
 }
 
-pub fn lines(_: Staff<Text>) -> sql.Writable<Lines, sql.Everyone> { Lines.rows() }
+pub fn lines(_: Staff<Text>) -> sql.Rows<Lines> { Lines.rows().read_only() }
+
+pub fn locked_lines(lock: Lock) -> sql.Writable<Lines, sql.Everyone> {
+  Lines.rows().restrict_to("""
+    work_order_id in (
+      select work_order.id from {WorkOrders.rows()} where work_order.client_id = {lock.client_id})
+    """)
+}
 
 // Everyone may see what there is to log time against, but not its price.
 pub data LineTitle is Json, Row { id: Int, work_order_id: Int, title: Text }
@@ -110,8 +120,12 @@ pub fn line_titles() -> sql.Rows<LineTitle> {
 pub type RetainerTerms {}
 RetainerTerms is tables.Shared { name = "retainer_term" }
 
-pub fn retainer_terms(_: Staff<Text>) -> sql.Writable<RetainerTerms, sql.Everyone> {
-  RetainerTerms.rows()
+pub fn retainer_terms(_: Staff<Text>) -> sql.Rows<RetainerTerms> {
+  RetainerTerms.rows().read_only()
+}
+
+pub fn locked_retainer_terms(lock: Lock) -> sql.Writable<RetainerTerms, sql.Everyone> {
+  RetainerTerms.rows().restrict_to("line_id in (select line.id from {locked_lines(lock)})")
 }
 
 pub type Entries {}
@@ -126,7 +140,11 @@ pub Entries is row_ids.Table {
   fn column() -> row_ids.Column { Entries.whole().ids_in("id") }
 }
 
-pub fn entries(_: Staff<Text>) -> sql.Writable<Entries, sql.Everyone> { Entries.rows() }
+pub fn entries(_: Staff<Text>) -> sql.Rows<Entries> { Entries.rows().read_only() }
+
+pub fn locked_entries(lock: Lock) -> sql.Writable<Entries, sql.Everyone> {
+  Entries.rows().where("line_id in (select line.id from {locked_lines(lock)})")
+}
 
 // A partner sees every entry, and others see their own and those on the work orders that they lead.
 pub fn visible_entries(user: User) -> sql.Rows<Entries> {
@@ -170,13 +188,20 @@ InvoiceLines is tables.Shared { name = "invoice_line" }
 pub type InvoiceItems {}
 InvoiceItems is tables.Shared { name = "invoice_item" }
 
-pub fn invoices(_: Staff<Text>) -> sql.Writable<Invoices, sql.Everyone> { Invoices.rows() }
+pub fn invoices(_: Staff<Text>) -> sql.Rows<Invoices> { Invoices.rows().read_only() }
+pub fn invoice_lines(_: Staff<Text>) -> sql.Rows<InvoiceLines> { InvoiceLines.rows().read_only() }
+pub fn invoice_items(_: Staff<Text>) -> sql.Rows<InvoiceItems> { InvoiceItems.rows().read_only() }
 
-pub fn invoice_lines(_: Staff<Text>) -> sql.Writable<InvoiceLines, sql.Everyone> {
-  InvoiceLines.rows()
+pub fn locked_invoices(lock: Lock) -> sql.Writable<Invoices, sql.Everyone> {
+  Invoices.rows().restrict_to("client_id = {lock.client_id}")
 }
 
-pub fn invoice_items(_: Staff<Text>) -> sql.Writable<InvoiceItems, sql.Everyone> {
+pub fn locked_invoice_lines(lock: Lock) -> sql.Writable<InvoiceLines, sql.Everyone> {
+  InvoiceLines.rows().restrict_to("line_id in (select line.id from {locked_lines(lock)})")
+}
+
+// An item has to refer to one of its invoice's lines, so it's the same client's.
+pub fn locked_invoice_items(_: Lock) -> sql.Writable<InvoiceItems, sql.Everyone> {
   InvoiceItems.rows()
 }
 

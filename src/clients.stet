@@ -33,9 +33,13 @@ pub fn find(partner: Staff<Text>, edit tx: Tx, id: Int) -> Client {
   tx.find<Client>(access.clients(partner), id) else fail error.not_found("There's no such client.")
 }
 
+// Shows that a partner's transaction has locked this client. Only `lock` makes one.
+pub check Lock { pub client_id: Int, pub client_name: Text }
+
 // Billing runs and changes to a line's terms take this first, so a client's go one at a time.
 // Timesheets don't need it: an approval that a run didn't see is simply on the next invoice.
-pub fn lock(partner: Staff<Text>, edit tx: Tx, id: Int) -> Client {
-  tx.find_for_update<Client>(access.clients(partner), id)
+pub fn lock(partner: Staff<Text>, edit tx: Tx, id: Int) -> Lock {
+  client = tx.find_for_update<Client>(access.clients(partner), id)
     else fail error.not_found("There's no such client.")
+  Lock { client_id: id, client_name: client.name }
 }

@@ -12,7 +12,7 @@ import server/row_ids { Id }
 import server/verbs { Verbs }
 import ./access { Invoices }
 import ./accounts { Paging }
-import ./clients
+import ./clients { Lock }
 import ./drafts { Draft, Item, Subtotal }
 import ./entries
 
@@ -40,7 +40,10 @@ Invoice is row_ids.Searchable { skip lines }
 data Run is Json { through: Date }
 
 fn run_billing(partner: Staff<Text>, edit tx: Tx, id: Int, run: Run) -> Created<Invoice> {
-  client = clients.lock(partner, edit tx, id)
+  // What's billed is worked out under the lock, and not only saved under it.
+  claim before drafts.for_client(_, _, client_id, _) { clients.lock(id: client_id) returned _ }
+
+  lock = clients.lock(partner, edit tx, id)
   entries.check_has_begun(run.through)
   last = tx.one<Heading>("""
     select * from {access.invoices(partner)} where client_id = {id} order by number desc limit 1
@@ -59,18 +62,18 @@ fn run_billing(partner: Staff<Text>, edit tx: Tx, id: Int, run: Run) -> Created<
   total_cents = billed.sum(draft => draft.subtotal.cents)
   item_count = billed.sum(draft => draft.items.size)
   invoice_id = row.required(tx.execute_one<Int>("""
-    insert into {access.invoices(partner)} (client_id, client, number, through, total_cents, item_count)
-    values ({id}, {client.name}, {number}, {run.through}, {total_cents}, {item_count}) returning id
+    insert into {access.locked_invoices(lock)} (client_id, client, number, through, total_cents, item_count)
+    values ({id}, {lock.client_name}, {number}, {run.through}, {total_cents}, {item_count}) returning id
     """))
-  save_drafts(partner, edit tx, invoice_id, billed)
+  save_drafts(lock, edit tx, invoice_id, billed)
   Created(show_invoice(partner, edit tx, invoice_id))
 }
 
 data NewLine is Row { invoice_id: Int, subtotal: Subtotal }
 data NewItem is Row { invoice_id: Int, item: Item }
 
-fn save_drafts(partner: Staff<Text>, edit tx: Tx, invoice_id: Int, billed: [Draft]) {
-  (lines, items) = (access.invoice_lines(partner), access.invoice_items(partner))
+fn save_drafts(lock: Lock, edit tx: Tx, invoice_id: Int, billed: [Draft]) {
+  (lines, items) = (access.locked_invoice_lines(lock), access.locked_invoice_items(lock))
   _ = tx.insert_all(lines, billed.map(draft => NewLine { invoice_id, subtotal: draft.subtotal }))
   _ = tx.insert_all(items, billed.flat_map(draft => draft.items.map(item => NewItem {
     invoice_id,
@@ -79,7 +82,7 @@ fn save_drafts(partner: Staff<Text>, edit tx: Tx, invoice_id: Int, billed: [Draf
 
   // Each entry moves by just what the invoice says of it.
   tx.execute("""
-    update {access.entries(partner)}
+    update {access.locked_entries(lock)}
     set first_invoice_id = coalesce(first_invoice_id, {invoice_id}),
       (covered, charged, held, written_off) = (
         select entry.covered + item.covered, entry.charged + item.charged,

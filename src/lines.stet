@@ -12,7 +12,7 @@ import ./access { LineTitle, Lines }
 import ./accounts { Name, Paging }
 import ./allocation { Days }
 import ./ceiling { Cents, Rate }
-import ./clients
+import ./clients { Lock }
 import ./retainer { Term }
 import ./work_orders
 
@@ -91,24 +91,25 @@ data NewLine is Json {
 }
 
 fn add_line(partner: Staff<Text>, edit tx: Tx, id: Int, new: NewLine) -> Created<LineReply> {
-  _ = work_orders.find(edit tx, id)
+  lock = clients.lock(partner, edit tx, work_orders.find(edit tx, id).client_id)
   if new.ceiling_cents is none and new.retainer is none {
     fail error.bad_request("A line needs a ceiling, a retainer or both.", code: "no_ceiling")
   }
 
   line_id = row.required(tx.execute_one<Int>("""
-    insert into {access.lines(partner)} (work_order_id, title, rate_cents, ceiling_cents, hold_days)
+    insert into {access.locked_lines(lock)} (work_order_id, title, rate_cents, ceiling_cents, hold_days)
     values ({id}, {new.title}, {new.rate_cents}, {new.ceiling_cents}, {new.hold_days}) returning id
     """))
-  if new.retainer is some(term) { save_term(partner, edit tx, line_id, term) }
+  if new.retainer is some(term) { save_term(lock, edit tx, line_id, term) }
   Created(show_line(partner, edit tx, line_id))
 }
 
-fn save_term(partner: Staff<Text>, edit tx: Tx, line_id: Int, term: Term) {
+fn save_term(lock: Lock, edit tx: Tx, line_id: Int, term: Term) {
+  terms = access.locked_retainer_terms(lock)
+  tx.execute("delete from {terms} where line_id = {line_id} and from_month = {term.from_month}")
   tx.execute("""
-    insert into {access.retainer_terms(partner)} (line_id, from_month, minutes)
+    insert into {terms} (line_id, from_month, minutes)
     values ({line_id}, {term.from_month}, {term.minutes})
-    on conflict (line_id, from_month) do update set minutes = excluded.minutes
     """)
 }
 
@@ -120,20 +121,22 @@ fn list_lines(_: SignedIn<Text>, edit tx: Tx, id: Int, paging: Paging) -> Page<L
 // ## Changing what was agreed
 // None of these moves any time. The next billing run does that.
 
-fn lock_client_of(partner: Staff<Text>, edit tx: Tx, line_id: Int) {
+fn lock_client_of(partner: Staff<Text>, edit tx: Tx, line_id: Int) -> Lock {
   line = find(partner, edit tx, line_id)
-  _ = clients.lock(partner, edit tx, work_orders.find(edit tx, line.work_order_id).client_id)
+  clients.lock(partner, edit tx, work_orders.find(edit tx, line.work_order_id).client_id)
 }
 
 data NewCeiling is Json { cents: Cents }
 
 fn set_ceiling(partner: Staff<Text>, edit tx: Tx, id: Int, new: NewCeiling) -> LineReply {
-  lock_client_of(partner, edit tx, id)
+  lock = lock_client_of(partner, edit tx, id)
   if new.cents < billed_on(partner, edit tx, id) {
     fail error.conflict("More than that has already been billed.", code: "below_billed")
   }
 
-  tx.must_change("update {access.lines(partner)} set ceiling_cents = {new.cents} where id = {id}")
+  tx.must_change(
+    "update {access.locked_lines(lock)} set ceiling_cents = {new.cents} where id = {id}"
+  )
   show_line(partner, edit tx, id)
 }
 
@@ -142,16 +145,16 @@ data NewHold is Json { days: Days?? }
 
 fn set_hold(partner: Staff<Text>, edit tx: Tx, id: Int, new: NewHold) -> LineReply {
   days = error.check_field("days", new.days, "is needed")
-  lock_client_of(partner, edit tx, id)
-  tx.must_change("update {access.lines(partner)} set hold_days = {days} where id = {id}")
+  lock = lock_client_of(partner, edit tx, id)
+  tx.must_change("update {access.locked_lines(lock)} set hold_days = {days} where id = {id}")
   show_line(partner, edit tx, id)
 }
 
 data CoveredMonth is Row { month: YearMonth, minutes: Int }
 
 fn set_retainer(partner: Staff<Text>, edit tx: Tx, id: Int, term: Term) -> LineReply {
-  lock_client_of(partner, edit tx, id)
-  save_term(partner, edit tx, id, term)
+  lock = lock_client_of(partner, edit tx, id)
+  save_term(lock, edit tx, id, term)
   line = show_line(partner, edit tx, id)
   covered = tx.all<CoveredMonth>("""
     select to_char(day, 'YYYY-MM') as month, sum(covered) as minutes

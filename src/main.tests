@@ -606,6 +606,23 @@ test "a run that races a smaller retainer stays within whichever retainer stands
   })
 }
 
+test "once a partner is told that time is held for ever, no run writes it off" {
+  with_server(() => {
+    acme = add_project()
+    line = acme.post_line(`,"ceiling_cents":0,"hold_days":0`).int_at("id")
+    _ = acme.work(line, "2027-02-01", 60)
+    replies = simulate(only: [], () => tasks.map_index(2, i => {
+      if i == 0 { return acme.bill() }
+      expect partner().put("/lines/{line}/hold", `{"days":null}`).status() == 200
+      partner().get("/clients/{acme.client}/invoices")
+    }))
+
+    if replies[0].int_at("lines.0.minutes.written_off") > 0 {
+      expect replies[1].int_at("items.size") == 1
+    }
+  })
+}
+
 test "a correction that's approved during a run is on that invoice or the next" {
   with_server(() => {
     acme = add_project()
