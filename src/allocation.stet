@@ -32,16 +32,22 @@ pub fn allocate(entries: [Entry], agreed: Agreement, through: Date) -> List<Work
         == entries[i].approved
   }
 
-  // Time that a client has had billed or forgiven stays so, unless a correction removed it.
+  // Unless a correction removed it, covered time stays covered, charged time stays charged or is
+  // covered, and written-off time stays written off.
+  claim every i, each in result {
+    each.split.covered >= min(entries[i].approved, entries[i].invoiced.covered)
+  }
+
   claim every i, each in result {
     each.split.covered + each.split.charged
       >= min(entries[i].approved, entries[i].invoiced.covered + entries[i].invoiced.charged)
   }
 
   claim every i, each in result {
-    if entries[i].approved >= entries[i].invoiced.total() {
-      each.split.written_off >= entries[i].invoiced.written_off
-    }
+    each.split.written_off >= min(
+      entries[i].approved - entries[i].invoiced.covered - entries[i].invoiced.charged,
+      entries[i].invoiced.written_off,
+    )
   }
 
   // The ceiling isn't passed, and time only goes unpaid if the ceiling has no room for a minute.
@@ -55,11 +61,12 @@ pub fn allocate(entries: [Entry], agreed: Agreement, through: Date) -> List<Work
     }
   }
 
-  // No entry is charged more while an earlier one goes unpaid.
+  // While an earlier entry goes unpaid, no later one has any more of its time charged.
   claim every i in 0..result.size {
     every j in i + 1..result.size {
       if is_left_unpaid(entries[i], result[i]) {
-        result[j].split.charged <= entries[j].invoiced.charged
+        result[j].split.charged
+          <= max(entries[j].invoiced.charged - newly_covered(entries[j], result[j]), 0)
       }
     }
   }
@@ -74,6 +81,16 @@ pub fn allocate(entries: [Entry], agreed: Agreement, through: Date) -> List<Work
   claim every month: YearMonth {
     covered_in(result, month)
       <= max(block_in(agreed.retainer, month), invoiced_cover(entries, month))
+  }
+
+  // It covers no more of an entry while it leaves out an earlier one of the same month.
+  claim every i in 0..result.size {
+    every j in i + 1..result.size {
+      if entries[i].day.year_month() == entries[j].day.year_month()
+          and (result[i].split.charged > 0 or is_left_unpaid(entries[i], result[i])) {
+        newly_covered(entries[j], result[j]) == 0
+      }
+    }
   }
 
   // Time is written off once it's too old to hold, and no sooner.
@@ -131,6 +148,10 @@ spec fn invoiced_cover(entries: [Entry], month: YearMonth) -> Int {
 // Whether the run held any of the entry's time, or wrote any off.
 spec fn is_left_unpaid(before: Entry, after: Work) -> Bool {
   after.split.held > 0 or after.split.written_off > before.invoiced.written_off
+}
+
+spec fn newly_covered(before: Entry, after: Work) -> Int {
+  max(after.split.covered - before.invoiced.covered, 0)
 }
 
 proof fn charges_no_more(a: [Work], b: [Work]) {

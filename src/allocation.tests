@@ -28,6 +28,15 @@ test "charged time keeps its place when older time turns up" {
     == [Split { charged: 10, held: 50 }, Split { charged: 60 }]
 }
 
+test "covered time isn't charged when older time turns up, even with no block left" {
+  covered = Entry { day: day_of(1), approved: 60, invoiced: Split { covered: 60 } }
+  for minutes in [60, 0] {
+    retainer = [Term { from_month: day_of(0).year_month(), minutes }]
+    expect splits([new_entry(0, 60), covered], Agreement { rate: 6000, retainer }, 1)
+      == [Split { charged: 60 }, Split { covered: 60 }]
+  }
+}
+
 // The model found this, when each entry's price was rounded by itself.
 test "a second run doesn't charge what the first one held" {
   agreed = Agreement { rate: 4, ceiling: 0, hold_days: 1 }

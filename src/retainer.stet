@@ -58,6 +58,13 @@ pub fn cover(edit work: List<Work>, terms: [Term]) {
     if each.split.charged + each.split.held > 0 { is_spent(work, terms, each.day.year_month()) }
   }
 
+  // A month's block goes to its earliest entries.
+  claim every i in 0..work.size {
+    every j in i + 1..work.size {
+      if is_passed_over(work[i], work[j]) { work[j] == (old work)[j] }
+    }
+  }
+
   var covered = covered_by_month(work)
   for at in 0..work.size {
     invariant every month: YearMonth { (covered.get(month) else 0) == covered_in(work, month) }
@@ -68,6 +75,13 @@ pub fn cover(edit work: List<Work>, terms: [Term]) {
     invariant every i in 0..at {
       if work[i].split.charged + work[i].split.held > 0 {
         (covered.get(work[i].day.year_month()) else 0) >= block_in(terms, work[i].day.year_month())
+      }
+    }
+
+    invariant every i in at..work.size { work[i] == (old work)[i] }
+    invariant every i in 0..at {
+      every j in i + 1..at {
+        if is_passed_over(work[i], work[j]) { work[j] == (old work)[j] }
       }
     }
 
@@ -92,10 +106,17 @@ pub spec fn is_spent(work: [Work], terms: [Term], month: YearMonth) -> Bool {
   covered_in(work, month) >= block_in(terms, month)
 }
 
+// Whether covering `later` would jump time of `earlier`'s that the same block could have covered.
+spec fn is_passed_over(earlier: Work, later: Work) -> Bool {
+  earlier.day.year_month() == later.day.year_month()
+    and earlier.split.charged + earlier.split.held > 0
+}
+
 pub spec fn only_covers(before: Work, after: Work) -> Bool {
   after.day == before.day
     and after.split.total() == before.split.total()
     and after.split.charged <= before.split.charged
     and after.split.held <= before.split.held
     and after.split.written_off == before.split.written_off
+    and (after.split.held == before.split.held or after.split.charged == 0)
 }
