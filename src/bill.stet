@@ -33,6 +33,16 @@ pub data Bill {
 }
 
 pub fn of_line(entries: [Entry], agreed: Agreement, through: Date) -> Bill {
+  // With the earlier invoices it adds up to just what `allocate` decides, so all of that function's
+  // claims hold of what's billed.
+  spec decision = allocation.allocate(entries, agreed, through)
+  claim every i, change in result.changes {
+    leads_to(entries[i].invoiced, change, decision[i].split)
+  }
+
+  claim result.still_held
+    == entries.sum(entry => entry.invoiced.held) + result.changes.sum(change => change.held)
+
   // Together with the earlier invoices, it accounts for each approved minute once.
   claim result.changes.size == entries.size
   claim every i, change in result.changes { accounts_for(entries[i], change) }
@@ -43,6 +53,23 @@ pub fn of_line(entries: [Entry], agreed: Agreement, through: Date) -> Bill {
     == cost(agreed.rate, invoiced_charge(entries) + result.changes.sum(change => change.charged))
   claim if agreed.ceiling is some(most) and billed_before <= most {
     billed_before + result.cents <= most
+  }
+
+  // The firm doesn't go unpaid for time that the client has agreed to pay for.
+  claim if result.still_held > 0 or any change in result.changes { change.written_off > 0 } {
+    agreed.ceiling is some(most)
+      and cost(
+        agreed.rate,
+        invoiced_charge(entries) + result.changes.sum(change => change.charged) + 1,
+      ) > most
+  }
+
+  // Unless an entry's time was cut, the client loses none that was covered or forgiven, and
+  // is only credited for time that's now covered.
+  claim every i, change in result.changes {
+    if entries[i].approved >= entries[i].invoiced.total() {
+      change.covered >= 0 and change.written_off >= 0 and change.covered + change.charged >= 0
+    }
   }
 
   decided = allocation.allocate(entries, agreed, through)
@@ -76,6 +103,13 @@ pub Kind is Json, Row
 pub fn kind_of(change: Change, was_invoiced: Bool) -> Kind {
   if not was_invoiced { return :work }
   if change.total() != 0 or change.charged < 0 { :adjustment } else { :held_over }
+}
+
+spec fn leads_to(before: Split, change: Change, after: Split) -> Bool {
+  before.covered + change.covered == after.covered
+    and before.charged + change.charged == after.charged
+    and before.held + change.held == after.held
+    and before.written_off + change.written_off == after.written_off
 }
 
 spec fn accounts_for(entry: Entry, change: Change) -> Bool {
