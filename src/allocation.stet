@@ -1,4 +1,6 @@
 // A billing run's decision for one line: which minutes are covered, charged, held or written off.
+part proofs/allocation
+
 import time { Date, YearMonth }
 import ./ceiling { Cents, Rate, Work, charged_in, cost }
 import ./retainer { Term, block_in, covered_in }
@@ -52,6 +54,10 @@ pub fn allocate(entries: [Entry], agreed: Agreement, through: Date) -> List<Work
 
   // The ceiling isn't passed, and time only goes unpaid if the ceiling has no room for a minute.
   claim if agreed.ceiling is some(most) and cost(agreed.rate, invoiced_charge(entries)) <= most {
+    cost(agreed.rate, charged_in(result)) <= most
+  }
+
+  claim if agreed.ceiling is some(most) and charged_in(result) > invoiced_charge(entries) {
     cost(agreed.rate, charged_in(result)) <= most
   }
 
@@ -152,22 +158,4 @@ spec fn is_left_unpaid(before: Entry, after: Work) -> Bool {
 
 spec fn newly_covered(before: Entry, after: Work) -> Int {
   max(after.split.covered - before.invoiced.covered, 0)
-}
-
-proof fn charges_no_more(a: [Work], b: [Work]) {
-  require a.size == b.size, every i in 0..a.size { a[i].split.charged <= b[i].split.charged }
-  claim charged_in(a) <= charged_in(b)
-
-  if a.size > 0 { charges_no_more(a[..a.size - 1], b[..b.size - 1]) }
-}
-
-proof fn covers_the_same(a: [Work], b: [Work]) {
-  require a.size == b.size
-  require every i in 0..a.size {
-    a[i].day == b[i].day and a[i].split.covered == b[i].split.covered
-  }
-
-  claim every month: YearMonth { covered_in(a, month) == covered_in(b, month) }
-
-  if a.size > 0 { covers_the_same(a[..a.size - 1], b[..b.size - 1]) }
 }
