@@ -196,5 +196,50 @@ pub Migrations is db.Schema {
         create index entry_event_by_entry on entry_event (entry_id, id)
         """,
     ),
+    // The retainer's rule reads items and not entries, so that timesheets never wait for it. This
+    // holds an item to its entry's line and day.
+    db.step(
+      "index_entry_with_day",
+      "create unique index concurrently if not exists entry_with_day on entry (id, line_id, day)",
+    ),
+    db.step(
+      "tie_item_to_entry",
+      """
+        alter table invoice_item drop constraint invoice_item_entry_id_fkey,
+          add constraint invoice_item_entry_id_fkey foreign key (entry_id, line_id, day)
+            references entry (id, line_id, day)
+        """,
+    ),
+    db.step(
+      "index_covered_items",
+      """
+        create index concurrently if not exists invoice_item_covered on invoice_item (line_id)
+        where covered <> 0
+        """,
+    ),
+    db_rules.always(
+      "line_is_within_retainer",
+      "line",
+      """
+        not exists (
+          select 1
+          from (
+            select to_char(item.day, 'YYYY-MM') as month, sum(item.covered) as minutes
+            from invoice_item item where item.line_id = line.id and item.covered <> 0 group by 1) used
+          where used.minutes > coalesce((
+            select term.minutes from retainer_term term
+            where term.line_id = line.id and term.from_month <= used.month
+            order by term.from_month desc limit 1), 0))
+        """,
+    ),
+    // The ceiling's rule goes by the cents, so they have to be the price of what was charged.
+    db_rules.always(
+      "line_is_billed_at_its_rate",
+      "line",
+      """
+        (select coalesce(sum(cents) = div(sum(charged) * line.rate_cents + 30, 60), true)
+          from invoice_line where line_id = line.id)
+        """,
+    ),
   ]
 }

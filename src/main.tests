@@ -566,6 +566,56 @@ test "the database keeps an invoice as it is, and a line under its ceiling" {
   })
 }
 
+// Returns why the database refused an invoice that adds these minutes to a new entry, as a faulty
+// run might.
+fn refusal_of_run(entry: Int, covered: Int, charged: Int, cents: Int) -> Text {
+  refusal_of([
+    """
+      insert into invoice (id, client_id, client, number, through, total_cents, item_count)
+      values (100 + {entry}, 1, '', 100 + {entry}, '2027-02-28', {cents}, 1)
+      """,
+    """
+      insert into invoice_line
+      values (100 + {entry}, 1, '', '', 6000, {covered}, {charged}, 0, 0, {cents}, 0)
+      """,
+    """
+      insert into invoice_item
+      select 100 + id, id, 1, day, '', 'work', null, {covered}, {charged}, 0, 0
+      from entry where id = {entry}
+      """,
+    "update entry set covered = {covered}, charged = {charged} where id = {entry}",
+  ])
+}
+
+test "the database keeps each month within its retainer, and charges at the line's rate" {
+  with_server(() => {
+    acme = add_project()
+    line = acme.add_retainer_line()
+    _ = acme.work(line, "2027-01-31", 90)
+    _ = acme.work(line, "2027-02-01", 70)
+    expect parts(acme.bill(), "lines.0.minutes") == [160, 0, 0, 0]
+
+    for refusal in [
+      refusal_of(["update retainer_term set minutes = 89"]),
+      refusal_of(["update retainer_term set from_month = '2027-02'"]),
+      refusal_of(["insert into retainer_term values (1, '2027-02', 69)"]),
+      refusal_of(["delete from retainer_term"]),
+    ] {
+      expect refusal.contains("within_retainer")
+    }
+
+    expect refusal_of(["update entry set day = '2027-02-02'"]).contains("entry_id_fkey")
+    expect refusal_of(["insert into retainer_term values (1, '2027-02', 70)"]) == "it was saved"
+
+    (december, january) = (acme.work(line, "2026-12-31", 20), acme.work(line, "2027-01-01", 20))
+    expect refusal_of_run(december, 1, 19, 1900).contains("within_retainer")
+    expect refusal_of_run(january, 11, 9, 900).contains("within_retainer")
+    expect refusal_of_run(january, 10, 10, 999).contains("at_its_rate")
+    expect refusal_of_run(january, 10, 10, 1001).contains("at_its_rate")
+    expect refusal_of_run(january, 10, 10, 1000) == "it was saved"
+  })
+}
+
 // ## Races and failures
 
 test "two runs at once issue one invoice" {
