@@ -241,5 +241,57 @@ pub Migrations is db.Schema {
           from invoice_line where line_id = line.id)
         """,
     ),
+    // An entry's history says who approved it, so these rules tie the entry to that.
+    db_rules.on_update("entry_event_is_final", "entry_event", "false"),
+    db_rules.on_delete("entry_event_is_kept", "entry_event", "false"),
+    db_rules.always(
+      "entry_matches_last_approval",
+      "entry",
+      """
+        approved_minutes = coalesce((
+          select event.minutes from entry_event event
+          where event.entry_id = entry.id and event.status = 'approved'
+          order by event.id desc limit 1), 0)
+        """,
+    ),
+    db_rules.always(
+      "entry_is_reviewed_by_another",
+      "entry",
+      """
+        not exists (
+          select 1 from entry_event event
+          where event.entry_id = entry.id and event.status <> 'pending'
+            and event.account_id = entry.consultant_id)
+        """,
+    ),
+    // A request can break this one, if the lead is replaced while it's under way.
+    db_rules.on_insert(
+      "reviewer_is_lead_or_partner",
+      "entry_event",
+      """
+        new.status = 'pending'
+        or exists (select 1 from account where account.id = new.account_id and account.role = 'partner')
+        or exists (
+          select 1 from entry
+          join line on line.id = entry.line_id
+          join work_order on work_order.id = line.work_order_id
+          where entry.id = new.entry_id and work_order.lead_id = new.account_id)
+        """,
+      message: "You don't lead that work order any more.",
+    ),
+    // It needn't be the last approval, since another may have come during the run. Checking once
+    // for each invoice is quicker than a rule on each entry.
+    db_rules.on_insert(
+      "invoice_is_of_approved_time",
+      "invoice",
+      """
+        not exists (
+          select 1 from invoice_item item join entry on entry.id = item.entry_id
+          where item.invoice_id = new.id and not exists (
+            select 1 from entry_event event
+            where event.entry_id = entry.id and event.status = 'approved'
+              and event.minutes = entry.covered + entry.charged + entry.held + entry.written_off))
+        """,
+    ),
   ]
 }

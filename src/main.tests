@@ -234,6 +234,22 @@ test "an approval that races a correction doesn't approve the new minutes" {
   })
 }
 
+test "once a partner is told that the lead has changed, the last lead approves nothing" {
+  with_server(() => {
+    acme = add_project()
+    id = acme.ann.log(acme.add_capped_line(5000), "2027-02-01", 60).int_at("id")
+    replies = simulate(only: [], () => tasks.map_index(2, i => {
+      if i == 0 { return review(acme.lead.api, id, "approve") }
+      expect partner().put("/work-orders/{acme.order}/lead", `{"lead_id":1}`).status() == 200
+      partner().get("/entries/{id}")
+    }))
+
+    approved = partner().get("/entries/{id}").int_at("approved_minutes")
+    expect approved == replies[1].int_at("approved_minutes")
+    expect (replies[0].status(), approved) is (200, 60) | (403 | 404 | 409, 0)
+  })
+}
+
 test "an entry's history has each version, and who reviewed it" {
   with_server(() => {
     acme = add_project()
@@ -613,6 +629,44 @@ test "the database keeps each month within its retainer, and charges at the line
     expect refusal_of_run(january, 10, 10, 999).contains("at_its_rate")
     expect refusal_of_run(january, 10, 10, 1001).contains("at_its_rate")
     expect refusal_of_run(january, 10, 10, 1000) == "it was saved"
+  })
+}
+
+// Returns why the database refused to have this account approve an entry, as a faulty route might.
+fn refusal_of_approval(entry: Int, account: Int) -> Text {
+  refusal_of([
+    "update entry set status = 'approved', approved_minutes = minutes where id = {entry}",
+    """
+      insert into entry_event (entry_id, account_id, version, status, minutes, note)
+      select id, {account}, version, status, minutes, note from entry where id = {entry}
+      """,
+  ])
+}
+
+test "the database only counts time that its lead or a partner approved, and never their own" {
+  with_server(() => {
+    (acme, bolt, pat) = (add_project(), add_project("Bolt"), add_person("pat", "partner"))
+    line = acme.add_capped_line(100_000)
+    ids = [acme.ann, acme.lead, pat].map(person => person.log(line, "2027-02-01", 60).int_at("id"))
+    expect refusal_of(["update entry set approved_minutes = 60"]).contains("last_approval")
+    expect refusal_of_run(ids[0], 0, 60, 6000).contains("of_approved_time")
+    expect refusal_of_approval(ids[1], acme.lead.id).contains("reviewed_by_another")
+    expect refusal_of_approval(ids[2], pat.id).contains("reviewed_by_another")
+    expect refusal_of_approval(ids[0], bolt.lead.id).contains("You don't lead")
+    expect refusal_of_approval(ids[0], acme.lead.id) == "it was saved"
+    expect refusal_of_approval(ids[1], pat.id) == "it was saved"
+
+    expect refusal_of(["update entry set consultant_id = {pat.id}"]).contains("by_another")
+    expect refusal_of(["update entry_event set note = 'x'"]).contains("event_is_final")
+    expect refusal_of(["delete from entry_event where status = 'pending'"])
+      .contains("event_is_kept")
+    expect refusal_of_run(ids[0], 0, 61, 6100).contains("of_approved_time")
+    expect refusal_of_run(ids[0], 0, 59, 5900).contains("of_approved_time")
+    expect refusal_of_run(ids[0], 0, 60, 6000) == "it was saved"
+
+    acme.amend(ids[0], 30)
+    expect refusal_of(["update entry set approved_minutes = 60 where id = {ids[0]}"])
+      .contains("last_approval")
   })
 }
 

@@ -26,9 +26,12 @@ def timed(method, path, body=None):
 
 def add_entries(order, count):
     sql(f"""
-        insert into entry (line_id, consultant_id, day, minutes, note, status, approved_minutes)
-        select line.id, {ann}, date '2015-01-01' + n % 3650, 6, repeat('n', 1000), 'approved', 6
-        from line, generate_series(1, {count}) n where work_order_id = {order}""")
+        with added as (
+          insert into entry (line_id, consultant_id, day, minutes, note, status, approved_minutes)
+          select line.id, {ann}, date '2015-01-01' + n % 3650, 6, repeat('n', 1000), 'approved', 6
+          from line, generate_series(1, {count}) n where work_order_id = {order} returning *)
+        insert into entry_event (entry_id, account_id, version, status, minutes, note)
+        select id, 1, version, status, minutes, note from added""")
 
 
 with serve() as server:
