@@ -1,3 +1,5 @@
+import ./model { LineModel, Sheet }
+
 fn day_of(n: Int) -> Date {
   Date.of(2027, 1, 30)?.plus_days(n) else panic("that's a date")
 }
@@ -47,69 +49,7 @@ test "a second run doesn't charge what the first one held" {
   expect splits(entries, agreed, 4) == first
 }
 
-// ## A model
-// It labels one minute at a time, and calls nothing of the code's.
-
-type Label = covered | charged | held | written_off
-data Sheet { day: Int, approved: Int, labels: List<Label> = [] }
-
-data Model { rate: Int, ceiling: Int, block: Int, hold_days: Int?, sheets: List<Sheet> = [] }
-
-fn Sheet.count(self, label: Label) -> Int { @labels.count(each => each == label) }
-
-// Days 0 and 1 are in January, and the others in February.
-fn Sheet.is_january(self) -> Bool { @day < 2 }
-
-fn Sheet.relabel_one(edit self, from: Label, to: Label) -> Bool {
-  @labels[@labels.find(from) else return false] = to
-  true
-}
-
-fn Sheet.follow_correction(edit self) {
-  while @labels.size < @approved { @labels.push(:held) }
-  for label in [Label.held, :written_off, :charged, :covered] {
-    while @labels.size > @approved { _ = @labels.remove(@labels.find(label) else break) }
-  }
-}
-
-fn Model.cost(self) -> Int {
-  sixtieths = @sheets.sum(sheet => sheet.count(:charged) * @rate)
-  sixtieths / 60 + if sixtieths % 60 >= 30 { 1 } else { 0 }
-}
-
-fn Model.has_retainer_left(self, is_january: Bool) -> Bool {
-  @sheets.filter(sheet => sheet.is_january() == is_january).sum(sheet => sheet.count(:covered))
-    < @block
-}
-
-fn Model.charge(edit self) {
-  for at in 0..@sheets.size {
-    while @sheets[at].relabel_one(:held, :charged) {
-      if @cost() <= @ceiling { continue }
-      _ = @sheets[at].relabel_one(:charged, :held)
-      return
-    }
-  }
-}
-
-fn Model.run(edit self, through: Int) {
-  for edit sheet in @sheets { sheet.follow_correction() }
-  for at in 0..@sheets.size {
-    for label in [Label.charged, :held] {
-      while @has_retainer_left(@sheets[at].is_january()) {
-        if not @sheets[at].relabel_one(label, :covered) { break }
-      }
-    }
-  }
-
-  @charge()
-  days = @hold_days else return
-  for edit sheet in @sheets {
-    if through - sheet.day >= days {
-      while sheet.relabel_one(:held, :written_off) {}
-    }
-  }
-}
+// ## Against the model
 
 type Few = Int where 0 <= it <= 12
 type Day = Int where 0 <= it <= 4
@@ -117,32 +57,30 @@ type Step = log(Day, Few) | correct(Few, Few) | raise(u8) | grow_retainer(Day) |
 
 test "runs agree with the model" (rate_over_one: u16, block: Few, steps: List<Step>) {
   rate = Int(rate_over_one) + 1
-  var model = Model { rate, ceiling: 0, block, hold_days: none }, entries = List<Entry>()
+  var line = LineModel { rate, ceiling: 0, terms: [block, none] }, entries = List<Entry>()
   for step in steps.first_items(60) + [Step.run] {
     match step {
       :log(day, minutes) => {
-        at = model.sheets.count(sheet => sheet.day <= day)
-        model.sheets.insert(at, Sheet { day, approved: minutes })
-        entries.insert(at, new_entry(day, minutes))
+        entries.insert(line.log(Sheet { day, approved: minutes }), new_entry(day, minutes))
       }
       :correct(which, minutes) => if not entries.is_empty() {
-        model.sheets[which % entries.size].approved = minutes
+        line.sheets[which % entries.size].approved = minutes
         entries[which % entries.size].approved = minutes
       }
-      :raise(amount) => model.ceiling += Int(amount) * rate / 600
-      :grow_retainer(minutes) => model.block += minutes
-      :hold(days) => model.hold_days = days.map(n => Int(n))
+      :raise(amount) => line.ceiling = (line.ceiling else 0) + Int(amount) * rate / 600
+      :grow_retainer(minutes) => line.terms[0] = line.block(0) + minutes
+      :hold(days) => line.hold_days = days.map(n => Int(n))
       :run => {
-        model.run(4)
+        line.run(4)
         agreed = Agreement {
           rate,
-          ceiling: Cents(model.ceiling),
-          retainer: [Term { from_month: day_of(0).year_month(), minutes: model.block }],
-          hold_days: model.hold_days.map(n => Days(n)),
+          ceiling: line.ceiling.map(cents => Cents(cents)),
+          retainer: [Term { from_month: day_of(0).year_month(), minutes: line.block(0) }],
+          hold_days: line.hold_days.map(n => Days(n)),
         }
 
         decided = splits(entries, agreed, 4)
-        for at, sheet in model.sheets {
+        for at, sheet in line.sheets {
           expect decided[at] == Split {
             covered: sheet.count(:covered),
             charged: sheet.count(:charged),

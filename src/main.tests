@@ -2,12 +2,14 @@
 // starts on 2027-03-01.
 import json
 import keys { FakeKeys }
+import random
 import sql
 import tasks
 import server/access_test { Customer }
 import server/db { Schema }
 import server/scenarios { Reply, TestClient, anonymous, as_user }
 import server/test_db
+import ./model { Label, LineModel, Sheet }
 
 with scenarios
 
@@ -768,6 +770,185 @@ test "a retry doesn't log time twice" {
     _ = simulate(only: [:lost_reply], () => ann.log(line, "2027-02-01", 60))
     expect ann.log(line, "2027-02-01", 60).status() == 201
     expect partner().get("/entries").int_at("items.size") == 1
+  })
+}
+
+// ## Against the model
+// This covers what the proofs don't: which entries and terms a run loads, and what's saved and
+// shown.
+
+const days: List<Text> = ["2027-01-30", "2027-01-31", "2027-02-01", "2027-02-02", "2027-02-03"]
+
+// One client, with the model of each of its lines, by id.
+data Books {
+  project: Project,
+  lines: Map<Int, LineModel> = Map(),
+  invoiced: Set<Int> = Set(),  // entries
+  through: Int = 0,
+  invoices: List<Reply> = [],
+}
+
+fn parts_of(sheet: Sheet) -> List<Int> { Label.all.map(label => sheet.count(label)) }
+
+fn corrected(take sheet: Sheet) -> Sheet {
+  sheet.follow_correction()
+  sheet
+}
+
+fn Books.add_line(edit self, rate: Int, ceiling: Int?, block: Int?) {
+  var body = json.object().put("title", "Advice").put("rate_cents", rate)
+  if ceiling is some(cents) { body = body.put("ceiling_cents", cents) }
+  if block is some(minutes) {
+    body =
+      body.object("retainer", json.object().put("from_month", "2027-01").put("minutes", minutes))
+  }
+
+  id = partner().post("/work-orders/{@project.order}/lines", body.finish()).int_at("id")
+  @lines[id] = LineModel { rate, ceiling, terms: [block, none] }
+}
+
+// Changes one of a line's timesheets or terms, on the server and in the model.
+fn change_line(project: Project, id: Int, edit line: LineModel, edit rng: random.Rng) {
+  (day, minutes) = (rng.below(days.size), rng.below(20))
+  match rng.below(10) {
+    0..=2 => _ =
+      line.log(Sheet { id: project.work(id, days[day], minutes + 1), day, approved: minutes + 1 })
+    3..=6 => if not line.sheets.is_empty() {
+      edit sheet = line.sheets[rng.below(line.sheets.size)]
+      version = correct(project.ann.api, sheet.id, minutes).int_at("version")
+      verdict = ["approve", "approve", "reject", "leave"][rng.below(4)]
+      if verdict == "leave" { return }
+      expect review(project.lead.api, sheet.id, verdict, version).status() == 200
+      if verdict == "approve" { sheet.approved = minutes }
+    }
+    7 => {
+      cents = max(line.cost() + (minutes - 5) * line.rate / 100, 0)
+      expect set_ceiling(id, cents).status() == if cents < line.cost() { 409 } else { 200 }
+      if cents >= line.cost() { line.ceiling = cents }
+    }
+    8 => {
+      var changed = copy line
+      month = rng.below(2)
+      changed.terms[month] = minutes
+      is_enough = [0, 1].all(each => changed.covered(each) <= changed.block(each))
+      expect set_retainer(id, "2027-0{month + 1}", minutes).status()
+        == if is_enough { 200 } else { 409 }
+      if is_enough { line = changed }
+    }
+    else => {
+      line.hold_days = if minutes < 10 { some(day) } else { none }
+      body = `{"days":` + "{line.hold_days.map(n => "{n}") else "null"}}"
+      expect partner().put("/lines/{id}/hold", body).status() == 200
+    }
+  }
+}
+
+// Runs billing on the server and in the model, and expects the same invoice.
+fn Books.bill(edit self, through: Int) {
+  invoice = @project.bill(days[through])
+  if through < @through {
+    expect invoice.text_at("code") == "through_too_early"
+    return
+  }
+
+  var items = List<Text>(), subtotals = List<(Int, Int, Int)>()
+  for id, edit line in @lines {
+    before = copy line
+    line.run(through)
+    if line.sheets.map(parts_of) == before.sheets.map(parts_of) { continue }
+    subtotals.push((id, line.cost() - before.cost(), line.sheets.sum(sheet => sheet.count(:held))))
+    for at, sheet in line.sheets {
+      was = before.sheets[at]
+      change = Label.all.map(label => sheet.count(label) - was.count(label))
+      if change == [0, 0, 0, 0] { continue }
+      is_adjusted =
+        sheet.labels.size != was.labels.size or sheet.count(:charged) < was.count(:charged)
+      kind = if not @invoiced.has(sheet.id) {
+        "work"
+      } else if is_adjusted {
+        "adjustment"
+      } else {
+        "held_over"
+      }
+
+      items.push("{sheet.id} {kind} {change}")
+      @invoiced.add(sheet.id)
+    }
+  }
+
+  if items.is_empty() {
+    expect invoice.text_at("code") == "nothing_to_bill"
+    return
+  }
+
+  expect items_of(invoice) == items and invoice.int_at("number") == @invoices.size + 1
+  expect invoice.int_at("total_cents") == subtotals.sum(subtotal => subtotal.1)
+  expect subtotals == List.filled_by(Size(invoice.int_at("lines.size")), i => {
+    (
+      invoice.int_at("lines.{i}.line_id"),
+      invoice.int_at("lines.{i}.cents"),
+      invoice.int_at("lines.{i}.still_held"),
+    )
+  })
+
+  @through = through
+  @invoices.push(invoice)
+}
+
+// Expects each entry's split, the client's totals and its preview to be the model's.
+fn Books.check_unbilled(self) {
+  // A value is in sixtieths of a cent.
+  var held = 0, held_value = 0, credit_value = 0, next_cents = 0
+  for id, line in @lines {
+    page = partner().get("/entries?line_id={id}")
+    for at, sheet in line.sheets.sorted_by(sheet => sheet.id) {
+      now = corrected(sheet)
+      expect parts(page, "items.{at}.invoiced") == parts_of(sheet)
+      expect parts(page, "items.{at}.split") == parts_of(now)
+      held += now.count(:held)
+      held_value += now.count(:held) * line.rate
+      credit_value += (sheet.count(:charged) - now.count(:charged)) * line.rate
+    }
+
+    var next = copy line
+    next.run(30)  // March 1
+    next_cents += next.cost() - line.cost()
+  }
+
+  expect partner().get("/clients/{@project.client}/unbilled").int_at("total_cents") == next_cents
+  rows = List.filled_by(Size(partner().get("/unbilled").int_at("items.size")), i => unbilled(i))
+  shown =
+    rows.first_where(row => row[0] == @project.client).map(row => copy row[2..]) else [0, 0, 0]
+  expect shown == [held, (held_value + 30) / 60, (credit_value + 30) / 60]
+}
+
+test "the server agrees with the model" (seed: u64) {
+  set_time_limit(5m)
+  with_server(() => {
+    var rng = random.new(seed)
+    var firm = ["Acme", "Bolt"].map(name => Books { project: add_project(name) })
+    firm[0].add_line(17_333, ceiling: 3000, block: none)
+    firm[1].add_line(6000, ceiling: none, block: 15)
+    firm[0].add_line(9980, ceiling: 1000, block: 10)
+    for step in 0..60 {
+      edit books = firm[if rng.below(4) == 0 { 1 } else { 0 }]
+      if rng.below(4) > 0 {
+        id = books.lines.keys()[rng.below(books.lines.size)]
+        change_line(books.project, id, edit books.lines[id], edit rng)
+        continue
+      }
+
+      books.check_unbilled()
+      books.bill(min(step / 12 + rng.below(2), 4))
+    }
+
+    for edit books in firm {
+      books.bill(4)
+      books.check_unbilled()
+      for invoice in books.invoices {
+        expect partner().get("/invoices/{invoice.int_at("id")}").body == invoice.body
+      }
+    }
   })
 }
 

@@ -1,0 +1,81 @@
+// A slow model of one line, for the tests of the calculation and of the server. It labels one
+// minute at a time, and calls nothing of the code's.
+
+pub type Label = covered | charged | held | written_off
+pub data Sheet { id: Int = 0, day: Int, approved: Int, labels: List<Label> = [] }
+
+pub data LineModel {
+  rate: Int,
+  ceiling: Int?,
+  terms: List<Int?>,  // the retainer that was agreed from January, and from February
+  hold_days: Int? = none,
+  sheets: List<Sheet> = [],
+}
+
+pub fn Sheet.count(self, label: Label) -> Int { @labels.count(each => each == label) }
+
+// Days 0 and 1 are in January, which is month 0, and the others in February.
+fn Sheet.month(self) -> Int {
+  if @day < 2 { 0 } else { 1 }
+}
+
+fn Sheet.relabel_one(edit self, from: Label, to: Label) -> Bool {
+  @labels[@labels.find(from) else return false] = to
+  true
+}
+
+pub fn Sheet.follow_correction(edit self) {
+  while @labels.size < @approved { @labels.push(:held) }
+  for label in [Label.held, :written_off, :charged, :covered] {
+    while @labels.size > @approved { _ = @labels.remove(@labels.find(label) else break) }
+  }
+}
+
+// Returns the sheet's position, which is after all that aren't newer.
+pub fn LineModel.log(edit self, take sheet: Sheet) -> Int {
+  at = @sheets.count(each => each.day <= sheet.day)
+  @sheets.insert(at, sheet)
+  at
+}
+
+pub fn LineModel.cost(self) -> Int {
+  sixtieths = @sheets.sum(sheet => sheet.count(:charged) * @rate)
+  sixtieths / 60 + if sixtieths % 60 >= 30 { 1 } else { 0 }
+}
+
+pub fn LineModel.block(self, month: Int) -> Int { @terms[month] else @terms[0] else 0 }
+
+pub fn LineModel.covered(self, month: Int) -> Int {
+  @sheets.filter(sheet => sheet.month() == month).sum(sheet => sheet.count(:covered))
+}
+
+fn LineModel.charge(edit self, due: Int) {
+  for at in 0..due {
+    while @sheets[at].relabel_one(:held, :charged) {
+      if @cost() <= (@ceiling else continue) { continue }
+      _ = @sheets[at].relabel_one(:charged, :held)
+      return
+    }
+  }
+}
+
+pub fn LineModel.run(edit self, through: Int) {
+  due = @sheets.count(sheet => sheet.day <= through)
+  for at in 0..due { @sheets[at].follow_correction() }
+  for at in 0..due {
+    month = @sheets[at].month()
+    for label in [Label.charged, :held] {
+      while @covered(month) < @block(month) {
+        if not @sheets[at].relabel_one(label, :covered) { break }
+      }
+    }
+  }
+
+  @charge(due)
+  days = @hold_days else return
+  for edit sheet in @sheets {
+    if through - sheet.day >= days {
+      while sheet.relabel_one(:held, :written_off) {}
+    }
+  }
+}
