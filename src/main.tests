@@ -342,6 +342,24 @@ test "a run bills approved time up to its day, once" {
   })
 }
 
+test "an invoice says what was done, by whom and at what rate" {
+  with_server(() => {
+    acme = add_project()
+    body = `{"title":"Advice","rate_cents":9000,"ceiling_cents":100000}`
+    line = partner().post("/work-orders/{acme.order}/lines", body).int_at("id")
+    _ = acme.work(line, "2027-02-01", 60)
+    invoice = acme.bill()
+    expect invoice.text_at("through") == "2027-02-28" and invoice.int_at("item_count") == 1
+    expect invoice.text_at("lines.0.work_order") == "Audit"
+    expect invoice.text_at("lines.0.title") == "Advice"
+    expect invoice.int_at("lines.0.rate_cents") == 9000 and invoice.int_at("lines.0.cents") == 9000
+
+    items = partner().get("/invoices/{invoice.int_at("id")}/items")
+    expect items.text_at("items.0.consultant") == "Acme's Ann"
+    expect items.text_at("items.0.day") == "2027-02-01"
+  })
+}
+
 // ## Adjustments
 
 fn Project.amend(self, entry: Int, minutes: Int) {
@@ -509,6 +527,21 @@ test "partners see unbilled work by client" {
     _ = correct(bolt.ann.api, entry, 85)
     expect unbilled(1) == [bolt.client, -5, 0, 0, 3000]
     expect partner().get("/clients/{bolt.client}/unbilled").int_at("total_cents") == -3000
+  })
+}
+
+test "rejected time isn't unbilled work" {
+  with_server(() => {
+    acme = add_project()
+    line = acme.add_capped_line(5000)
+    _ = review(acme.lead.api, acme.ann.log(line, "2027-01-04", 60).int_at("id"), "reject")
+    expect partner().get("/unbilled").int_at("items.size") == 0
+
+    entry = acme.work(line, "2027-02-01", 30)
+    _ = correct(acme.ann.api, entry, 45)
+    expect unbilled(0) == [acme.client, 15, 30, 3000, 0]
+    _ = review(acme.lead.api, entry, "reject", 2)
+    expect unbilled(0) == [acme.client, 0, 30, 3000, 0]
   })
 }
 
