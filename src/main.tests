@@ -9,6 +9,7 @@ import server/access_test { Customer }
 import server/db { Schema }
 import server/scenarios { Reply, TestClient, anonymous, as_user }
 import server/test_db
+import server/two_worlds
 import ./model { Label, LineModel, Sheet }
 
 with scenarios
@@ -1028,4 +1029,58 @@ test "each route keeps projects apart" {
     :shared("GET /work-orders/:id/lines"),
     :shared_input("POST /entries", "line_id"),
   ])
+}
+
+// Both lines have room for 50 minutes, since an entry's split does show how much was held.
+test "nothing that a consultant or a lead is sent depends on a line's prices" {
+  set_time_limit(5m)
+  two_worlds.run(with_server, worlds => {
+    acme = add_project()
+    path = "/work-orders/{acme.order}/lines"
+    line = worlds
+      .secretly_either(
+        owner: partner(),
+        outsiders: [acme.ann.api, acme.lead.api, anonymous()],
+        () => partner().post(path, `{"title":"Advice","rate_cents":6000,"ceiling_cents":5000}`),
+        () => partner().post(path, `{"title":"Advice","rate_cents":18000,"ceiling_cents":15000}`),
+      )
+      .int_at("id")
+    entry = acme.work(line, "2027-02-01", 60)
+    expect acme.bill().status() == 201
+    acme.amend(entry, 40)
+    _ = correct(acme.ann.api, entry, 70)
+
+    // A partner would be refused this ceiling in only one of the worlds.
+    for api in [acme.ann.api, acme.lead.api, anonymous()] {
+      _ = api.put("/lines/{line}/ceiling", `{"cents":10000}`)
+      _ = api.put("/lines/{line}/retainer", `{"from_month":"2027-01","minutes":1}`)
+    }
+  })
+}
+
+// Ids are counted, so others can tell that there is an entry, but not what it says.
+test "nothing that others are sent depends on what an entry says" {
+  set_time_limit(5m)
+  two_worlds.run(with_server, worlds => {
+    (acme, bolt) = (add_project(), add_project("Bolt"))
+    line = acme.add_capped_line(5000)
+    entry = worlds
+      .secretly_either(
+        owner: acme.ann.api,
+        outsiders: [bolt.ann.api, bolt.lead.api, anonymous()],
+        () => acme.ann.api.post(
+          "/entries",
+          `{"line_id":1,"day":"2027-02-01","minutes":60,"note":"a merger"}`,
+        ),
+        () => acme.ann.api.post(
+          "/entries",
+          `{"line_id":1,"day":"2027-01-04","minutes":45,"note":"a lawsuit"}`,
+        ),
+      )
+      .int_at("id")
+    _ = bolt.ann.log(line, "2027-02-01", 30)
+    expect review(bolt.lead.api, entry, "approve").status() == 404
+    expect correct(bolt.ann.api, entry, 5).status() == 404
+    worlds.also_get(["/entries?limit=1", "/entries?from=2027-02-01"])
+  })
 }
