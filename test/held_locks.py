@@ -1,0 +1,64 @@
+#!/usr/bin/env python3
+# Holds a row's lock from psql, to stop a request at a moment that a short simulation may not find.
+import concurrent.futures
+import contextlib
+import os
+import subprocess
+import time
+
+from service import serve
+
+PSQL = ["psql", os.environ["DATABASE_URL"], "-qAtX"]
+CLIENT = "client for no key update"  # A foreign key doesn't wait for this, so only a lock does.
+WAITERS = """
+    select count(*) from pg_stat_activity
+    where datname = current_database() and cardinality(pg_blocking_pids(pid)) > 0"""
+
+
+# Sends the request while one row is locked, and yields its future once it's waiting.
+@contextlib.contextmanager
+def waiting_for(row, *request):
+    with subprocess.Popen(PSQL, stdin=subprocess.PIPE, stdout=subprocess.PIPE, text=True) as holder:
+        print(f"begin; select 1 from {row};", file=holder.stdin, flush=True)
+        assert holder.stdout.readline() == "1\n"
+        reply = pool.submit(server.call, *request)
+        while subprocess.check_output([*PSQL, "-c", WAITERS], text=True) == "0\n":
+            assert not reply.done(), ("it didn't wait", request, reply.result())
+            time.sleep(0.02)
+        yield reply
+
+
+with serve() as server, concurrent.futures.ThreadPoolExecutor(1) as pool:
+    (lead, lead_token), (_, ann_token) = server.add_consultant("lead"), server.add_consultant("Ann")
+    client, order = server.add_order("Acme", lead)
+    body = {"title": "Advice", "rate_cents": 6000, "ceiling_cents": 5000}
+    line = server.ok("POST", f"/work-orders/{order}/lines", body)["id"]
+    new = {"line_id": line, "day": "2024-01-01", "minutes": 60}
+    entry = server.ok("POST", "/entries", new, ann_token)["id"]
+
+    # A lead who is replaced while their approval waits is refused: by the route if it has yet to
+    # save the entry, and by the database if it has only to record who approved it.
+    approval = ("POST", f"/entries/{entry}/approve", {"version": 1})
+    for row, status in [("entry for update", 403), (f"account where id = {lead} for update", 409)]:
+        server.ok("PUT", f"/work-orders/{order}/lead", {"lead_id": lead})
+        with waiting_for(row, *approval, lead_token) as reply:
+            server.ok("PUT", f"/work-orders/{order}/lead", {"lead_id": 1})
+        assert reply.result()[0] == status, (row, reply.result())
+        assert server.ok("GET", f"/entries/{entry}")["approved_minutes"] == 0
+
+    # A run waits for its client's lock before it reads. Timesheets don't wait for that.
+    run = ("POST", f"/clients/{client}/invoices", {"through": "2024-01-31"})
+    with waiting_for(CLIENT, *run) as reply:
+        server.ok(*approval)
+    assert (reply.result()[0], reply.result()[1].get("total_cents")) == (201, 5000), reply.result()
+
+    # Each change to what was agreed waits for it too.
+    for status, *request in [
+        (201, "POST", f"/work-orders/{order}/lines", body),
+        (200, "PUT", f"/lines/{line}/ceiling", {"cents": 6000}),
+        (200, "PUT", f"/lines/{line}/hold", {"days": 30}),
+        (200, "PUT", f"/lines/{line}/retainer", {"from_month": "2024-01", "minutes": 10}),
+    ]:
+        with waiting_for(CLIENT, *request) as reply:
+            pass
+        assert reply.result()[0] == status, (request, reply.result())
