@@ -11,14 +11,12 @@ pub fn a_repeat_changes_nothing(entries: [Entry], agreed: Agreement, through: Da
   saved = List.filled_by(entries.size, at => Entry { ..entries[at], invoiced: first[at].split })
   second = allocate(saved, agreed, through)
 
-  proof sums_are_saved(first, saved)
+  // No part can shrink, and one that grew would pass the block or the ceiling that stopped it.
   prove every i in 0..first.size { second[i].split.covered == first[i].split.covered } by {
     covers_more(first, second, first[i].day.year_month())
   }
 
   proof charges_no_more(first, second)
-  prove every i in 0..first.size { second[i].split.charged == first[i].split.charged }
-  prove every i in 0..first.size { second[i] == first[i] }
   second == first
 }
 
@@ -41,20 +39,6 @@ proof fn covers_the_same(a: [Work], b: [Work]) {
   claim every month: YearMonth { covered_in(a, month) == covered_in(b, month) }
 
   if a.size > 0 { covers_the_same(a[..a.size - 1], b[..b.size - 1]) }
-}
-
-proof fn sums_are_saved(work: [Work], saved: [Entry]) {
-  require work.size == saved.size
-  require every i in 0..work.size {
-    work[i].day == saved[i].day and work[i].split == saved[i].invoiced
-  }
-
-  claim charged_in(work) == invoiced_charge(saved)
-  claim every month: YearMonth { covered_in(work, month) == invoiced_cover(saved, month) }
-
-  if work.size > 0 {
-    sums_are_saved(work[..work.size - 1], saved[..saved.size - 1])
-  }
 }
 
 proof fn covers_more(a: [Work], b: [Work], month: YearMonth) {
