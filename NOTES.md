@@ -7,6 +7,7 @@ Each has the answer that the program gives today.
 - **What is an approved minute before a run has seen it?** Held.
 - **Does this service bill the retainer's own fee?** No. It's taken as already paid, and invoices show covered time at no charge.
 - **Do lines share a retainer, and do unused hours roll over?** Neither. Each line has its own block for each calendar month, and work draws on the month in which it was done.
+- **May a consultant or a lead see how an entry was billed?** Yes, in minutes. They never see a price, but held time tells them that the line has reached its ceiling.
 
 ## Rules that must always hold
 1. Every approved minute is covered, charged, held or written off, and only one of these. Time that isn't approved is never billed.
@@ -16,6 +17,7 @@ Each has the answer that the program gives today.
 5. An issued invoice never changes. A correction is an adjustment on the next one.
 6. No minute is billed twice, even if a run is repeated, or two start at once.
 7. Only the work order's lead or a partner approves time, and nobody approves their own.
+8. A retainer covers a month's oldest time first, and what it has covered is never charged later.
 
 ## Other rules
 **Timesheets**
@@ -24,7 +26,7 @@ Each has the answer that the program gives today.
 - An entry has 1 to 1,440 minutes, on a day that has begun somewhere in the world. A person's entries for a day aren't added up.
 - A correction changes the minutes and the note. To move time to another line or day, correct it to 0 and log it again.
 - A correction counts once it's approved. Until then, or if it's rejected, the last approved minutes stand.
-- A review names the version that was read, and gets 409 if there's a newer one or it has been reviewed.
+- A review names the version that was read, and gets 409 if there's a newer one or it has been reviewed. If its lead is replaced while it's under way, it's refused.
 - Minutes that a correction removes come from the entry's held time, then written-off, then charged, then covered.
 
 **Lines**
