@@ -48,6 +48,23 @@ test "only partners hand out tokens, and a new token ends the last one" {
   })
 }
 
+test "a partner who is renewing their own token can still be shut out" {
+  with_server(() => {
+    pat = add_person("pat", "partner")
+    path = "/accounts/{pat.id}/token"
+    statuses = tasks.map_index(2, i => {
+      if i == 0 {
+        return pat.api.with_slow_body(200ms).post(path, `{}`).status()
+      }
+
+      scenarios.wait(50ms)
+      partner().post(path, "").status()
+    })
+
+    expect statuses == [401, 201]
+  })
+}
+
 test "a partner adds clients, each with its own name" {
   with_server(() => {
     expect add_person("ann").api.post("/clients", `{"name":"Acme"}`).status() == 403
