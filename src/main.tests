@@ -65,6 +65,51 @@ test "a partner who is renewing their own token can still be shut out" {
   })
 }
 
+type Who = Int where 0 <= it <= 2
+type Grant = token_for(Who) | new_account
+
+// Every call signs in at once, with its partner's first token, and then they arrive one by one.
+test "a token that has been ended lets nobody in" (calls: [(Who, Grant); 5]) {
+  with_server(() => {
+    partners = ["pat", "quinn", "ray"].map(name => add_person(name, "partner"))
+    replies = tasks.map_index(calls.size, i => {
+      (caller, grant) = calls[i]
+      api = partners[caller].api.with_slow_body(100ms * (i + 1))
+      match grant {
+        :token_for(who) => api.post("/accounts/{partners[who].id}/token", `{}`)
+        :new_account => api.post("/accounts", `{"name":"Sam","role":"partner"}`)
+      }
+    })
+
+    var tokens = partners.map(each => List.filled(1, each.api))  // each partner's, oldest first
+    for i, (caller, grant) in calls {
+      is_ended = tokens[caller].size > 1
+      expect replies[i].status() == if is_ended { 401 } else { 201 }
+      if grant is :token_for(who) and not is_ended {
+        tokens[who].push(with_token("renewed", replies[i].text_at("token")))
+      }
+    }
+
+    for issued in tokens {
+      for at, api in issued {
+        expect api.get("/clients").status() == if at == issued.size - 1 { 200 } else { 401 }
+      }
+    }
+  })
+}
+
+test "whichever of two calls for a token comes first, the other partner's stands" {
+  with_server(() => {
+    pat = add_person("pat", "partner")
+    callers = [partner(), copy pat.api]
+    replies = simulate(only: [], () => {
+      tasks.map_index(2, i => callers[i].post("/accounts/{pat.id}/token", ""))
+    })
+
+    expect with_token("pat", replies[0].text_at("token")).get("/clients").status() == 200
+  })
+}
+
 test "a partner adds clients, each with its own name" {
   with_server(() => {
     expect add_person("ann").api.post("/clients", `{"name":"Acme"}`).status() == 403
