@@ -13,12 +13,13 @@ import ./clients { Lock }
 // ## Callers
 // A handler that takes a Staff is for partners alone.
 
-// Anyone who's signed in. Leading is per work order, and isn't a role.
-pub type User = MaybeStaff<Text>
+// Who signed in, and with what. ADMIN_TOKEN has no hash, since it isn't stored.
+pub type Login { account_id: Int, token_hash: [u8; 32]? }
 
-pub fn account_id(user: User) -> Int {
-  user.caller.id.to_int() else panic("sign_in only returns an account's id")
-}
+// Anyone who's signed in. Leading is per work order, and isn't a role.
+pub type User = MaybeStaff<Login>
+
+pub fn account_id(user: User) -> Int { user.caller.id.account_id }
 
 // In order of rank, since the library knows a role by its number.
 pub type Role = consultant | partner
@@ -26,25 +27,29 @@ pub Role is Json
 pub Role is Row
 
 // The first migration adds this account, which is a partner.
-const admin_id: Str = "1"
+const admin_id = 1
 
 data TokenOwner is Row { id: Int, role: Role }
 
 // The admin's token is a setting. Every other is stored, as its hash.
-pub fn sign_in(request: http.SignInRequest, admin_token: keys.Key) -> auth.SignIn<Text> {
+pub fn sign_in(request: http.SignInRequest, admin_token: keys.Key) -> auth.SignIn<Login> {
   proof = auth.verify_key("ADMIN_TOKEN", request.bearer(), admin_token) catch e {
     return auth.key_unavailable(e)
   }
 
   if proof is not none {
-    return auth.by_proof_lookup(proof, _ => :found(copy admin_id, Int(Role.partner)))
+    admin = Login { account_id: admin_id, token_hash: none }
+    return auth.by_proof_lookup_with_id(proof, _ => :found(admin, Int(Role.partner)), name_of)
   }
 
-  auth.by_hash(request.bearer(), hash => {
+  auth.by_hash_with_id(request.bearer(), hash => {
     owner = Accounts.whole().find_by_token<TokenOwner>("token_hash", hash) else return :unknown
-    :found("{owner.id}", Int(owner.role))
-  })
+    :found(Login { account_id: owner.id, token_hash: hash }, Int(owner.role))
+  }, name_of)
 }
+
+// The library keeps a caller's idempotency keys under this, so they outlast a token.
+fn name_of(login: Login) -> Text { "{login.account_id}" }
 
 // ## Tables
 // The lines, their terms and the invoices can only be written through a function that takes a
@@ -57,7 +62,7 @@ Accounts is tables.OfMember {
   member_column = "id"
 }
 
-pub fn accounts(partner: Staff<Text>) -> sql.Writable<Accounts, sql.Everyone> {
+pub fn accounts(partner: Staff<Login>) -> sql.Writable<Accounts, sql.Everyone> {
   Accounts.whole().for_staff(partner)
 }
 
@@ -69,7 +74,7 @@ pub Clients is row_ids.Table {
   fn column() -> row_ids.Column { Clients.whole().ids_in("id") }
 }
 
-pub fn clients(_: Staff<Text>) -> sql.Writable<Clients, sql.Everyone> { Clients.rows() }
+pub fn clients(_: Staff<Login>) -> sql.Writable<Clients, sql.Everyone> { Clients.rows() }
 
 // Everyone may see whom the firm works for.
 pub fn listed_clients() -> sql.Rows<Clients> { Clients.rows().read_only() }
@@ -86,7 +91,7 @@ pub WorkOrders is row_ids.Table {
   fn column() -> row_ids.Column { WorkOrders.whole().ids_in("id") }
 }
 
-pub fn work_orders(_: Staff<Text>) -> sql.Writable<WorkOrders, sql.Everyone> { WorkOrders.rows() }
+pub fn work_orders(_: Staff<Login>) -> sql.Writable<WorkOrders, sql.Everyone> { WorkOrders.rows() }
 pub fn listed_work_orders() -> sql.Rows<WorkOrders> { WorkOrders.rows().read_only() }
 
 pub type Lines {}
@@ -101,7 +106,7 @@ pub Lines is row_ids.Table {
   fn column() -> row_ids.Column { Lines.whole().ids_in("id") }
 }
 
-pub fn lines(_: Staff<Text>) -> sql.Rows<Lines> { Lines.rows().read_only() }
+pub fn lines(_: Staff<Login>) -> sql.Rows<Lines> { Lines.rows().read_only() }
 
 pub fn locked_lines(lock: Lock) -> sql.Writable<Lines, sql.Everyone> {
   Lines.rows().restrict_to("""
@@ -120,7 +125,7 @@ pub fn line_titles() -> sql.Rows<LineTitle> {
 pub type RetainerTerms {}
 RetainerTerms is tables.Shared { name = "retainer_term" }
 
-pub fn retainer_terms(_: Staff<Text>) -> sql.Rows<RetainerTerms> {
+pub fn retainer_terms(_: Staff<Login>) -> sql.Rows<RetainerTerms> {
   RetainerTerms.rows().read_only()
 }
 
@@ -140,7 +145,7 @@ pub Entries is row_ids.Table {
   fn column() -> row_ids.Column { Entries.whole().ids_in("id") }
 }
 
-pub fn entries(_: Staff<Text>) -> sql.Rows<Entries> { Entries.rows().read_only() }
+pub fn entries(_: Staff<Login>) -> sql.Rows<Entries> { Entries.rows().read_only() }
 
 pub fn locked_entries(lock: Lock) -> sql.Writable<Entries, sql.Everyone> {
   Entries.rows().where("line_id in (select line.id from {locked_lines(lock)})")
@@ -188,9 +193,9 @@ InvoiceLines is tables.Shared { name = "invoice_line" }
 pub type InvoiceItems {}
 InvoiceItems is tables.Shared { name = "invoice_item" }
 
-pub fn invoices(_: Staff<Text>) -> sql.Rows<Invoices> { Invoices.rows().read_only() }
-pub fn invoice_lines(_: Staff<Text>) -> sql.Rows<InvoiceLines> { InvoiceLines.rows().read_only() }
-pub fn invoice_items(_: Staff<Text>) -> sql.Rows<InvoiceItems> { InvoiceItems.rows().read_only() }
+pub fn invoices(_: Staff<Login>) -> sql.Rows<Invoices> { Invoices.rows().read_only() }
+pub fn invoice_lines(_: Staff<Login>) -> sql.Rows<InvoiceLines> { InvoiceLines.rows().read_only() }
+pub fn invoice_items(_: Staff<Login>) -> sql.Rows<InvoiceItems> { InvoiceItems.rows().read_only() }
 
 pub fn locked_invoices(lock: Lock) -> sql.Writable<Invoices, sql.Everyone> {
   Invoices.rows().restrict_to("client_id = {lock.client_id}")

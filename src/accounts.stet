@@ -8,9 +8,9 @@ import server/http { Created, Staff }
 import server/owned
 import server/row
 import server/verbs { Verbs }
-import ./access { Role }
+import ./access { Login, Role }
 
-pub fn add_routes(edit router: http.Router<Text>) {
+pub fn add_routes(edit router: http.Router<Login>) {
   router.change("POST /accounts", add_account)
   router.read("GET /accounts", list_accounts)
 
@@ -26,7 +26,7 @@ pub type Name = Text where 1 <= it.char_count() <= 100
 data NewAccount is Json { name: Name, role: Role }
 data Added is Json, Row { id: Int }
 
-fn add_account(partner: Staff<Text>, edit tx: Tx, new: NewAccount) -> Created<Added> {
+fn add_account(partner: Staff<Login>, edit tx: Tx, new: NewAccount) -> Created<Added> {
   Created(row.required(tx.execute_one<Added>("""
     insert into {access.accounts(partner)} (name, role) values ({new.name}, {new.role})
     returning *
@@ -34,7 +34,7 @@ fn add_account(partner: Staff<Text>, edit tx: Tx, new: NewAccount) -> Created<Ad
 }
 
 // The account's last token stops working. `must_change` fails with 404 if no row matches.
-fn replace_token(partner: Staff<Text>, edit tx: Tx, id: Int) -> http.Response {
+fn replace_token(partner: Staff<Login>, edit tx: Tx, id: Int) -> http.Response {
   token = auth.new_token()
   tx.must_change("update {access.accounts(partner)} set token_hash = {token.hash} where id = {id}")
   http.json_with_token(201, "token", token)
@@ -42,11 +42,11 @@ fn replace_token(partner: Staff<Text>, edit tx: Tx, id: Int) -> http.Response {
 
 pub data Account is Json, Row { id: Int, name: Text, role: Role }
 
-fn list_accounts(partner: Staff<Text>, paging: Paging) -> Page<Account> {
+fn list_accounts(partner: Staff<Login>, paging: Paging) -> Page<Account> {
   db.page<Account>(access.accounts(partner), "id", paging.page())
 }
 
-pub fn find(partner: Staff<Text>, edit tx: Tx, id: Int) -> Account {
+pub fn find(partner: Staff<Login>, edit tx: Tx, id: Int) -> Account {
   tx.find<Account>(access.accounts(partner), id)
     else fail error.not_found("There's no such account.")
 }

@@ -6,10 +6,10 @@ import server/db { Page, Tx }
 import server/http { Created, SignedIn, Staff }
 import server/row_ids { Id }
 import server/verbs { Verbs }
-import ./access { Clients }
+import ./access { Clients, Login }
 import ./accounts { Name, Paging }
 
-pub fn add_routes(edit router: http.Router<Text>) {
+pub fn add_routes(edit router: http.Router<Login>) {
   router.change("POST /clients", add_client)
   router.read("GET /clients", list_clients)
 }
@@ -17,7 +17,7 @@ pub fn add_routes(edit router: http.Router<Text>) {
 pub data Client is Json, Row { id: Id<Clients>, name: Text }
 data NewClient is Json { name: Name }
 
-fn add_client(partner: Staff<Text>, edit tx: Tx, new: NewClient) -> Created<Client> {
+fn add_client(partner: Staff<Login>, edit tx: Tx, new: NewClient) -> Created<Client> {
   added = tx.execute_one<Client>("""
     insert into {access.clients(partner)} (name) values ({new.name})
     on conflict (name) do nothing returning *
@@ -25,11 +25,11 @@ fn add_client(partner: Staff<Text>, edit tx: Tx, new: NewClient) -> Created<Clie
   Created(added else fail error.conflict("Another client has that name.", code: "name_taken"))
 }
 
-fn list_clients(_: SignedIn<Text>, paging: Paging) -> Page<Client> {
+fn list_clients(_: SignedIn<Login>, paging: Paging) -> Page<Client> {
   db.page<Client>(access.listed_clients(), "id", paging.page())
 }
 
-pub fn find(partner: Staff<Text>, edit tx: Tx, id: Int) -> Client {
+pub fn find(partner: Staff<Login>, edit tx: Tx, id: Int) -> Client {
   tx.find<Client>(access.clients(partner), id) else fail error.not_found("There's no such client.")
 }
 
@@ -38,7 +38,7 @@ pub check Lock { pub client_id: Int, pub client_name: Text }
 
 // Billing runs and changes to a line's terms take this first, so a client's go one at a time.
 // Timesheets don't need it: an approval that a run didn't see is simply on the next invoice.
-pub fn lock(partner: Staff<Text>, edit tx: Tx, id: Int) -> Lock {
+pub fn lock(partner: Staff<Login>, edit tx: Tx, id: Int) -> Lock {
   client = tx.find_for_update<Client>(access.clients(partner), id)
     else fail error.not_found("There's no such client.")
   Lock { client_id: id, client_name: client.name }

@@ -4,7 +4,7 @@ import sql { Row }
 import time { Date }
 import server/db { Tx }
 import server/http { Staff }
-import ./access
+import ./access { Login }
 import ./allocation { Agreement, Days }
 import ./bill { Change, Kind }
 import ./ceiling { Cents, Rate }
@@ -48,7 +48,12 @@ data OpenLine is Row {
 }
 
 // Returns a draft for each line that has something to bill, or time that stays held.
-pub fn for_client(partner: Staff<Text>, edit tx: Tx, client_id: Int, through: Date) -> List<Draft> {
+pub fn for_client(
+  partner: Staff<Login>,
+  edit tx: Tx,
+  client_id: Int,
+  through: Date,
+) -> List<Draft> {
   // A line with a retainer is always looked at, since a larger one can cover time that was charged.
   open_lines = tx.all<OpenLine>("""
     select line.id, work_order.title as work_order, line.title, rate_cents, ceiling_cents, hold_days
@@ -77,7 +82,7 @@ data Billable is Row {
   first_invoice_id: Int?,
 }
 
-fn for_line(partner: Staff<Text>, edit tx: Tx, line: OpenLine, through: Date) -> Draft {
+fn for_line(partner: Staff<Login>, edit tx: Tx, line: OpenLine, through: Date) -> Draft {
   // The ceiling and the retainer are measured against these, so they include every entry that was
   // ever invoiced. None of those is after `through`, which never goes back.
   rows = tx.all<Billable>("""

@@ -9,11 +9,11 @@ import server/http { Created }
 import server/row
 import server/row_ids { Id }
 import server/verbs { Verbs }
-import ./access { Entries, LineTitle, User }
+import ./access { Entries, LineTitle, Login, User }
 import ./accounts { Paging }
 import ./split { Minutes, Split }
 
-pub fn add_routes(edit router: http.Router<Text>) {
+pub fn add_routes(edit router: http.Router<Login>) {
   router.change("POST /entries", log_time)
   router.read("GET /entries", list_entries)
   router.query("GET /entries/:id", show_entry)

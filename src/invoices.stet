@@ -10,13 +10,13 @@ import server/http { Created, Staff }
 import server/row
 import server/row_ids { Id }
 import server/verbs { Verbs }
-import ./access { Invoices }
+import ./access { Invoices, Login }
 import ./accounts { Paging }
 import ./clients { Lock }
 import ./drafts { Draft, Item, Subtotal }
 import ./entries
 
-pub fn add_routes(edit router: http.Router<Text>) {
+pub fn add_routes(edit router: http.Router<Login>) {
   router.with(drafts.limits, group => group.change("POST /clients/:id/invoices", run_billing))
   router.query("GET /clients/:id/invoices", list_invoices)
   router.query("GET /invoices/:id", show_invoice)
@@ -39,7 +39,7 @@ Invoice is row_ids.Searchable { skip lines }
 
 data Run is Json { through: Date }
 
-fn run_billing(partner: Staff<Text>, edit tx: Tx, id: Int, run: Run) -> Created<Invoice> {
+fn run_billing(partner: Staff<Login>, edit tx: Tx, id: Int, run: Run) -> Created<Invoice> {
   // What's billed is worked out under the lock, and not only saved under it.
   claim before drafts.for_client(_, _, client_id, _) { clients.lock(id: client_id) returned _ }
 
@@ -92,12 +92,12 @@ fn save_drafts(lock: Lock, edit tx: Tx, invoice_id: Int, billed: [Draft]) {
     """)
 }
 
-fn find(partner: Staff<Text>, edit tx: Tx, id: Int) -> Heading {
+fn find(partner: Staff<Login>, edit tx: Tx, id: Int) -> Heading {
   tx.find<Heading>(access.invoices(partner), id)
     else fail error.not_found("There's no such invoice.")
 }
 
-fn show_invoice(partner: Staff<Text>, edit tx: Tx, id: Int) -> Invoice {
+fn show_invoice(partner: Staff<Login>, edit tx: Tx, id: Int) -> Invoice {
   heading = find(partner, edit tx, id)
   lines = tx.all<Subtotal>(
     "select * from {access.invoice_lines(partner)} where invoice_id = {id} order by line_id"
@@ -105,12 +105,12 @@ fn show_invoice(partner: Staff<Text>, edit tx: Tx, id: Int) -> Invoice {
   Invoice { heading: format.Flat(heading), lines }
 }
 
-fn list_invoices(partner: Staff<Text>, edit tx: Tx, id: Int, paging: Paging) -> Page<Heading> {
+fn list_invoices(partner: Staff<Login>, edit tx: Tx, id: Int, paging: Paging) -> Page<Heading> {
   _ = clients.find(partner, edit tx, id)
   tx.page<Heading>(access.invoices(partner).where("client_id = {id}"), "number", paging.page())
 }
 
-fn list_items(partner: Staff<Text>, edit tx: Tx, id: Int, paging: Paging) -> Page<Item> {
+fn list_items(partner: Staff<Login>, edit tx: Tx, id: Int, paging: Paging) -> Page<Item> {
   _ = find(partner, edit tx, id)
   items = access.invoice_items(partner).where("invoice_id = {id}")
   tx.page<Item>(items, "line_id, day, entry_id", paging.page())

@@ -8,7 +8,7 @@ import server/http { Created, SignedIn, Staff }
 import server/row
 import server/row_ids { Id }
 import server/verbs { Verbs }
-import ./access { LineTitle, Lines }
+import ./access { LineTitle, Lines, Login }
 import ./accounts { Name, Paging }
 import ./allocation { Days }
 import ./ceiling { Cents, Rate }
@@ -16,7 +16,7 @@ import ./clients { Lock }
 import ./retainer { Term }
 import ./work_orders
 
-pub fn add_routes(edit router: http.Router<Text>) {
+pub fn add_routes(edit router: http.Router<Login>) {
   router.change("POST /work-orders/:id/lines", add_line)
   router.query("GET /work-orders/:id/lines", list_lines)
   router.query("GET /lines/:id", show_line)
@@ -48,18 +48,18 @@ data LineReply {
 LineReply is Json { writes_null = true }
 LineReply is row_ids.Searchable { skip retainer }
 
-fn find(partner: Staff<Text>, edit tx: Tx, id: Int) -> Line {
+fn find(partner: Staff<Login>, edit tx: Tx, id: Int) -> Line {
   tx.find<Line>(access.lines(partner), id) else fail error.not_found("There's no such line.")
 }
 
-pub fn retainer_of(partner: Staff<Text>, edit tx: Tx, line_id: Int) -> List<Term> {
+pub fn retainer_of(partner: Staff<Login>, edit tx: Tx, line_id: Int) -> List<Term> {
   tx.all<Term>("""
     select from_month, minutes from {access.retainer_terms(partner)}
     where line_id = {line_id} order by from_month
     """)
 }
 
-fn show_line(partner: Staff<Text>, edit tx: Tx, id: Int) -> LineReply {
+fn show_line(partner: Staff<Login>, edit tx: Tx, id: Int) -> LineReply {
   Line { id: line_id, work_order_id, title, rate_cents, ceiling_cents, hold_days } =
     find(partner, edit tx, id)
   retainer = retainer_of(partner, edit tx, id)
@@ -76,7 +76,7 @@ fn show_line(partner: Staff<Text>, edit tx: Tx, id: Int) -> LineReply {
   }
 }
 
-fn billed_on(partner: Staff<Text>, edit tx: Tx, line_id: Int) -> Int {
+fn billed_on(partner: Staff<Login>, edit tx: Tx, line_id: Int) -> Int {
   row.required(tx.one<Int>("""
     select coalesce(sum(cents), 0)::bigint from {access.invoice_lines(partner)} where line_id = {line_id}
     """))
@@ -90,7 +90,7 @@ data NewLine is Json {
   hold_days: Days? = none,
 }
 
-fn add_line(partner: Staff<Text>, edit tx: Tx, id: Int, new: NewLine) -> Created<LineReply> {
+fn add_line(partner: Staff<Login>, edit tx: Tx, id: Int, new: NewLine) -> Created<LineReply> {
   lock = clients.lock(partner, edit tx, work_orders.find(edit tx, id).client_id)
   if new.ceiling_cents is none and new.retainer is none {
     fail error.bad_request("A line needs a ceiling, a retainer or both.", code: "no_ceiling")
@@ -113,7 +113,7 @@ fn save_term(lock: Lock, edit tx: Tx, line_id: Int, term: Term) {
     """)
 }
 
-fn list_lines(_: SignedIn<Text>, edit tx: Tx, id: Int, paging: Paging) -> Page<LineTitle> {
+fn list_lines(_: SignedIn<Login>, edit tx: Tx, id: Int, paging: Paging) -> Page<LineTitle> {
   _ = work_orders.find(edit tx, id)
   tx.page<LineTitle>(access.line_titles().where("work_order_id = {id}"), "id", paging.page())
 }
@@ -121,14 +121,14 @@ fn list_lines(_: SignedIn<Text>, edit tx: Tx, id: Int, paging: Paging) -> Page<L
 // ## Changing what was agreed
 // None of these moves any time. The next billing run does that.
 
-fn lock_client_of(partner: Staff<Text>, edit tx: Tx, line_id: Int) -> Lock {
+fn lock_client_of(partner: Staff<Login>, edit tx: Tx, line_id: Int) -> Lock {
   line = find(partner, edit tx, line_id)
   clients.lock(partner, edit tx, work_orders.find(edit tx, line.work_order_id).client_id)
 }
 
 data NewCeiling is Json { cents: Cents }
 
-fn set_ceiling(partner: Staff<Text>, edit tx: Tx, id: Int, new: NewCeiling) -> LineReply {
+fn set_ceiling(partner: Staff<Login>, edit tx: Tx, id: Int, new: NewCeiling) -> LineReply {
   lock = lock_client_of(partner, edit tx, id)
   if new.cents < billed_on(partner, edit tx, id) {
     fail error.conflict("More than that has already been billed.", code: "below_billed")
@@ -143,7 +143,7 @@ fn set_ceiling(partner: Staff<Text>, edit tx: Tx, id: Int, new: NewCeiling) -> L
 // With null, time is held for ever.
 data NewHold is Json { days: Days?? }
 
-fn set_hold(partner: Staff<Text>, edit tx: Tx, id: Int, new: NewHold) -> LineReply {
+fn set_hold(partner: Staff<Login>, edit tx: Tx, id: Int, new: NewHold) -> LineReply {
   days = error.check_field("days", new.days, "is needed")
   lock = lock_client_of(partner, edit tx, id)
   tx.must_change("update {access.locked_lines(lock)} set hold_days = {days} where id = {id}")
@@ -152,7 +152,7 @@ fn set_hold(partner: Staff<Text>, edit tx: Tx, id: Int, new: NewHold) -> LineRep
 
 data CoveredMonth is Row { month: YearMonth, minutes: Int }
 
-fn set_retainer(partner: Staff<Text>, edit tx: Tx, id: Int, term: Term) -> LineReply {
+fn set_retainer(partner: Staff<Login>, edit tx: Tx, id: Int, term: Term) -> LineReply {
   lock = lock_client_of(partner, edit tx, id)
   save_term(lock, edit tx, id, term)
   line = show_line(partner, edit tx, id)

@@ -8,7 +8,7 @@ import system
 import server/config
 import server/db { Db, Tx }
 import server/http
-import ./access { Role }
+import ./access { Login, Role }
 import ./accounts
 import ./clients
 import ./database
@@ -19,7 +19,7 @@ import ./entries
 import ./lines
 import ./work_orders
 
-fn add_routes(edit router: http.Router<Text>) {
+fn add_routes(edit router: http.Router<Login>) {
   accounts.add_routes(edit router)
   clients.add_routes(edit router)
   work_orders.add_routes(edit router)

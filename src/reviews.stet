@@ -6,11 +6,11 @@ import sql
 import server/db { Tx }
 import server/http
 import server/verbs { Verbs }
-import ./access { Entries, User }
+import ./access { Entries, Login, User }
 import ./entries { Entry, EntryReply, Note }
 import ./split { Minutes }
 
-pub fn add_routes(edit router: http.Router<Text>) {
+pub fn add_routes(edit router: http.Router<Login>) {
   router.change("POST /entries/:id/approve", approve)
   router.change("POST /entries/:id/reject", reject)
   router.change("POST /entries/:id/corrections", correct)

@@ -5,13 +5,13 @@ import time { Date }
 import server/db { Page, Tx }
 import server/http { Staff }
 import server/verbs { Verbs }
-import ./access
+import ./access { Login }
 import ./accounts { Paging }
 import ./clients
 import ./drafts { Subtotal }
 import ./entries
 
-pub fn add_routes(edit router: http.Router<Text>) {
+pub fn add_routes(edit router: http.Router<Login>) {
   router.read("GET /unbilled", by_client)
   router.with(drafts.limits, group => group.query("GET /clients/:id/unbilled", preview))
 }
@@ -29,7 +29,7 @@ data Unbilled is Json, Row {
 
 // Clients with nothing outstanding are left out. The held and credited minutes are those that
 // `Split.corrected_to` would give, worked out here so that the entries stay in the database.
-fn by_client(partner: Staff<Text>, paging: Paging) -> Page<Unbilled> {
+fn by_client(partner: Staff<Login>, paging: Paging) -> Page<Unbilled> {
   rows: sql.Rows<Unbilled> = """
     select client.id as client_id, client.name as client, min(open.day) as oldest_day,
       sum(open.pending) as pending_minutes, sum(open.held) as held_minutes,
@@ -52,7 +52,7 @@ fn by_client(partner: Staff<Text>, paging: Paging) -> Page<Unbilled> {
 data Preview is Json { through: Date, total_cents: Int, lines: List<Subtotal> }
 
 // Shows what a billing run would do if it took all of the approved time.
-fn preview(partner: Staff<Text>, edit tx: Tx, id: Int) -> Preview {
+fn preview(partner: Staff<Login>, edit tx: Tx, id: Int) -> Preview {
   _ = clients.find(partner, edit tx, id)
   through = entries.latest_day()
   lines = drafts.for_client(partner, edit tx, id, through).map(draft => draft.subtotal)

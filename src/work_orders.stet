@@ -7,11 +7,11 @@ import server/http { Created, SignedIn, Staff }
 import server/row
 import server/row_ids { Id }
 import server/verbs { Verbs }
-import ./access { WorkOrders }
+import ./access { Login, WorkOrders }
 import ./accounts { Name, Paging }
 import ./clients
 
-pub fn add_routes(edit router: http.Router<Text>) {
+pub fn add_routes(edit router: http.Router<Login>) {
   router.change("POST /work-orders", add_work_order)
   router.read("GET /work-orders", list_work_orders)
   router.change("PUT /work-orders/:id/lead", set_lead)
@@ -20,7 +20,7 @@ pub fn add_routes(edit router: http.Router<Text>) {
 pub data WorkOrder is Json, Row { id: Id<WorkOrders>, client_id: Int, title: Text, lead_id: Int }
 data NewWorkOrder is Json { client_id: Int, title: Name, lead_id: Int }
 
-fn add_work_order(partner: Staff<Text>, edit tx: Tx, new: NewWorkOrder) -> Created<WorkOrder> {
+fn add_work_order(partner: Staff<Login>, edit tx: Tx, new: NewWorkOrder) -> Created<WorkOrder> {
   _ = clients.find(partner, edit tx, new.client_id)
   _ = accounts.find(partner, edit tx, new.lead_id)
   Created(row.required(tx.execute_one<WorkOrder>("""
@@ -31,7 +31,7 @@ fn add_work_order(partner: Staff<Text>, edit tx: Tx, new: NewWorkOrder) -> Creat
 
 data Filter is http.Query { client_id: Int? = none }
 
-fn list_work_orders(_: SignedIn<Text>, filter: Filter, paging: Paging) -> Page<WorkOrder> {
+fn list_work_orders(_: SignedIn<Login>, filter: Filter, paging: Paging) -> Page<WorkOrder> {
   var rows = access.listed_work_orders()
   if filter.client_id is some(client_id) { rows = rows.where("client_id = {client_id}") }
   db.page<WorkOrder>(rows, "id", paging.page())
@@ -39,7 +39,7 @@ fn list_work_orders(_: SignedIn<Text>, filter: Filter, paging: Paging) -> Page<W
 
 data NewLead is Json { lead_id: Int }
 
-fn set_lead(partner: Staff<Text>, edit tx: Tx, id: Int, new: NewLead) -> WorkOrder {
+fn set_lead(partner: Staff<Login>, edit tx: Tx, id: Int, new: NewLead) -> WorkOrder {
   _ = accounts.find(partner, edit tx, new.lead_id)
   error.found(tx.execute_one<WorkOrder>("""
     update {access.work_orders(partner)} set lead_id = {new.lead_id} where id = {id} returning *
