@@ -18,8 +18,12 @@ Each has the answer that the program gives today.
 6. No minute is billed twice, even if a run is repeated, or two start at once.
 7. Only the work order's lead or a partner approves time, and nobody approves their own.
 8. A retainer covers a month's oldest time first, and what it has covered is never charged later.
+9. A token that has been replaced can't add an account or issue a token, even by a request that was already under way.
 
 ## Other rules
+**Accounts**
+- To shut someone out, replace their token and keep the new one from them. Their other requests that are under way may still finish.
+
 **Timesheets**
 - Anyone with an account may log time on any line, and sees the names of all clients, work orders and lines. Only partners see money.
 - Any account can lead a work order. Partners issue every token, so they're trusted not to sign in as someone else.

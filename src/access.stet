@@ -1,10 +1,12 @@
 // Who is calling, and which rows they may reach. A statement takes each table from one of these
 // functions, so a handler can't forget the check.
 
+import error
 import json { Json }
 import keys
 import sql { Row }
 import server/auth
+import server/db { Tx }
 import server/http { MaybeStaff, SignedIn, Staff }
 import server/row_ids { Id }
 import server/tables
@@ -62,8 +64,20 @@ Accounts is tables.OfMember {
   member_column = "id"
 }
 
-pub fn accounts(partner: Staff<Login>) -> sql.Writable<Accounts, sql.Everyone> {
-  Accounts.whole().for_staff(partner)
+pub fn accounts(partner: Staff<Login>) -> sql.Rows<Accounts> {
+  Accounts.whole().for_staff(partner).read_only()
+}
+
+// Whoever writes these can let people in. So this fails if the partner's own token has been
+// replaced since they signed in, and otherwise keeps it from being replaced until the commit.
+pub fn locked_accounts(partner: Staff<Login>, edit tx: Tx) -> sql.Writable<Accounts, sql.Everyone> {
+  rows = Accounts.whole().for_staff(partner)
+  if partner.id.token_hash is some(hash) {
+    _ = tx.one<Int>("select id from {rows} where token_hash = {hash} for no key update")
+      else fail error.new(401, "Your token has been replaced.", code: "token_replaced")
+  }
+
+  rows
 }
 
 pub type Clients {}

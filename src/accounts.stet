@@ -27,16 +27,17 @@ data NewAccount is Json { name: Name, role: Role }
 data Added is Json, Row { id: Int }
 
 fn add_account(partner: Staff<Login>, edit tx: Tx, new: NewAccount) -> Created<Added> {
+  accounts = access.locked_accounts(partner, edit tx)
   Created(row.required(tx.execute_one<Added>("""
-    insert into {access.accounts(partner)} (name, role) values ({new.name}, {new.role})
-    returning *
+    insert into {accounts} (name, role) values ({new.name}, {new.role}) returning *
     """)))
 }
 
 // The account's last token stops working. `must_change` fails with 404 if no row matches.
 fn replace_token(partner: Staff<Login>, edit tx: Tx, id: Int) -> http.Response {
+  accounts = access.locked_accounts(partner, edit tx)
   token = auth.new_token()
-  tx.must_change("update {access.accounts(partner)} set token_hash = {token.hash} where id = {id}")
+  tx.must_change("update {accounts} set token_hash = {token.hash} where id = {id}")
   http.json_with_token(201, "token", token)
 }
 
