@@ -65,6 +65,14 @@ test "a partner who is renewing their own token can still be shut out" {
   })
 }
 
+test "a call can't end ADMIN_TOKEN, so its account gets no other token" {
+  with_server(() => {
+    pat = add_person("pat", "partner")
+    expect pat.api.post("/accounts/1/token", "").status() == 409
+    expect partner().post("/accounts/1/token", "").text_at("code") == "admin_token"
+  })
+}
+
 type Who = Int where 0 <= it <= 2
 type Grant = token_for(Who) | new_account
 
