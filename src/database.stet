@@ -293,5 +293,13 @@ pub Migrations is db.Schema {
               and event.minutes = entry.covered + entry.charged + entry.held + entry.written_off))
         """,
     ),
+    // ADMIN_TOKEN signs in as this account, and an account has one token at a time.
+    db.step(
+      "admin_has_no_token",
+      """
+        update account set token_hash = null where id = 1;
+        alter table account add constraint admin_has_no_token check (id <> 1 or token_hash is null)
+        """,
+    ),
   ]
 }

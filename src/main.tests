@@ -73,13 +73,19 @@ test "a call can't end ADMIN_TOKEN, so its account gets no other token" {
   })
 }
 
-type Who = Int where 0 <= it <= 2
+type Who = Int where 0 <= it <= 3  // 0 is the admin
 type Grant = token_for(Who) | new_account
 
 // Every call signs in at once, with its partner's first token, and then they arrive one by one.
 test "a token that has been ended lets nobody in" (calls: [(Who, Grant); 5]) {
   with_server(() => {
-    partners = ["pat", "quinn", "ray"].map(name => add_person(name, "partner"))
+    admin = Person { id: 1, api: partner() }
+    partners = [
+      admin,
+      add_person("pat", "partner"),
+      add_person("quinn", "partner"),
+      add_person("ray", "partner"),
+    ]
     replies = tasks.map_index(calls.size, i => {
       (caller, grant) = calls[i]
       api = partners[caller].api.with_slow_body(100ms * (i + 1))
@@ -91,9 +97,16 @@ test "a token that has been ended lets nobody in" (calls: [(Who, Grant); 5]) {
 
     var tokens = partners.map(each => List.filled(1, each.api))  // each partner's, oldest first
     for i, (caller, grant) in calls {
-      is_ended = tokens[caller].size > 1
-      expect replies[i].status() == if is_ended { 401 } else { 201 }
-      if grant is :token_for(who) and not is_ended {
+      status = if tokens[caller].size > 1 {
+        401
+      } else if grant is :token_for(0) {
+        409
+      } else {
+        201
+      }
+
+      expect replies[i].status() == status
+      if grant is :token_for(who) and status == 201 {
         tokens[who].push(with_token("renewed", replies[i].text_at("token")))
       }
     }
@@ -685,6 +698,12 @@ test "the database keeps an invoice as it is, and a line under its ceiling" {
     expect refusal_of(["update line set rate_cents = 1"]).contains("rate_is_final")
     expect refusal_of(["update line set ceiling_cents = 4999"]).contains("within_ceiling")
     expect refusal_of(["update line set ceiling_cents = 5000"]) == "it was saved"
+  })
+}
+
+test "the database stores no token for ADMIN_TOKEN's account" {
+  with_server(() => {
+    expect refusal_of(["update account set token_hash = 'x'"]).contains("admin_has_no_token")
   })
 }
 
