@@ -18,7 +18,7 @@ Each has the answer that the program gives today.
 6. No minute is billed twice, even if a run is repeated, or two start at once.
 7. Only the work order's lead or a partner approves time, and nobody approves their own.
 8. A retainer covers a month's oldest time first, and what it has covered is never charged later.
-9. A token that has been replaced can't add an account or issue a token, even by a request that was already under way.
+9. An account has one token at a time. One that has been replaced can't add an account or issue a token, even by a request that was already under way.
 
 ## Other rules
 **Accounts**

@@ -38,7 +38,7 @@ Money is in cents, and a rate is for an hour. A list has `items` and `next`, and
 | Its consultant or a partner | `POST /entries/:id/corrections` | `minutes`, `note?` |
 | Its lead or a partner | `POST /entries/:id/approve`, `/entries/:id/reject` | `version` |
 | A partner | `GET`, `POST /accounts` | `name`, `role` (`consultant` or `partner`) |
-| | `POST /accounts/:id/token` | Returns a new token, which ends the last |
+| | `POST /accounts/:id/token` | Returns a new token, which ends the last. Account 1 gets 409: change ADMIN_TOKEN and restart |
 | | `POST /clients` | `name` |
 | | `POST /work-orders` | `client_id`, `title`, `lead_id` |
 | | `PUT /work-orders/:id/lead` | `lead_id` |

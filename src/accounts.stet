@@ -36,6 +36,10 @@ fn add_account(partner: Staff<Login>, edit tx: Tx, new: NewAccount) -> Created<A
 // The account's last token stops working. `must_change` fails with 404 if no row matches.
 fn replace_token(partner: Staff<Login>, edit tx: Tx, id: Int) -> http.Response {
   accounts = access.locked_accounts(partner, edit tx)
+  if id == access.admin_id {
+    fail error.conflict("That account's token is the ADMIN_TOKEN setting.", code: "admin_token")
+  }
+
   token = auth.new_token()
   tx.must_change("update {accounts} set token_hash = {token.hash} where id = {id}")
   http.json_with_token(201, "token", token)
