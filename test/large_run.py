@@ -1,20 +1,14 @@
 #!/usr/bin/env python3
 # Bills a line with a long history in one run, a client with many lines, and a line that people are
-# working on. Most entries are put straight into the database, which is quicker than logging them.
+# working on.
 import concurrent.futures
-import os
-import subprocess
 import time
 
-from service import serve
+from service import add_entries, serve, sql
 
 ENTRIES = 20_000
 LINES = ENTRIES // 100
 RATE = 100_000_000  # the highest
-
-
-def sql(statement):
-    subprocess.run(["psql", os.environ["DATABASE_URL"], "-qc", statement], check=True)
 
 
 def timed(method, path, body=None):
@@ -22,16 +16,6 @@ def timed(method, path, body=None):
     reply = server.ok(method, path, body)
     print(f"{time.monotonic() - start:6.2f} s  {method} {path}", flush=True)
     return reply
-
-
-def add_entries(order, count):
-    sql(f"""
-        with added as (
-          insert into entry (line_id, consultant_id, day, minutes, note, status, approved_minutes)
-          select line.id, {ann}, date '2015-01-01' + n % 3650, 6, repeat('n', 1000), 'approved', 6
-          from line, generate_series(1, {count}) n where work_order_id = {order} returning *)
-        insert into entry_event (entry_id, account_id, version, status, minutes, note)
-        select id, 1, version, status, minutes, note from added""")
 
 
 with serve() as server:
@@ -42,7 +26,7 @@ with serve() as server:
     half = ENTRIES // 20 * RATE
     body = {"title": "Advice", "rate_cents": RATE, "ceiling_cents": half // 2}
     line = server.ok("POST", f"/work-orders/{order}/lines", body)["id"]
-    add_entries(order, ENTRIES)
+    add_entries(order, ann, ENTRIES)
     assert timed("GET", "/unbilled")["items"][0]["held_minutes"] == ENTRIES * 6
     assert timed("GET", f"/clients/{client}/unbilled")["total_cents"] == half // 2
     invoice = timed("POST", f"/clients/{client}/invoices", run)
@@ -58,12 +42,12 @@ with serve() as server:
     sql(f"""
         insert into line (work_order_id, title, rate_cents, ceiling_cents)
         select {order}, repeat('t', 100), 6000, 1000 from generate_series(1, {LINES})""")
-    add_entries(order, 10)
+    add_entries(order, ann, 10)
     assert timed("POST", f"/clients/{client}/invoices", run)["total_cents"] == LINES * 1000
 
     client, order = server.add_order("Busy", 1)
     line = server.ok("POST", f"/work-orders/{order}/lines", body)["id"]
-    add_entries(order, ENTRIES // 2)
+    add_entries(order, ann, ENTRIES // 2)
     with concurrent.futures.ThreadPoolExecutor(1) as pool:
         billing = pool.submit(timed, "POST", f"/clients/{client}/invoices", run)
         approved = 0

@@ -10,6 +10,23 @@ import urllib.request
 PARTNER = "a token for the test's partner"
 
 
+def sql(statement):
+    command = ["psql", os.environ["DATABASE_URL"], "-qAtXc", statement]
+    return subprocess.check_output(command, text=True).strip()
+
+
+# Gives each of a work order's lines this many approved entries of 6 minutes, on one day after
+# another from 2015-01-02. Putting them straight into the database is quicker than logging them.
+def add_entries(order, consultant, count):
+    sql(f"""
+        with added as (
+          insert into entry (line_id, consultant_id, day, minutes, note, status, approved_minutes)
+          select line.id, {consultant}, date '2015-01-01' + n % 3650, 6, repeat('n', 1000), 'approved', 6
+          from line, generate_series(1, {count}) n where work_order_id = {order} returning *)
+        insert into entry_event (entry_id, account_id, version, status, minutes, note)
+        select id, 1, version, status, minutes, note from added""")
+
+
 class Server:
     def __init__(self, port):
         self.url = f"http://127.0.0.1:{port}"
