@@ -80,14 +80,18 @@ fn save_drafts(lock: Lock, edit tx: Tx, invoice_id: Int, billed: [Draft]) {
     item,
   })))
 
-  // Each entry moves by just what the invoice says of it.
+  // Each entry moves by just what the invoice says of it. Postgres's statistics have never seen
+  // this invoice, so it may look for each item in either of two indexes. The line and the day
+  // complete the key of the second, or it would go through the whole invoice for each entry.
   tx.execute("""
     update {access.locked_entries(lock)}
     set first_invoice_id = coalesce(first_invoice_id, {invoice_id}),
       (covered, charged, held, written_off) = (
         select entry.covered + item.covered, entry.charged + item.charged,
           entry.held + item.held, entry.written_off + item.written_off
-        from {items} item where item.invoice_id = {invoice_id} and item.entry_id = entry.id)
+        from {items} item
+        where item.invoice_id = {invoice_id} and item.entry_id = entry.id
+          and item.line_id = entry.line_id and item.day = entry.day)
     where id in (select item.entry_id from {items} item where item.invoice_id = {invoice_id})
     """)
 }
