@@ -8,6 +8,11 @@ Each has the answer that the program gives today.
 - **Does this service bill the retainer's own fee?** No. It's taken as already paid, and invoices show covered time at no charge.
 - **Do lines share a retainer, and do unused hours roll over?** Neither. Each line has its own block for each calendar month, and work draws on the month in which it was done.
 - **May a consultant or a lead see how an entry was billed?** Yes, in minutes. They never see a price, but held time tells them that the line has reached its ceiling.
+- **May a partner approve a correction that they made to someone else's entry?** Yes, so one partner can raise an entry and bill it alone. Its history shows that. The alternative is to need a second person.
+- **Do minutes that a correction removed come back as they were?** Not if a run came in between. They're new time, so minutes that were written off or covered can then be charged. The alternative is to remember what was removed.
+- **May a line have no limit at all?** Yes. One with no ceiling is charged in full in any month without a retainer, and a new line's retainer may be 0 minutes. The alternative is to require a ceiling for those months.
+- **Should `GET /unbilled` show a credit that comes from a larger retainer?** It doesn't, so a client who is owed only that isn't listed. Their preview shows it, and their next run credits it.
+- **Can a person log more than 24 hours for one day?** Yes. Their entries aren't added up or limited in number, so it's for each lead to notice.
 
 ## Rules that must always hold
 1. Every approved minute is covered, charged, held or written off, and only one of these. Time that isn't approved is never billed.
@@ -17,7 +22,7 @@ Each has the answer that the program gives today.
 5. An issued invoice never changes. A correction is an adjustment on the next one.
 6. No minute is billed twice, even if a run is repeated, or two start at once.
 7. Only the work order's lead or a partner approves time, and nobody approves their own.
-8. A retainer covers a month's oldest time first, and what it has covered is never charged later.
+8. A retainer covers a month's oldest time first, and what it has covered is never charged later, unless a correction removed it.
 9. An account has one token at a time. One that has been replaced can't add an account or issue a token, even by a request that was already under way.
 
 ## Other rules
@@ -27,7 +32,7 @@ Each has the answer that the program gives today.
 **Timesheets**
 - Anyone with an account may log time on any line, and sees the names of all clients, work orders and lines. Only partners see money.
 - Any account can lead a work order. Partners issue every token, so they're trusted not to sign in as someone else.
-- An entry has 1 to 1,440 minutes, on a day that has begun somewhere in the world. A person's entries for a day aren't added up.
+- An entry has 1 to 1,440 minutes, on a day that has begun somewhere in the world.
 - A correction changes the minutes and the note. To move time to another line or day, correct it to 0 and log it again.
 - A correction counts once it's approved. Until then, or if it's rejected, the last approved minutes stand.
 - A review names the version that was read, and gets 409 if there's a newer one or it has been reviewed. If its lead is replaced while it's under way, it's refused.
@@ -43,7 +48,7 @@ Each has the answer that the program gives today.
 - "Oldest" goes by the day worked, and then by which was logged first. Older time that's approved late doesn't displace time that was already covered or charged.
 - If a correction or a larger retainer makes room in a month, time that was charged in that month is covered instead, and credited.
 - Held time's age is counted to the run's `through`. Written-off time doesn't come back when a ceiling or a retainer grows.
-- `through` can't be in the future, or before that of the client's last invoice.
+- `through` has to have begun somewhere in the world, and can't be before that of the client's last invoice.
 - A run that changes nothing gets 409, and issues no invoice. One that only covers, holds or writes off issues an invoice for 0, and a credit has a negative total.
 - A line's running total is rounded to the nearest cent, half up. So the same minutes may differ by a cent between invoices, and an item has minutes but no price.
 - Invoices are numbered from 1 for each client, with no gaps.

@@ -54,7 +54,7 @@ Money is in cents, and a rate is for an hour. A list has `items` and `next`, and
 
 ## What's checked
 **Proved,** of the bill for one line (src/bill.stet, which is proved to bill just what src/allocation.stet decides), for any entries and terms:
-- Each approved minute is in exactly one of the four parts, after a correction and after a run. `still_held` is all of the line's time that the run leaves held.
+- Each approved minute is in exactly one of the four parts, after a correction and after a run. `still_held` is all that the run leaves held of the line's work up to `through`.
 - The line's bills add up to the price of its charged time, to the nearest cent. If it was within its ceiling, it still is.
 - Time is only held or newly written off if one more minute would pass the ceiling, and then no later entry is charged more.
 - Time is only charged, held or newly written off if its month's retainer is used up, and then no later entry of that month is covered more. A run never overdraws a retainer.
@@ -64,17 +64,19 @@ Money is in cents, and a rate is for an hour. A list has `items` and `next`, and
 
 These proofs stop at the database. They take the entries, their order and the terms as given, and say nothing of what's saved or sent. Of the route, it's proved only that a run asks for its client's lock before it drafts the invoice.
 
-**Checked by the compiler:** code can only write a line, its terms or an invoice with the value that `clients.lock` returns. That the lock makes others wait is only tested.
+**Checked by the compiler:** code can only write a line, its terms or an invoice with the value that `clients.lock` returns, and an account through the function that checks the caller's token again. That their locks make others wait is only tested.
 
 **Checked at run time:** that the calculation gets its entries in order of day. At each commit, whichever route or program writes, the database checks that:
 - No invoice is changed, added to or deleted. Its total is the sum of its lines, and each entry agrees with its invoices.
 - A line's cents are the price of its charged time, and within its ceiling. Each month's covered time is within its retainer.
 - An entry's approved minutes are those of the last approval in its history, and an invoice only brings it to a total that was approved.
 - Each review is by the work order's lead or a partner, and not by the entry's consultant. History is never changed or deleted. It trusts the server to name the real caller.
+- Account 1 has no stored token.
 
 **Only tested:**
 - Loading the right entries and terms, the order of one day's entries, saving the result, an item's kind, the preview and the unbilled totals. Both the calculation and the whole server are compared with a minute-by-minute model.
 - Who may do what, and that nothing sent to others depends on a line's prices or on what an entry says. They can tell from the ids that an entry exists.
+- That a replaced token lets nobody in, and that a run's cost grows in step with its entries.
 - Races, crashes and retries. Each simulated race tries only a few orders, so the scripts in test/ also race two copies of the built server, and stop requests at held locks. They need Python and psql.
 
-A run takes about a second for every 5,000 entries that it bills, and is stopped after five minutes, so bill a far larger backlog a few months at a time.
+A run takes about a second for every 3,000 to 5,000 entries that it bills, and has been tried with 150,000. It's stopped after five minutes, so bill a far larger backlog a few months at a time. While a very large run commits, timesheets can wait a few seconds, even those for other clients.
