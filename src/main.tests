@@ -656,6 +656,67 @@ test "unbilled totals follow a correction down through each part of an entry" {
   })
 }
 
+// Returns a line whose retainer covered a first entry of 600 minutes, and which charged a second of
+// 300, with those entries.
+fn Project.add_invoiced_line(self) -> (Int, Int, Int) {
+  body = `{"title":"Advice","rate_cents":20000,"retainer":{"from_month":"2026-01","minutes":600}}`
+  line = partner().post("/work-orders/{@order}/lines", body).int_at("id")
+  (first, second) = (@work(line, "2026-03-02", 600), @work(line, "2026-03-09", 300))
+  expect @bill("2026-03-31").int_at("total_cents") == 100_000 and is_all_billed()
+  (line, first, second)
+}
+
+fn is_all_billed() -> Bool { partner().get("/unbilled").int_at("items.size") == 0 }
+fn oldest_unbilled_day() -> Text { partner().get("/unbilled").text_at("items.0.oldest_day") }
+
+test "a client who is only owed a credit from a larger retainer is listed" {
+  with_server(() => {
+    acme = add_project()
+    (line, _, _) = acme.add_invoiced_line()
+    expect set_retainer(line, "2026-04", 1200).status() == 200 and is_all_billed()
+    expect set_retainer(line, "2026-03", 720).status() == 200 and not is_all_billed()
+    expect unbilled(0) == [acme.client, 0, 0, 0, 40_000] and oldest_unbilled_day() == "2026-03-09"
+    expect acme.bill("2026-04-30").int_at("total_cents") == -40_000 and is_all_billed()
+  })
+}
+
+test "the room that a correction leaves in a retainer is a credit, once it's approved" {
+  with_server(() => {
+    acme = add_project()
+    (_, first, _) = acme.add_invoiced_line()
+    _ = correct(acme.ann.api, first, 540)
+    expect unbilled(0) == [acme.client, -60, 0, 0, 0]
+    _ = review(acme.lead.api, first, "approve", 2)
+    expect unbilled(0) == [acme.client, 0, 0, 0, 20_000] and oldest_unbilled_day() == "2026-03-02"
+    expect acme.bill("2026-04-30").int_at("total_cents") == -20_000
+  })
+}
+
+test "charged minutes that were removed aren't credited again as covered" {
+  with_server(() => {
+    acme = add_project()
+    (line, _, second) = acme.add_invoiced_line()
+    _ = set_retainer(line, "2026-03", 1200)
+    acme.amend(second, 240)
+    expect unbilled(0) == [acme.client, 0, 0, 0, 100_000]
+    expect acme.bill("2026-04-30").int_at("total_cents") == -100_000
+  })
+}
+
+test "held time plays no part in a credit, though the run may give it the room" {
+  with_server(() => {
+    acme = add_project()
+    (line, _, _) = acme.add_invoiced_line()
+    _ = set_retainer(line, "2026-03", 720)
+    late = acme.work(line, "2026-03-05", 120)
+    expect unbilled(0) == [acme.client, 0, 120, 40_000, 40_000]
+    expect oldest_unbilled_day() == "2026-03-05"
+    invoice = acme.bill("2026-04-30")
+    expect invoice.int_at("total_cents") == 0
+    expect items_of(invoice) == ["{late} work [120, 0, 0, 0]"]
+  })
+}
+
 // ## The database's own rules
 
 // Returns why the database refused these statements, when they're sent past the server.
