@@ -582,8 +582,9 @@ test "a retainer can grow or end, but not take back what it has covered" {
 
 // ## Unbilled work
 
-fn unbilled(index: Int) -> List<Int> {
-  reply = partner().get("/unbilled")
+fn unbilled(index: Int) -> List<Int> { totals_at(partner().get("/unbilled"), index) }
+
+fn totals_at(reply: Reply, index: Int) -> List<Int> {
   fields = ["client_id", "pending_minutes", "held_minutes", "held_cents", "credit_cents"]
   fields.map(field => reply.int_at("items.{index}.{field}"))
 }
@@ -1083,6 +1084,7 @@ fn Books.bill(edit self, through: Int) {
 fn Books.check_unbilled(self) {
   // A value is in sixtieths of a cent.
   var held = 0, held_value = 0, credit_value = 0, next_cents = 0
+  var open_days = List<Int>(), is_any_taken_back = false
   for id, line in @lines {
     page = partner().get("/entries?line_id={id}")
     for at, sheet in line.sheets.sorted_by(sheet => sheet.id) {
@@ -1092,18 +1094,38 @@ fn Books.check_unbilled(self) {
       held += now.count(:held)
       held_value += now.count(:held) * line.rate
       credit_value += (sheet.count(:charged) - now.count(:charged)) * line.rate
+      is_pending = page.text_at("items.{at}.status") == "pending"
+      if is_pending or now.count(:held) > 0 or parts_of(now) != parts_of(sheet) {
+        open_days.push(sheet.day)
+      }
     }
+
+    owed_days = line.coverable_days()
+    credit_value += owed_days.size * line.rate
+    open_days.extend(owed_days)
 
     var next = copy line
     next.run(30)  // March 1
     next_cents += next.cost() - line.cost()
+    for at, sheet in line.sheets {
+      if next.sheets[at].count(:charged) < sheet.count(:charged) { is_any_taken_back = true }
+    }
   }
 
   expect partner().get("/clients/{@project.client}/unbilled").int_at("total_cents") == next_cents
-  rows = List.filled_by(Size(partner().get("/unbilled").int_at("items.size")), i => unbilled(i))
-  shown =
-    rows.first_where(row => row[0] == @project.client).map(row => copy row[2..]) else [0, 0, 0]
+  list = partner().get("/unbilled")
+  rows = List.filled_by(Size(list.int_at("items.size")), i => totals_at(list, i))
+  listed_at = rows.find_where(row => row[0] == @project.client)
+  shown = listed_at.map(at => copy rows[at][2..]) else [0, 0, 0]
+
+  // Whatever the list's rule is, it mustn't hide money that a run would give back. A run rounds
+  // once for each line.
+  if is_any_taken_back { expect listed_at is not none }
+  if held == 0 { expect (shown[2] + next_cents).abs() <= @lines.size }
+
   expect shown == [held, (held_value + 30) / 60, (credit_value + 30) / 60]
+  expect listed_at.map(at => list.text_at("items.{at}.oldest_day"))
+    == open_days.min().map(day => copy days[day])
 }
 
 test "the server agrees with the model" (seed: u64) {
@@ -1132,6 +1154,28 @@ test "the server agrees with the model" (seed: u64) {
       for invoice in books.invoices {
         expect partner().get("/invoices/{invoice.int_at("id")}").body == invoice.body
       }
+    }
+  })
+}
+
+// Both lines begin with charged time in both months, so that many changes leave a credit.
+test "the list has every credit that's owed, after each change" (seed: u64) {
+  set_time_limit(5m)
+  with_server(() => {
+    var rng = random.new(seed), books = Books { project: add_project() }
+    books.add_line(17_333, ceiling: none, block: 5)
+    books.add_line(9980, ceiling: none, block: 8)
+    for id, edit line in books.lines {
+      for day in 0..4 {
+        _ = line.log(Sheet { id: books.project.work(id, days[day], 7), day, approved: 7 })
+      }
+    }
+
+    for step in 0..18 {
+      if step % 6 == 0 { books.bill(4) }
+      id = books.lines.keys()[rng.below(2)]
+      change_line(books.project, id, edit books.lines[id], edit rng)
+      books.check_unbilled()
     }
   })
 }

@@ -49,6 +49,21 @@ pub fn LineModel.covered(self, month: Int) -> Int {
   @sheets.filter(sheet => sheet.month() == month).sum(sheet => sheet.count(:covered))
 }
 
+// Returns the day of each charged minute that its month's block has room for, once the approved
+// corrections are followed.
+pub fn LineModel.coverable_days(take self) -> List<Int> {
+  for edit sheet in @sheets { sheet.follow_correction() }
+  var days = List<Int>()
+  for at in 0..@sheets.size {
+    month = @sheets[at].month()
+    while @covered(month) < @block(month) and @sheets[at].relabel_one(:charged, :covered) {
+      days.push(@sheets[at].day)
+    }
+  }
+
+  days
+}
+
 fn LineModel.charge(edit self, due: Int) {
   for at in 0..due {
     while @sheets[at].relabel_one(:held, :charged) {
