@@ -11,7 +11,6 @@ Each has the answer that the program gives today.
 - **May a partner approve a correction that they made to someone else's entry?** Yes, so one partner can raise an entry and bill it alone. Its history shows that. The alternative is to need a second person.
 - **Do minutes that a correction removed come back as they were?** Not if a run came in between. They're new time, so minutes that were written off or covered can then be charged. The alternative is to remember what was removed.
 - **May a line have no limit at all?** Yes. One with no ceiling is charged in full in any month without a retainer, and a new line's retainer may be 0 minutes. The alternative is to require a ceiling for those months.
-- **Should `GET /unbilled` show a credit that comes from a larger retainer?** It doesn't, so a client who is owed only that isn't listed. Their preview shows it, and their next run credits it.
 - **Can a person log more than 24 hours for one day?** Yes. Their entries aren't added up or limited in number, so it's for each lead to notice.
 
 ## Rules that must always hold
@@ -24,6 +23,7 @@ Each has the answer that the program gives today.
 7. Only the work order's lead or a partner approves time, and nobody approves their own.
 8. A retainer covers a month's oldest time first, and what it has covered is never charged later, unless a correction removed it.
 9. An account has one token at a time. One that has been replaced can't add an account or issue a token, even by a request that was already under way.
+10. A client whose next run would take back charged time is in `GET /unbilled`. If they have no held time, `credit_cents` is what that run credits, but for rounding.
 
 ## Other rules
 **Accounts**
@@ -54,3 +54,5 @@ Each has the answer that the program gives today.
 - Invoices are numbered from 1 for each client, with no gaps.
 - An item's kind is `work` the first time that its entry appears, `held_over` when its held time is settled, and `adjustment` when it was corrected or credited.
 - `GET /unbilled` values held time at its line's rate, before any retainer or ceiling.
+- Its `credit_cents` has the charged minutes that approved corrections removed. For each line and month, it also has the block's unused minutes or the charged minutes, whichever is smaller once those corrections are made. Held time plays no part, though a run may give it the room instead. The sum is rounded once for the client.
+- Its `oldest_day` counts pending, held and corrected entries, and the oldest entry with charged time in each month that's owed such a credit.

@@ -24,7 +24,7 @@ data Unbilled is Json, Row {
   pending_minutes: Int,  // what approving every pending entry would add
   held_minutes: Int,     // approved, but not yet covered, charged or written off
   held_cents: Int,
-  credit_cents: Int,  // charged, and since taken away by an approved correction
+  credit_cents: Int,  // charged, and since corrected away or left room for in a retainer
 }
 
 // Clients with nothing outstanding are left out. The held and credited minutes are those that
@@ -40,13 +40,48 @@ fn by_client(partner: Staff<Login>, paging: Paging) -> Page<Unbilled> {
         case when status = 'pending' then minutes - approved_minutes else 0 end as pending,
         greatest(approved_minutes - covered - charged - written_off, 0) as held,
         charged - least(charged, greatest(approved_minutes - covered, 0)) as credited
-      from {access.entries(partner)} where is_unbilled or status = 'pending') open
+      from {access.entries(partner)} where is_unbilled or status = 'pending'
+      union all
+      select line_id, day, 0, 0, minutes from {coverable(partner)} coverable) open
     join {access.lines(partner)} on line.id = open.line_id
     join {access.work_orders(partner)} on work_order.id = line.work_order_id
     join {access.clients(partner)} on client.id = work_order.client_id
     group by client.id, client.name
     """
   db.page<Unbilled>(rows, "client_id", paging.page())
+}
+
+// The charged minutes of one line's month that its block has room for, and the oldest day on which
+// that month has any. Both go by what approved corrections leave, and not by held time.
+data Coverable is Row { line_id: Int, day: Date, minutes: Int }
+
+fn coverable(partner: Staff<Login>) -> sql.Rows<Coverable> {
+  """
+    select month.line_id, used.day, least(block.minutes - used.covered, used.charged) as minutes
+    from {months_to_check(partner)} month
+    cross join lateral (
+      select minutes from {access.retainer_terms(partner)}
+      where retainer_term.line_id = month.line_id
+        and from_month <= to_char(month.first_day, 'YYYY-MM')
+      order by from_month desc limit 1) block
+    cross join lateral (
+      select sum(least(covered, approved_minutes)) as covered,
+        sum(least(charged, greatest(approved_minutes - covered, 0))) as charged,
+        min(day) filter (where charged > 0 and approved_minutes > covered) as day
+      from {access.entries(partner)}
+      where entry.line_id = month.line_id and (covered > 0 or charged > 0)
+        and day >= month.first_day and day < (month.first_day + interval '1 month')::date) used
+    where used.covered < block.minutes and used.day is not null
+    """
+}
+
+data LineMonth is Row { line_id: Int, first_day: Date }
+
+fn months_to_check(partner: Staff<Login>) -> sql.Rows<LineMonth> {
+  """
+    select distinct line_id, date_trunc('month', day::timestamp)::date as first_day
+    from {access.entries(partner)} where charged > 0
+    """
 }
 
 data Preview is Json { through: Date, total_cents: Int, lines: List<Subtotal> }
