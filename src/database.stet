@@ -301,5 +301,37 @@ pub Migrations is db.Schema {
         alter table account add constraint admin_has_no_token check (id <> 1 or token_hash is null)
         """,
     ),
+    // A term is marked until it's known to have no room for time that was charged. New ones are by
+    // default, so a build that doesn't know of the mark can't hide a credit from `GET /unbilled`.
+    db.step(
+      "add_may_owe_credit",
+      """
+        alter table retainer_term add column may_owe_credit boolean not null default false;
+        alter table retainer_term alter column may_owe_credit set default true
+        """,
+    ),
+    db.step(
+      "mark_terms_with_room",
+      """
+        update retainer_term set may_owe_credit = true
+        where (line_id, from_month) in (
+          select used.line_id, block.from_month
+          from (
+            select line_id, to_char(day, 'YYYY-MM') as month, sum(covered) as minutes
+            from entry group by 1, 2 having sum(charged) > 0) used
+          cross join lateral (
+            select term.from_month, term.minutes from retainer_term term
+            where term.line_id = used.line_id and term.from_month <= used.month
+            order by term.from_month desc limit 1) block
+          where used.minutes < block.minutes)
+        """,
+    ),
+    db.step(
+      "index_billed_entries",
+      """
+        create index concurrently if not exists entry_billed on entry (line_id, day)
+        where (covered > 0 or charged > 0)
+        """,
+    ),
   ]
 }

@@ -66,6 +66,11 @@ fn run_billing(partner: Staff<Login>, edit tx: Tx, id: Int, run: Run) -> Created
     values ({id}, {lock.client_name}, {number}, {run.through}, {total_cents}, {item_count}) returning id
     """))
   save_drafts(lock, edit tx, invoice_id, billed)
+
+  // The run looked at every line with a retainer, and covered all the charged time that it could.
+  tx.execute(
+    "update {access.locked_retainer_terms(lock)} set may_owe_credit = false where may_owe_credit"
+  )
   Created(show_invoice(partner, edit tx, invoice_id))
 }
 

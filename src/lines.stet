@@ -150,18 +150,28 @@ fn set_hold(partner: Staff<Login>, edit tx: Tx, id: Int, new: NewHold) -> LineRe
   show_line(partner, edit tx, id)
 }
 
-data CoveredMonth is Row { month: YearMonth, minutes: Int }
+data BilledMonth is Row { month: YearMonth, covered: Int, charged: Int }
+
+fn BilledMonth.block(self, terms: [Term]) -> Int { retainer.block_in(terms, @month) }
 
 fn set_retainer(partner: Staff<Login>, edit tx: Tx, id: Int, term: Term) -> LineReply {
   lock = lock_client_of(partner, edit tx, id)
   save_term(lock, edit tx, id, term)
   line = show_line(partner, edit tx, id)
-  covered = tx.all<CoveredMonth>("""
-    select to_char(day, 'YYYY-MM') as month, sum(covered) as minutes
-    from {access.entries(partner)} where line_id = {id} and covered > 0 group by 1
+  months = tx.all<BilledMonth>("""
+    select to_char(day, 'YYYY-MM') as month, sum(covered) as covered, sum(charged) as charged
+    from {access.entries(partner)} where line_id = {id} and (covered > 0 or charged > 0) group by 1
     """)
-  if covered.any(each => each.minutes > retainer.block_in(line.retainer, each.month)) {
+  if months.any(each => each.covered > each.block(line.retainer)) {
     fail error.conflict("More than that has already been covered.", code: "below_covered")
+  }
+
+  // With no credit to give, there may never be another run to take the mark off.
+  if not months.any(each => each.charged > 0 and each.covered < each.block(line.retainer)) {
+    tx.execute("""
+      update {access.locked_retainer_terms(lock)} set may_owe_credit = false
+      where line_id = {id} and may_owe_credit
+      """)
   }
 
   line

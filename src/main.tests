@@ -718,6 +718,21 @@ test "held time plays no part in a credit, though the run may give it the room" 
   })
 }
 
+test "a credit stays listed until it's given, or its room is taken away" {
+  with_server(() => {
+    (acme, bolt) = (add_project(), add_project("Bolt"))
+    (line, _, _) = acme.add_invoiced_line()
+    for month in ["0000-01", "2026-01", "2026-04", "9999-12"] {
+      expect set_retainer(line, month, 720).status() == 200
+    }
+
+    _ = bolt.work(bolt.add_retainer_line(), "2027-02-01", 10)
+    expect bolt.bill().status() == 201 and acme.bill("2026-01-31").status() == 409
+    expect unbilled(0) == [acme.client, 0, 0, 0, 40_000]
+    expect set_retainer(line, "2026-03", 600).status() == 200 and is_all_billed()
+  })
+}
+
 // ## The database's own rules
 
 // Returns why the database refused these statements, when they're sent past the server.
@@ -857,6 +872,43 @@ test "the database only counts time that its lead or a partner approved, and nev
   })
 }
 
+// ## Data from earlier releases
+
+// Starts the server on a database that has these rows, and the steps up to admin_has_no_token.
+fn with_upgraded_server(rows: Sql, scene: fn()) {
+  test_db.run(main, database.Migrations.steps[..33], inserts: [rows], scene)
+}
+
+// Each of three lines covered 600 minutes of March and charged 300. Since then, the retainers of
+// the second and the third have grown, but only the third's for that month.
+const grown_retainers: Sql = """
+  do $$ begin
+  insert into account (name, role) values ('Ann', 'consultant');
+  insert into client (name) values ('Acme');
+  insert into work_order (client_id, title, lead_id) values (1, 'Audit', 1);
+  insert into line (work_order_id, title, rate_cents) select 1, '', 6000 from generate_series(1, 3);
+  insert into retainer_term values (1, '2026-01', 600), (2, '2026-01', 900), (2, '2026-02', 600),
+    (2, '2026-04', 900), (3, '2026-01', 600), (3, '2026-03', 720);
+  insert into invoice (client_id, client, number, through, total_cents, item_count)
+  values (1, 'Acme', 1, '2026-03-31', 90000, 3);
+  insert into invoice_line select 1, id, '', '', 6000, 600, 300, 0, 0, 30000, 0 from line;
+  insert into entry (line_id, consultant_id, day, minutes, note, status, approved_minutes, covered,
+    charged, first_invoice_id)
+  select id, 2, date '2026-03-01' + id::int, 900, '', 'approved', 900, 600, 300, 1 from line;
+  insert into entry_event (entry_id, account_id, version, status, minutes, note)
+  select id, 1, 1, status, minutes, '' from entry;
+  insert into invoice_item select 1, id, line_id, day, '', 'work', null, 600, 300, 0, 0 from entry;
+  end $$
+  """
+
+test "a credit that was owed before an upgrade is listed, and only its term stays marked" {
+  with_upgraded_server(grown_retainers, () => {
+    expect unbilled(0) == [1, 0, 0, 0, 12_000] and oldest_unbilled_day() == "2026-03-04"
+    expect test_db.rows("select line_id, from_month from retainer_term where may_owe_credit")
+      == [["3", "2026-03"]]
+  })
+}
+
 // ## Races and failures
 
 test "two runs at once issue one invoice" {
@@ -894,6 +946,20 @@ test "a run that races a smaller retainer stays within whichever retainer stands
 
     expect (replies[0].int_at("lines.0.minutes.covered"), replies[1].status()) is (60, 409)
       | (10, 200)
+  })
+}
+
+test "a retainer that grows during a run is credited by it, or listed after it" {
+  with_server(() => {
+    acme = add_project()
+    (line, _, _) = acme.add_invoiced_line()
+    _ = acme.work(line, "2026-04-01", 60)
+    replies = simulate(only: [], () => {
+      tasks.map_index(2, i => if i == 0 { acme.bill() } else { set_retainer(line, "2026-03", 720) })
+    })
+
+    listed = if is_all_billed() { 0 } else { unbilled(0)[4] }
+    expect (replies[0].int_at("total_cents"), listed) is (-40_000, 0) | (0, 40_000)
   })
 }
 

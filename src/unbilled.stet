@@ -12,7 +12,7 @@ import ./drafts { Subtotal }
 import ./entries
 
 pub fn add_routes(edit router: http.Router<Login>) {
-  router.read("GET /unbilled", by_client)
+  router.query("GET /unbilled", by_client)
   router.with(drafts.limits, group => group.query("GET /clients/:id/unbilled", preview))
 }
 
@@ -29,7 +29,10 @@ data Unbilled is Json, Row {
 
 // Clients with nothing outstanding are left out. The held and credited minutes are those that
 // `Split.corrected_to` would give, worked out here so that the entries stay in the database.
-fn by_client(partner: Staff<Login>, paging: Paging) -> Page<Unbilled> {
+fn by_client(partner: Staff<Login>, edit tx: Tx, paging: Paging) -> Page<Unbilled> {
+  // Postgres overestimates this query, and would spend half a second compiling it each time.
+  _ = tx.one<Text>("select set_config('jit', 'off', true)")
+
   rows: sql.Rows<Unbilled> = """
     select client.id as client_id, client.name as client, min(open.day) as oldest_day,
       sum(open.pending) as pending_minutes, sum(open.held) as held_minutes,
@@ -48,39 +51,48 @@ fn by_client(partner: Staff<Login>, paging: Paging) -> Page<Unbilled> {
     join {access.clients(partner)} on client.id = work_order.client_id
     group by client.id, client.name
     """
-  db.page<Unbilled>(rows, "client_id", paging.page())
+  tx.page<Unbilled>(rows, "client_id", paging.page())
 }
 
 // The charged minutes of one line's month that its block has room for, and the oldest day on which
 // that month has any. Both go by what approved corrections leave, and not by held time.
 data Coverable is Row { line_id: Int, day: Date, minutes: Int }
 
+// A month may be in two spans, and `distinct` counts it once.
 fn coverable(partner: Staff<Login>) -> sql.Rows<Coverable> {
   """
-    select month.line_id, used.day, least(block.minutes - used.covered, used.charged) as minutes
-    from {months_to_check(partner)} month
-    cross join lateral (
-      select minutes from {access.retainer_terms(partner)}
-      where retainer_term.line_id = month.line_id
-        and from_month <= to_char(month.first_day, 'YYYY-MM')
-      order by from_month desc limit 1) block
+    select distinct span.line_id, used.day,
+      least(block.minutes - used.covered, used.charged) as minutes
+    from {spans_to_check(partner)} span
     cross join lateral (
       select sum(least(covered, approved_minutes)) as covered,
         sum(least(charged, greatest(approved_minutes - covered, 0))) as charged,
         min(day) filter (where charged > 0 and approved_minutes > covered) as day
       from {access.entries(partner)}
-      where entry.line_id = month.line_id and (covered > 0 or charged > 0)
-        and day >= month.first_day and day < (month.first_day + interval '1 month')::date) used
-    where used.covered < block.minutes and used.day is not null
+      where entry.line_id = span.line_id and (covered > 0 or charged > 0)
+        and day >= span.starts and day < span.ends
+      group by date_trunc('month', day::timestamp)) used
+    cross join lateral (
+      select minutes from {access.retainer_terms(partner)}
+      where retainer_term.line_id = span.line_id and from_month <= to_char(used.day, 'YYYY-MM')
+      order by from_month desc limit 1) block
+    where used.day is not null and used.covered < block.minutes
     """
 }
 
-data LineMonth is Row { line_id: Int, first_day: Date }
+// One or more whole months of a line.
+data Span is Row { line_id: Int, starts: Date, ends: Date }
 
-fn months_to_check(partner: Staff<Login>) -> sql.Rows<LineMonth> {
+// A run leaves no room in a month that has charged time. Only a correction to covered time or a
+// change to the retainer can make some, so the rest of the firm's history is never read.
+fn spans_to_check(partner: Staff<Login>) -> sql.Rows<Span> {
   """
-    select distinct line_id, date_trunc('month', day::timestamp)::date as first_day
-    from {access.entries(partner)} where charged > 0
+    select line_id, date_trunc('month', day::timestamp)::date as starts,
+      date_trunc('month', day + interval '1 month')::date as ends
+    from {access.entries(partner)} where is_unbilled and approved_minutes < covered
+    union
+    select line_id, to_date(min(from_month), 'YYYY-MM'), date 'infinity'
+    from {access.retainer_terms(partner)} where may_owe_credit group by line_id
     """
 }
 

@@ -3,25 +3,10 @@
 # Postgres touches, which is the same on a slow machine as on a fast one. Its plans depend on what
 # it has seen before, so this tries several histories.
 import os
-import time
 
-from service import add_entries, serve, sql
+from service import add_entries, pages_touched, serve, sql
 
 LINE = {"title": "Advice", "rate_cents": 6000, "retainer": {"from_month": "2015-01", "minutes": 60}}
-ARE_COUNTS_IN = """
-    select sum(n_tup_ins) = (select count(*) from entry) + (select count(*) from invoice_item)
-    from pg_stat_user_tables where relname in ('entry', 'invoice_item')"""
-
-
-# A connection may not report its counts until it has closed.
-def pages_touched():
-    deadline = time.monotonic() + 60
-    while sql(ARE_COUNTS_IN) != "t":
-        assert time.monotonic() < deadline
-        time.sleep(0.05)
-    return int(sql("""
-        select sum(heap_blks_hit + heap_blks_read + coalesce(idx_blks_hit + idx_blks_read, 0))
-        from pg_statio_user_tables"""))
 
 
 def add_client(server, name, consultant, entries, lines=1):

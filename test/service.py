@@ -8,6 +8,9 @@ import urllib.error
 import urllib.request
 
 PARTNER = "a token for the test's partner"
+ARE_COUNTS_IN = """
+    select sum(n_tup_ins) = (select count(*) from entry) + (select count(*) from invoice_item)
+    from pg_stat_user_tables where relname in ('entry', 'invoice_item')"""
 
 
 def sql(statement):
@@ -25,6 +28,17 @@ def add_entries(order, consultant, count):
           from line, generate_series(1, {count}) n where work_order_id = {order} returning *)
         insert into entry_event (entry_id, account_id, version, status, minutes, note)
         select id, 1, version, status, minutes, note from added""")
+
+
+# A connection may not report its counts until it has closed.
+def pages_touched():
+    deadline = time.monotonic() + 60
+    while sql(ARE_COUNTS_IN) != "t":
+        assert time.monotonic() < deadline
+        time.sleep(0.05)
+    return int(sql("""
+        select sum(heap_blks_hit + heap_blks_read + coalesce(idx_blks_hit + idx_blks_read, 0))
+        from pg_statio_user_tables"""))
 
 
 class Server:
