@@ -8,10 +8,6 @@ Each has the answer that the program gives today.
 - **Does this service bill the retainer's own fee?** No. It's taken as already paid, and invoices show covered time at no charge.
 - **Do lines share a retainer, and do unused hours roll over?** Neither. Each line has its own block for each calendar month, and work draws on the month in which it was done.
 - **May a consultant or a lead see how an entry was billed?** Yes, in minutes. They never see a price, but held time tells them that the line has reached its ceiling.
-- **May a partner approve a correction that they made to someone else's entry?** Yes, so one partner can raise an entry and bill it alone. Its history shows that. The alternative is to need a second person.
-- **Do minutes that a correction removed come back as they were?** Not if a run came in between. They're new time, so minutes that were written off or covered can then be charged. The alternative is to remember what was removed.
-- **May a line have no limit at all?** Yes. One with no ceiling is charged in full in any month without a retainer, and a new line's retainer may be 0 minutes. The alternative is to require a ceiling for those months.
-- **Can a person log more than 24 hours for one day?** Yes. Their entries aren't added up or limited in number, so it's for each lead to notice.
 
 ## Rules that must always hold
 1. Every approved minute is covered, charged, held or written off, and only one of these. Time that isn't approved is never billed.
@@ -24,29 +20,37 @@ Each has the answer that the program gives today.
 8. A retainer covers a month's oldest time first, and what it has covered is never charged later, unless a correction removed it.
 9. An account has one token at a time. One that has been replaced can't add an account or issue a token, even by a request that was already under way.
 10. A client whose next run would take back charged time is in `GET /unbilled`. If they have no held time, `credit_cents` is what that run credits, but for rounding.
+11. Nothing that's logged or corrected takes a person's day above 1,440 minutes, even when calls arrive at once.
 
 ## Other rules
 **Accounts**
 - To shut someone out, replace their token and keep the new one from them. Their other requests that are under way may still finish.
+- Partners are trusted with tokens. One can issue a token for any added account, and so could sign in as them.
 
 **Timesheets**
 - Anyone with an account may log time on any line, and sees the names of all clients, work orders and lines. Only partners see money.
-- Any account can lead a work order. Partners issue every token, so they're trusted not to sign in as someone else.
+- Any account can lead a work order.
 - An entry has 1 to 1,440 minutes, on a day that has begun somewhere in the world.
+- A person's day is the sum of their entries for it, on all lines and clients. Each counts for its approved minutes, or for those of a version that awaits review if that's more. A rejected version counts for nothing.
+- A new entry or a correction gets 409 `day_full`, and changes nothing, if it raises that sum and leaves it above 1,440. Any other refusal comes first. A partner's correction counts toward the day of the entry's consultant.
+- Reviews and billing runs are never refused for a full day. A day that was stored with more than 1,440 minutes keeps its entries, which can be reviewed, billed and corrected downward.
 - A correction changes the minutes and the note. To move time to another line or day, correct it to 0 and log it again.
 - A correction counts once it's approved. Until then, or if it's rejected, the last approved minutes stand.
+- A partner may approve their own correction of someone else's entry. Its history shows that.
 - A review names the version that was read, and gets 409 if there's a newer one or it has been reviewed. If its lead is replaced while it's under way, it's refused.
 - Minutes that a correction removes come from the entry's held time, then written-off, then charged, then covered.
+- Removed minutes that come back after a run are new time. So ones that were written off or covered can then be charged.
 
 **Lines**
 - A line needs a ceiling, a retainer or both. Time beyond a retainer is charged at the line's rate, up to its ceiling if it has one.
+- A line may have no limit. One with no ceiling is charged in full in any month without a retainer, and a new line's retainer may be 0 minutes.
 - A rate never changes, so a new rate needs a new line. All amounts are in one currency, with no tax.
 - A ceiling can be lowered as far as what's been billed, and a month's retainer as far as what it has covered. A retainer of 0 minutes ends it.
 - A change to a ceiling, a retainer or `hold_days` takes effect at the next run. It waits for a run that has begun for that client, and so does a new line.
 
 **Billing**
 - "Oldest" goes by the day worked, and then by which was logged first. Older time that's approved late doesn't displace time that was already covered or charged.
-- If a correction or a larger retainer makes room in a month, time that was charged in that month is covered instead, and credited.
+- If a correction or a larger retainer makes room in a month, it goes to that month's oldest charged or held time. Charged time that it covers is credited.
 - Held time's age is counted to the run's `through`. Written-off time doesn't come back when a ceiling or a retainer grows.
 - `through` has to have begun somewhere in the world, and can't be before that of the client's last invoice.
 - A run that changes nothing gets 409, and issues no invoice. One that only covers, holds or writes off issues an invoice for 0, and a credit has a negative total.
