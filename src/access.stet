@@ -5,6 +5,7 @@ import error
 import json { Json }
 import keys
 import sql { Row }
+import time { Date }
 import server/auth
 import server/db { Tx }
 import server/http { MaybeStaff, SignedIn, Staff }
@@ -184,6 +185,11 @@ fn is_led_by(lead_id: Int) -> sql.Where<Entries> {
 pub fn correctable_entries(user: User) -> sql.Writable<Entries, sql.Everyone> {
   if user.staff is not none { return Entries.rows() }
   Entries.rows().restrict_to("consultant_id = {account_id(user)}")
+}
+
+// One person's day, on every line. Whoever may log or correct their time may see all of it.
+pub fn entries_of_day(consultant_id: Int, day: Date) -> sql.Rows<Entries> {
+  Entries.rows().where("consultant_id = {consultant_id} and day = {day}").read_only()
 }
 
 // Nobody reviews their own time, not even a partner.

@@ -333,5 +333,9 @@ pub Migrations is db.Schema {
         where (covered > 0 or charged > 0)
         """,
     ),
+    db.step(
+      "index_entry_by_day",
+      "create index concurrently if not exists entry_by_day on entry (consultant_id, day)",
+    ),
   ]
 }

@@ -67,6 +67,7 @@ fn log_time(user: User, edit tx: Tx, new: NewEntry) -> Created<EntryReply> {
     insert into {access.correctable_entries(user)} (line_id, consultant_id, day, minutes, note)
     values ({line.id}, {access.account_id(user)}, {new.day}, {new.minutes}, {new.note}) returning *
     """))
+  check_day_has_room(edit tx, entry, counted_before: 0)
   Created(record(user, edit tx, entry))
 }
 
@@ -94,6 +95,28 @@ fn list_entries(user: User, filter: Filter, paging: Paging) -> Page<EntryReply> 
   if filter.through is some(day) { rows = rows.where("day <= {day}") }
   page = db.page<Entry>(rows, "id", paging.page())
   Page { items: page.items.map(entry => entry.reply()), next: page.next }
+}
+
+// ## A person's day
+
+const minutes_in_day = 24 * 60
+
+// What the entry adds to its consultant's day, which is the most that a review could leave it with.
+pub fn Entry.counted(self) -> Minutes {
+  if @status is :pending { max(@minutes, @approved_minutes) } else { @approved_minutes }
+}
+
+// Call this once the entry is saved, so that anything else that's wrong with it is refused first.
+// Failing undoes the save. Stored days may already be too long, so only a rise is refused.
+pub fn check_day_has_room(edit tx: Tx, entry: Entry, counted_before: Minutes) {
+  if entry.counted() <= counted_before { return }
+  total = row.required(tx.one<Int>("""
+    select coalesce(sum(greatest(approved_minutes, case when status = 'pending' then minutes end)), 0)
+    from {access.entries_of_day(entry.consultant_id, entry.day)}
+    """))
+  if total > minutes_in_day {
+    fail error.conflict("One person's day has at most 1,440 minutes.", code: "day_full")
+  }
 }
 
 // ## History

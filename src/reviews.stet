@@ -20,17 +20,30 @@ pub fn add_routes(edit router: http.Router<Login>) {
 data Review is Json { version: Int }
 
 fn approve(user: User, edit tx: Tx, id: Int, review: Review) -> EntryReply {
-  change(user, edit tx, access.reviewable_entries(user), id, entry => {
-    check_awaits(entry, review)
-    Entry { ..entry, status: :approved, approved_minutes: entry.minutes }
-  })
+  change(user, edit tx, access.reviewable_entries(user), id, entry => approved(entry, review))
 }
 
 fn reject(user: User, edit tx: Tx, id: Int, review: Review) -> EntryReply {
-  change(user, edit tx, access.reviewable_entries(user), id, entry => {
-    check_awaits(entry, review)
-    Entry { ..entry, status: :rejected }
-  })
+  change(user, edit tx, access.reviewable_entries(user), id, entry => rejected(entry, review))
+}
+
+// Neither kind of review adds to a day, so a full one never refuses it.
+fn approved(entry: Entry, review: Review) -> Entry {
+  claim if succeeds {
+    result.approved_minutes <= result.counted() <= entry.counted()
+  }
+
+  check_awaits(entry, review)
+  Entry { ..entry, status: :approved, approved_minutes: entry.minutes }
+}
+
+fn rejected(entry: Entry, review: Review) -> Entry {
+  claim if succeeds {
+    result.approved_minutes <= result.counted() <= entry.counted()
+  }
+
+  check_awaits(entry, review)
+  Entry { ..entry, status: :rejected }
 }
 
 fn check_awaits(entry: Entry, review: Review) {
@@ -73,5 +86,6 @@ fn change(
     else fail error.forbidden("You may not do that to this entry.")
   after = changed(before)
   tx.save(permitted, before, after)
+  entries.check_day_has_room(edit tx, after, before.counted())
   entries.record(user, edit tx, after)
 }

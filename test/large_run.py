@@ -2,6 +2,7 @@
 # Bills a line with a long history in one run, a client with many lines, and a line that people are
 # working on.
 import concurrent.futures
+import datetime
 import time
 
 from service import add_entries, serve, sql
@@ -52,7 +53,8 @@ with serve() as server:
         billing = pool.submit(timed, "POST", f"/clients/{client}/invoices", run)
         approved = 0
         while not approved or not billing.done():
-            new = {"line_id": line, "day": "2024-01-01", "minutes": 6}
+            day = datetime.date(2024, 1, 1) + datetime.timedelta(approved % 366)  # so none gets full
+            new = {"line_id": line, "day": str(day), "minutes": 6}
             entry = server.ok("POST", "/entries", new, ann_token)
             server.ok("POST", f"/entries/{entry['id']}/approve", {"version": 1})
             approved += 1
