@@ -188,7 +188,11 @@ pub fn correctable_entries(user: User) -> sql.Writable<Entries, sql.Everyone> {
 }
 
 // One person's day, on every line. Whoever may log or correct their time may see all of it.
-pub fn entries_of_day(consultant_id: Int, day: Date) -> sql.Rows<Entries> {
+// This waits for others who are adding to that day, and makes later ones wait until the commit. A
+// day has no row to lock, and locking the account's would hold up a change of its token.
+pub fn locked_day(edit tx: Tx, consultant_id: Int, day: Date) -> sql.Rows<Entries> {
+  key = "day {day} of {consultant_id}"
+  tx.execute("select pg_advisory_xact_lock(hashtextextended({key}, 0))")
   Entries.rows().where("consultant_id = {consultant_id} and day = {day}").read_only()
 }
 

@@ -110,9 +110,10 @@ pub fn Entry.counted(self) -> Minutes {
 // Failing undoes the save. Stored days may already be too long, so only a rise is refused.
 pub fn check_day_has_room(edit tx: Tx, entry: Entry, counted_before: Minutes) {
   if entry.counted() <= counted_before { return }
+  whole_day = access.locked_day(edit tx, entry.consultant_id, entry.day)
   total = row.required(tx.one<Int>("""
     select coalesce(sum(greatest(approved_minutes, case when status = 'pending' then minutes end)), 0)
-    from {access.entries_of_day(entry.consultant_id, entry.day)}
+    from {whole_day}
     """))
   if total > minutes_in_day {
     fail error.conflict("One person's day has at most 1,440 minutes.", code: "day_full")

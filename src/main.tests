@@ -1109,6 +1109,32 @@ test "whatever fails during a run, its retry gets the one invoice" {
   })
 }
 
+test "of ten entries of 480 minutes that are sent at once, three fit in the day" {
+  set_time_limit(5m)
+  with_server(() => {
+    ann = add_person("ann")
+    lines = List.filled_by(10, i => add_project("Client {i}").add_capped_line(5000))
+    replies = tasks.map_index(10, i => ann.log(lines[i], "2026-03-02", 480))
+    expect replies.count(reply => reply.status() == 201) == 3 and replies.count(is_day_full) == 7
+  })
+}
+
+test "two people's corrections at once can't both have a day's last room" {
+  set_time_limit(5m)
+  with_server(() => {
+    acme = add_project()
+    line = acme.add_capped_line(5000)
+    ids = [1, 2].map(_ => acme.work(line, "2026-03-02", 600))
+    callers = [copy acme.ann.api, add_person("pat", "partner").api]
+
+    // This opens a connection for each, so that neither gets ahead while the other connects.
+    _ = tasks.map_index(2, i => correct(callers[i], ids[i], 600))
+    replies = simulate(only: [], () => tasks.map_index(2, i => correct(callers[i], ids[i], 840)))
+    expect replies.count(is_day_full) == 1
+    expect test_db.rows("select sum(minutes) from entry") == [["1440"]]
+  })
+}
+
 test "a retry doesn't log time twice" {
   with_server(() => {
     acme = add_project()
