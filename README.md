@@ -33,7 +33,7 @@ Money is in cents, and a rate is for an hour. A list has `items` and `next`, and
 | Who | Route | Body or query |
 |-|-|-|
 | Anyone signed in | `GET /clients`, `/work-orders`, `/work-orders/:id/lines` | `client_id?`, for work orders |
-| | `POST /entries` | `line_id`, `day`, `minutes`, `note?` |
+| | `POST /entries` | `line_id`, `day`, `minutes`, `note?`. It gets 409 `day_full` if the person's day would pass 1,440 minutes, and so does a correction |
 | Its consultant, its lead or a partner | `GET /entries`, `/entries/:id`, `/entries/:id/history` | `line_id?`, `consultant_id?`, `status?`, `from?`, `through?`, for the list |
 | Its consultant or a partner | `POST /entries/:id/corrections` | `minutes`, `note?` |
 | Its lead or a partner | `POST /entries/:id/approve`, `/entries/:id/reject` | `version` |
@@ -47,7 +47,7 @@ Money is in cents, and a rate is for an hour. A list has `items` and `next`, and
 | | `PUT /lines/:id/ceiling` | `cents` |
 | | `PUT /lines/:id/retainer` | `from_month`, `minutes` for that month and later ones, up to the next that has its own |
 | | `PUT /lines/:id/hold` | `days`, or null to hold for ever |
-| | `GET /unbilled` | Totals by client |
+| | `GET /unbilled` | Totals by client, with any credit that they're owed |
 | | `GET /clients/:id/unbilled` | A preview of the next run |
 | | `POST /clients/:id/invoices` | `through`, the last day of work to bill |
 | | `GET /clients/:id/invoices`, `/invoices/:id`, `/invoices/:id/items` | |
@@ -64,6 +64,8 @@ Money is in cents, and a rate is for an hour. A list has `items` and `next`, and
 
 These proofs stop at the database. They take the entries, their order and the terms as given, and say nothing of what's saved or sent. Of the route, it's proved only that a run asks for its client's lock before it drafts the invoice.
 
+It's also proved that approving or rejecting an entry never raises what it counts for in its consultant's day. Adding up the day, and refusing what doesn't fit, are only tested.
+
 **Checked by the compiler:** code can only write a line, its terms or an invoice with the value that `clients.lock` returns, and an account through the function that checks the caller's token again. That their locks make others wait is only tested.
 
 **Checked at run time:** that the calculation gets its entries in order of day. At each commit, whichever route or program writes, the database checks that:
@@ -75,8 +77,12 @@ These proofs stop at the database. They take the entries, their order and the te
 
 **Only tested:**
 - Loading the right entries and terms, the order of one day's entries, saving the result, an item's kind, the preview and the unbilled totals. Both the calculation and the whole server are compared with a minute-by-minute model.
+- That `GET /unbilled` lists each client whose next run would take back charged time, with that run's credit if they have no held time, and that its cost doesn't grow with billed time.
+- That nothing takes a person's day above 1,440 minutes, even when calls arrive at once. The server checks this and the database doesn't, so a copy of an older build can still pass the limit.
 - Who may do what, and that nothing sent to others depends on a line's prices or on what an entry says. They can tell from the ids that an entry exists.
 - That a replaced token lets nobody in, and that a run's cost grows in step with its entries.
 - Races, crashes and retries. Each simulated race tries only a few orders, so the scripts in test/ also race two copies of the built server, and stop requests at held locks. They need Python and psql.
 
-A run takes about a second for every 3,000 to 5,000 entries that it bills, and has been tried with 150,000. It's stopped after five minutes, so bill a far larger backlog a few months at a time. While a very large run commits, timesheets can wait a few seconds, even those for other clients.
+A run takes about a second for every 3,000 to 5,000 entries that it bills, and has been tried with 150,000. It's stopped after five minutes, so bill a far larger backlog a few months at a time. While a very large run commits, timesheets can wait a few seconds, even those for other clients. Many runs sent at once can make timesheets wait longer, until those runs finish, so send a few at a time.
+
+`GET /unbilled` takes a few milliseconds with a million billed entries. While a larger retainer has a credit waiting, the list also reads that line's billed entries from then on, at two or three seconds a million.

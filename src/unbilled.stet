@@ -16,7 +16,8 @@ pub fn add_routes(edit router: http.Router<Login>) {
   router.with(drafts.limits, group => group.query("GET /clients/:id/unbilled", preview))
 }
 
-// The cents are at the lines' rates, before any retainer or ceiling. The preview applies those.
+// The cents are at the lines' rates. Held time is valued before any retainer or ceiling, which the
+// preview applies.
 data Unbilled is Json, Row {
   client_id: Int,
   client: Text,
@@ -24,7 +25,7 @@ data Unbilled is Json, Row {
   pending_minutes: Int,  // what approving every pending entry would add
   held_minutes: Int,     // approved, but not yet covered, charged or written off
   held_cents: Int,
-  credit_cents: Int,  // charged, and since corrected away or left room for in a retainer
+  credit_cents: Int,  // charged, but since removed by a correction or now within a retainer
 }
 
 // Clients with nothing outstanding are left out. The held and credited minutes are those that
