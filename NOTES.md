@@ -5,7 +5,7 @@ Each has the answer that the program gives today.
 - **Is a ceiling in money or in hours?** In money, for the line's whole life. Time that a retainer covers doesn't count toward it.
 - **When is time written off?** When it doesn't fit under the ceiling and is as old as the line's `hold_days`. A line without that holds its time for ever, so nothing is given away until a partner chooses to.
 - **What is an approved minute before a run has seen it?** Held.
-- **Does this service bill the retainer's own fee?** No. It's taken as already paid, and invoices show covered time at no charge.
+- **Does a new fee carry into later terms that were set without one?** No. A term takes its fee once, when it's set. So a renewal that was stored before there were fees stays at 0 until it's set again.
 - **Do lines share a retainer, and do unused hours roll over?** Neither. Each line has its own block for each calendar month, and work draws on the month in which it was done.
 - **May a consultant or a lead see how an entry was billed?** Yes, in minutes. They never see a price, but held time tells them that the line has reached its ceiling.
 
@@ -21,6 +21,9 @@ Each has the answer that the program gives today.
 9. An account has one token at a time. One that has been replaced can't add an account or issue a token, even by a request that was already under way.
 10. A client whose next run would take back charged time is in `GET /unbilled`. If they have no held time, `credit_cents` is what that run credits, but for rounding.
 11. Nothing that's logged or corrected takes a person's day above 1,440 minutes, even when calls arrive at once.
+12. After a run, a line's invoiced fees equal the agreed fee for each due month, and nothing for any other, even if runs are repeated or arrive at once.
+13. Fees never change how a minute is billed, or an issued invoice.
+14. If nothing changes in between, a run has the total and the fees of the preview with the same `through`.
 
 ## Other rules
 **Accounts**
@@ -45,18 +48,29 @@ Each has the answer that the program gives today.
 - A line needs a ceiling, a retainer or both. Time beyond a retainer is charged at the line's rate, up to its ceiling if it has one.
 - A line may have no limit. One with no ceiling is charged in full in any month without a retainer, and a new line's retainer may be 0 minutes.
 - A rate never changes, so a new rate needs a new line. All amounts are in one currency, with no tax.
-- A ceiling can be lowered as far as what's been billed, and a month's retainer as far as what it has covered. A retainer of 0 minutes ends it.
+- A ceiling can be lowered as far as what's been billed, and a month's retainer as far as what it has covered.
+- A term of 0 minutes ends the retainer, and removes every later term. If that would leave invoiced covered time without its block, it gets 409 `below_covered` and changes nothing. A term that's set afterwards starts the retainer again.
 - A change to a ceiling, a retainer or `hold_days` takes effect at the next run. It waits for a run that has begun for that client, and so does a new line.
+
+**Fees**
+- A term's `fee_cents`, from 0 to 1,000,000,000,000, is the price of each month for which it's in force. A fee above 0 gets 400 in a term of 0 minutes, or in one from before 2000-01.
+- If it's left out or null, the term takes the fee that its `from_month` had until then. That's 0 if there was none, or if the term has 0 minutes.
+- A month is due in full, however little time is used, once `through` reaches the last day of the month before.
+- For each line and due month, a run bills the fee less what earlier invoices billed for it. Any difference is enough to issue an invoice, even if they add up to 0.
+- An invoice or a preview lists those differences in `fees`, by line and then month, and leaves `fees` out if there are none. The kind is `fee` the first time that a line's month appears, and `adjustment` after that.
+- Fees count in `total_cents`. They don't count toward a ceiling, and are never held or written off. `lines`, items, `item_count`, `billed_cents` and `credit_cents` are about time alone.
+- The default day is the latest that has begun somewhere in the world. `GET /unbilled` lists each client for whom a run through that day would bill any difference, and its `fee_cents` is their sum.
+- A line's months go from its first term to the last month that's due on the default day. So there are none while its first term isn't yet due.
 
 **Billing**
 - "Oldest" goes by the day worked, and then by which was logged first. Older time that's approved late doesn't displace time that was already covered or charged.
 - If a correction or a larger retainer makes room in a month, it goes to that month's oldest charged or held time. Charged time that it covers is credited.
 - Held time's age is counted to the run's `through`. Written-off time doesn't come back when a ceiling or a retainer grows.
-- `through` has to have begun somewhere in the world, and can't be before that of the client's last invoice.
+- `through` has to have begun somewhere in the world, and can't be before that of the client's last invoice, even one that only has fees. A preview refuses the same days, but gets 200 with nothing to bill.
 - A run that changes nothing gets 409, and issues no invoice. One that only covers, holds or writes off issues an invoice for 0, and a credit has a negative total.
 - A line's running total is rounded to the nearest cent, half up. So the same minutes may differ by a cent between invoices, and an item has minutes but no price.
 - Invoices are numbered from 1 for each client, with no gaps.
 - An item's kind is `work` the first time that its entry appears, `held_over` when its held time is settled, and `adjustment` when it was corrected or credited.
 - `GET /unbilled` values held time at its line's rate, before any retainer or ceiling.
 - Its `credit_cents` has the charged minutes that approved corrections removed. For each line and month, it also has the block's unused minutes or the charged minutes, whichever is smaller once those corrections are made. Held time plays no part, though a run may give it the room instead. The sum is rounded once for the client.
-- Its `oldest_day` counts pending, held and corrected entries, and the oldest entry with charged time in each month that's owed such a credit.
+- Its `oldest_day` counts pending, held and corrected entries, the oldest entry with charged time in each month that's owed such a credit, and the first day of each month with a fee to bill or adjust.
