@@ -337,5 +337,13 @@ pub Migrations is db.Schema {
       "index_entry_by_day",
       "create index concurrently if not exists entry_by_day on entry (consultant_id, day)",
     ),
+    db.step(
+      "add_term_fee",
+      """
+        alter table retainer_term
+          add column fee_cents bigint not null default 0 check (fee_cents >= 0),
+          add constraint term_may_have_fee check (fee_cents = 0 or (minutes > 0 and from_month >= '2000-01'))
+        """,
+    ),
   ]
 }

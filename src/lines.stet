@@ -13,7 +13,7 @@ import ./accounts { Name, Paging }
 import ./allocation { Days }
 import ./ceiling { Cents, Rate }
 import ./clients { Lock }
-import ./retainer { Term }
+import ./retainer { Block, Term }
 import ./work_orders
 
 pub fn add_routes(edit router: http.Router<Login>) {
@@ -54,7 +54,7 @@ fn find(partner: Staff<Login>, edit tx: Tx, id: Int) -> Line {
 
 pub fn retainer_of(partner: Staff<Login>, edit tx: Tx, line_id: Int) -> List<Term> {
   tx.all<Term>("""
-    select from_month, minutes from {access.retainer_terms(partner)}
+    select from_month, minutes, fee_cents from {access.retainer_terms(partner)}
     where line_id = {line_id} order by from_month
     """)
 }
@@ -82,11 +82,21 @@ fn billed_on(partner: Staff<Login>, edit tx: Tx, line_id: Int) -> Int {
     """))
 }
 
+data NewTerm is Json { from_month: YearMonth, minutes: Block, fee_cents: Cents? = none }
+  where (@fee_cents else 0) == 0 or (@minutes > 0 and @from_month.year >= 2000),
+    "can't have a fee with 0 minutes, or from before 2000-01"
+
+// A fee that's left out is the one that the month had under the `earlier` terms.
+fn NewTerm.priced(self, earlier: [Term]) -> Term {
+  inherited: Cents = if @minutes == 0 { 0 } else { retainer.fee_in(earlier, @from_month) }
+  Term { from_month: @from_month, minutes: @minutes, fee_cents: @fee_cents else inherited }
+}
+
 data NewLine is Json {
   title: Name,
   rate_cents: Rate,
   ceiling_cents: Cents? = none,
-  retainer: Term? = none,
+  retainer: NewTerm? = none,
   hold_days: Days? = none,
 }
 
@@ -100,7 +110,7 @@ fn add_line(partner: Staff<Login>, edit tx: Tx, id: Int, new: NewLine) -> Create
     insert into {access.locked_lines(lock)} (work_order_id, title, rate_cents, ceiling_cents, hold_days)
     values ({id}, {new.title}, {new.rate_cents}, {new.ceiling_cents}, {new.hold_days}) returning id
     """))
-  if new.retainer is some(term) { save_term(lock, edit tx, line_id, term) }
+  if new.retainer is some(term) { save_term(lock, edit tx, line_id, term.priced([])) }
   Created(show_line(partner, edit tx, line_id))
 }
 
@@ -108,8 +118,8 @@ fn save_term(lock: Lock, edit tx: Tx, line_id: Int, term: Term) {
   terms = access.locked_retainer_terms(lock)
   tx.execute("delete from {terms} where line_id = {line_id} and from_month = {term.from_month}")
   tx.execute("""
-    insert into {terms} (line_id, from_month, minutes)
-    values ({line_id}, {term.from_month}, {term.minutes})
+    insert into {terms} (line_id, from_month, minutes, fee_cents)
+    values ({line_id}, {term.from_month}, {term.minutes}, {term.fee_cents})
     """)
 }
 
@@ -154,8 +164,9 @@ data BilledMonth is Row { month: YearMonth, covered: Int, charged: Int }
 
 fn BilledMonth.block(self, terms: [Term]) -> Int { retainer.block_in(terms, @month) }
 
-fn set_retainer(partner: Staff<Login>, edit tx: Tx, id: Int, term: Term) -> LineReply {
+fn set_retainer(partner: Staff<Login>, edit tx: Tx, id: Int, new: NewTerm) -> LineReply {
   lock = lock_client_of(partner, edit tx, id)
+  term = new.priced(retainer_of(partner, edit tx, id))
   save_term(lock, edit tx, id, term)
   line = show_line(partner, edit tx, id)
   months = tx.all<BilledMonth>("""

@@ -192,7 +192,7 @@ test "a line has a ceiling or a retainer, and only partners see its price" {
 
     expect partner().get("/lines/{capped}").int_at("ceiling_cents") == 5000
     expect partner().get("/lines/{retained}").json_at("retainer")
-      == `[{"from_month":"2027-01","minutes":100}]`
+      == `[{"from_month":"2027-01","minutes":100,"fee_cents":0}]`
     expect acme.lead.api.get("/lines/{capped}").status() == 403
     listed = acme.ann.api.get("/work-orders/{acme.order}/lines")
     expect listed.int_at("items.size") == 2 and not listed.contains("cents")
@@ -792,6 +792,81 @@ test "a credit stays listed until it's given, or its room is taken away" {
     expect bolt.bill().status() == 201 and acme.bill("2026-01-31").status() == 409
     expect unbilled(0) == [acme.client, 0, 0, 0, 40_000]
     expect set_retainer(line, "2026-03", 600).status() == 200 and is_all_billed()
+  })
+}
+
+// ## Fees
+
+// Its rate is 20,000, and its retainer is 600 minutes for 150,000 from 2026-01. `terms` has the
+// body's other fields.
+fn Project.add_fee_line(self, terms: Str = "") -> Int {
+  body = `{"title":"Advice","rate_cents":20000,`
+    + `"retainer":{"from_month":"2026-01","minutes":600,"fee_cents":150000}`
+  partner().post("/work-orders/{@order}/lines", "{body}{terms}}").int_at("id")
+}
+
+fn term_json(from_month: Str, minutes: Int, fee_cents: Int) -> Text {
+  json.object()
+    .put("from_month", from_month)
+    .put("minutes", minutes)
+    .put("fee_cents", fee_cents)
+    .finish()
+}
+
+fn set_fee(line: Int, from_month: Str, minutes: Int, fee_cents: Int) -> Reply {
+  partner().put("/lines/{line}/retainer", term_json(from_month, minutes, fee_cents))
+}
+
+// Each item of the list at `path`, as these fields with spaces between them.
+fn rows_at(reply: Reply, path: Str, fields: [Str]) -> List<Text> {
+  List.filled_by(Size(reply.int_at("{path}.size")), i => {
+    fields.map(field => reply.text_at("{path}.{i}.{field}")).join(" ")
+  })
+}
+
+fn terms_of(line: Int) -> List<Text> {
+  rows_at(partner().get("/lines/{line}"), "retainer", ["from_month", "minutes", "fee_cents"])
+}
+
+test "a fee has to be in range, in a term that has minutes and is from 2000 or later" {
+  with_server(() => {
+    acme = add_project()
+    line = acme.add_fee_line()
+    for term in [
+      term_json("2026-01", 600, -1),
+      term_json("2026-01", 600, 1_000_000_000_001),
+      term_json("2026-01", 0, 1),
+      term_json("1999-12", 600, 1),
+    ] {
+      expect partner().put("/lines/{line}/retainer", term).status() == 400
+      expect acme.post_line(`,"retainer":` + term).status() == 400
+    }
+
+    expect terms_of(line) == ["2026-01 600 150000"]
+    expect partner().get("/work-orders/{acme.order}/lines").int_at("items.size") == 1
+    expect set_fee(line, "2000-01", 1, 1_000_000_000_000).status() == 200
+    expect set_fee(line, "1999-12", 600, 0).status() == 200
+    expect set_fee(line, "2026-02", 0, 0).status() == 200
+  })
+}
+
+test "a term without a fee takes the one that its month had" {
+  with_server(() => {
+    line = add_project().add_fee_line()
+    _ = set_fee(line, "2026-07", 1200, 280_000)
+    _ = set_fee(line, "2026-05", 600, 0)
+    for month in ["2025-12", "2026-03", "2026-06", "2026-07"] { _ = set_retainer(line, month, 720) }
+    _ = set_retainer(line, "2026-09", 0)
+    _ = set_fee(line, "2026-01", 600, 1)
+    expect terms_of(line) == [
+      "2025-12 720 0",
+      "2026-01 600 1",
+      "2026-03 720 150000",
+      "2026-05 600 0",
+      "2026-06 720 0",
+      "2026-07 720 280000",
+      "2026-09 0 0",
+    ]
   })
 }
 

@@ -1,14 +1,15 @@
-// Which time a line's monthly retainer covers.
+// What a line's monthly retainer costs, and which time it covers.
 import json { Json }
 import sql { Row }
 import time { YearMonth }
-import ./ceiling { Work }
+import ./ceiling { Cents, Work }
 import ./split { Split }
 
 pub type Block = Int where 0 <= it <= 100_000_000  // minutes a month
 
-// The retainer is this large in `from_month`, and in each month after it until the next term.
-pub data Term is Json, Row { from_month: YearMonth, minutes: Block }
+// The retainer has this size and price in `from_month`, and each month after it until the next
+// term.
+pub data Term is Json, Row { from_month: YearMonth, minutes: Block, fee_cents: Cents = 0 }
 
 pub fn block_in(terms: [Term], month: YearMonth) -> Block {
   claim if every term in terms { term.from_month > month } {
@@ -17,7 +18,21 @@ pub fn block_in(terms: [Term], month: YearMonth) -> Block {
     any term in terms { term.minutes == result and is_in_force(term, terms, month) }
   }
 
-  terms.filter(term => term.from_month <= month).max_by(term => term.from_month)?.minutes else 0
+  term_in(terms, month)?.minutes else 0
+}
+
+pub fn fee_in(terms: [Term], month: YearMonth) -> Cents {
+  claim if every term in terms { term.from_month > month } {
+    result == 0
+  } else {
+    any term in terms { term.fee_cents == result and is_in_force(term, terms, month) }
+  }
+
+  term_in(terms, month)?.fee_cents else 0
+}
+
+fn term_in(terms: [Term], month: YearMonth) -> Term? {
+  terms.filter(term => term.from_month <= month).max_by(term => term.from_month)
 }
 
 spec fn is_in_force(term: Term, terms: [Term], month: YearMonth) -> Bool {
