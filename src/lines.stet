@@ -114,9 +114,13 @@ fn add_line(partner: Staff<Login>, edit tx: Tx, id: Int, new: NewLine) -> Create
   Created(show_line(partner, edit tx, line_id))
 }
 
+// A term of 0 minutes ends the retainer, so it also removes any renewal that was planned.
 fn save_term(lock: Lock, edit tx: Tx, line_id: Int, term: Term) {
   terms = access.locked_retainer_terms(lock)
-  tx.execute("delete from {terms} where line_id = {line_id} and from_month = {term.from_month}")
+  tx.execute("""
+    delete from {terms} where line_id = {line_id}
+      and (from_month = {term.from_month} or ({term.minutes == 0} and from_month > {term.from_month}))
+    """)
   tx.execute("""
     insert into {terms} (line_id, from_month, minutes, fee_cents)
     values ({line_id}, {term.from_month}, {term.minutes}, {term.fee_cents})

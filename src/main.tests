@@ -870,6 +870,26 @@ test "a term without a fee takes the one that its month had" {
   })
 }
 
+test "a term of 0 minutes removes its line's later terms, unless they have covered time" {
+  with_server(() => {
+    acme = add_project()
+    (line, other) = (acme.add_fee_line(), acme.add_fee_line())
+    for each in [line, other] { _ = set_fee(each, "2026-07", 1200, 280_000) }
+    _ = set_retainer(line, "2026-03", 720)
+    _ = acme.work(line, "2026-03-02", 60)
+    expect acme.bill("2026-03-31").status() == 201
+
+    expect set_retainer(line, "2026-02", 0).text_at("code") == "below_covered"
+    expect terms_of(line) == ["2026-01 600 150000", "2026-03 720 150000", "2026-07 1200 280000"]
+    expect set_retainer(line, "2026-04", 0).status() == 200
+    expect terms_of(line) == ["2026-01 600 150000", "2026-03 720 150000", "2026-04 0 0"]
+    expect terms_of(other) == ["2026-01 600 150000", "2026-07 1200 280000"]
+
+    _ = set_retainer(line, "2026-08", 60)
+    expect terms_of(line)[2..] == ["2026-04 0 0", "2026-08 60 0"]
+  })
+}
+
 // ## The database's own rules
 
 // Returns why the database refused these statements, when they're sent past the server.
@@ -1278,6 +1298,7 @@ fn change_line(project: Project, id: Int, edit line: LineModel, edit rng: random
       var changed = copy line
       month = rng.below(2)
       changed.terms[month] = minutes
+      if minutes == 0 and month == 0 { changed.terms[1] = none }
       is_enough = [0, 1].all(each => changed.covered(each) <= changed.block(each))
       expect set_retainer(id, "2027-0{month + 1}", minutes).status()
         == if is_enough { 200 } else { 409 }
