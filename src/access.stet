@@ -217,9 +217,13 @@ InvoiceLines is tables.Shared { name = "invoice_line" }
 pub type InvoiceItems {}
 InvoiceItems is tables.Shared { name = "invoice_item" }
 
+pub type InvoiceFees {}
+InvoiceFees is tables.Shared { name = "invoice_fee" }
+
 pub fn invoices(_: Staff<Login>) -> sql.Rows<Invoices> { Invoices.rows().read_only() }
 pub fn invoice_lines(_: Staff<Login>) -> sql.Rows<InvoiceLines> { InvoiceLines.rows().read_only() }
 pub fn invoice_items(_: Staff<Login>) -> sql.Rows<InvoiceItems> { InvoiceItems.rows().read_only() }
+pub fn invoice_fees(_: Staff<Login>) -> sql.Rows<InvoiceFees> { InvoiceFees.rows().read_only() }
 
 pub fn locked_invoices(lock: Lock) -> sql.Writable<Invoices, sql.Everyone> {
   Invoices.rows().restrict_to("client_id = {lock.client_id}")
@@ -227,6 +231,10 @@ pub fn locked_invoices(lock: Lock) -> sql.Writable<Invoices, sql.Everyone> {
 
 pub fn locked_invoice_lines(lock: Lock) -> sql.Writable<InvoiceLines, sql.Everyone> {
   InvoiceLines.rows().restrict_to("line_id in (select line.id from {locked_lines(lock)})")
+}
+
+pub fn locked_invoice_fees(lock: Lock) -> sql.Writable<InvoiceFees, sql.Everyone> {
+  InvoiceFees.rows().restrict_to("line_id in (select line.id from {locked_lines(lock)})")
 }
 
 // An item has to refer to one of its invoice's lines, so it's the same client's.

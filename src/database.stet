@@ -345,5 +345,36 @@ pub Migrations is db.Schema {
           add constraint term_may_have_fee check (fee_cents = 0 or (minutes > 0 and from_month >= '2000-01'))
         """,
     ),
+    db.step("add_fee_count", "alter table invoice add column fee_count bigint not null default 0"),
+    db.step(
+      "create_invoice_fee",
+      """
+        create table invoice_fee (
+          invoice_id bigint not null references invoice,
+          line_id bigint not null references line,
+          work_order text not null,
+          title text not null,
+          month text not null,
+          cents bigint not null check (cents <> 0),
+          kind text not null,
+          primary key (line_id, month, invoice_id));
+        create index invoice_fee_by_invoice on invoice_fee (invoice_id)
+        """,
+    ),
+    db_rules.on_update("invoice_fee_is_final", "invoice_fee", "false"),
+    db_rules.on_delete("invoice_fee_is_kept", "invoice_fee", "false"),
+    // Without their count, fees that cancel out could be added to an invoice later.
+    db_rules.always(
+      "invoice_is_whole_with_fees",
+      "invoice",
+      """
+        item_count + fee_count > 0
+        and item_count = (select count(*) from invoice_item where invoice_id = invoice.id)
+        and fee_count = (select count(*) from invoice_fee where invoice_id = invoice.id)
+        and total_cents = (select coalesce(sum(cents), 0) from invoice_line where invoice_id = invoice.id)
+          + (select coalesce(sum(cents), 0) from invoice_fee where invoice_id = invoice.id)
+        """,
+    ),
+    db_rules.drop("invoice_is_whole"),
   ]
 }

@@ -1,20 +1,22 @@
 // Works out what a client's next invoice would say, and saves nothing.
 import json { Json }
 import sql { Row }
-import time { Date }
+import time { Date, YearMonth }
 import server/db { Tx }
 import server/http { Staff }
 import ./access { Login }
 import ./allocation { Agreement, Days }
 import ./bill { Change, Kind }
 import ./ceiling { Cents, Rate }
+import ./fees
 import ./lines
+import ./retainer { Term }
 import ./split { Minutes, Split }
 
 // For the routes that draft, since that reads the whole history of each line that's open.
 pub const limits = http.Options { time_limit: 5m, cpu: 5s, memory: 1 << 30 }
 
-// One line's part of an invoice.
+// One line's time on an invoice.
 pub data Subtotal is Json, Row {
   line_id: Int,
   work_order: Text,
@@ -36,7 +38,31 @@ pub data Item is Json, Row {
   minutes: Change,
 }
 
-pub data Draft { subtotal: Subtotal, items: List<Item> }
+// What an invoice bills for one month of a line's retainer.
+pub data Fee is Json, Row {
+  line_id: Int,
+  work_order: Text,
+  title: Text,
+  month: YearMonth,
+  cents: Int,
+  kind: fees.Kind,
+}
+
+// A reply leaves `fees` out if there are none.
+pub fn shown(take all: List<Fee>) -> List<Fee>? {
+  if all.is_empty() { none } else { all }
+}
+
+pub data LineTime { subtotal: Subtotal, items: List<Item> }
+
+pub data Draft {
+  lines: List<LineTime> = [],  // each that has time to bill, or time that stays held
+  fees: List<Fee> = [],        // by line and then month
+}
+
+pub fn Draft.total_cents(self) -> Int {
+  @lines.sum(line => line.subtotal.cents) + @fees.sum(fee => fee.cents)
+}
 
 data OpenLine is Row {
   id: Int,
@@ -47,14 +73,8 @@ data OpenLine is Row {
   hold_days: Days?,
 }
 
-// Returns a draft for each line that has something to bill, or time that stays held.
-pub fn for_client(
-  partner: Staff<Login>,
-  edit tx: Tx,
-  client_id: Int,
-  through: Date,
-) -> List<Draft> {
-  // A line with a retainer is always looked at, since a larger one can cover time that was charged.
+pub fn for_client(partner: Staff<Login>, edit tx: Tx, client_id: Int, through: Date) -> Draft {
+  // A line with a retainer may have a fee due, or room for time that was charged.
   open_lines = tx.all<OpenLine>("""
     select line.id, work_order.title as work_order, line.title, rate_cents, ceiling_cents, hold_days
     from {access.lines(partner)} join {access.work_orders(partner)} on work_order.id = line.work_order_id
@@ -64,13 +84,24 @@ pub fn for_client(
     order by line.id
     """)
 
-  var drafts = List<Draft>()
+  var draft = Draft {}
   for line in open_lines {
-    draft = for_line(partner, edit tx, line, through)
-    if not draft.items.is_empty() or draft.subtotal.still_held > 0 { drafts.push(draft) }
+    terms = lines.retainer_of(partner, edit tx, line.id)
+    worked = time_on(partner, edit tx, line, terms, through)
+    if not worked.items.is_empty() or worked.subtotal.still_held > 0 { draft.lines.push(worked) }
+    for owed in lines.unbilled_fees(partner, edit tx, line.id, terms, through) {
+      draft.fees.push(Fee {
+        line_id: line.id,
+        work_order: line.work_order,
+        title: line.title,
+        month: owed.month,
+        cents: owed.cents,
+        kind: owed.kind,
+      })
+    }
   }
 
-  drafts
+  draft
 }
 
 data Billable is Row {
@@ -82,7 +113,13 @@ data Billable is Row {
   first_invoice_id: Int?,
 }
 
-fn for_line(partner: Staff<Login>, edit tx: Tx, line: OpenLine, through: Date) -> Draft {
+fn time_on(
+  partner: Staff<Login>,
+  edit tx: Tx,
+  line: OpenLine,
+  terms: [Term],
+  through: Date,
+) -> LineTime {
   // The ceiling and the retainer are measured against these, so they include every entry that was
   // ever invoiced. None of those is after `through`, which never goes back.
   rows = tx.all<Billable>("""
@@ -96,7 +133,7 @@ fn for_line(partner: Staff<Login>, edit tx: Tx, line: OpenLine, through: Date) -
   agreed = Agreement {
     rate: line.rate_cents,
     ceiling: line.ceiling_cents,
-    retainer: lines.retainer_of(partner, edit tx, line.id),
+    retainer: terms,
     hold_days: line.hold_days,
   }
 
@@ -131,5 +168,5 @@ fn for_line(partner: Staff<Login>, edit tx: Tx, line: OpenLine, through: Date) -
     still_held: billed.still_held,
   }
 
-  Draft { subtotal, items }
+  LineTime { subtotal, items }
 }

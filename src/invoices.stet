@@ -13,7 +13,7 @@ import server/verbs { Verbs }
 import ./access { Invoices, Login }
 import ./accounts { Paging }
 import ./clients { Lock }
-import ./drafts { Draft, Item, Subtotal }
+import ./drafts { Fee, Item, LineTime, Subtotal }
 import ./entries
 
 pub fn add_routes(edit router: http.Router<Login>) {
@@ -34,8 +34,12 @@ data Heading is Json, Row {
   item_count: Int,
 }
 
-data Invoice is Json { heading: format.Flat<Heading>, lines: List<Subtotal> }
-Invoice is row_ids.Searchable { skip lines }
+data Invoice is Json { heading: format.Flat<Heading>, lines: List<Subtotal>, fees: List<Fee>? }
+
+Invoice is row_ids.Searchable {
+  skip lines
+  skip fees
+}
 
 data Run is Json { through: Date }
 
@@ -52,20 +56,26 @@ fn run_billing(partner: Staff<Login>, edit tx: Tx, id: Int, run: Run) -> Created
     fail error.conflict("The last invoice already goes past that day.", code: "through_too_early")
   }
 
-  var billed = drafts.for_client(partner, edit tx, id, run.through)
-  billed.retain(draft => not draft.items.is_empty())
-  if billed.is_empty() {
+  var draft = drafts.for_client(partner, edit tx, id, run.through)
+  draft.lines.retain(line => not line.items.is_empty())
+  if draft.lines.is_empty() and draft.fees.is_empty() {
     fail error.conflict("There's nothing to bill.", code: "nothing_to_bill")
   }
 
   number = (last?.number else 0) + 1
-  total_cents = billed.sum(draft => draft.subtotal.cents)
-  item_count = billed.sum(draft => draft.items.size)
+  item_count = draft.lines.sum(line => line.items.size)
   invoice_id = row.required(tx.execute_one<Int>("""
-    insert into {access.locked_invoices(lock)} (client_id, client, number, through, total_cents, item_count)
-    values ({id}, {lock.client_name}, {number}, {run.through}, {total_cents}, {item_count}) returning id
+    insert into {access.locked_invoices(lock)}
+      (client_id, client, number, through, total_cents, item_count, fee_count)
+    values ({id}, {lock.client_name}, {number}, {run.through}, {draft.total_cents()}, {item_count},
+      {draft.fees.size})
+    returning id
     """))
-  save_drafts(lock, edit tx, invoice_id, billed)
+  save_time(lock, edit tx, invoice_id, draft.lines)
+  _ = tx.insert_all(
+    access.locked_invoice_fees(lock),
+    draft.fees.map(fee => NewFee { invoice_id, fee }),
+  )
 
   // The run looked at every line with a retainer, and covered all the charged time that it could.
   tx.execute(
@@ -76,11 +86,12 @@ fn run_billing(partner: Staff<Login>, edit tx: Tx, id: Int, run: Run) -> Created
 
 data NewLine is Row { invoice_id: Int, subtotal: Subtotal }
 data NewItem is Row { invoice_id: Int, item: Item }
+data NewFee is Row { invoice_id: Int, fee: Fee }
 
-fn save_drafts(lock: Lock, edit tx: Tx, invoice_id: Int, billed: [Draft]) {
+fn save_time(lock: Lock, edit tx: Tx, invoice_id: Int, billed: [LineTime]) {
   (lines, items) = (access.locked_invoice_lines(lock), access.locked_invoice_items(lock))
-  _ = tx.insert_all(lines, billed.map(draft => NewLine { invoice_id, subtotal: draft.subtotal }))
-  _ = tx.insert_all(items, billed.flat_map(draft => draft.items.map(item => NewItem {
+  _ = tx.insert_all(lines, billed.map(line => NewLine { invoice_id, subtotal: line.subtotal }))
+  _ = tx.insert_all(items, billed.flat_map(line => line.items.map(item => NewItem {
     invoice_id,
     item,
   })))
@@ -111,7 +122,10 @@ fn show_invoice(partner: Staff<Login>, edit tx: Tx, id: Int) -> Invoice {
   lines = tx.all<Subtotal>(
     "select * from {access.invoice_lines(partner)} where invoice_id = {id} order by line_id"
   )
-  Invoice { heading: format.Flat(heading), lines }
+  billed_fees = tx.all<Fee>(
+    "select * from {access.invoice_fees(partner)} where invoice_id = {id} order by line_id, month"
+  )
+  Invoice { heading: format.Flat(heading), lines, fees: drafts.shown(billed_fees) }
 }
 
 fn list_invoices(partner: Staff<Login>, edit tx: Tx, id: Int, paging: Paging) -> Page<Heading> {

@@ -2,7 +2,7 @@
 import error
 import json { Json }
 import sql { Row }
-import time { YearMonth }
+import time { Date, YearMonth }
 import server/db { Page, Tx }
 import server/http { Created, SignedIn, Staff }
 import server/row
@@ -13,6 +13,7 @@ import ./accounts { Name, Paging }
 import ./allocation { Days }
 import ./ceiling { Cents, Rate }
 import ./clients { Lock }
+import ./fees { Difference }
 import ./retainer { Block, Term }
 import ./work_orders
 
@@ -80,6 +81,23 @@ fn billed_on(partner: Staff<Login>, edit tx: Tx, line_id: Int) -> Int {
   row.required(tx.one<Int>("""
     select coalesce(sum(cents), 0)::bigint from {access.invoice_lines(partner)} where line_id = {line_id}
     """))
+}
+
+data BilledFee is Row { month: YearMonth, cents: Int }
+
+pub fn unbilled_fees(
+  partner: Staff<Login>,
+  edit tx: Tx,
+  line_id: Int,
+  terms: [Term],
+  through: Date,
+) -> List<Difference> {
+  if terms.is_empty() { return [] }  // A term is only ever removed by another.
+  billed = tx.all<BilledFee>("""
+    select month, sum(cents)::bigint as cents from {access.invoice_fees(partner)}
+    where line_id = {line_id} group by month
+    """)
+  fees.of_line(terms, Map.of(billed, each => (each.month, each.cents)), through)
 }
 
 data NewTerm is Json { from_month: YearMonth, minutes: Block, fee_cents: Cents? = none }

@@ -890,6 +890,91 @@ test "a term of 0 minutes removes its line's later terms, unless they have cover
   })
 }
 
+fn fees_of(reply: Reply) -> List<Text> { rows_at(reply, "fees", ["month", "kind", "cents"]) }
+fn has_fees(reply: Reply) -> Bool { reply.body.contains(`"fees"`) }
+
+test "a fee is billed in advance, once, however little time is used" {
+  with_server(() => {
+    acme = add_project()
+    _ = acme.add_fee_line()
+    expect acme.bill("2025-12-30").text_at("code") == "nothing_to_bill"
+    first = acme.bill("2025-12-31")
+    expect first.int_at("total_cents") == 150_000
+    expect first.json_at("lines") == "[]" and first.int_at("item_count") == 0
+    expect first.json_at("fees")
+      == `[{"line_id":1,"work_order":"Audit","title":"Advice",`
+        + `"month":"2026-01","cents":150000,"kind":"fee"}]`
+    expect acme.bill("2026-01-30").text_at("code") == "nothing_to_bill"
+
+    second = acme.bill("2026-03-31")
+    expect second.int_at("total_cents") == 450_000
+    expect fees_of(second) == ["2026-02 fee 150000", "2026-03 fee 150000", "2026-04 fee 150000"]
+  })
+}
+
+test "fees don't count toward a ceiling" {
+  with_server(() => {
+    acme = add_project()
+    line = acme.add_fee_line(`,"ceiling_cents":50000`)
+    _ = acme.work(line, "2026-01-12", 900)
+    _ = acme.work(line, "2026-02-02", 60)
+    reply = acme.bill("2026-01-31")
+    expect reply.int_at("total_cents") == 350_000
+    expect fees_of(reply) == ["2026-01 fee 150000", "2026-02 fee 150000"]
+    expect parts(reply, "lines.0.minutes") == [600, 150, 150, 0]
+    expect reply.int_at("lines.0.cents") == 50_000
+    expect partner().get("/lines/{line}").int_at("billed_cents") == 50_000
+  })
+}
+
+test "a changed fee is an adjustment on the next invoice, and the last one stays as it was" {
+  with_server(() => {
+    acme = add_project()
+    line = acme.add_fee_line()
+    _ = acme.work(line, "2026-01-12", 900)
+    first = acme.bill("2026-01-31")
+    expect first.int_at("total_cents") == 400_000
+
+    _ = set_fee(line, "2026-01", 900, 210_000)
+    second = acme.bill("2026-02-28")
+    expect second.int_at("total_cents") == 230_000 and second.int_at("lines.0.cents") == -100_000
+    expect fees_of(second)
+      == ["2026-01 adjustment 60000", "2026-02 adjustment 60000", "2026-03 fee 210000"]
+    expect partner().get("/invoices/{first.int_at("id")}").body == first.body
+  })
+}
+
+test "a client who leaves gets back what they paid in advance, and isn't billed for a renewal" {
+  with_server(() => {
+    acme = add_project()
+    line = acme.add_fee_line()
+    _ = set_fee(line, "2026-07", 1200, 280_000)
+    expect acme.bill("2026-04-30").int_at("total_cents") == 750_000
+    _ = set_retainer(line, "2026-05", 0)
+    expect terms_of(line) == ["2026-01 600 150000", "2026-05 0 0"]
+
+    _ = acme.work(line, "2026-08-03", 480)
+    last = acme.bill("2026-08-31")
+    expect last.int_at("total_cents") == 10_000 and last.int_at("lines.0.cents") == 160_000
+    expect fees_of(last) == ["2026-05 adjustment -150000"]
+  })
+}
+
+test "adjustments that add up to 0 are still invoiced" {
+  with_server(() => {
+    acme = add_project()
+    line = acme.add_fee_line()
+    _ = set_retainer(line, "2026-03", 0)
+    expect acme.bill("2026-02-28").int_at("total_cents") == 300_000
+    _ = set_fee(line, "2026-01", 600, 140_000)
+    _ = set_fee(line, "2026-02", 600, 160_000)
+
+    again = acme.bill("2026-02-28")
+    expect again.status() == 201 and again.int_at("total_cents") == 0
+    expect fees_of(again) == ["2026-01 adjustment -10000", "2026-02 adjustment 10000"]
+  })
+}
+
 // ## The database's own rules
 
 // Returns why the database refused these statements, when they're sent past the server.
@@ -932,6 +1017,30 @@ test "the database keeps an invoice as it is, and a line under its ceiling" {
     expect refusal_of(["update line set rate_cents = 1"]).contains("rate_is_final")
     expect refusal_of(["update line set ceiling_cents = 4999"]).contains("within_ceiling")
     expect refusal_of(["update line set ceiling_cents = 5000"]) == "it was saved"
+  })
+}
+
+test "the database keeps an invoice's fees as they are" {
+  with_server(() => {
+    acme = add_project()
+    _ = acme.add_fee_line()
+    expect acme.bill("2025-12-31").status() == 201
+
+    expect refusal_of(["update invoice_fee set title = ''"]).contains("invoice_fee_is_final")
+    expect refusal_of([
+      "delete from invoice_fee",
+      "insert into invoice_fee values (1, 1, '', '', '2026-01', 150000, 'fee')",
+    ]).contains("invoice_fee_is_kept")
+    expect refusal_of([
+      "insert into invoice_fee values (1, 1, '', '', '2026-02', 1, 'fee')",
+      "insert into invoice_fee values (1, 1, '', '', '2026-03', -1, 'fee')",
+    ]).contains("invoice_is_whole")
+    expect refusal_of(["insert into invoice values (9, 1, '', 9, '2026-01-30', now(), 0, 0, 0)"])
+      .contains("invoice_is_whole")
+    expect refusal_of([
+      "insert into invoice values (9, 1, '', 9, '2026-01-31', now(), 0, 0, 1)",
+      "insert into invoice_fee values (9, 1, '', '', '2026-02', 150000, 'fee')",
+    ]).contains("invoice_is_whole")
   })
 }
 
@@ -1066,6 +1175,43 @@ test "a credit that was owed before an upgrade is listed, and only its term stay
   })
 }
 
+// The retainer stopped for May and June. Its hour in July was covered, and invoiced.
+const paused_retainer: Sql = """
+  do $$ begin
+  insert into account (name, role) values ('Ann', 'consultant');
+  insert into client (name) values ('Acme');
+  insert into work_order (client_id, title, lead_id) values (1, 'Audit', 1);
+  insert into line (work_order_id, title, rate_cents) values (1, 'Advice', 20000);
+  insert into retainer_term values (1, '2026-01', 600), (1, '2026-05', 0), (1, '2026-07', 1200);
+  insert into invoice (client_id, client, number, through, issued_at, total_cents, item_count)
+  values (1, 'Acme', 1, '2026-07-31', '2026-08-01T09:00:00Z', 0, 1);
+  insert into invoice_line values (1, 1, 'Audit', 'Advice', 20000, 60, 0, 0, 0, 0, 0);
+  insert into entry (line_id, consultant_id, day, minutes, note, status, approved_minutes, covered,
+    first_invoice_id)
+  values (1, 2, '2026-07-06', 60, '', 'approved', 60, 60, 1);
+  insert into entry_event (entry_id, account_id, version, status, minutes, note)
+  values (1, 1, 1, 'approved', 60, '');
+  insert into invoice_item values (1, 1, 1, '2026-07-06', 'Ann', 'work', null, 60, 0, 0, 0);
+  end $$
+  """
+
+test "a retainer from before there were fees has none, until one is set" {
+  with_upgraded_server(paused_retainer, () => {
+    expect terms_of(1) == ["2026-01 600 0", "2026-05 0 0", "2026-07 1200 0"] and is_all_billed()
+    expect partner().get("/invoices/1").body
+      == [
+        `{"id":1,"client_id":1,"client":"Acme","number":1,"through":"2026-07-31",`,
+        `"issued_at":"2026-08-01T09:00:00.000Z","total_cents":0,"item_count":1,`,
+        `"lines":[{"line_id":1,"work_order":"Audit","title":"Advice","rate_cents":20000,`,
+        `"minutes":{"covered":60,"charged":0,"held":0,"written_off":0},"cents":0,"still_held":0}]}`,
+      ].join("")
+
+    _ = set_fee(1, "2026-09", 1200, 280_000)
+    invoice = partner().post("/clients/1/invoices", `{"through":"2026-08-31"}`)
+    expect invoice.int_at("total_cents") == 280_000 and fees_of(invoice) == ["2026-09 fee 280000"]
+  })
+}
+
 // Ann has two approved entries of 1,440 minutes and a pending one of 60, all on one day.
 const long_day: Sql = """
   do $$ begin
@@ -1109,6 +1255,20 @@ test "two runs at once issue one invoice" {
     statuses = simulate(only: [], () => tasks.map_index(2, _ => acme.bill().status()))
     expect statuses.sorted() == [201, 409]
     expect test_db.rows("select total_cents from invoice") == [["6000"]]
+  })
+}
+
+test "ten runs at once bill each fee once" {
+  set_time_limit(5m)
+  with_server(() => {
+    acme = add_project()
+    _ = acme.add_fee_line()
+    replies = tasks.map_index(10, _ => acme.bill("2026-01-31"))
+    expect replies.count(reply => reply.status() == 201) == 1
+    expect replies.count(
+      reply => reply.status() == 409 and reply.text_at("code") == "nothing_to_bill"
+    ) == 9
+    expect test_db.rows("select total_cents from invoice") == [["300000"]]
   })
 }
 

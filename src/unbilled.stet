@@ -1,4 +1,4 @@
-// What partners see of the work that hasn't been billed.
+// What partners see of the work and the fees that haven't been billed.
 import json { Json }
 import sql { Row }
 import time { Date }
@@ -8,7 +8,7 @@ import server/verbs { Verbs }
 import ./access { Login }
 import ./accounts { Paging }
 import ./clients
-import ./drafts { Subtotal }
+import ./drafts { Fee, Subtotal }
 import ./entries
 
 pub fn add_routes(edit router: http.Router<Login>) {
@@ -97,12 +97,13 @@ fn spans_to_check(partner: Staff<Login>) -> sql.Rows<Span> {
     """
 }
 
-data Preview is Json { through: Date, total_cents: Int, lines: List<Subtotal> }
+data Preview is Json { through: Date, total_cents: Int, lines: List<Subtotal>, fees: List<Fee>? }
 
 // Shows what a billing run would do if it took all of the approved time.
 fn preview(partner: Staff<Login>, edit tx: Tx, id: Int) -> Preview {
   _ = clients.find(partner, edit tx, id)
   through = entries.latest_day()
-  lines = drafts.for_client(partner, edit tx, id, through).map(draft => draft.subtotal)
-  Preview { through, total_cents: lines.sum(line => line.cents), lines }
+  draft = drafts.for_client(partner, edit tx, id, through)
+  lines = draft.lines.map(line => line.subtotal)
+  Preview { through, total_cents: draft.total_cents(), lines, fees: drafts.shown(draft.fees) }
 }
