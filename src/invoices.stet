@@ -48,21 +48,13 @@ fn run_billing(partner: Staff<Login>, edit tx: Tx, id: Int, run: Run) -> Created
   claim before drafts.for_client(_, _, client_id, _) { clients.lock(id: client_id) returned _ }
 
   lock = clients.lock(partner, edit tx, id)
-  entries.check_has_begun(run.through)
-  last = tx.one<Heading>("""
-    select * from {access.invoices(partner)} where client_id = {id} order by number desc limit 1
-    """)
-  if last is some(previous) and run.through < previous.through {
-    fail error.conflict("The last invoice already goes past that day.", code: "through_too_early")
-  }
-
+  number = next_number(partner, edit tx, id, run.through)
   var draft = drafts.for_client(partner, edit tx, id, run.through)
   draft.lines.retain(line => not line.items.is_empty())
   if draft.lines.is_empty() and draft.fees.is_empty() {
     fail error.conflict("There's nothing to bill.", code: "nothing_to_bill")
   }
 
-  number = (last?.number else 0) + 1
   item_count = draft.lines.sum(line => line.items.size)
   invoice_id = row.required(tx.execute_one<Int>("""
     insert into {access.locked_invoices(lock)}
@@ -82,6 +74,19 @@ fn run_billing(partner: Staff<Login>, edit tx: Tx, id: Int, run: Run) -> Created
     "update {access.locked_retainer_terms(lock)} set may_owe_credit = false where may_owe_credit"
   )
   Created(show_invoice(partner, edit tx, invoice_id))
+}
+
+// Returns the number of the client's next invoice, or fails if that can't be through this day.
+pub fn next_number(partner: Staff<Login>, edit tx: Tx, client_id: Int, through: Date) -> Int {
+  entries.check_has_begun(through)
+  last = tx.one<Heading>("""
+    select * from {access.invoices(partner)} where client_id = {client_id} order by number desc limit 1
+    """)
+  if last is some(previous) and through < previous.through {
+    fail error.conflict("The last invoice already goes past that day.", code: "through_too_early")
+  }
+
+  (last?.number else 0) + 1
 }
 
 data NewLine is Row { invoice_id: Int, subtotal: Subtotal }

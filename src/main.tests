@@ -893,6 +893,10 @@ test "a term of 0 minutes removes its line's later terms, unless they have cover
 fn fees_of(reply: Reply) -> List<Text> { rows_at(reply, "fees", ["month", "kind", "cents"]) }
 fn has_fees(reply: Reply) -> Bool { reply.body.contains(`"fees"`) }
 
+fn Project.preview(self, through: Str) -> Reply {
+  partner().get("/clients/{@client}/unbilled?through={through}")
+}
+
 test "a fee is billed in advance, once, however little time is used" {
   with_server(() => {
     acme = add_project()
@@ -909,6 +913,8 @@ test "a fee is billed in advance, once, however little time is used" {
     second = acme.bill("2026-03-31")
     expect second.int_at("total_cents") == 450_000
     expect fees_of(second) == ["2026-02 fee 150000", "2026-03 fee 150000", "2026-04 fee 150000"]
+    preview = acme.preview("2026-03-31")
+    expect preview.status() == 200 and preview.int_at("total_cents") == 0 and not has_fees(preview)
   })
 }
 
@@ -918,12 +924,34 @@ test "fees don't count toward a ceiling" {
     line = acme.add_fee_line(`,"ceiling_cents":50000`)
     _ = acme.work(line, "2026-01-12", 900)
     _ = acme.work(line, "2026-02-02", 60)
-    reply = acme.bill("2026-01-31")
-    expect reply.int_at("total_cents") == 350_000
-    expect fees_of(reply) == ["2026-01 fee 150000", "2026-02 fee 150000"]
-    expect parts(reply, "lines.0.minutes") == [600, 150, 150, 0]
-    expect reply.int_at("lines.0.cents") == 50_000
+    for reply in [acme.preview("2026-01-31"), acme.bill("2026-01-31")] {
+      expect reply.int_at("total_cents") == 350_000 and reply.text_at("through") == "2026-01-31"
+      expect fees_of(reply) == ["2026-01 fee 150000", "2026-02 fee 150000"]
+      expect parts(reply, "lines.0.minutes") == [600, 150, 150, 0]
+      expect reply.int_at("lines.0.cents") == 50_000
+    }
+
     expect partner().get("/lines/{line}").int_at("billed_cents") == 50_000
+  })
+}
+
+test "a preview refuses the days that a run would" {
+  with_server(() => {
+    acme = add_project()
+    _ = acme.add_fee_line()
+    expect acme.preview("0000-01-01").status() == 400 and acme.bill("0000-01-01").status() == 400
+    expect acme.bill("2026-01-31").status() == 201
+    expect acme.preview("2026-01-30").text_at("code") == "through_too_early"
+    expect acme.preview("2099-01-01").text_at("code") == "future_day"
+    for (day, status) in [("2026-01-30", 409), ("2099-01-01", 400), ("9999-12-31", 400)] {
+      (preview, run) = (acme.preview(day), acme.bill(day))
+      expect preview.status() == status and run.status() == status and preview.body == run.body
+    }
+
+    // This isn't a day at all, which the library words differently for a query and for a body.
+    for reply in [acme.preview("2026-02-30"), acme.bill("2026-02-30")] {
+      expect reply.status() == 400 and reply.text_at("field") == "through"
+    }
   })
 }
 

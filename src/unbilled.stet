@@ -10,6 +10,7 @@ import ./accounts { Paging }
 import ./clients
 import ./drafts { Fee, Subtotal }
 import ./entries
+import ./invoices
 
 pub fn add_routes(edit router: http.Router<Login>) {
   router.query("GET /unbilled", by_client)
@@ -99,10 +100,13 @@ fn spans_to_check(partner: Staff<Login>) -> sql.Rows<Span> {
 
 data Preview is Json { through: Date, total_cents: Int, lines: List<Subtotal>, fees: List<Fee>? }
 
-// Shows what a billing run would do if it took all of the approved time.
-fn preview(partner: Staff<Login>, edit tx: Tx, id: Int) -> Preview {
+data PlannedRun is http.Query { through: Date? = none }
+
+// Shows what a billing run would do. By default, that's one that takes all of the approved time.
+fn preview(partner: Staff<Login>, edit tx: Tx, id: Int, run: PlannedRun) -> Preview {
   _ = clients.find(partner, edit tx, id)
-  through = entries.latest_day()
+  through = run.through else entries.latest_day()
+  _ = invoices.next_number(partner, edit tx, id, through)  // to refuse the days that a run would
   draft = drafts.for_client(partner, edit tx, id, through)
   lines = draft.lines.map(line => line.subtotal)
   Preview { through, total_cents: draft.total_cents(), lines, fees: drafts.shown(draft.fees) }
