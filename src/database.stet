@@ -376,5 +376,11 @@ pub Migrations is db.Schema {
         """,
     ),
     db_rules.drop("invoice_is_whole"),
+    // Each of the term's months before this one is known to have been billed at just its fee, so
+    // `GET /unbilled` skips them. It's null for a new term. No run relies on it.
+    db.step(
+      "add_fee_settled_before",
+      "alter table retainer_term add column fee_settled_before text",
+    ),
   ]
 }

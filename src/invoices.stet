@@ -15,6 +15,8 @@ import ./accounts { Paging }
 import ./clients { Lock }
 import ./drafts { Fee, Item, LineTime, Subtotal }
 import ./entries
+import ./fees
+import ./lines { mark_fees_settled }
 
 pub fn add_routes(edit router: http.Router<Login>) {
   router.with(drafts.limits, group => group.change("POST /clients/:id/invoices", run_billing))
@@ -69,10 +71,11 @@ fn run_billing(partner: Staff<Login>, edit tx: Tx, id: Int, run: Run) -> Created
     draft.fees.map(fee => NewFee { invoice_id, fee }),
   )
 
-  // The run looked at every line with a retainer, and covered all the charged time that it could.
-  tx.execute(
-    "update {access.locked_retainer_terms(lock)} set may_owe_credit = false where may_owe_credit"
-  )
+  // The run looked at every line with a retainer. It covered all the charged time that it could,
+  // and billed every fee that's due.
+  terms = access.locked_retainer_terms(lock)
+  tx.execute("update {terms} set may_owe_credit = false where may_owe_credit")
+  mark_fees_settled(edit tx, terms, fees.first_not_due(run.through))
   Created(show_invoice(partner, edit tx, invoice_id))
 }
 

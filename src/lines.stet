@@ -8,11 +8,12 @@ import server/http { Created, SignedIn, Staff }
 import server/row
 import server/row_ids { Id }
 import server/verbs { Verbs }
-import ./access { LineTitle, Lines, Login }
+import ./access { LineTitle, Lines, Login, RetainerTerms }
 import ./accounts { Name, Paging }
 import ./allocation { Days }
 import ./ceiling { Cents, Rate }
 import ./clients { Lock }
+import ./entries
 import ./fees { Difference }
 import ./retainer { Block, Term }
 import ./work_orders
@@ -98,6 +99,17 @@ pub fn unbilled_fees(
     where line_id = {line_id} group by month
     """)
   fees.of_line(terms, Map.of(billed, each => (each.month, each.cents)), through)
+}
+
+// Notes that these terms have no fee to bill or adjust before `month`.
+pub fn mark_fees_settled(
+  edit tx: Tx,
+  terms: sql.Writable<RetainerTerms, sql.Everyone>,
+  month: YearMonth,
+) {
+  tx.execute("""
+    update {terms} set fee_settled_before = {month} where fee_settled_before is distinct from {month}
+    """)
 }
 
 data NewTerm is Json { from_month: YearMonth, minutes: Block, fee_cents: Cents? = none }
@@ -207,5 +219,10 @@ fn set_retainer(partner: Staff<Login>, edit tx: Tx, id: Int, new: NewTerm) -> Li
       """)
   }
 
+  // Nor may there be one to say which of the new term's months were already billed at its fee.
+  today = entries.latest_day()
+  owed = unbilled_fees(partner, edit tx, id, line.retainer, today)
+  terms = access.locked_retainer_terms(lock).where("line_id = {id}")
+  mark_fees_settled(edit tx, terms, owed.first()?.month else fees.first_not_due(today))
   line
 }

@@ -893,6 +893,10 @@ test "a term of 0 minutes removes its line's later terms, unless they have cover
 fn fees_of(reply: Reply) -> List<Text> { rows_at(reply, "fees", ["month", "kind", "cents"]) }
 fn has_fees(reply: Reply) -> Bool { reply.body.contains(`"fees"`) }
 
+fn listed_fees() -> List<Text> {
+  rows_at(partner().get("/unbilled"), "items", ["fee_cents", "credit_cents", "oldest_day"])
+}
+
 fn Project.preview(self, through: Str) -> Reply {
   partner().get("/clients/{@client}/unbilled?through={through}")
 }
@@ -980,11 +984,12 @@ test "a client who leaves gets back what they paid in advance, and isn't billed 
     expect acme.bill("2026-04-30").int_at("total_cents") == 750_000
     _ = set_retainer(line, "2026-05", 0)
     expect terms_of(line) == ["2026-01 600 150000", "2026-05 0 0"]
+    expect listed_fees() == ["-150000 0 2026-05-01"]
 
     _ = acme.work(line, "2026-08-03", 480)
     last = acme.bill("2026-08-31")
     expect last.int_at("total_cents") == 10_000 and last.int_at("lines.0.cents") == 160_000
-    expect fees_of(last) == ["2026-05 adjustment -150000"]
+    expect fees_of(last) == ["2026-05 adjustment -150000"] and is_all_billed()
   })
 }
 
@@ -996,10 +1001,27 @@ test "adjustments that add up to 0 are still invoiced" {
     expect acme.bill("2026-02-28").int_at("total_cents") == 300_000
     _ = set_fee(line, "2026-01", 600, 140_000)
     _ = set_fee(line, "2026-02", 600, 160_000)
+    expect listed_fees() == ["0 0 2026-01-01"]
 
     again = acme.bill("2026-02-28")
     expect again.status() == 201 and again.int_at("total_cents") == 0
     expect fees_of(again) == ["2026-01 adjustment -10000", "2026-02 adjustment 10000"]
+  })
+}
+
+test "a client is listed again when the next month falls due" {
+  with_server(() => {
+    acme = add_project()
+    _ = acme.add_fee_line()
+    expect listed_fees() == ["{15 * 150_000} 0 2026-01-01"]
+    expect acme.bill("2027-01-31").status() == 201 and listed_fees() == ["150000 0 2027-03-01"]
+    expect acme.bill("2027-02-28").status() == 201 and is_all_billed()
+
+    scenarios.move_clock(29 * 24h)
+    expect is_all_billed()
+    scenarios.move_clock(1h)  // It's now March 31 in Kiribati.
+    expect listed_fees() == ["150000 0 2027-04-01"]
+    expect fees_of(partner().get("/clients/{acme.client}/unbilled")) == ["2027-04 fee 150000"]
   })
 }
 
@@ -1339,6 +1361,19 @@ test "a retainer that grows during a run is credited by it, or listed after it" 
 
     listed = if is_all_billed() { 0 } else { unbilled(0)[4] }
     expect (replies[0].int_at("total_cents"), listed) is (-40_000, 0) | (0, 40_000)
+  })
+}
+
+test "a fee that changes during a run is billed by it, or listed after it" {
+  with_server(() => {
+    acme = add_project()
+    line = acme.add_fee_line()
+    replies = simulate(only: [], () => {
+      tasks.map_index(2, i => if i == 0 { acme.bill() } else { set_retainer(line, "2027-03", 0) })
+    })
+
+    outcome = (replies[0].int_at("total_cents"), listed_fees().join(""))
+    expect outcome is (2_100_000, "") | (2_250_000, "-150000 0 2027-03-01")
   })
 }
 

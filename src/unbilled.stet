@@ -1,7 +1,7 @@
 // What partners see of the work and the fees that haven't been billed.
 import json { Json }
 import sql { Row }
-import time { Date }
+import time { Date, YearMonth }
 import server/db { Page, Tx }
 import server/http { Staff }
 import server/verbs { Verbs }
@@ -10,6 +10,7 @@ import ./accounts { Paging }
 import ./clients
 import ./drafts { Fee, Subtotal }
 import ./entries
+import ./fees
 import ./invoices
 
 pub fn add_routes(edit router: http.Router<Login>) {
@@ -27,6 +28,7 @@ data Unbilled is Json, Row {
   held_minutes: Int,     // approved, but not yet covered, charged or written off
   held_cents: Int,
   credit_cents: Int,  // charged, but since removed by a correction or now within a retainer
+  fee_cents: Int,     // what a run through the latest day would bill in fees
 }
 
 // Clients with nothing outstanding are left out. The held and credited minutes are those that
@@ -35,19 +37,23 @@ fn by_client(partner: Staff<Login>, edit tx: Tx, paging: Paging) -> Page<Unbille
   // Postgres overestimates this query, and would spend half a second compiling it each time.
   _ = tx.one<Text>("select set_config('jit', 'off', true)")
 
+  owed = fees_owed(partner, fees.first_not_due(entries.latest_day()))
   rows: sql.Rows<Unbilled> = """
     select client.id as client_id, client.name as client, min(open.day) as oldest_day,
       sum(open.pending) as pending_minutes, sum(open.held) as held_minutes,
       round(sum(open.held * rate_cents) / 60)::bigint as held_cents,
-      round(sum(open.credited * rate_cents) / 60)::bigint as credit_cents
+      round(sum(open.credited * rate_cents) / 60)::bigint as credit_cents,
+      sum(open.fee)::bigint as fee_cents
     from (
       select line_id, day,
         case when status = 'pending' then minutes - approved_minutes else 0 end as pending,
         greatest(approved_minutes - covered - charged - written_off, 0) as held,
-        charged - least(charged, greatest(approved_minutes - covered, 0)) as credited
+        charged - least(charged, greatest(approved_minutes - covered, 0)) as credited, 0 as fee
       from {access.entries(partner)} where is_unbilled or status = 'pending'
       union all
-      select line_id, day, 0, 0, minutes from {coverable(partner)} coverable) open
+      select line_id, day, 0, 0, minutes, 0 from {coverable(partner)} coverable
+      union all
+      select line_id, day, 0, 0, 0, cents from {owed} owed) open
     join {access.lines(partner)} on line.id = open.line_id
     join {access.work_orders(partner)} on work_order.id = line.work_order_id
     join {access.clients(partner)} on client.id = work_order.client_id
@@ -95,6 +101,32 @@ fn spans_to_check(partner: Staff<Login>) -> sql.Rows<Span> {
     union
     select line_id, to_date(min(from_month), 'YYYY-MM'), date 'infinity'
     from {access.retainer_terms(partner)} where may_owe_credit group by line_id
+    """
+}
+
+// A month's fee less what has been billed for it, if that isn't 0. `day` is the month's first.
+data FeeOwed is Row { line_id: Int, day: Date, cents: Int }
+
+// These are the differences that `fees.of_line` would give, found without reading settled months.
+fn fees_owed(partner: Staff<Login>, first_not_due: YearMonth) -> sql.Rows<FeeOwed> {
+  """
+    select term.line_id, owed.day, owed.cents
+    from (
+      select line_id, fee_cents, greatest(from_month, fee_settled_before) as starts,
+        least(lead(from_month) over (partition by line_id order by from_month), {first_not_due}) as ends
+      from {access.retainer_terms(partner)}) term
+    cross join lateral (
+      select amount.day, sum(amount.cents)::bigint as cents
+      from (
+        select first_day::date as day, term.fee_cents as cents
+        from generate_series(to_date(term.starts, 'YYYY-MM')::timestamp,
+          to_date(term.ends, 'YYYY-MM') - interval '1 month', interval '1 month') first_day
+        where term.fee_cents > 0
+        union all
+        select to_date(month, 'YYYY-MM'), -cents from {access.invoice_fees(partner)}
+        where invoice_fee.line_id = term.line_id and month >= term.starts and month < term.ends) amount
+      group by amount.day having sum(amount.cents) <> 0) owed
+    where term.starts < term.ends
     """
 }
 

@@ -1,19 +1,20 @@
 #!/usr/bin/env python3
-# What GET /unbilled costs mustn't grow with the time that has been billed. As in run_cost.py, the
-# cost is the pages that Postgres touches.
+# What GET /unbilled costs mustn't grow with the time or the fees that have been billed. As in
+# run_cost.py, the cost is the pages that Postgres touches.
 import os
 
 from service import add_entries, pages_touched, serve, sql
 
-TERM = {"from_month": "2015-01", "minutes": 60}
+TERM = {"from_month": "2015-01", "minutes": 60, "fee_cents": 5000}
 RUN = {"through": "2024-12-31"}
 
 
-# Each of the line's months has covered time and charged time.
+# Each of the line's months has a fee, covered time and charged time. No later one has a fee.
 def add_billed_line(server, name, entries):
     client, order = server.add_order(name, 1)
     body = {"title": "Advice", "rate_cents": 6000, "retainer": TERM}
     line = server.ok("POST", f"/work-orders/{order}/lines", body)["id"]
+    server.ok("PUT", f"/lines/{line}/retainer", {**TERM, "from_month": "2025-01", "fee_cents": 0})
     add_entries(order, server.add_consultant(name)[0], entries)
     server.ok("POST", f"/clients/{client}/invoices", RUN)
     return client, line
