@@ -27,7 +27,7 @@ pub fn add_routes(edit router: http.Router<Login>) {
   router.change("PUT /lines/:id/retainer", set_retainer)
 }
 
-data Line is Row {
+pub data Line is Row {
   id: Id<Lines>,
   work_order_id: Int,
   title: Text,
@@ -50,7 +50,7 @@ data LineReply {
 LineReply is Json { writes_null = true }
 LineReply is row_ids.Searchable { skip retainer }
 
-fn find(partner: Staff<Login>, edit tx: Tx, id: Int) -> Line {
+pub fn find(partner: Staff<Login>, edit tx: Tx, id: Int) -> Line {
   tx.find<Line>(access.lines(partner), id) else fail error.not_found("There's no such line.")
 }
 

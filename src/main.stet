@@ -17,6 +17,7 @@ import ./unbilled
 import ./reviews
 import ./entries
 import ./lines
+import ./months
 import ./work_orders
 
 fn add_routes(edit router: http.Router<Login>) {
@@ -24,6 +25,7 @@ fn add_routes(edit router: http.Router<Login>) {
   clients.add_routes(edit router)
   work_orders.add_routes(edit router)
   lines.add_routes(edit router)
+  months.add_routes(edit router)
   entries.add_routes(edit router)
   reviews.add_routes(edit router)
   unbilled.add_routes(edit router)

@@ -1025,6 +1025,55 @@ test "a client is listed again when the next month falls due" {
   })
 }
 
+fn months_in(page: Reply) -> List<Text> {
+  rows_at(page, "items", ["month", "minutes", "covered_minutes", "fee_cents", "fee_billed_cents"])
+}
+
+test "a partner sees what each of a line's months gave and cost" {
+  with_server(() => {
+    acme = add_project()
+    line = acme.add_fee_line()
+    expect set_retainer(line, "2026-03", 720).int_at("retainer.1.fee_cents") == 150_000
+    entry = acme.work(line, "2026-03-02", 60)
+    expect acme.bill("2026-03-31").int_at("total_cents") == 600_000
+    expect set_retainer(line, "2026-02", 0).text_at("code") == "below_covered"
+    expect terms_of(line) == ["2026-01 600 150000", "2026-03 720 150000"]
+    expect set_retainer(line, "2026-04", 0).status() == 200
+    acme.amend(entry, 30)  // This isn't invoiced yet.
+
+    expect months_in(partner().get("/lines/{line}/months"))[..5] == [
+      "2026-01 600 0 150000 150000",
+      "2026-02 600 0 150000 150000",
+      "2026-03 720 60 150000 150000",
+      "2026-04 0 0 0 150000",
+      "2026-05 0 0 0 0",
+    ]
+    expect acme.lead.api.get("/lines/{line}/months").status() == 403
+    expect partner().get("/lines/9/months").status() == 404
+  })
+}
+
+test "a line's months are paged, from its first term to the last that's due" {
+  with_server(() => {
+    line = add_project().add_capped_line(5000)
+    path = "/lines/{line}/months"
+    expect partner().get(path).body == `{"items":[]}`
+    _ = set_fee(line, "2027-04", 60, 5)
+    expect partner().get(path).body == `{"items":[]}`
+
+    _ = set_fee(line, "2027-01", 30, 2)
+    first = partner().get("{path}?limit=2")
+    expect months_in(first) == ["2027-01 30 0 2 0", "2027-02 30 0 2 0"]
+    rest = "{path}?after={first.text_at("next")}"
+    expect months_in(partner().get(rest)) == ["2027-03 30 0 2 0"]
+    scenarios.move_clock(30 * 24h)
+    expect months_in(partner().get(rest)) == ["2027-03 30 0 2 0", "2027-04 60 0 5 0"]
+
+    _ = set_retainer(line, "0000-01", 10)
+    expect months_in(partner().get("{path}?limit=1")) == ["0000-01 10 0 0 0"]
+  })
+}
+
 // ## The database's own rules
 
 // Returns why the database refused these statements, when they're sent past the server.
