@@ -10,7 +10,7 @@ import server/db { Schema }
 import server/scenarios { Reply, TestClient, anonymous, as_user }
 import server/test_db
 import server/two_worlds
-import ./model { Label, LineModel, Sheet }
+import ./model { FeeModel, Label, LineModel, Sheet }
 
 with scenarios
 
@@ -1736,6 +1736,124 @@ test "the list has every credit that's owed, after each change" (seed: u64) {
   })
 }
 
+// All but the last are due on the scene's first day.
+const fee_months: List<Text> = [
+  "2026-10", "2026-11", "2026-12", "2027-01", "2027-02", "2027-03", "2027-04",
+]
+
+data OwedFee { line: Int, month: Int, kind: Text, cents: Int }
+
+// The fees that the model has left to bill for its first `due` months, by line and then month.
+fn owed_fees(models: Map<Int, FeeModel>, due: Int) -> List<OwedFee> {
+  var owed = List<OwedFee>()
+  for line, each in models {
+    for month in 0..due {
+      kind = if each.billed.has(month) { "adjustment" } else { "fee" }
+      if each.owed(month) != 0 {
+        owed.push(OwedFee { line, month, kind, cents: each.owed(month) })
+      }
+    }
+  }
+
+  owed
+}
+
+// Previews and runs billing on the server and in the model, and expects the same fees.
+fn Project.bill_fees(self, edit models: Map<Int, FeeModel>, through: Str, due: Int) {
+  (preview, invoice, owed) = (@preview(through), @bill(through), owed_fees(models, due))
+  if owed.is_empty() {
+    expect preview.int_at("total_cents") == 0 and not has_fees(preview)
+    expect invoice.text_at("code") == "nothing_to_bill"
+    return
+  }
+
+  for reply in [preview, invoice] {
+    expect reply.int_at("total_cents") == owed.sum(fee => fee.cents)
+    expect rows_at(reply, "fees", ["line_id", "month", "kind", "cents"])
+      == owed.map(fee => "{fee.line} {fee_months[fee.month]} {fee.kind} {fee.cents}")
+  }
+
+  for fee in owed {
+    models[fee.line].billed.get_or_insert(fee.month, 0) += fee.cents
+  }
+}
+
+test "the server's fees agree with the model" (seed: u64) {
+  set_time_limit(5m)
+  with_server(() => {
+    acme = add_project()
+    var rng = random.new(seed), models = Map.of([1, 2], _ => (acme.add_capped_line(0), FeeModel {}))
+    for (through, due) in [
+      ("2026-09-30", 1),
+      ("2026-11-29", 2),
+      ("2026-12-31", 4),
+      ("2026-12-31", 4),
+      ("2027-02-27", 5),
+      ("2027-02-28", 6),
+      ("2027-03-01", 6),
+    ] {
+      for step in 0..4 {
+        if step == 3 {
+          acme.bill_fees(edit models, through, due)
+        } else {
+          (line, month, minutes) = (models.keys()[rng.below(2)], rng.below(7), rng.below(4))
+          fee = if minutes == 0 or rng.below(4) == 0 { none } else { some(rng.below(4) * 100) }
+          reply = if fee is some(cents) {
+            set_fee(line, fee_months[month], minutes, cents)
+          } else {
+            set_retainer(line, fee_months[month], minutes)
+          }
+
+          models[line].set_term(month, minutes, fee)
+          expect reply.int_at("retainer.size") == models[line].terms.size
+        }
+
+        owed = owed_fees(models, 6)
+        expect listed_fees().first() == owed
+          .map(fee => fee.month)
+          .min()
+          .map(oldest => { "{owed.sum(fee => fee.cents)} 0 {fee_months[oldest]}-01" })
+      }
+    }
+
+    for line, each in models {
+      expect rows_at(partner().get("/lines/{line}/months"), "items", [
+        "month", "fee_cents", "fee_billed_cents",
+      ])
+        == List.filled_by(
+          6,
+          at => "{fee_months[at]} {each.fee(at)} {each.fee(at)}",
+        )[(each.terms.keys().min() else 6)..]
+    }
+  })
+}
+
+test "two lines that differ only in their fees bill their time alike" (seed: u64) {
+  set_time_limit(5m)
+  with_server(() => {
+    acme = add_project()
+    lines = [1, 2].map(_ => acme.post_line(`,"ceiling_cents":3000,"hold_days":2`).int_at("id"))
+    var rng = random.new(seed)
+    for through in days {
+      (month, block) = ("2027-0{1 + rng.below(2)}", rng.below(30))
+      expect set_fee(lines[0], month, block, block * 1000).status()
+        == set_fee(lines[1], month, block, 0).status()
+      (day, minutes) = (days[rng.below(days.size)], 1 + rng.below(40))
+      for line in lines { _ = acme.work(line, day, minutes) }
+      expect acme.bill(through).status() is 201 | 409
+
+      billed = lines.map(line => {
+        page = partner().get("/entries?line_id={line}")
+        splits =
+          List.filled_by(Size(page.int_at("items.size")), i => parts(page, "items.{i}.invoiced"))
+        (splits, partner().get("/lines/{line}").int_at("billed_cents"))
+      })
+
+      expect billed[0] == billed[1]
+    }
+  })
+}
+
 data Logged { day: Int, approved: Int = 0, awaiting: Int? = none }
 
 fn day_sum(logged: Map<Int, Logged>, day: Int) -> Int {
@@ -1866,6 +1984,22 @@ test "nothing that a consultant or a lead is sent depends on a line's prices" {
       _ = api.put("/lines/{line}/ceiling", `{"cents":10000}`)
       _ = api.put("/lines/{line}/retainer", `{"from_month":"2027-01","minutes":1}`)
     }
+  })
+}
+
+test "nothing that a consultant or a lead is sent depends on a retainer's fee" {
+  set_time_limit(5m)
+  two_worlds.run(with_server, worlds => {
+    acme = add_project()
+    line = acme.add_retainer_line()
+    _ = worlds.secretly_either(
+      owner: partner(),
+      outsiders: [acme.ann.api, acme.lead.api, anonymous()],
+      () => set_fee(line, "2027-01", 100, 0),
+      () => set_fee(line, "2027-01", 100, 150_000),
+    )
+    _ = acme.work(line, "2027-02-01", 160)
+    expect acme.bill().status() == 201
   })
 }
 

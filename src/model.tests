@@ -94,3 +94,21 @@ pub fn LineModel.run(edit self, through: Int) {
     }
   }
 }
+
+// One line's fees. Months are numbered from 0.
+pub data FeeModel {
+  terms: Map<Int, Int> = Map(),  // the fee of the term that begins in each month
+  billed: Map<Int, Int> = Map(),
+}
+
+pub fn FeeModel.fee(self, month: Int) -> Int {
+  if month < 0 { 0 } else { @terms.get(month) else @fee(month - 1) }
+}
+
+pub fn FeeModel.set_term(edit self, month: Int, minutes: Int, fee: Int?) {
+  cents = fee else if minutes == 0 { 0 } else { @fee(month) }
+  @terms[month] = cents
+  if minutes == 0 { @terms.retain((from, _) => from <= month) }
+}
+
+pub fn FeeModel.owed(self, month: Int) -> Int { @fee(month) - (@billed.get(month) else 0) }
