@@ -382,5 +382,22 @@ pub Migrations is db.Schema {
       "add_fee_settled_before",
       "alter table retainer_term add column fee_settled_before text",
     ),
+    // Each month on a new invoice is due, and comes to its agreed fee with the earlier invoices.
+    db_rules.on_insert(
+      "invoice_is_of_agreed_fees",
+      "invoice",
+      """
+        not exists (
+          select 1
+          from (
+            select fee.line_id, fee.month, sum(fee.cents) as cents from invoice_fee fee
+            where fee.line_id in (select line_id from invoice_fee where invoice_id = new.id)
+            group by fee.line_id, fee.month having bool_or(fee.invoice_id = new.id)) billed
+          where billed.month > to_char(new.through + 1, 'YYYY-MM') or billed.cents <> coalesce((
+            select term.fee_cents from retainer_term term
+            where term.line_id = billed.line_id and term.from_month <= billed.month
+            order by term.from_month desc limit 1), 0))
+        """,
+    ),
   ]
 }

@@ -1143,6 +1143,32 @@ test "the database keeps an invoice's fees as they are" {
   })
 }
 
+// Returns why the database refused a second invoice with this fee, as a faulty run might issue.
+fn refusal_of_fee(through: Str, month: Str, cents: Int) -> Text {
+  refusal_of([
+    "insert into invoice values (9, 1, '', 2, {through}::text::date, now(), {cents}, 0, 1)",
+    "insert into invoice_fee values (9, 1, '', '', {month}, {cents}, 'fee')",
+  ])
+}
+
+test "the database only lets a month be billed once it's due, and at its agreed fee" {
+  with_server(() => {
+    acme = add_project()
+    _ = acme.add_fee_line()
+    expect acme.bill("2025-12-31").status() == 201
+    for refusal in [
+      refusal_of_fee("2026-01-31", "2026-01", 150_000),
+      refusal_of_fee("2026-01-31", "2025-12", 150_000),
+      refusal_of_fee("2026-01-30", "2026-02", 150_000),
+      refusal_of_fee("2026-01-31", "2026-02", 149_999),
+    ] {
+      expect refusal.contains("of_agreed_fees")
+    }
+
+    expect refusal_of_fee("2026-01-31", "2026-02", 150_000) == "it was saved"
+  })
+}
+
 test "the database stores no token for ADMIN_TOKEN's account" {
   with_server(() => {
     expect refusal_of(["update account set token_hash = 'x'"]).contains("admin_has_no_token")
