@@ -13,7 +13,8 @@ import ./lines
 import ./retainer { Term }
 import ./split { Minutes, Split }
 
-// For the routes that draft, since that reads the whole history of each line that's open.
+// For the routes that draft, since that reads the whole history of each line that's open. Showing
+// an invoice has them too, so that whatever a run can issue can be read again.
 pub const limits = http.Options { time_limit: 5m, cpu: 5s, memory: 1 << 30 }
 
 // One line's time on an invoice.

@@ -21,7 +21,7 @@ import ./lines { mark_fees_settled }
 pub fn add_routes(edit router: http.Router<Login>) {
   router.with(drafts.limits, group => group.change("POST /clients/:id/invoices", run_billing))
   router.query("GET /clients/:id/invoices", list_invoices)
-  router.query("GET /invoices/:id", show_invoice)
+  router.with(drafts.limits, group => group.query("GET /invoices/:id", show_invoice))
   router.query("GET /invoices/:id/items", list_items)
 }
 

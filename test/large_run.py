@@ -1,6 +1,6 @@
 #!/usr/bin/env python3
-# Bills a line with a long history in one run, a client with many lines, and a line that people are
-# working on.
+# Bills a line with a long history in one run, a client with many lines and then all their fees, and
+# a line that people are working on.
 import concurrent.futures
 import datetime
 import time
@@ -10,6 +10,7 @@ from service import add_entries, serve, sql
 ENTRIES = 20_000
 LINES = ENTRIES // 100
 RATE = 100_000_000  # the highest
+FEE = 1_000_000_000_000  # the highest
 
 
 def timed(method, path, body=None):
@@ -45,6 +46,23 @@ with serve() as server:
         select {order}, repeat('t', 100), 6000, 1000 from generate_series(1, {LINES})""")
     add_entries(order, ann, 10)
     assert timed("POST", f"/clients/{client}/invoices", run)["total_cents"] == LINES * 1000
+
+    # The highest fee, from the earliest month, under the longest names.
+    sql(f"""
+        update work_order set title = repeat(chr(128512), 100) where id = {order};
+        update line set title = repeat(chr(128512), 100) where work_order_id = {order};
+        insert into retainer_term (line_id, from_month, minutes, fee_cents)
+        select id, '2000-01', 1, {FEE} from line where work_order_id = {order}""")
+    preview = timed("GET", f"/clients/{client}/unbilled")
+    assert timed("GET", "/unbilled")["items"][0]["fee_cents"] == len(preview["fees"]) * FEE
+    invoice = timed("POST", f"/clients/{client}/invoices", run)
+    assert invoice["total_cents"] == LINES * (25 * 12 + 1) * FEE
+    assert timed("GET", f"/invoices/{invoice['id']}") == invoice
+    line = invoice["fees"][0]["line_id"]
+    timed("PUT", f"/lines/{line}/retainer", {"from_month": "0000-01", "minutes": 1})
+    months = list(server.items(f"/lines/{line}/months"))
+    assert all(each["month"] == f"{n // 12:04}-{n % 12 + 1:02}" for n, each in enumerate(months))
+    assert sum(each["fee_billed_cents"] for each in months) * LINES == invoice["total_cents"]
 
     client, order = server.add_order("Busy", 1)
     line = server.ok("POST", f"/work-orders/{order}/lines", body)["id"]
