@@ -1,6 +1,6 @@
 #!/usr/bin/env python3
 # Consultants, a lead and partners all work at once, on two copies of the server. Afterward, the
-# invoices have to account for just the minutes that were approved.
+# invoices have to account for just the minutes that were approved, and the fees that were agreed.
 import collections
 import concurrent.futures
 import random
@@ -42,6 +42,8 @@ def manage(server, line):
         issued += run_billing(server)
         ceiling += 20_000
         server.ok("PUT", f"/lines/{line}/ceiling", {"cents": ceiling})
+        term = {"from_month": f"2024-0{len(issued) % 5 + 1}", "minutes": BLOCK, "fee_cents": ceiling + line}
+        server.ok("PUT", f"/lines/{lines[1]}/retainer", term)
     return issued
 
 
@@ -49,7 +51,8 @@ with serve(0) as one, serve(1) as two, concurrent.futures.ThreadPoolExecutor(8) 
     lead, lead_token = one.add_consultant("lead")
     client, order = one.add_order("Acme", lead)
     capped = {"title": "Advice", "rate_cents": RATE, "ceiling_cents": 500_000}
-    retained = {**capped, "hold_days": 60, "retainer": {"from_month": "2024-01", "minutes": BLOCK}}
+    first_term = {"from_month": "2024-01", "minutes": BLOCK, "fee_cents": 150_000}
+    retained = {**capped, "hold_days": 60, "retainer": first_term}
     lines = [one.ok("POST", f"/work-orders/{order}/lines", body)["id"] for body in (capped, retained)]
 
     is_over = threading.Event()
@@ -81,4 +84,14 @@ with serve(0) as one, serve(1) as two, concurrent.futures.ThreadPoolExecutor(8) 
         ceiling = one.ok("GET", f"/lines/{line}")["ceiling_cents"]
         assert cents[line] == (charged[line] * RATE + 30) // 60 <= ceiling
     assert all(minutes == (BLOCK if line == lines[1] else 0) for (line, _), minutes in covered.items())
+
+    fees, terms = collections.Counter(), one.ok("GET", f"/lines/{lines[1]}")["retainer"]
+    for invoice in issued:
+        fees.update({(fee["line_id"], fee["month"]): fee["cents"] for fee in invoice.get("fees", [])})
+    assert fees == {
+        (lines[1], month): [term["fee_cents"] for term in terms if term["from_month"] <= month][-1]
+        for month in ["2024-01", "2024-02", "2024-03", "2024-04"]
+    }, (fees, terms)
+    preview = one.ok("GET", f"/clients/{client}/unbilled")
+    assert next(two.items("/unbilled"))["fee_cents"] == sum(fee["cents"] for fee in preview["fees"])
     print(len(issued), "invoices agree with", len(splits), "entries")
