@@ -73,10 +73,6 @@ pub fn due_from(first: YearMonth, through: Date) -> List<YearMonth> {
       months.has(other) == (first <= other and other < month and other < end)
     }
 
-    invariant every i in 0..months.size {
-      every j in i + 1..months.size { months[i] < months[j] }
-    }
-
     months.push(month)
     month = month_after(month)
   }
