@@ -1,6 +1,6 @@
 # Timesheets into invoices
 
-A consulting firm's billing service: an HTTP API on Postgres 14 or later, written in Stet. Consultants log time on the lines of a client's work order, and its lead approves it. A billing run covers that time from the line's monthly retainer, charges it up to the line's ceiling, and holds the rest or writes it off. Each invoice is the difference from the earlier ones, so a correction becomes an adjustment on the next. NOTES.md has the rules.
+A consulting firm's billing service: an HTTP API on Postgres 14 or later, written in Stet. Consultants log time on the lines of a client's work order, and its lead approves it. A billing run covers that time from the line's monthly retainer, charges it up to the line's ceiling, and holds the rest or writes it off. It also bills each retainer's monthly fee, in advance. Each invoice is the difference from the earlier ones, so a correction becomes an adjustment on the next. NOTES.md has the rules.
 
 ## Running it
 Build it with `stet release`. It makes its own tables, and any number of copies can share a database. HOST and PORT move it from 127.0.0.1:8080.
@@ -27,6 +27,16 @@ ADMIN_TOKEN signs in as account 1, a partner. This bills three hours against a o
     call $ADMIN_TOKEN POST /entries/1/approve '{"version": 2}'
     call $ADMIN_TOKEN POST /clients/1/invoices '{"through": "2026-12-31"}'  # a credit of 100.00
 
+## Starting to bill fees
+A run bills every due month that no invoice has billed, however old, and can't know what was paid by hand. Terms from before there were fees have a fee of 0, so leave those for paid months as they are. Set a term **from the first month that hasn't been paid**, with the minutes that the month already has. If the client has paid for August:
+
+    call $ADMIN_TOKEN PUT /lines/1/retainer '{"from_month": "2026-09", "minutes": 60, "fee_cents": 9000}'
+    call $ADMIN_TOKEN GET /clients/1/unbilled  # Its fees begin with 2026-09.
+
+- A run through August 31 or later then bills September.
+- A fee only lasts until the line's next term. If the reply shows later terms that have minutes, set each again with its fee.
+- Check the preview before the first run. If a fee starts too early, set that term again with a `fee_cents` of 0, since one that's left out is kept. The next run gives back any that was billed.
+
 ## Routes
 Money is in cents, and a rate is for an hour. A list has `items` and `next`, and takes `?after=` and `?limit=`. A write that's repeated with the same `idempotency-key` header is only done once. A `?` marks an optional field.
 
@@ -42,14 +52,15 @@ Money is in cents, and a rate is for an hour. A list has `items` and `next`, and
 | | `POST /clients` | `name` |
 | | `POST /work-orders` | `client_id`, `title`, `lead_id` |
 | | `PUT /work-orders/:id/lead` | `lead_id` |
-| | `POST /work-orders/:id/lines` | `title`, `rate_cents`, `ceiling_cents?`, `retainer?`, `hold_days?` |
+| | `POST /work-orders/:id/lines` | `title`, `rate_cents`, `ceiling_cents?`, `retainer?` (a term, as below), `hold_days?` |
 | | `GET /lines/:id` | |
+| | `GET /lines/:id/months` | Each due month's `minutes`, `covered_minutes`, `fee_cents` and `fee_billed_cents` |
 | | `PUT /lines/:id/ceiling` | `cents` |
-| | `PUT /lines/:id/retainer` | `from_month`, `minutes` for that month and later ones, up to the next that has its own |
+| | `PUT /lines/:id/retainer` | A term: `from_month`, with `minutes` and `fee_cents?` for that month and later ones, up to the next term. With 0 minutes, it removes every later term |
 | | `PUT /lines/:id/hold` | `days`, or null to hold for ever |
-| | `GET /unbilled` | Totals by client, with any credit that they're owed |
-| | `GET /clients/:id/unbilled` | A preview of the next run |
-| | `POST /clients/:id/invoices` | `through`, the last day of work to bill |
+| | `GET /unbilled` | Totals by client, with any credit that they're owed, and `fee_cents` |
+| | `GET /clients/:id/unbilled` | `through?`. A preview of a run through that day, or the latest that has begun |
+| | `POST /clients/:id/invoices` | `through`, the last day of work to bill. A month's last day also bills the next month's fee |
 | | `GET /clients/:id/invoices`, `/invoices/:id`, `/invoices/:id/items` | |
 
 ## What's checked
@@ -62,15 +73,21 @@ Money is in cents, and a rate is for an hour. A list has `items` and `next`, and
 - Unless a correction removes it, covered time stays covered, written-off time stays written off, and charged time stays charged or becomes covered.
 - Once a run's result is saved, the same run changes nothing.
 
-These proofs stop at the database. They take the entries, their order and the terms as given, and say nothing of what's saved or sent. Of the route, it's proved only that a run asks for its client's lock before it drafts the invoice.
+And of one line's fees (src/fees.stet), for any terms and earlier bills:
+- A run brings each due month to the fee of the term that's in force, and bills no other month. A month is due from the last day of the one before.
+- It lists each difference that isn't 0 once, in order of month, as an adjustment just if that month was billed before.
+- It never gives back more than was billed for a month, and a month's first bill is the fee of a term that had begun.
+
+These proofs stop at the database. They take the entries, their order, the terms and the fees already billed as given, and say nothing of what's saved or sent. Of the route, it's proved only that a run asks for its client's lock before it drafts the invoice.
 
 It's also proved that approving or rejecting an entry never raises what it counts for in its consultant's day. Adding up the day, and refusing what doesn't fit, are only tested.
 
 **Checked by the compiler:** code can only write a line, its terms or an invoice with the value that `clients.lock` returns, and an account through the function that checks the caller's token again. That their locks make others wait is only tested.
 
 **Checked at run time:** that the calculation gets its entries in order of day. At each commit, whichever route or program writes, the database checks that:
-- No invoice is changed, added to or deleted. Its total is the sum of its lines, and each entry agrees with its invoices.
+- No invoice is changed, added to or deleted. Its total is the sum of its lines and fees, and each entry agrees with its invoices.
 - A line's cents are the price of its charged time, and within its ceiling. Each month's covered time is within its retainer.
+- Each month in a new invoice's fees is due, and adds up to its agreed fee with the earlier invoices.
 - An entry's approved minutes are those of the last approval in its history, and an invoice only brings it to a total that was approved.
 - Each review is by the work order's lead or a partner, and not by the entry's consultant. History is never changed or deleted. It trusts the server to name the real caller.
 - Account 1 has no stored token.
@@ -78,11 +95,17 @@ It's also proved that approving or rejecting an entry never raises what it count
 **Only tested:**
 - Loading the right entries and terms, the order of one day's entries, saving the result, an item's kind, the preview and the unbilled totals. Both the calculation and the whole server are compared with a minute-by-minute model.
 - That `GET /unbilled` lists each client whose next run would take back charged time, with that run's credit if they have no held time, and that its cost doesn't grow with billed time.
+- Which fees a term may have or inherits, and that one of 0 minutes removes later ones.
+- Loading and saving fees, and that a run, its preview, `GET /unbilled` and a line's months all agree with a model of them. That fees change nothing about how time is billed, and that the list's cost doesn't grow with billed fees.
 - That nothing takes a person's day above 1,440 minutes, even when calls arrive at once. The server checks this and the database doesn't, so a copy of an older build can still pass the limit.
-- Who may do what, and that nothing sent to others depends on a line's prices or on what an entry says. They can tell from the ids that an entry exists.
+- Who may do what, and that nothing sent to others depends on a line's prices or fees, or on what an entry says. They can tell from the ids that an entry exists.
 - That a replaced token lets nobody in, and that a run's cost grows in step with its entries.
 - Races, crashes and retries. Each simulated race tries only a few orders, so the scripts in test/ also race two copies of the built server, and stop requests at held locks. They need Python and psql.
 
 A run takes about a second for every 3,000 to 5,000 entries that it bills, and has been tried with 150,000. It's stopped after five minutes, so bill a far larger backlog a few months at a time. While a very large run commits, timesheets can wait a few seconds, even those for other clients. Many runs sent at once can make timesheets wait longer, until those runs finish, so send a few at a time.
 
 `GET /unbilled` takes a few milliseconds with a million billed entries. While a larger retainer has a credit waiting, the list also reads that line's billed entries from then on, at two or three seconds a million.
+
+With twelve years of billed fees and yearly terms on 400 lines, that list takes about 20 ms, and 100 ms if none of those fees has been billed. A run takes about a second for every 10,000 fees that it bills, and has been tried with 160,000.
+
+Stop every copy of a build from before there were fees before you set one. It would show invoices without their fees, and a term that it set would lose its fee.
