@@ -2,12 +2,7 @@
 
 ## Open questions about the spec
 Each has the answer that the program gives today.
-- **Is a ceiling in money or in hours?** In money, for the line's whole life. Time that a retainer covers doesn't count toward it.
-- **When is time written off?** When it doesn't fit under the ceiling and is as old as the line's `hold_days`. A line without that holds its time for ever, so nothing is given away until a partner chooses to.
-- **What is an approved minute before a run has seen it?** Held.
-- **Does a new fee carry into later terms that were set without one?** No. A term takes its fee once, when it's set. So a renewal that was stored before there were fees stays at 0 until it's set again.
-- **Do lines share a retainer, and do unused hours roll over?** Neither. Each line has its own block for each calendar month, and work draws on the month in which it was done.
-- **May a consultant or a lead see how an entry was billed?** Yes, in minutes. They never see a price, but held time tells them that the line has reached its ceiling.
+- **Does approving a work order's time include the caller's own?** No. The ticket says "whoever logged it", but rule 7 says that nobody approves their own, and the ticket doesn't lift that. So the caller's entries stay pending and count in `still_pending`, until another partner or the lead approves them.
 
 ## Rules that must always hold
 1. Every approved minute is covered, charged, held or written off, and only one of these. Time that isn't approved is never billed.
@@ -24,6 +19,8 @@ Each has the answer that the program gives today.
 12. After a run, a line's invoiced fees equal the agreed fee for each due month, and nothing for any other, even if runs are repeated or arrive at once.
 13. Fees never change how a minute is billed, or an issued invoice.
 14. If nothing changes in between, a run has the total and the fees of the preview with the same `through`.
+15. An entry that's approved with the rest of its work order has that approval in its history, with the caller's account, and is billed like any other approved time.
+16. No version is reviewed twice, and approving a work order's time never approves a correction, even when calls arrive at once.
 
 ## Other rules
 **Accounts**
@@ -32,6 +29,7 @@ Each has the answer that the program gives today.
 
 **Timesheets**
 - Anyone with an account may log time on any line, and sees the names of all clients, work orders and lines. Only partners see money.
+- A consultant or a lead sees how an entry was billed, in minutes. They never see a price, but held time tells them that the line has reached its ceiling.
 - Any account can lead a work order.
 - An entry has 1 to 1,440 minutes, on a day that has begun somewhere in the world.
 - A person's day is the sum of their entries for it, on all lines and clients. Each counts for its approved minutes, or for those of a version that awaits review if that's more. A rejected version counts for nothing.
@@ -40,12 +38,21 @@ Each has the answer that the program gives today.
 - A correction changes the minutes and the note. To move time to another line or day, correct it to 0 and log it again.
 - A correction counts once it's approved. Until then, or if it's rejected, the last approved minutes stand.
 - A partner may approve their own correction of someone else's entry. Its history shows that.
-- A review names the version that was read, and gets 409 if there's a newer one or it has been reviewed. If its lead is replaced while it's under way, it's refused.
+- A review of one entry names the version that was read, and gets 409 if there's a newer one or it has been reviewed. If its lead is replaced while it's under way, it's refused.
 - Minutes that a correction removes come from the entry's held time, then written-off, then charged, then covered.
 - Removed minutes that come back after a run are new time. So ones that were written off or covered can then be charged.
 
+**Approving a work order's time**
+- It's for the work order's lead or a partner. Anyone else gets 403, and a work order that doesn't exist gets 404. If the lead is replaced while their call is under way, it's refused.
+- `through`, `from` and `consultant_id` select entries on its lines as in `GET /entries`, with both days included. `through` is required and may be in the future. A `from` after it gets 400.
+- It approves each selected entry that's pending at version 1, except the caller's own. Later versions and rejected entries are left alone, even a correction of an entry that was never approved.
+- It replies 200, even with nothing to approve. `approved` and `minutes` are what this call approved, and `still_pending` counts the selected entries that then await review, at any version.
+- A call that fails approves nothing. There's no limit on the number of entries.
+
 **Lines**
 - A line needs a ceiling, a retainer or both. Time beyond a retainer is charged at the line's rate, up to its ceiling if it has one.
+- A ceiling is in money, for the line's whole life. Time that a retainer covers doesn't count toward it.
+- Lines don't share a retainer, and unused hours don't roll over. Each line has its own block for each calendar month, and work draws on the month in which it was done.
 - A line may have no limit. One with no ceiling is charged in full in any month without a retainer, and a new line's retainer may be 0 minutes.
 - A rate never changes, so a new rate needs a new line. All amounts are in one currency, with no tax.
 - A ceiling can be lowered as far as what's been billed, and a month's retainer as far as what it has covered.
@@ -55,6 +62,7 @@ Each has the answer that the program gives today.
 **Fees**
 - A term's `fee_cents`, from 0 to 1,000,000,000,000, is the price of each month for which it's in force. A fee above 0 gets 400 in a term of 0 minutes, or in one from before 2000-01.
 - If it's left out or null, the term takes the fee that its `from_month` had until then. That's 0 if there was none, or if the term has 0 minutes.
+- A term takes its fee once, when it's set, so a new fee doesn't carry into later terms. A renewal that was stored before there were fees stays at 0 until it's set again.
 - A month is due in full, however little time is used, once `through` reaches the last day of the month before.
 - For each line and due month, a run bills the fee less what earlier invoices billed for it. Any difference is enough to issue an invoice, even if they add up to 0.
 - An invoice or a preview lists those differences in `fees`, by line and then month, and leaves `fees` out if there are none. The kind is `fee` the first time that a line's month appears, and `adjustment` after that.
@@ -63,8 +71,10 @@ Each has the answer that the program gives today.
 - A line's months go from its first term to the last month that's due on the default day. So there are none while its first term isn't yet due.
 
 **Billing**
+- An approved minute is held until a run has seen it.
 - "Oldest" goes by the day worked, and then by which was logged first. Older time that's approved late doesn't displace time that was already covered or charged.
 - If a correction or a larger retainer makes room in a month, it goes to that month's oldest charged or held time. Charged time that it covers is credited.
+- Time is written off when it doesn't fit under the ceiling and is as old as the line's `hold_days`. A line without that holds its time for ever.
 - Held time's age is counted to the run's `through`. Written-off time doesn't come back when a ceiling or a retainer grows.
 - `through` has to have begun somewhere in the world, and can't be before that of the client's last invoice, even one that only has fees. A preview refuses the same days, but gets 200 with nothing to bill.
 - A run that changes nothing gets 409, and issues no invoice. One that only covers, holds or writes off issues an invoice for 0, and a credit has a negative total.
