@@ -12,6 +12,7 @@ import server/http { MaybeStaff, SignedIn, Staff }
 import server/row_ids { Id }
 import server/tables
 import ./clients { Lock }
+import ./work_orders { WorkOrder }
 
 // ## Callers
 // A handler that takes a Staff is for partners alone.
@@ -201,6 +202,12 @@ pub fn reviewable_entries(user: User) -> sql.Writable<Entries, sql.Everyone> {
   me = account_id(user)
   others = Entries.rows().where("consultant_id <> {me}")
   if user.staff is not none { others } else { others.where(is_led_by(me)) }
+}
+
+pub fn check_may_review(user: User, order: WorkOrder) {
+  if user.staff is none and order.lead_id != account_id(user) {
+    fail error.forbidden("You don't lead that work order.")
+  }
 }
 
 pub type Invoices {}

@@ -78,7 +78,7 @@ pub fn find(user: User, edit tx: Tx, id: Int) -> Entry {
 
 fn show_entry(user: User, edit tx: Tx, id: Int) -> EntryReply { find(user, edit tx, id).reply() }
 
-data Filter is http.Query {
+pub data Filter is http.Query {
   line_id: Int? = none,
   consultant_id: Int? = none,
   status: Status? = none,
@@ -86,14 +86,18 @@ data Filter is http.Query {
   through: Date? = none,
 }
 
+pub fn Filter.condition(self) -> sql.Where<Entries> {
+  var wanted: sql.Where<Entries> = "true"
+  if @line_id is some(id) { wanted = "{wanted} and line_id = {id}" }
+  if @consultant_id is some(id) { wanted = "{wanted} and consultant_id = {id}" }
+  if @status is some(status) { wanted = "{wanted} and status = {status}" }
+  if @from is some(day) { wanted = "{wanted} and day >= {day}" }
+  if @through is some(day) { wanted = "{wanted} and day <= {day}" }
+  wanted
+}
+
 fn list_entries(user: User, filter: Filter, paging: Paging) -> Page<EntryReply> {
-  var rows = access.visible_entries(user)
-  if filter.line_id is some(id) { rows = rows.where("line_id = {id}") }
-  if filter.consultant_id is some(id) { rows = rows.where("consultant_id = {id}") }
-  if filter.status is some(status) { rows = rows.where("status = {status}") }
-  if filter.from is some(day) { rows = rows.where("day >= {day}") }
-  if filter.through is some(day) { rows = rows.where("day <= {day}") }
-  page = db.page<Entry>(rows, "id", paging.page())
+  page = db.page<Entry>(access.visible_entries(user).where(filter.condition()), "id", paging.page())
   Page { items: page.items.map(entry => entry.reply()), next: page.next }
 }
 
@@ -129,6 +133,15 @@ pub fn record(user: User, edit tx: Tx, entry: Entry) -> EntryReply {
     values ({entry.id}, {access.account_id(user)}, {entry.version}, {entry.status}, {entry.minutes}, {entry.note})
     """)
   entry.reply()
+}
+
+// Does the same for entries that have just been saved, whose notes stay in the database.
+pub fn record_all(user: User, edit tx: Tx, ids: [Int]) {
+  tx.execute("""
+    insert into {access.entry_events(user)} (entry_id, account_id, version, status, minutes, note)
+    select id, {access.account_id(user)}, version, status, minutes, note
+    from {access.visible_entries(user)} where id = any({ids})
+    """)
 }
 
 data Event is Json, Row {

@@ -1074,6 +1074,145 @@ test "a line's months are paged, from its first term to the last that's due" {
   })
 }
 
+// ## Approving a work order's time
+
+// Ann and Bob have logged four entries on two lines, and all are pending.
+data Team { project: Project, bob: Person, line: Int, entries: List<Int> }
+
+fn add_team() -> Team {
+  (project, bob) = (add_project(), add_person("bob"))
+  body = `{"title":"Advice","rate_cents":12000,"ceiling_cents":1000000}`
+  lines = [1, 2].map(_ => partner().post("/work-orders/{project.order}/lines", body).int_at("id"))
+  logged = [
+    project.ann.log(lines[0], "2026-11-02", 120),
+    project.ann.log(lines[1], "2026-11-06", 60),
+    project.ann.log(lines[0], "2026-11-09", 90),
+    bob.log(lines[0], "2026-11-03", 30),
+  ]
+  Team { project, bob, line: lines[0], entries: logged.map(reply => reply.int_at("id")) }
+}
+
+fn Project.approve_all(
+  self,
+  api: TestClient,
+  through: Str = "2026-11-30",
+  from: Str? = none,
+  consultant: Int? = none,
+) -> Reply {
+  var body = json.object().put("through", through)
+  if from is some(day) { body = body.put("from", day) }
+  if consultant is some(id) { body = body.put("consultant_id", id) }
+  api.post("/work-orders/{@order}/approve", body.finish())
+}
+
+fn tally(reply: Reply) -> List<Int> {
+  expect reply.status() == 200
+  ["approved", "minutes", "still_pending"].map(field => reply.int_at(field))
+}
+
+fn status_of(entry: Int) -> Text { partner().get("/entries/{entry}").text_at("status") }
+
+fn history_of(entry: Int) -> List<Text> {
+  fields: [Str] = ["account_id", "status", "version", "minutes"]
+  rows_at(partner().get("/entries/{entry}/history"), "items", fields)
+}
+
+test "a lead approves a week's time in one call, which is in each history and is billed" {
+  with_server(() => {
+    Team { project: acme, bob, entries: ids, .. } = add_team()
+    (ann, lead) = (acme.ann, acme.lead)
+    expect tally(acme.approve_all(lead.api, "2026-11-06", from: "2026-11-02")) == [3, 210, 0]
+    expect tally(acme.approve_all(lead.api, "2026-11-06", from: "2026-11-02")) == [0, 0, 0]
+    expect ids.map(status_of) == ["approved", "approved", "pending", "approved"]
+    expect ids.map(history_of) == [
+      ["{ann.id} pending 1 120", "{lead.id} approved 1 120"],
+      ["{ann.id} pending 1 60", "{lead.id} approved 1 60"],
+      ["{ann.id} pending 1 90"],
+      ["{bob.id} pending 1 30", "{lead.id} approved 1 30"],
+    ]
+    expect acme.bill("2026-11-30").int_at("total_cents") == 42_000
+  })
+}
+
+test "a partner approves one consultant's time" {
+  with_server(() => {
+    Team { project: acme, entries: ids, .. } = add_team()
+    expect tally(acme.approve_all(partner(), consultant: acme.ann.id)) == [3, 270, 0]
+    expect tally(acme.approve_all(partner(), consultant: 999)) == [0, 0, 0]
+    expect status_of(ids[3]) == "pending"
+    expect rows_at(partner().get("/unbilled"), "items", ["pending_minutes", "held_minutes"])
+      == ["30 270"]
+  })
+}
+
+test "approving a work order's time leaves corrections and rejected entries alone" {
+  with_server(() => {
+    Team { project: acme, entries: ids, .. } = add_team()
+    expect review(acme.lead.api, ids[0], "approve").status() == 200
+    expect review(acme.lead.api, ids[3], "reject").status() == 200
+    expect correct(acme.ann.api, ids[0], 150).status() == 200
+    expect correct(acme.ann.api, ids[1], 45).status() == 200
+    expect tally(acme.approve_all(acme.lead.api)) == [1, 90, 2]
+    expect ids.map(status_of) == ["pending", "pending", "approved", "rejected"]
+
+    invoice = acme.bill("2026-11-30")
+    expect invoice.int_at("total_cents") == 42_000
+    expect items_of(invoice) == ["{ids[0]} work [0, 120, 0, 0]", "{ids[2]} work [0, 90, 0, 0]"]
+  })
+}
+
+// Adds a work order with the same client and lead.
+fn Project.add_sibling(self) -> Project {
+  body = json.object().put("client_id", @client).put("title", "Tax").put("lead_id", @lead.id)
+  Project { ..self, order: partner().post("/work-orders", body.finish()).int_at("id") }
+}
+
+test "approving a work order's time leaves its lead's other work orders alone" {
+  with_server(() => {
+    Team { project: acme, entries: ids, .. } = add_team()
+    other = acme.ann.log(acme.add_sibling().add_capped_line(5000), "2026-11-04", 45).int_at("id")
+    expect tally(acme.approve_all(acme.lead.api, "2099-01-01")) == [4, 300, 0]
+    expect status_of(other) == "pending"
+    again = review(acme.lead.api, ids[3], "approve")
+    expect again.status() == 409 and again.text_at("code") == "already_reviewed"
+  })
+}
+
+test "a work order's time is only approved by its lead or a partner, for days that make sense" {
+  with_server(() => {
+    Team { project: acme, entries: ids, .. } = add_team()
+    lead = acme.lead.api
+    expect acme.approve_all(add_project("Bolt").lead.api).status() == 403
+    expect acme.approve_all(acme.ann.api).status() == 403
+    expect acme.approve_all(anonymous()).status() == 401
+    for api in [lead, partner(), acme.ann.api] {
+      expect Project { ..acme, order: 999 }.approve_all(api).status() == 404
+    }
+
+    expect lead.post("/work-orders/{acme.order}/approve", `{}`).status() == 400
+    expect acme.approve_all(lead, "2026-11-06", from: "2026-11-07").status() == 400
+    expect acme.approve_all(lead, "2026-11-31").status() == 400
+    expect acme.approve_all(lead, from: "0000-01-01").status()
+      == lead.get("/entries?from=0000-01-01").status()
+    expect ids.map(status_of).all(status => status == "pending")
+
+    expect tally(acme.approve_all(lead, "2026-11-06", from: "2026-11-06")) == [1, 60, 0]
+    expect tally(acme.approve_all(lead, "9999-12-31", from: "0001-01-01")) == [3, 240, 0]
+  })
+}
+
+test "the caller's own time stays pending, for someone else to approve" {
+  with_server(() => {
+    Team { project: acme, line, .. } = add_team()
+    pat = add_person("pat", "partner")
+    (leads, pats) = (acme.lead.log(line, "2026-11-04", 7), pat.log(line, "2026-11-04", 11))
+    expect tally(acme.approve_all(pat.api, consultant: pat.id)) == [0, 0, 1]
+    expect tally(acme.approve_all(acme.lead.api)) == [5, 311, 1]
+    expect status_of(leads.int_at("id")) == "pending" and status_of(pats.int_at("id")) == "approved"
+    expect tally(acme.approve_all(pat.api)) == [1, 7, 0]
+  })
+}
+
 // ## The database's own rules
 
 // Returns why the database refused these statements, when they're sent past the server.

@@ -2,18 +2,22 @@
 // approved minutes stay as they were until that version is approved.
 import error
 import json { Json }
-import sql
+import sql { Row }
+import time { Date }
 import server/db { Tx }
 import server/http
+import server/row
 import server/verbs { Verbs }
 import ./access { Entries, Login, User }
 import ./entries { Entry, EntryReply, Note }
 import ./split { Minutes }
+import ./work_orders
 
 pub fn add_routes(edit router: http.Router<Login>) {
   router.change("POST /entries/:id/approve", approve)
   router.change("POST /entries/:id/reject", reject)
   router.change("POST /entries/:id/corrections", correct)
+  router.change("POST /work-orders/:id/approve", approve_all)
 }
 
 // Naming the version keeps a lead from approving a correction that they haven't seen.
@@ -88,4 +92,41 @@ fn change(
   tx.save(permitted, before, after)
   entries.check_day_has_room(edit tx, after, before.counted())
   entries.record(user, edit tx, after)
+}
+
+// ## A work order's entries at once
+
+data Selection is Json { through: Date, from: Date? = none, consultant_id: Int? = none }
+data Tally is Json { approved: Int, minutes: Int, still_pending: Int }
+data Approved is Row { id: Int, minutes: Minutes }
+
+// Approves the selected entries that are pending at version 1, apart from the user's own.
+fn approve_all(user: User, edit tx: Tx, id: Int, selection: Selection) -> Tally {
+  access.check_may_review(user, work_orders.find(edit tx, id))
+  Selection { through, from, consultant_id } = selection
+  if from is some(day) and day > through {
+    fail error.bad_request("`from` is after `through`.", code: "from_after_through")
+  }
+
+  filter = entries.Filter { consultant_id, from, through }
+  awaits: sql.Where<Entries> = """
+    status = 'pending' and {filter.condition()}
+    and line_id in (select line.id from {access.line_titles()} line where line.work_order_id = {id})
+    """
+  first_versions = access.reviewable_entries(user).where(awaits).where("version = 1")
+
+  // If another call has an entry, this waits for it and then tests the entry again. So it skips one
+  // that was just reviewed or corrected. Locking in order of id keeps two of these from a deadlock.
+  done = tx.execute_all<Approved>("""
+    update {access.reviewable_entries(user)} set status = 'approved', approved_minutes = minutes
+    where id in (select id from {first_versions} order by id for no key update)
+    returning id, minutes
+    """)
+  entries.record_all(user, edit tx, done.map(entry => entry.id))
+  left = access.visible_entries(user).where(awaits)
+  still_pending = row.required(tx.one<Int>("select count(*) from {left}"))
+
+  // Those statements reach none of the team's entries once the lead has been replaced.
+  access.check_may_review(user, work_orders.find(edit tx, id))
+  Tally { approved: done.size, minutes: done.sum(entry => entry.minutes), still_pending }
 }
