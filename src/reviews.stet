@@ -17,8 +17,11 @@ pub fn add_routes(edit router: http.Router<Login>) {
   router.change("POST /entries/:id/approve", approve)
   router.change("POST /entries/:id/reject", reject)
   router.change("POST /entries/:id/corrections", correct)
-  router.change("POST /work-orders/:id/approve", approve_all)
+  router.with(backlog_limits, group => group.change("POST /work-orders/:id/approve", approve_all))
 }
+
+// A backlog may be as large as a billing run, and takes about as long.
+const backlog_limits = http.Options { time_limit: 5m, cpu: 5s }
 
 // Naming the version keeps a lead from approving a correction that they haven't seen.
 data Review is Json { version: Int }

@@ -1,21 +1,22 @@
 #!/usr/bin/env python3
 # Bills a line with a long history in one run, a client with many lines and then all their fees, and
-# a line that people are working on.
+# a line that people are working on. Then it approves a backlog in one call, and bills that.
 import concurrent.futures
 import datetime
 import time
 
-from service import add_entries, serve, sql
+from service import add_entries, add_pending, serve, sql
 
 ENTRIES = 20_000
 LINES = ENTRIES // 100
+BACKLOG = 5000
 RATE = 100_000_000  # the highest
 FEE = 1_000_000_000_000  # the highest
 
 
-def timed(method, path, body=None):
+def timed(method, path, *rest):
     start = time.monotonic()
-    reply = server.ok(method, path, body)
+    reply = server.ok(method, path, *rest)
     print(f"{time.monotonic() - start:6.2f} s  {method} {path}", flush=True)
     return reply
 
@@ -80,3 +81,13 @@ with serve() as server:
     if billed < ENTRIES // 2 + approved:
         billed += timed("POST", f"/clients/{client}/invoices", run)["item_count"]
     assert billed == ENTRIES // 2 + approved
+
+    lead, lead_token = server.add_consultant("lead")
+    client, order = server.add_order("Behind", lead)
+    for _ in range(10):
+        server.ok("POST", f"/work-orders/{order}/lines", body)
+    add_pending(order, ann, BACKLOG // 10)
+    tally = timed("POST", f"/work-orders/{order}/approve", run, lead_token)
+    assert tally == {"approved": BACKLOG, "minutes": BACKLOG * 6, "still_pending": 0}, tally
+    assert sql(f"select count(*) from entry_event where account_id = {lead}") == str(BACKLOG)
+    assert timed("POST", f"/clients/{client}/invoices", run)["total_cents"] == BACKLOG // 10 * RATE

@@ -30,6 +30,17 @@ def add_entries(order, consultant, count):
         select id, 1, version, status, minutes, note from added""")
 
 
+# Like add_entries, but these await review.
+def add_pending(order, consultant, count):
+    sql(f"""
+        with added as (
+          insert into entry (line_id, consultant_id, day, minutes, note)
+          select line.id, {consultant}, date '2015-01-01' + n % 3650, 6, repeat('n', 1000)
+          from line, generate_series(1, {count}) n where work_order_id = {order} returning *)
+        insert into entry_event (entry_id, account_id, version, status, minutes, note)
+        select id, consultant_id, version, status, minutes, note from added""")
+
+
 # A connection may not report its counts until it has closed.
 def pages_touched():
     deadline = time.monotonic() + 60
