@@ -1678,6 +1678,79 @@ test "a retry doesn't log time twice" {
   })
 }
 
+test "ten calls at once approve each of a work order's entries once" {
+  with_server(() => {
+    Team { project: acme, entries: ids, .. } = add_team()
+    callers = [copy acme.lead.api, partner()]
+    tallies = tasks.map_index(10, i => tally(acme.approve_all(callers[i % 2])))
+    expect [0, 1, 2].map(at => tallies.sum(each => each[at])) == [4, 300, 0]
+    expect ids.all(id => status_of(id) == "approved" and history_of(id).size == 2)
+  })
+}
+
+test "a work order's approval that races a correction and a rejection overrides neither" {
+  set_time_limit(5m)
+  with_server(() => {
+    Team { project: acme, bob, entries: ids, .. } = add_team()
+    (ann, lead) = (acme.ann, acme.lead)
+
+    // This opens a connection for each, so that none gets ahead while another connects.
+    _ = tasks.map_index(3, _ => acme.approve_all(lead.api, "2026-01-01"))
+    replies = simulate(only: [], () => tasks.map_index(3, i => match i {
+      0 => acme.approve_all(lead.api)
+      1 => correct(ann.api, ids[0], 600)
+      else => review(partner(), ids[3], "reject")
+    }))
+
+    corrected_first = ["{ann.id} pending 1 120", "{ann.id} pending 2 600"]
+    approved_first = [
+      "{ann.id} pending 1 120",
+      "{lead.id} approved 1 120",
+      "{ann.id} pending 2 600",
+    ]
+    is_in_time = history_of(ids[0]) == approved_first
+    expect is_in_time or history_of(ids[0]) == corrected_first
+
+    is_rejected = replies[2].status() == 200
+    expect is_rejected or replies[2].text_at("code") == "already_reviewed"
+    verdict = if is_rejected { "1 rejected 1 30" } else { "{lead.id} approved 1 30" }
+    expect history_of(ids[3]) == ["{bob.id} pending 1 30", verdict]
+
+    minutes = [if is_in_time { 120 } else { 0 }, 60, 90, if is_rejected { 0 } else { 30 }]
+    expect ids.map(id => partner().get("/entries/{id}").int_at("approved_minutes")) == minutes
+    expect tally(replies[0])[..2] == [minutes.count(each => each > 0), minutes.sum()]
+  })
+}
+
+test "a lead who is replaced during their call approves all of it in time, or is refused" {
+  set_time_limit(5m)
+  with_server(() => {
+    acme = add_team().project
+    _ = tasks.map_index(2, _ => acme.approve_all(acme.lead.api, "2026-01-01"))
+    replies = simulate(only: [], () => tasks.map_index(2, i => {
+      if i == 0 { return acme.approve_all(acme.lead.api) }
+      expect partner().put("/work-orders/{acme.order}/lead", `{"lead_id":1}`).status() == 200
+      partner().get("/entries?status=approved")
+    }))
+
+    approved = partner().get("/entries?status=approved").int_at("items.size")
+    expect approved == replies[1].int_at("items.size")
+    expect (replies[0].status(), approved) is (200, 4) | (403 | 409, 0)
+  })
+}
+
+test "whatever fails while a work order's time is approved, it's all approved or none is" {
+  set_time_limit(5m)
+  with_server(() => {
+    Team { project: acme, entries: ids, .. } = add_team()
+    retrying = acme.lead.api.with_header("idempotency-key", "november")
+    _ = simulate(() => acme.approve_all(retrying))
+    expect test_db.rows("select count(distinct status) from entry") == [["1"]]
+    expect tally(acme.approve_all(retrying)) == [4, 300, 0]
+    expect ids.all(id => history_of(id).size == 2)
+  })
+}
+
 // ## Against the model
 // This covers what the proofs don't: which entries and terms a run loads, and what's saved and
 // shown.

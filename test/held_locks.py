@@ -62,3 +62,24 @@ with serve() as server, concurrent.futures.ThreadPoolExecutor(1) as pool:
         with waiting_for(CLIENT, *request) as reply:
             pass
         assert reply.result()[0] == status, (request, reply.result())
+
+    # A lead who is replaced while they approve all of a work order's time is refused.
+    ids = [server.ok("POST", "/entries", new, ann_token)["id"] for _ in range(5)]
+    approval = ("POST", f"/work-orders/{order}/approve", {"through": "2024-01-31"})
+    first = f"entry where id = {ids[0]} for update"
+    for row in [first, f"account where id = {lead} for update"]:
+        server.ok("PUT", f"/work-orders/{order}/lead", {"lead_id": lead})
+        with waiting_for(row, *approval, lead_token) as reply:
+            server.ok("PUT", f"/work-orders/{order}/lead", {"lead_id": 1})
+        assert reply.result()[0] == 403, (row, reply.result())
+        assert len(server.ok("GET", "/entries?status=pending")["items"]) == 5
+
+    # While that call waits for its first entry, others change three that it has already selected.
+    with waiting_for(first, *approval) as reply:
+        server.ok("POST", f"/entries/{ids[1]}/corrections", {"minutes": 90}, ann_token)
+        server.ok("POST", f"/entries/{ids[2]}/reject", {"version": 1})
+        server.ok("POST", f"/entries/{ids[3]}/approve", {"version": 1})
+    assert reply.result() == (200, {"approved": 2, "minutes": 120, "still_pending": 1}), reply.result()
+    events = [[event["status"] for event in server.items(f"/entries/{id}/history")] for id in ids]
+    verdicts = ["approved", "pending", "rejected", "approved", "approved"]
+    assert events == [["pending", verdict] for verdict in verdicts], events
