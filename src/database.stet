@@ -399,5 +399,12 @@ pub Migrations is db.Schema {
             order by term.from_month desc limit 1), 0))
         """,
     ),
+    db.step(
+      "version_is_reviewed_once",
+      """
+        create unique index concurrently if not exists version_is_reviewed_once
+        on entry_event (entry_id, version) where status <> 'pending'
+        """,
+    ),
   ]
 }

@@ -1402,6 +1402,18 @@ test "the database only counts time that its lead or a partner approved, and nev
   })
 }
 
+test "the database lets no version be reviewed twice" {
+  with_server(() => {
+    Team { project: acme, entries: ids, .. } = add_team()
+    expect review(acme.lead.api, ids[3], "reject").status() == 200
+    expect tally(acme.approve_all(acme.lead.api)) == [3, 270, 0]
+    for id in [ids[0], ids[3]] { expect refusal_of_approval(id, 1).contains("reviewed_once") }
+
+    expect correct(acme.ann.api, ids[0], 150).status() == 200
+    expect refusal_of_approval(ids[0], 1) == "it was saved"
+  })
+}
+
 // ## Data from earlier releases
 
 // Starts the server on a database that has these rows, and the steps up to admin_has_no_token.
