@@ -1801,8 +1801,13 @@ fn Books.add_line(edit self, rate: Int, ceiling: Int?, block: Int?) {
 fn change_line(project: Project, id: Int, edit line: LineModel, edit rng: random.Rng) {
   (day, minutes) = (rng.below(days.size), rng.below(20))
   match rng.below(10) {
-    0..=2 => _ =
+    0..=1 => _ =
       line.log(Sheet { id: project.work(id, days[day], minutes + 1), day, approved: minutes + 1 })
+    2 => {
+      entry = project.ann.log(id, days[day], minutes + 1).int_at("id")
+      expect tally(project.approve_all(project.lead.api, "2027-12-31"))[..2] == [1, minutes + 1]
+      _ = line.log(Sheet { id: entry, day, approved: minutes + 1 })
+    }
     3..=6 => if not line.sheets.is_empty() {
       edit sheet = line.sheets[rng.below(line.sheets.size)]
       version = correct(project.ann.api, sheet.id, minutes).int_at("version")
@@ -2162,6 +2167,75 @@ test "a day refuses just what would raise it above 1,440 minutes" (seed: u64) {
 
     expect test_db.rows("select day from entry group by day having sum(approved_minutes) > 1440")
       .all(row => row == ["2026-03-02"])
+  })
+}
+
+// An entry, with each event of its history as `history_of` has it.
+data Filed {
+  order: Int,
+  consultant: Int,
+  day: Int,
+  minutes: Int,
+  version: Int = 1,
+  is_pending: Bool = true,
+  history: List<Text> = [],
+}
+
+fn Filed.note(edit self, account: Int, status: Str) {
+  @is_pending = status == "pending"
+  @history.push("{account} {status} {@version} {@minutes}")
+}
+
+test "a work order's approval takes just the entries that a model does" (seed: u64) {
+  set_time_limit(5m)
+  with_server(() => {
+    acme = add_project()
+    orders = [copy acme, acme.add_sibling()]
+    lines = [0, 0, 1].map(at => (orders[at].order, orders[at].add_capped_line(5000)))
+    people = [copy acme.lead, add_person("pat", "partner"), copy acme.ann]
+    var rng = random.new(seed), filed = Map<Int, Filed>()
+    for step in 0..40 {
+      (person, day, minutes) = (people[rng.below(3)], rng.below(days.size), rng.below(30) + 1)
+      if step < 5 or rng.below(2) == 0 {
+        (order, line) = lines[rng.below(lines.size)]
+        id = person.log(line, days[day], minutes).int_at("id")
+        filed[id] = Filed { order, consultant: person.id, day, minutes }
+        filed[id].note(person.id, "pending")
+      } else if rng.below(3) == 0 {
+        id = filed.keys()[rng.below(filed.size)]
+        edit entry = filed[id]
+        if entry.is_pending and rng.below(2) == 0 {
+          expect review(partner(), id, "reject", entry.version).status() == 200
+          entry.note(1, "rejected")
+        } else {
+          entry.version = correct(partner(), id, minutes).int_at("version")
+          entry.minutes = minutes
+          entry.note(1, "pending")
+        }
+      } else {
+        (project, caller) = (orders[rng.below(2)], people[rng.below(2)])
+        from = if rng.below(2) == 0 { some(rng.below(day + 1)) } else { none }
+        consultant = if rng.below(3) == 0 { some(person.id) } else { none }
+        var expected: List<Int> = [0, 0, 0]
+        for _, edit entry in filed {
+          if entry.order != project.order or not entry.is_pending { continue }
+          if entry.day > day or entry.day < (from else 0) { continue }
+          if consultant is some(id) and id != entry.consultant { continue }
+          if entry.version == 1 and entry.consultant != caller.id {
+            entry.note(caller.id, "approved")
+            expected[0] += 1
+            expected[1] += entry.minutes
+          } else {
+            expected[2] += 1
+          }
+        }
+
+        reply = project.approve_all(caller.api, days[day], from.map(at => days[at][..]), consultant)
+        expect tally(reply) == expected
+      }
+    }
+
+    for id, entry in filed { expect history_of(id) == entry.history }
   })
 }
 
