@@ -47,6 +47,7 @@ Money is in cents, and a rate is for an hour. A list has `items` and `next`, and
 | Its consultant, its lead or a partner | `GET /entries`, `/entries/:id`, `/entries/:id/history` | `line_id?`, `consultant_id?`, `status?`, `from?`, `through?`, for the list |
 | Its consultant or a partner | `POST /entries/:id/corrections` | `minutes`, `note?` |
 | Its lead or a partner | `POST /entries/:id/approve`, `/entries/:id/reject` | `version` |
+| | `POST /work-orders/:id/approve` | `through`, `from?`, `consultant_id?`. Approves those of its entries that are pending at version 1, but not the caller's own. Returns `approved`, `minutes` and `still_pending` |
 | A partner | `GET`, `POST /accounts` | `name`, `role` (`consultant` or `partner`) |
 | | `POST /accounts/:id/token` | Returns a new token, which ends the last. Account 1 gets 409: change ADMIN_TOKEN and restart |
 | | `POST /clients` | `name` |
@@ -80,7 +81,7 @@ And of one line's fees (src/fees.stet), for any terms and earlier bills:
 
 These proofs stop at the database. They take the entries, their order, the terms and the fees already billed as given, and say nothing of what's saved or sent. Of the route, it's proved only that a run asks for its client's lock before it drafts the invoice.
 
-It's also proved that approving or rejecting an entry never raises what it counts for in its consultant's day. Adding up the day, and refusing what doesn't fit, are only tested.
+It's also proved that approving or rejecting a single entry never raises what it counts for in its consultant's day. That doesn't cover approving a work order's time, which is done in SQL. Adding up the day, and refusing what doesn't fit, are only tested.
 
 **Checked by the compiler:** code can only write a line, its terms or an invoice with the value that `clients.lock` returns, and an account through the function that checks the caller's token again. That their locks make others wait is only tested.
 
@@ -89,7 +90,7 @@ It's also proved that approving or rejecting an entry never raises what it count
 - A line's cents are the price of its charged time, and within its ceiling. Each month's covered time is within its retainer.
 - Each month in a new invoice's fees is due, and adds up to its agreed fee with the earlier invoices.
 - An entry's approved minutes are those of the last approval in its history, and an invoice only brings it to a total that was approved.
-- Each review is by the work order's lead or a partner, and not by the entry's consultant. History is never changed or deleted. It trusts the server to name the real caller.
+- Each review is by the work order's lead or a partner, and not by the entry's consultant. No version is reviewed twice. History is never changed or deleted. It trusts the server to name the real caller.
 - Account 1 has no stored token.
 
 **Only tested:**
@@ -98,11 +99,14 @@ It's also proved that approving or rejecting an entry never raises what it count
 - Which fees a term may have or inherits, and that one of 0 minutes removes later ones.
 - Loading and saving fees, and that a run, its preview, `GET /unbilled` and a line's months all agree with a model of them. That fees change nothing about how time is billed, and that the list's cost doesn't grow with billed fees.
 - That nothing takes a person's day above 1,440 minutes, even when calls arrive at once. The server checks this and the database doesn't, so a copy of an older build can still pass the limit.
+- Which entries a work order's approval takes, and its reply, both against a model. That it never approves a correction, even when calls arrive at once, and that one that fails approves nothing.
 - Who may do what, and that nothing sent to others depends on a line's prices or fees, or on what an entry says. They can tell from the ids that an entry exists.
 - That a replaced token lets nobody in, and that a run's cost grows in step with its entries.
 - Races, crashes and retries. Each simulated race tries only a few orders, so the scripts in test/ also race two copies of the built server, and stop requests at held locks. They need Python and psql.
 
 A run takes about a second for every 3,000 to 5,000 entries that it bills, and has been tried with 150,000. It's stopped after five minutes, so bill a far larger backlog a few months at a time. While a very large run commits, timesheets can wait a few seconds, even those for other clients. Many runs sent at once can make timesheets wait longer, until those runs finish, so send a few at a time.
+
+Approving a work order's time takes about a second for 5,000 entries, and a minute for 200,000. It too is stopped after five minutes. Other people's timesheets can wait while it commits, which is about a third of that time, so approve a very large backlog a few months at a time.
 
 `GET /unbilled` takes a few milliseconds with a million billed entries. While a larger retainer has a credit waiting, the list also reads that line's billed entries from then on, at two or three seconds a million.
 
