@@ -65,23 +65,27 @@ Money is in cents, and a rate is for an hour. A list has `items` and `next`, and
 | | `GET /clients/:id/invoices`, `/invoices/:id`, `/invoices/:id/items` | |
 
 ## What's checked
-**Proved,** of the bill for one line (src/bill.stet, which is proved to bill just what src/allocation.stet decides), for any entries and terms:
-- Each approved minute is in exactly one of the four parts, after a correction and after a run. `still_held` is all that the run leaves held of the line's work up to `through`.
+**Proved,** of how a run works out one line's time (src/bill.stet and src/allocation.stet):
+- Each approved minute is covered, charged, held or written off, and only one of these, after a correction and after a run. The line's `still_held` is the sum of its held minutes.
 - The line's bills add up to the price of its charged time, to the nearest cent. If it was within its ceiling, it still is.
-- Time is only held or newly written off if one more minute would pass the ceiling, and then no later entry is charged more.
-- Time is only charged, held or newly written off if its month's retainer is used up, and then no later entry of that month is covered more. A run never overdraws a retainer.
-- Time is written off when it's too old to hold and no sooner.
+- The retainer is used first. A run only charges, holds or writes off time once that month's block is used up, and never covers more than the block.
+- What's left of a month's block goes to that month's oldest charged or held time.
+- A run only holds or writes off time if charging one more minute would pass the ceiling.
+- What's left under the ceiling goes to the oldest held time, so raising it frees that time first.
+- Time that doesn't fit under the ceiling is written off once it's `hold_days` old, and no sooner.
 - Unless a correction removes it, covered time stays covered, written-off time stays written off, and charged time stays charged or becomes covered.
-- Once a run's result is saved, the same run changes nothing.
+- Repeating a run on its own result bills no more time.
 
-And of one line's fees (src/fees.stet), for any terms and earlier bills:
+And of how it works out one line's fees (src/fees.stet):
 - A run brings each due month to the fee of the term that's in force, and bills no other month. A month is due from the last day of the one before.
-- It lists each difference that isn't 0 once, in order of month, as an adjustment just if that month was billed before.
-- It never gives back more than was billed for a month, and a month's first bill is the fee of a term that had begun.
+- It lists each month that has something to bill or give back, once and in order. That's an adjustment if the month was billed before, and otherwise a fee.
+- It never gives back more than was billed for a month, or bills a month from before the line's first term.
 
-These proofs stop at the database. They take the entries, their order, the terms and the fees already billed as given, and say nothing of what's saved or sent. Of the route, it's proved only that a run asks for its client's lock before it drafts the invoice.
+These proofs are of the calculation alone. Its inputs are only tested: which entries are approved and up to `through`, which of a day's entries is oldest, the terms, and what earlier invoices billed. So are putting the lines together into an invoice, saving it and sending it. The database checks some of that too, as below.
 
-It's also proved that approving or rejecting a single entry never raises what it counts for in its consultant's day. That doesn't cover approving a work order's time, which is done in SQL. Adding up the day, and refusing what doesn't fit, are only tested.
+Two smaller things are proved:
+- A run takes its client's lock before it works out the invoice.
+- Approving or rejecting a single entry never raises what it counts for in its consultant's day. That doesn't cover approving a work order's time. How much an entry counts for, adding up the day, and refusing what doesn't fit are only tested.
 
 **Checked by the compiler:** code can only write a line, its terms or an invoice with the value that `clients.lock` returns, and an account through the function that checks the caller's token again. That their locks make others wait is only tested.
 
