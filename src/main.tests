@@ -1213,6 +1213,84 @@ test "the caller's own time stays pending, for someone else to approve" {
   })
 }
 
+// ## Corrections that await review
+
+fn is_conflict(reply: Reply, code: Str) -> Bool {
+  reply.status() == 409 and reply.text_at("code") == code
+}
+
+// The preview's `awaiting_review`, which is never sent empty.
+fn awaiting_in(preview: Reply) -> List<Int> {
+  expect preview.status() == 200
+  if not preview.body.contains("awaiting_review") { return [] }
+  count = Size(preview.int_at("awaiting_review.size"))
+  expect count > 0
+  List.filled_by(count, i => preview.int_at("awaiting_review.{i}"))
+}
+
+// Bills an hour of October, and returns its entry, which now has a correction to 0 that's pending.
+fn Project.withdraw_billed_hour(self, line: Int) -> Int {
+  entry = @work(line, "2026-10-05", 60)
+  expect @bill("2026-10-31").int_at("total_cents") == 6000
+  expect correct(@ann.api, entry, 0).status() == 200
+  entry
+}
+
+test "an hour that's moved on a full line isn't written off" {
+  with_server(() => {
+    acme = add_project()
+    line = acme.post_line(`,"ceiling_cents":6000,"hold_days":30`).int_at("id")
+    first = acme.withdraw_billed_hour(line)
+    moved = acme.ann.log(line, "2026-10-06", 60).int_at("id")
+    expect tally(acme.approve_all(acme.lead.api)) == [1, 60, 1]
+
+    expect is_conflict(acme.bill("2026-11-30"), "correction_pending")
+    expect is_conflict(acme.bill("2026-10-30"), "through_too_early")
+    expect acme.bill("2099-01-01").text_at("code") == "future_day"
+    expect awaiting_in(acme.preview("2026-11-30")) == [first]
+
+    expect review(acme.lead.api, first, "approve", 2).status() == 200
+    expect awaiting_in(acme.preview("2026-11-30")) == []
+    invoice = acme.bill("2026-11-30")
+    expect invoice.int_at("number") == 2 and invoice.int_at("total_cents") == 0
+    expect split_of(moved) == [0, 60, 0, 0]
+    expect partner().get("/lines/{line}").int_at("billed_cents") == 6000
+  })
+}
+
+test "an hour that's moved isn't charged again unless its correction is rejected" {
+  with_server(() => {
+    acme = add_project()
+    line = acme.add_capped_line(1_000_000)
+    first = acme.withdraw_billed_hour(line)
+    expect is_conflict(acme.bill("2026-11-30"), "correction_pending")
+
+    _ = acme.work(line, "2026-10-06", 60)
+    expect is_conflict(acme.bill("2026-11-30"), "correction_pending")
+    expect acme.preview("2026-11-30").int_at("total_cents") == 6000
+    expect review(acme.lead.api, first, "reject", 2).status() == 200
+    expect acme.bill("2026-11-30").int_at("total_cents") == 6000
+  })
+}
+
+test "only a correction that lowers the client's time up to a run's day stops it" {
+  with_server(() => {
+    (acme, bolt) = (add_project(), add_project("Bolt"))
+    line = acme.add_capped_line(1_000_000)
+    for (day, minutes) in [("2026-11-02", 90), ("2026-11-03", 60), ("2026-12-01", 0)] {
+      expect correct(acme.ann.api, acme.work(line, day, 60), minutes).status() == 200
+    }
+
+    unreviewed = acme.ann.log(line, "2026-11-04", 60).int_at("id")
+    expect correct(acme.ann.api, unreviewed, 30).status() == 200
+    others = bolt.work(bolt.add_capped_line(1_000_000), "2026-11-02", 60)
+    expect correct(bolt.ann.api, others, 0).status() == 200
+
+    expect acme.bill("2026-11-30").int_at("total_cents") == 12_000
+    expect is_conflict(acme.bill("2026-12-01"), "correction_pending")
+  })
+}
+
 // ## The database's own rules
 
 // Returns why the database refused these statements, when they're sent past the server.

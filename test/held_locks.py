@@ -16,10 +16,19 @@ WAITERS = """
 
 
 # Sends the request while one row is locked, and yields its future once it's waiting.
-@contextlib.contextmanager
 def waiting_for(row, *request):
+    return waiting_behind(f"select 1 from {row}", *request)
+
+
+# Stops a run once it has read the time on its first line with a retainer, and is to read its fees.
+def waiting_after_first_line(*run):
+    return waiting_behind("lock table invoice_fee; select 1", *run)
+
+
+@contextlib.contextmanager
+def waiting_behind(statement, *request):
     with subprocess.Popen(PSQL, stdin=subprocess.PIPE, stdout=subprocess.PIPE, text=True) as holder:
-        print(f"begin; select 1 from {row};", file=holder.stdin, flush=True)
+        print(f"begin; {statement};", file=holder.stdin, flush=True)
         assert holder.stdout.readline() == "1\n"
         reply = pool.submit(server.call, *request)
         while subprocess.check_output([*PSQL, "-c", WAITERS], text=True) == "0\n":
@@ -83,3 +92,21 @@ with serve() as server, concurrent.futures.ThreadPoolExecutor(1) as pool:
     events = [[event["status"] for event in server.items(f"/entries/{id}/history")] for id in ids]
     verdicts = ["approved", "pending", "rejected", "approved", "approved"]
     assert events == [["pending", verdict] for verdict in verdicts], events
+
+    # An hour has been moved from the first of 400 lines to the last. Between a run's reading of the
+    # two, the lead approves the correction and then the new entry.
+    client, order = server.add_order("Bolt", lead)
+    body = {**body, "ceiling_cents": 1_000_000, "retainer": {"from_month": "2026-12", "minutes": 60}}
+    lines = [server.ok("POST", f"/work-orders/{order}/lines", body)["id"] for _ in range(400)]
+    hour = {"line_id": lines[0], "day": "2026-10-05", "minutes": 60}
+    entry = server.ok("POST", "/entries", hour, ann_token)["id"]
+    server.ok("POST", f"/entries/{entry}/approve", {"version": 1}, lead_token)
+    server.ok("POST", f"/clients/{client}/invoices", {"through": "2026-10-31"})
+    server.ok("POST", f"/entries/{entry}/corrections", {"minutes": 0}, ann_token)
+    moved = server.ok("POST", "/entries", {**hour, "line_id": lines[-1]}, ann_token)["id"]
+    run = ("POST", f"/clients/{client}/invoices", {"through": "2026-11-30"})
+    with waiting_after_first_line(*run) as reply:
+        server.ok("POST", f"/entries/{entry}/approve", {"version": 2}, lead_token)
+        server.ok("POST", f"/entries/{moved}/approve", {"version": 1}, lead_token)
+    assert (reply.result()[0], reply.result()[1].get("code")) == (409, "correction_pending"), reply.result()
+    assert server.ok(*run)["total_cents"] == 0
