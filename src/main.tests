@@ -1718,6 +1718,31 @@ test "a correction that's approved during a run is on that invoice or the next" 
   })
 }
 
+test "a run that races the approvals of a moved hour doesn't charge it twice" {
+  set_time_limit(5m)
+  with_server(() => {
+    acme = add_project()
+    lines = [1, 2].map(_ => acme.add_capped_line(1_000_000))
+    first = acme.withdraw_billed_hour(lines[each(0, 1)])
+    moved = acme.ann.log(lines[each(0, 1)], "2026-10-06", 60).int_at("id")
+    approvals = each([(first, 2), (moved, 1)], [(moved, 1), (first, 2)])
+
+    // This opens a connection for each, so that neither gets ahead while the other connects.
+    _ = tasks.map_index(2, _ => acme.preview("2026-11-30"))
+    _ = simulate(only: [], () => tasks.map_index(2, i => if i == 0 {
+      expect acme.bill("2026-11-30").status() is 201 | 409
+    } else {
+      for (id, version) in approvals {
+        expect review(partner(), id, "approve", version).status() == 200
+      }
+    }))
+
+    expect acme.invoiced_cents() <= 6000
+    expect acme.bill("2026-11-30").status() is 201 | 409
+    expect acme.invoiced_cents() == 6000
+  })
+}
+
 test "whatever fails during a run, its retry gets the one invoice" {
   set_time_limit(5m)
   with_server(() => {
@@ -1890,6 +1915,7 @@ fn change_line(project: Project, id: Int, edit line: LineModel, edit rng: random
       edit sheet = line.sheets[rng.below(line.sheets.size)]
       version = correct(project.ann.api, sheet.id, minutes).int_at("version")
       verdict = ["approve", "approve", "reject", "leave"][rng.below(4)]
+      sheet.awaiting = if verdict == "leave" { some(minutes) } else { none }
       if verdict == "leave" { return }
       expect review(project.lead.api, sheet.id, verdict, version).status() == 200
       if verdict == "approve" { sheet.approved = minutes }
@@ -1917,14 +1943,36 @@ fn change_line(project: Project, id: Int, edit line: LineModel, edit rng: random
   }
 }
 
+// Expects the preview to list the corrections that stop a run, and approves them one by one.
+fn Books.clear_way_for_run(edit self, through: Int) {
+  var ids = List<Int>()
+  for _, line in @lines {
+    for sheet in line.sheets {
+      if sheet.stops_run(through) { ids.push(sheet.id) }
+    }
+  }
+
+  expect awaiting_in(@project.preview(days[through])) == ids.sorted()
+  for _, edit line in @lines {
+    for edit sheet in line.sheets {
+      if not sheet.stops_run(through) { continue }
+      expect is_conflict(@project.bill(days[through]), "correction_pending")
+      version = partner().get("/entries/{sheet.id}").int_at("version")
+      expect review(partner(), sheet.id, "approve", version).status() == 200
+      sheet.approved = sheet.awaiting.take() else panic("it stops a run")
+    }
+  }
+}
+
 // Runs billing on the server and in the model, and expects the same invoice.
 fn Books.bill(edit self, through: Int) {
-  invoice = @project.bill(days[through])
   if through < @through {
-    expect invoice.text_at("code") == "through_too_early"
+    expect @project.bill(days[through]).text_at("code") == "through_too_early"
     return
   }
 
+  @clear_way_for_run(through)
+  invoice = @project.bill(days[through])
   var items = List<Text>(), subtotals = List<(Int, Int, Int)>()
   for id, edit line in @lines {
     before = copy line
@@ -2066,6 +2114,52 @@ test "the list has every credit that's owed, after each change" (seed: u64) {
       change_line(books.project, id, edit books.lines[id], edit rng)
       books.check_unbilled()
     }
+  })
+}
+
+fn Project.invoiced_cents(self) -> Int {
+  page = partner().get("/clients/{@client}/invoices")
+  List.filled_by(Size(page.int_at("items.size")), i => page.int_at("items.{i}.total_cents")).sum()
+}
+
+fn approve_if_pending(entry: Int) {
+  now = partner().get("/entries/{entry}")
+  if now.text_at("status") != "pending" { return }
+  expect review(partner(), entry, "approve", now.int_at("version")).status() == 200
+}
+
+// This knows no rule for refusing a run. The first line only has room for the three hours, and
+// writes off at once whatever doesn't fit.
+test "however three hours are moved, they cost three hours and never more" (seed: u64) {
+  set_time_limit(5m)
+  with_server(() => {
+    acme = add_project()
+    orders = [copy acme, acme.add_sibling()]
+    full = acme.post_line(`,"ceiling_cents":18000,"hold_days":0`).int_at("id")
+    lines = [full, full, orders[1].add_capped_line(1_000_000)]
+    var rng = random.new(seed)
+    var worked = Map.of([0, 1, 2], at => (acme.work(full, days[at], 60), 60))
+    expect acme.bill(days[2]).int_at("total_cents") == 18_000
+    for step in 0..24 {
+      id = worked.keys()[rng.below(worked.size)]
+      match rng.below(4) {
+        0 => if worked[id] > 0 {
+          moved = min(worked[id], 1 + rng.below(120))
+          worked[id] -= moved
+          expect correct(acme.ann.api, id, worked[id]).status() == 200
+          worked[acme.ann.log(lines[rng.below(3)], days[rng.below(5)], moved).int_at("id")] = moved
+        }
+        1 => approve_if_pending(id)
+        else => _ = tally(orders[rng.below(2)].approve_all(acme.lead.api, days[4]))
+      }
+
+      expect acme.bill(days[2 + step / 8]).status() is 201 | 409
+      expect acme.invoiced_cents() <= 18_000
+    }
+
+    for id, _ in worked { approve_if_pending(id) }
+    expect acme.bill(days[4]).status() is 201 | 409
+    expect acme.invoiced_cents() == 18_000
   })
 }
 

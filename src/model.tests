@@ -2,7 +2,14 @@
 // minute at a time, and calls nothing of the code's.
 
 pub type Label = covered | charged | held | written_off
-pub data Sheet { id: Int = 0, day: Int, approved: Int, labels: List<Label> = [] }
+
+pub data Sheet {
+  id: Int = 0,
+  day: Int,
+  approved: Int,
+  awaiting: Int? = none,  // the minutes of a correction that hasn't been reviewed
+  labels: List<Label> = [],
+}
 
 pub data LineModel {
   rate: Int,
@@ -22,6 +29,10 @@ fn Sheet.month(self) -> Int {
 fn Sheet.relabel_one(edit self, from: Label, to: Label) -> Bool {
   @labels[@labels.find(from) else return false] = to
   true
+}
+
+pub fn Sheet.stops_run(self, through: Int) -> Bool {
+  @day <= through and @awaiting is some(minutes) and minutes < @approved
 }
 
 pub fn Sheet.follow_correction(edit self) {
