@@ -14,13 +14,14 @@ Each has the answer that the program gives today.
 7. Only the work order's lead or a partner approves time, and nobody approves their own.
 8. A retainer covers a month's oldest time first, and what it has covered is never charged later, unless a correction removed it.
 9. An account has one token at a time. One that has been replaced can't add an account or issue a token, even by a request that was already under way.
-10. A client whose next run would take back charged time is in `GET /unbilled`. If they have no held time, `credit_cents` is what that run credits, but for rounding.
+10. A client whose next run would take back charged time is in `GET /unbilled`. If they have no held time and that run isn't refused, `credit_cents` is what it credits, but for rounding.
 11. Nothing that's logged or corrected takes a person's day above 1,440 minutes, even when calls arrive at once.
 12. After a run, a line's invoiced fees equal the agreed fee for each due month, and nothing for any other, even if runs are repeated or arrive at once.
 13. Fees never change how a minute is billed, or an issued invoice.
-14. If nothing changes in between, a run has the total and the fees of the preview with the same `through`.
+14. If nothing changes in between, a run that isn't refused has the total and the fees of the preview with the same `through`.
 15. An entry that's approved with the rest of its work order has that approval in its history, with the caller's account, and is billed like any other approved time.
 16. No version is reviewed twice, and approving a work order's time never approves a correction, even when calls arrive at once.
+17. No invoice is issued while a correction that would lower its client's time up to `through` awaits review. One that's sent while the run is under way may wait for the next invoice.
 
 ## Other rules
 **Accounts**
@@ -67,7 +68,7 @@ Each has the answer that the program gives today.
 - For each line and due month, a run bills the fee less what earlier invoices billed for it. Any difference is enough to issue an invoice, even if they add up to 0.
 - An invoice or a preview lists those differences in `fees`, by line and then month, and leaves `fees` out if there are none. The kind is `fee` the first time that a line's month appears, and `adjustment` after that.
 - Fees count in `total_cents`. They don't count toward a ceiling, and are never held or written off. `lines`, items, `item_count`, `billed_cents` and `credit_cents` are about time alone.
-- The default day is the latest that has begun somewhere in the world. `GET /unbilled` lists each client for whom a run through that day would bill any difference, and its `fee_cents` is their sum.
+- The default day is the latest that has begun somewhere in the world. `GET /unbilled` lists each client for whom a run through that day, if it isn't refused, would bill any difference, and its `fee_cents` is their sum.
 - A line's months go from its first term to the last month that's due on the default day. So there are none while its first term isn't yet due.
 
 **Billing**
@@ -77,6 +78,8 @@ Each has the answer that the program gives today.
 - Time is written off when it doesn't fit under the ceiling and is as old as the line's `hold_days`. A line without that holds its time for ever.
 - Held time's age is counted to the run's `through`. Written-off time doesn't come back when a ceiling or a retainer grows.
 - `through` has to have begun somewhere in the world, and can't be before that of the client's last invoice, even one that only has fees. A preview refuses the same days, but gets 200 with nothing to bill.
+- A run gets 409 `correction_pending`, and changes nothing, if one of its client's entries on or before `through` awaits review with fewer minutes than are approved for it. No other pending time stops it. The refusals of `through` come first, and `nothing_to_bill` after.
+- A preview isn't refused for those entries. It answers from the approved minutes, and lists their ids, ascending, in `awaiting_review`, which is left out if there are none.
 - A run that changes nothing gets 409, and issues no invoice. One that only covers, holds or writes off issues an invoice for 0, and a credit has a negative total.
 - A line's running total is rounded to the nearest cent, half up. So the same minutes may differ by a cent between invoices, and an item has minutes but no price.
 - Invoices are numbered from 1 for each client, with no gaps.

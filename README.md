@@ -60,8 +60,8 @@ Money is in cents, and a rate is for an hour. A list has `items` and `next`, and
 | | `PUT /lines/:id/retainer` | A term: `from_month`, with `minutes` and `fee_cents?` for that month and later ones, up to the next term. With 0 minutes, it removes every later term |
 | | `PUT /lines/:id/hold` | `days`, or null to hold for ever |
 | | `GET /unbilled` | Totals by client, with any credit that they're owed, and `fee_cents` |
-| | `GET /clients/:id/unbilled` | `through?`. A preview of a run through that day, or the latest that has begun |
-| | `POST /clients/:id/invoices` | `through`, the last day of work to bill. A month's last day also bills the next month's fee |
+| | `GET /clients/:id/unbilled` | `through?`. A preview of a run through that day, or the latest that has begun. `awaiting_review` lists any entries that would stop it |
+| | `POST /clients/:id/invoices` | `through`, the last day of work to bill. A month's last day also bills the next month's fee. It gets 409 `correction_pending` while a correction that lowers time up to that day awaits review |
 | | `GET /clients/:id/invoices`, `/invoices/:id`, `/invoices/:id/items` | |
 
 ## What's checked
@@ -99,6 +99,7 @@ Two smaller things are proved:
 
 **Only tested:**
 - Loading the right entries and terms, the order of one day's entries, saving the result, an item's kind, the preview and the unbilled totals. Both the calculation and the whole server are compared with a minute-by-minute model.
+- That a run is refused while a correction that lowers its time awaits review, even if reviews arrive during it. That time which is moved, by correcting it and then logging it again, is paid for once.
 - That `GET /unbilled` lists each client whose next run would take back charged time, with that run's credit if they have no held time, and that its cost doesn't grow with billed time.
 - Which fees a term may have or inherits, and that one of 0 minutes removes later ones.
 - Loading and saving fees, and that a run, its preview, `GET /unbilled` and a line's months all agree with a model of them. That fees change nothing about how time is billed, and that the list's cost doesn't grow with billed fees.

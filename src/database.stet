@@ -406,5 +406,13 @@ pub Migrations is db.Schema {
         on entry_event (entry_id, version) where status <> 'pending'
         """,
     ),
+    // So that a run reads neither a closed line's history nor the firm's backlog to find these.
+    db.step(
+      "index_lowered_entries",
+      """
+        create index concurrently if not exists entry_being_lowered on entry (line_id)
+        where status = 'pending' and minutes < approved_minutes
+        """,
+    ),
   ]
 }

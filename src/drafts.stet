@@ -49,16 +49,17 @@ pub data Fee is Json, Row {
   kind: fees.Kind,
 }
 
-// A reply leaves `fees` out if there are none.
-pub fn shown(take all: List<Fee>) -> List<Fee>? {
+// A reply leaves `fees` or `awaiting_review` out if there are none.
+pub fn shown<T>(take all: List<T>) -> List<T>? {
   if all.is_empty() { none } else { all }
 }
 
-pub data LineTime { subtotal: Subtotal, items: List<Item> }
+pub data LineTime { subtotal: Subtotal, items: List<Item>, awaiting_review: List<Int> }
 
 pub data Draft {
-  lines: List<LineTime> = [],  // each that has time to bill, or time that stays held
-  fees: List<Fee> = [],        // by line and then month
+  lines: List<LineTime> = [],       // each that has time to bill, or time that stays held
+  fees: List<Fee> = [],             // by line and then month
+  awaiting_review: List<Int> = [],  // the entries that stop a run, in order of id
 }
 
 pub fn Draft.total_cents(self) -> Int {
@@ -74,6 +75,10 @@ data OpenLine is Row {
   hold_days: Days?,
 }
 
+// An entry whose correction would lower its time, and awaits review. The rest may have been logged
+// again elsewhere, so billing it as it stands could charge that twice or write it off.
+const is_being_lowered: Sql = "status = 'pending' and minutes < approved_minutes"
+
 pub fn for_client(partner: Staff<Login>, edit tx: Tx, client_id: Int, through: Date) -> Draft {
   // A line with a retainer may have a fee due, or room for time that was charged.
   open_lines = tx.all<OpenLine>("""
@@ -81,7 +86,8 @@ pub fn for_client(partner: Staff<Login>, edit tx: Tx, client_id: Int, through: D
     from {access.lines(partner)} join {access.work_orders(partner)} on work_order.id = line.work_order_id
     where work_order.client_id = {client_id} and (
       exists (select 1 from {access.entries(partner)} where entry.line_id = line.id and is_unbilled)
-      or exists (select 1 from {access.retainer_terms(partner)} where retainer_term.line_id = line.id))
+      or exists (select 1 from {access.retainer_terms(partner)} where retainer_term.line_id = line.id)
+      or exists (select 1 from {access.entries(partner)} where entry.line_id = line.id and ({is_being_lowered})))
     order by line.id
     """)
 
@@ -89,6 +95,7 @@ pub fn for_client(partner: Staff<Login>, edit tx: Tx, client_id: Int, through: D
   for line in open_lines {
     terms = lines.retainer_of(partner, edit tx, line.id)
     worked = time_on(partner, edit tx, line, terms, through)
+    draft.awaiting_review.extend(worked.awaiting_review)
     if not worked.items.is_empty() or worked.subtotal.still_held > 0 { draft.lines.push(worked) }
     for owed in lines.unbilled_fees(partner, edit tx, line.id, terms, through) {
       draft.fees.push(Fee {
@@ -102,6 +109,7 @@ pub fn for_client(partner: Staff<Login>, edit tx: Tx, client_id: Int, through: D
     }
   }
 
+  draft.awaiting_review.sort()
   draft
 }
 
@@ -112,6 +120,7 @@ data Billable is Row {
   approved_minutes: Minutes,
   invoiced: Split,
   first_invoice_id: Int?,
+  is_being_lowered: Bool,
 }
 
 fn time_on(
@@ -122,10 +131,11 @@ fn time_on(
   through: Date,
 ) -> LineTime {
   // The ceiling and the retainer are measured against these, so they include every entry that was
-  // ever invoiced. None of those is after `through`, which never goes back.
+  // ever invoiced. None of those is after `through`, which never goes back. Reviews don't wait for
+  // a run, so one statement reads both the minutes and whether they're being lowered.
   rows = tx.all<Billable>("""
     select entry.id, day, account.name as consultant, approved_minutes,
-      covered, charged, held, written_off, first_invoice_id
+      covered, charged, held, written_off, first_invoice_id, ({is_being_lowered}) as is_being_lowered
     from {access.entries(partner)} join {access.accounts(partner)} on account.id = entry.consultant_id
     where line_id = {line.id} and day <= {through}
       and (approved_minutes > 0 or first_invoice_id is not null)
@@ -169,5 +179,6 @@ fn time_on(
     still_held: billed.still_held,
   }
 
-  LineTime { subtotal, items }
+  awaiting_review = rows.filter(row => row.is_being_lowered).map(row => row.id)
+  LineTime { subtotal, items, awaiting_review }
 }

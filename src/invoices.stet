@@ -52,6 +52,13 @@ fn run_billing(partner: Staff<Login>, edit tx: Tx, id: Int, run: Run) -> Created
   lock = clients.lock(partner, edit tx, id)
   number = next_number(partner, edit tx, id, run.through)
   var draft = drafts.for_client(partner, edit tx, id, run.through)
+  if not draft.awaiting_review.is_empty() {
+    fail error.conflict(
+      "A correction that lowers this client's time awaits review. The preview lists its entry.",
+      code: "correction_pending",
+    )
+  }
+
   draft.lines.retain(line => not line.items.is_empty())
   if draft.lines.is_empty() and draft.fees.is_empty() {
     fail error.conflict("There's nothing to bill.", code: "nothing_to_bill")

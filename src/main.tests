@@ -524,8 +524,10 @@ test "a correction is an adjustment on the next invoice, and the last one stays 
     path = "/invoices/{first.int_at("id")}"
     items = partner().get("{path}/items").body
 
-    _ = correct(acme.ann.api, entry, 5)
+    _ = correct(acme.ann.api, entry, 65)
     expect acme.bill().text_at("code") == "nothing_to_bill"
+    _ = correct(acme.ann.api, entry, 5)
+    expect acme.bill().text_at("code") == "correction_pending"
     acme.amend(entry, 45)
     expect split_of(entry) == [0, 45, 0, 0]
     credit = acme.bill()
@@ -1291,6 +1293,19 @@ test "only a correction that lowers the client's time up to a run's day stops it
   })
 }
 
+test "a preview lists the entries that stop a run by id, whatever their lines and days" {
+  with_server(() => {
+    acme = add_project()
+    lines = [acme.add_capped_line(1_000_000), acme.add_sibling().add_capped_line(1_000_000)]
+    ids = [(1, "2026-11-03"), (0, "2026-11-30"), (0, "2026-11-02")].map(
+      ((at, day)) => acme.work(lines[at], day, 60)
+    )
+    for id in ids { expect correct(acme.ann.api, id, 59).status() == 200 }
+    expect awaiting_in(acme.preview("2026-11-30")) == ids
+    expect awaiting_in(acme.preview("2026-11-29")) == [ids[0], ids[2]]
+  })
+}
+
 // ## The database's own rules
 
 // Returns why the database refused these statements, when they're sent past the server.
@@ -1589,9 +1604,9 @@ test "a day that was already too long can be reviewed, billed and cut, but not a
   with_upgraded_server(long_day, () => {
     ann = stored_ann()
     expect review(partner(), 3, "approve").status() == 200
-    expect correct(ann.api, 1, 1000).status() == 200
     invoice = partner().post("/clients/1/invoices", `{"through":"2026-03-31"}`)
     expect invoice.int_at("total_cents") == 294_000
+    expect correct(ann.api, 1, 1000).status() == 200
     expect is_day_full(ann.log(1, "2026-03-02", 1))
 
     // Until the cut is approved, going back on it doesn't raise the day's sum.
@@ -1703,7 +1718,8 @@ test "a correction that's approved during a run is on that invoice or the next" 
     acme = add_project()
     line = acme.add_capped_line(100_000)
     entry = acme.work(line, "2027-02-01", 60)
-    _ = correct(acme.ann.api, entry, 45)
+    minutes = each(45, 75)
+    _ = correct(acme.ann.api, entry, minutes)
     replies = simulate(only: [], () => {
       tasks.map_index(2, i => if i == 0 {
         acme.bill()
@@ -1713,8 +1729,14 @@ test "a correction that's approved during a run is on that invoice or the next" 
     })
 
     expect replies[1].status() == 200
-    expect (replies[0].int_at("total_cents"), acme.bill().status()) is (6000, 201) | (4500, 409)
-    expect partner().get("/lines/{line}").int_at("billed_cents") == 4500
+    if is_conflict(replies[0], "correction_pending") {
+      expect minutes == 45 and acme.bill().status() == 201
+    } else {
+      outcome = (minutes, replies[0].int_at("total_cents"), acme.bill().status())
+      expect outcome is (45, 4500, 409) | (75, 6000, 201) | (75, 7500, 409)
+    }
+
+    expect partner().get("/lines/{line}").int_at("billed_cents") == minutes * 100
   })
 }
 

@@ -130,7 +130,13 @@ fn fees_owed(partner: Staff<Login>, first_not_due: YearMonth) -> sql.Rows<FeeOwe
     """
 }
 
-data Preview is Json { through: Date, total_cents: Int, lines: List<Subtotal>, fees: List<Fee>? }
+data Preview is Json {
+  through: Date,
+  total_cents: Int,
+  lines: List<Subtotal>,
+  fees: List<Fee>?,
+  awaiting_review: List<Int>?,  // A run is refused until these entries have been reviewed.
+}
 
 data PlannedRun is http.Query { through: Date? = none }
 
@@ -141,5 +147,11 @@ fn preview(partner: Staff<Login>, edit tx: Tx, id: Int, run: PlannedRun) -> Prev
   _ = invoices.next_number(partner, edit tx, id, through)  // to refuse the days that a run would
   draft = drafts.for_client(partner, edit tx, id, through)
   lines = draft.lines.map(line => line.subtotal)
-  Preview { through, total_cents: draft.total_cents(), lines, fees: drafts.shown(draft.fees) }
+  Preview {
+    through,
+    total_cents: draft.total_cents(),
+    lines,
+    fees: drafts.shown(draft.fees),
+    awaiting_review: drafts.shown(draft.awaiting_review),
+  }
 }

@@ -32,7 +32,7 @@ def consult(server, seed):
 
 def run_billing(server):
     status, reply = server.call("POST", f"/clients/{client}/invoices", RUN)
-    assert status == 201 or reply.get("code") == "nothing_to_bill", (status, reply)
+    assert status == 201 or reply.get("code") in ("nothing_to_bill", "correction_pending"), (status, reply)
     return [reply] if status == 201 else []
 
 

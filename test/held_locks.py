@@ -110,3 +110,12 @@ with serve() as server, concurrent.futures.ThreadPoolExecutor(1) as pool:
         server.ok("POST", f"/entries/{moved}/approve", {"version": 1}, lead_token)
     assert (reply.result()[0], reply.result()[1].get("code")) == (409, "correction_pending"), reply.result()
     assert server.ok(*run)["total_cents"] == 0
+
+    # An hour is moved on a full line that a run has yet to read, and only its new entry is approved.
+    server.ok("PUT", f"/lines/{lines[-1]}/ceiling", {"cents": 6000})
+    server.ok("PUT", f"/lines/{lines[-1]}/hold", {"days": 30})
+    with waiting_after_first_line(*run) as reply:
+        server.ok("POST", f"/entries/{moved}/corrections", {"minutes": 0}, ann_token)
+        server.ok("POST", "/entries", {**hour, "line_id": lines[-1]}, ann_token)
+        server.ok("POST", f"/work-orders/{order}/approve", {"through": "2026-11-30"}, lead_token)
+    assert (reply.result()[0], reply.result()[1].get("code")) == (409, "correction_pending"), reply.result()
