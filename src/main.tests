@@ -995,6 +995,42 @@ test "a client who leaves gets back what they paid in advance, and isn't billed 
   })
 }
 
+test "a pause only gives back its own month's fee" {
+  with_server(() => {
+    acme = add_project()
+    terms = `,"ceiling_cents":1000000,"retainer":` + term_json("2026-01", 60, 9000)
+    line = acme.post_line(terms).int_at("id")
+    _ = set_fee(line, "2026-07", 60, 12_000)
+    expect acme.bill("2026-12-31").int_at("total_cents") == 138_000
+
+    expect set_retainer(line, "2026-03", 0).status() == 200
+    expect is_conflict(set_retainer(line, "2026-04", 60), "fee_needed")
+    expect terms_of(line) == ["2026-01 60 9000", "2026-03 0 0"]
+    expect set_fee(line, "2026-04", 60, 9000).status() == 200
+    expect set_fee(line, "2026-07", 60, 12_000).status() == 200
+    expect acme.bill("2026-12-31").int_at("total_cents") == -9000
+
+    expect set_retainer(line, "2026-01", 0).int_at("retainer.size") == 1
+    null_fee = `{"from_month":"2026-02","minutes":60,"fee_cents":null}`
+    expect is_conflict(partner().put("/lines/{line}/retainer", null_fee), "fee_needed")
+    expect set_fee(line, "2026-02", 60, 0).status() == 200
+
+    free = acme.add_retainer_line()
+    expect set_retainer(free, "2027-02", 0).status() == 200
+    expect set_retainer(free, "2027-03", 60).status() == 200
+    expect terms_of(free) == ["2027-01 100 0", "2027-02 0 0", "2027-03 60 0"]
+  })
+}
+
+test "putting off a retainer's start doesn't drop a fee that was never invoiced" {
+  with_server(() => {
+    line = add_project().add_fee_line()
+    expect set_retainer(line, "2026-01", 0).int_at("retainer.size") == 1
+    expect is_conflict(set_retainer(line, "2026-02", 600), "fee_needed")
+    expect terms_of(line) == ["2026-01 0 0"]
+  })
+}
+
 test "adjustments that add up to 0 are still invoiced" {
   with_server(() => {
     acme = add_project()
