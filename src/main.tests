@@ -2289,8 +2289,11 @@ test "the server's fees agree with the model" (seed: u64) {
             set_retainer(line, fee_months[month], minutes)
           }
 
-          models[line].set_term(month, minutes, fee)
-          expect reply.int_at("retainer.size") == models[line].terms.size
+          if models[line].set_term(month, minutes, fee) {
+            expect reply.int_at("retainer.size") == models[line].terms.size
+          } else {
+            expect is_conflict(reply, "fee_needed")
+          }
         }
 
         owed = owed_fees(models, 6)
@@ -2309,6 +2312,46 @@ test "the server's fees agree with the model" (seed: u64) {
           6,
           at => "{fee_months[at]} {each.fee(at)} {each.fee(at)}",
         )[(each.terms.keys().min() else 6)..]
+    }
+  })
+}
+
+// A due month's minutes and fee, or none if it's before the line's first term.
+fn agreed_for(line: Int, month: Str) -> (Int, Int)? {
+  page = partner().get("/lines/{line}/months")
+  at = try rows_at(page, "items", ["month"]).find_where(each => each == month)
+  (page.int_at("items.{at}.minutes"), page.int_at("items.{at}.fee_cents"))
+}
+
+// This knows no rule for refusing a term. The partner never asks for a fee of 0.
+test "once a line has been given a fee, a month that was paused never comes back free" (seed: u64) {
+  set_time_limit(5m)
+  with_server(() => {
+    acme = add_project()
+    var rng = random.new(seed)
+    for _ in 0..5 {
+      line = acme.add_capped_line(0)
+      var is_priced = false
+      for _ in 0..8 {
+        month = fee_months[rng.below(4)]
+        match rng.below(8) {
+          0 => expect acme.bill().status() is 201 | 409
+          1..=2 => {
+            expect set_fee(line, month, 60, 9000).status() == 200
+            is_priced = true
+          }
+          3..=4 => expect set_retainer(line, month, 0).status() == 200
+          else => {
+            was_paused = agreed_for(line, month) is some((0, _))
+            status = set_retainer(line, month, 60).status()
+            expect if was_paused and is_priced {
+              agreed_for(line, month) != (60, 0)
+            } else {
+              status == 200
+            }
+          }
+        }
+      }
     }
   })
 }

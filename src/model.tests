@@ -110,16 +110,33 @@ pub fn LineModel.run(edit self, through: Int) {
 pub data FeeModel {
   terms: Map<Int, Int> = Map(),  // the fee of the term that begins in each month
   billed: Map<Int, Int> = Map(),
+  pauses: Set<Int> = Set(),    // the months whose latest term had 0 minutes
+  has_lost_fee: Bool = false,  // to one of those
 }
 
 pub fn FeeModel.fee(self, month: Int) -> Int {
   if month < 0 { 0 } else { @terms.get(month) else @fee(month - 1) }
 }
 
-pub fn FeeModel.set_term(edit self, month: Int, minutes: Int, fee: Int?) {
+fn FeeModel.is_paused(self, month: Int) -> Bool {
+  month >= 0 and if @terms.has(month) { @pauses.has(month) } else { @is_paused(month - 1) }
+}
+
+// Returns false if the term is refused, since it needs a fee.
+pub fn FeeModel.set_term(edit self, month: Int, minutes: Int, fee: Int?) -> Bool {
+  has_fee = @terms.any((_, cents) => cents > 0) or not @billed.is_empty() or @has_lost_fee
+  if minutes > 0 and fee is none and @is_paused(month) and has_fee { return false }
+  if minutes == 0 {
+    @pauses.add(month)
+    if @terms.any((from, cents) => from >= month and cents > 0) { @has_lost_fee = true }
+  } else {
+    _ = @pauses.swap_remove(month)
+  }
+
   cents = fee else if minutes == 0 { 0 } else { @fee(month) }
   @terms[month] = cents
   if minutes == 0 { @terms.retain((from, _) => from <= month) }
+  true
 }
 
 pub fn FeeModel.owed(self, month: Int) -> Int { @fee(month) - (@billed.get(month) else 0) }
