@@ -3,6 +3,7 @@
 ## Open questions about the spec
 Each has the answer that the program gives today.
 - **Does approving a work order's time include the caller's own?** No. The ticket says "whoever logged it", but rule 7 says that nobody approves their own, and the ticket doesn't lift that. So the caller's entries stay pending and count in `still_pending`, until another partner or the lead approves them.
+- **Does a restart need `fee_cents` if the pause removed the line's only fee before any invoice had it?** Yes. The ticket asks for `fee_needed` when the line has a fee in a term or on an invoice, and this line has neither. But it would restart for nothing, which rule 18 forbids. So the line remembers that a pause removed a fee. It can't know of one that an earlier build removed.
 
 ## Rules that must always hold
 1. Every approved minute is covered, charged, held or written off, and only one of these. Time that isn't approved is never billed.
@@ -22,6 +23,7 @@ Each has the answer that the program gives today.
 15. An entry that's approved with the rest of its work order has that approval in its history, with the caller's account, and is billed like any other approved time.
 16. No version is reviewed twice, and approving a work order's time never approves a correction, even when calls arrive at once.
 17. No invoice is issued while a correction that would lower its client's time up to `through` awaits review. One that's sent while the run is under way may wait for the next invoice.
+18. Restarting a retainer never drops its fee to 0 unless the partner says so.
 
 ## Other rules
 **Accounts**
@@ -63,6 +65,7 @@ Each has the answer that the program gives today.
 **Fees**
 - A term's `fee_cents`, from 0 to 1,000,000,000,000, is the price of each month for which it's in force. A fee above 0 gets 400 in a term of 0 minutes, or in one from before 2000-01.
 - If it's left out or null, the term takes the fee that its `from_month` had until then. That's 0 if there was none, or if the term has 0 minutes.
+- But a term with minutes and no fee gets 409 `fee_needed`, and changes nothing, if the term in force in its `from_month` has 0 minutes and the line has a fee in any term or on any invoice, or had one that a term of 0 minutes removed.
 - A term takes its fee once, when it's set, so a new fee doesn't carry into later terms. A renewal that was stored before there were fees stays at 0 until it's set again.
 - A month is due in full, however little time is used, once `through` reaches the last day of the month before.
 - For each line and due month, a run bills the fee less what earlier invoices billed for it. Any difference is enough to issue an invoice, even if they add up to 0.

@@ -37,6 +37,15 @@ A run bills every due month that no invoice has billed, however old, and can't k
 - A fee only lasts until the line's next term. If the reply shows later terms that have minutes, set each again with its fee.
 - Check the preview before the first run. If a fee starts too early, set that term again with a `fee_cents` of 0, since one that's left out is kept. The next run gives back any that was billed.
 
+## Pausing a retainer
+A term of 0 minutes stops the retainer and its fee. It also removes every later term, so **read those first, and set each again** after the pause. This skips December:
+
+    call $ADMIN_TOKEN GET /lines/1  # Note any terms after 2026-12.
+    call $ADMIN_TOKEN PUT /lines/1/retainer '{"from_month": "2026-12", "minutes": 0}'
+    call $ADMIN_TOKEN PUT /lines/1/retainer '{"from_month": "2027-01", "minutes": 60, "fee_cents": 9000}'
+
+If the line has had a fee, the term that restarts it needs `fee_cents`, even if that's 0, or it gets 409 `fee_needed`. The pause gets 409 `below_covered` if an invoice has covered time in its month or a later one.
+
 ## Routes
 Money is in cents, and a rate is for an hour. A list has `items` and `next`, and takes `?after=` and `?limit=`. A write that's repeated with the same `idempotency-key` header is only done once. A `?` marks an optional field.
 
@@ -57,7 +66,7 @@ Money is in cents, and a rate is for an hour. A list has `items` and `next`, and
 | | `GET /lines/:id` | |
 | | `GET /lines/:id/months` | Each due month's `minutes`, `covered_minutes`, `fee_cents` and `fee_billed_cents` |
 | | `PUT /lines/:id/ceiling` | `cents` |
-| | `PUT /lines/:id/retainer` | A term: `from_month`, with `minutes` and `fee_cents?` for that month and later ones, up to the next term. With 0 minutes, it removes every later term |
+| | `PUT /lines/:id/retainer` | A term: `from_month`, with `minutes` and `fee_cents?` for that month and later ones, up to the next term. With 0 minutes, it removes every later term, and a restart may need `fee_cents` |
 | | `PUT /lines/:id/hold` | `days`, or null to hold for ever |
 | | `GET /unbilled` | Totals by client, with any credit that they're owed, and `fee_cents` |
 | | `GET /clients/:id/unbilled` | `through?`. A preview of a run through that day, or the latest that has begun. `awaiting_review` lists any entries that would stop it |
@@ -101,7 +110,7 @@ Two smaller things are proved:
 - Loading the right entries and terms, the order of one day's entries, saving the result, an item's kind, the preview and the unbilled totals. Both the calculation and the whole server are compared with a minute-by-minute model.
 - That a run is refused while a correction that lowers its time awaits review, even if reviews arrive during it. That time which is moved, by correcting it and then logging it again, is paid for once.
 - That `GET /unbilled` lists each client whose next run would take back charged time, with that run's credit if they have no held time, and that its cost doesn't grow with billed time.
-- Which fees a term may have or inherits, and that one of 0 minutes removes later ones.
+- Which fees a term may have or inherits, that one of 0 minutes removes later ones, and that a restart never drops a fee to 0 unasked.
 - Loading and saving fees, and that a run, its preview, `GET /unbilled` and a line's months all agree with a model of them. That fees change nothing about how time is billed, and that the list's cost doesn't grow with billed fees.
 - That nothing takes a person's day above 1,440 minutes, even when calls arrive at once. The server checks this and the database doesn't, so a copy of an older build can still pass the limit.
 - Which entries a work order's approval takes, and its reply, both against a model. That it never approves a correction, even when calls arrive at once, and that one that fails approves nothing.

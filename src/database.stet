@@ -414,5 +414,10 @@ pub Migrations is db.Schema {
         where status = 'pending' and minutes < approved_minutes
         """,
     ),
+    // A term of 0 minutes can remove a fee that no invoice has, and a restart has to know of it.
+    db.step(
+      "add_pause_removed_fee",
+      "alter table line add column pause_removed_fee boolean not null default false",
+    ),
   ]
 }

@@ -198,10 +198,30 @@ data BilledMonth is Row { month: YearMonth, covered: Int, charged: Int }
 
 fn BilledMonth.block(self, terms: [Term]) -> Int { retainer.block_in(terms, @month) }
 
+// Whether the line has a fee in any term or on any invoice, or had one until a pause removed it.
+fn has_had_fee(partner: Staff<Login>, edit tx: Tx, line_id: Int) -> Bool {
+  row.required(tx.one<Bool>("""
+    select pause_removed_fee
+      or exists (select 1 from {access.retainer_terms(partner)} where line_id = line.id and fee_cents > 0)
+      or exists (select 1 from {access.invoice_fees(partner)} where line_id = line.id)
+    from {access.lines(partner)} where id = {line_id}
+    """))
+}
+
 fn set_retainer(partner: Staff<Login>, edit tx: Tx, id: Int, new: NewTerm) -> LineReply {
   lock = lock_client_of(partner, edit tx, id)
-  term = new.priced(retainer_of(partner, edit tx, id))
-  save_term(lock, edit tx, id, term)
+  earlier = retainer_of(partner, edit tx, id)
+  is_restart = new.minutes > 0 and retainer.is_paused_in(earlier, new.from_month)
+  if is_restart and new.fee_cents is none and has_had_fee(partner, edit tx, id) {
+    fail error.conflict("Restarting this retainer needs a `fee_cents`.", code: "fee_needed")
+  }
+
+  if new.minutes == 0
+      and earlier.any(term => term.from_month >= new.from_month and term.fee_cents > 0) {
+    tx.execute("update {access.locked_lines(lock)} set pause_removed_fee = true where id = {id}")
+  }
+
+  save_term(lock, edit tx, id, new.priced(earlier))
   line = show_line(partner, edit tx, id)
   months = tx.all<BilledMonth>("""
     select to_char(day, 'YYYY-MM') as month, sum(covered) as covered, sum(charged) as charged

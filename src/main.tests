@@ -887,7 +887,7 @@ test "a term of 0 minutes removes its line's later terms, unless they have cover
     expect terms_of(line) == ["2026-01 600 150000", "2026-03 720 150000", "2026-04 0 0"]
     expect terms_of(other) == ["2026-01 600 150000", "2026-07 1200 280000"]
 
-    _ = set_retainer(line, "2026-08", 60)
+    _ = set_fee(line, "2026-08", 60, 0)
     expect terms_of(line)[2..] == ["2026-04 0 0", "2026-08 60 0"]
   })
 }
@@ -1028,6 +1028,21 @@ test "putting off a retainer's start doesn't drop a fee that was never invoiced"
     expect set_retainer(line, "2026-01", 0).int_at("retainer.size") == 1
     expect is_conflict(set_retainer(line, "2026-02", 600), "fee_needed")
     expect terms_of(line) == ["2026-01 0 0"]
+  })
+}
+
+test "a restart needs a fee if the line's only one is on an invoice, even one that was given back" {
+  with_server(() => {
+    acme = add_project()
+    (billed, unbilled_line) = (acme.add_fee_line(), acme.add_fee_line())
+    _ = set_fee(unbilled_line, "2026-01", 600, 0)
+    expect acme.bill("2025-12-31").int_at("total_cents") == 150_000
+    _ = set_fee(billed, "2026-01", 600, 0)
+    expect acme.bill("2025-12-31").int_at("total_cents") == -150_000
+
+    for line in [billed, unbilled_line] { expect set_retainer(line, "2026-01", 0).status() == 200 }
+    expect is_conflict(set_retainer(billed, "2026-01", 600), "fee_needed")
+    expect set_retainer(unbilled_line, "2026-01", 600).status() == 200
   })
 }
 
@@ -1729,6 +1744,20 @@ test "a fee that changes during a run is billed by it, or listed after it" {
 
     outcome = (replies[0].int_at("total_cents"), listed_fees().join(""))
     expect outcome is (2_100_000, "") | (2_250_000, "-150000 0 2027-03-01")
+  })
+}
+
+test "a term that races a pause keeps the fee, or is refused" {
+  with_server(() => {
+    line = add_project().add_fee_line()
+    _ = tasks.map_index(2, _ => partner().get("/lines/{line}"))
+    replies = simulate(only: [], () => {
+      tasks.map_index(2, i => set_retainer(line, "2026-03", if i == 0 { 720 } else { 0 }))
+    })
+
+    expect is_conflict(replies[0], "fee_needed")
+      or replies[0].int_at("retainer.1.fee_cents") == 150_000
+    expect terms_of(line) == ["2026-01 600 150000", "2026-03 0 0"]
   })
 }
 

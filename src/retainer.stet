@@ -31,6 +31,11 @@ pub fn fee_in(terms: [Term], month: YearMonth) -> Cents {
   term_in(terms, month)?.fee_cents else 0
 }
 
+// Whether a term of 0 minutes is in force. None is before the first term.
+pub fn is_paused_in(terms: [Term], month: YearMonth) -> Bool {
+  term_in(terms, month) is some(term) and term.minutes == 0
+}
+
 fn term_in(terms: [Term], month: YearMonth) -> Term? {
   terms.filter(term => term.from_month <= month).max_by(term => term.from_month)
 }
