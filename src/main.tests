@@ -1151,10 +1151,12 @@ fn Project.approve_all(
   through: Str = "2026-11-30",
   from: Str? = none,
   consultant: Int? = none,
+  minutes: Int? = none,
 ) -> Reply {
   var body = json.object().put("through", through)
   if from is some(day) { body = body.put("from", day) }
   if consultant is some(id) { body = body.put("consultant_id", id) }
+  if minutes is some(seen) { body = body.put("minutes", seen) }
   api.post("/work-orders/{@order}/approve", body.finish())
 }
 
@@ -1263,6 +1265,47 @@ test "the caller's own time stays pending, for someone else to approve" {
     expect tally(acme.approve_all(acme.lead.api)) == [5, 311, 1]
     expect status_of(leads.int_at("id")) == "pending" and status_of(pats.int_at("id")) == "approved"
     expect tally(acme.approve_all(pat.api)) == [1, 7, 0]
+  })
+}
+
+// A field of each entry that the caller is shown for this query.
+fn listed(api: TestClient, query: Str, field: Str) -> List<Int> {
+  page = api.get("/entries?{query}")
+  List.filled_by(Size(page.int_at("items.size")), i => page.int_at("items.{i}.{field}"))
+}
+
+test "a lead lists one work order's time, and approves no more than they saw" {
+  with_server(() => {
+    (acme, bob) = (add_project(), add_person("bob"))
+    (ann, lead, line) = (acme.ann, acme.lead, acme.add_capped_line(1_000_000))
+    _ = ann.log(line, "2026-11-03", 60)
+    _ = ann.log(acme.add_sibling().add_capped_line(1_000_000), "2026-11-03", 45)
+    _ = lead.log(line, "2026-11-03", 30)
+    expect [lead, ann, bob].map(each => listed(each.api, "work_order_id={acme.order}", "minutes"))
+      == [[60, 30], [60], []]
+
+    _ = bob.log(line, "2026-11-04", 1440)
+    for minutes in [60, 1530, 0] {
+      expect is_conflict(acme.approve_all(lead.api, minutes: minutes), "minutes_differ")
+    }
+
+    expect acme.approve_all(lead.api, minutes: -1).status() == 400
+    expect listed(partner(), "status=pending", "minutes") == [60, 45, 30, 1440]
+    expect tally(acme.approve_all(lead.api, minutes: 1500)) == [2, 1500, 1]
+    expect tally(acme.approve_all(lead.api, minutes: 0)) == [0, 0, 1]
+  })
+}
+
+test "any other refusal comes before that of the minutes, and null names none" {
+  with_server(() => {
+    acme = add_team().project
+    (lead, path) = (acme.lead.api, "/work-orders/{acme.order}/approve")
+    expect acme.approve_all(acme.ann.api, minutes: 1).status() == 403
+    expect Project { ..acme, order: 999 }.approve_all(lead, minutes: 1).status() == 404
+    expect acme.approve_all(lead, from: "2026-12-01", minutes: 1).status() == 400
+    expect lead.post(path, `{"through":"2026-11-30","minutes":299.5}`).status() == 400
+    expect is_conflict(acme.approve_all(lead, minutes: Int.max_value()), "minutes_differ")
+    expect tally(lead.post(path, `{"through":"2026-11-30","minutes":null}`)) == [4, 300, 0]
   })
 }
 
