@@ -1967,6 +1967,33 @@ test "a work order's approval that races a correction and a rejection overrides 
   })
 }
 
+test "whatever races an approval that names its minutes, it approves just those or nothing" {
+  set_time_limit(5m)
+  with_server(() => {
+    Team { project: acme, bob, line, entries: ids } = add_team()
+    rival = each("log", "correct", "reject", "approve")
+    _ = tasks.map_index(2, _ => acme.approve_all(acme.lead.api, "2026-01-01"))
+    replies = simulate(only: [], () => tasks.map_index(2, i => {
+      if i == 0 { return acme.approve_all(acme.lead.api, minutes: 300) }
+      match rival {
+        "log" => bob.log(line, "2026-11-04", 1440)
+        "correct" => correct(bob.api, ids[3], 600)
+        "reject" => review(partner(), ids[3], "reject")
+        else => acme.approve_all(partner(), consultant: bob.id, minutes: 30)
+      }
+    }))
+
+    approved = test_db.rows("""
+      select coalesce(sum(minutes), 0) from entry_event where account_id = 2 and status = 'approved'
+      """)
+    if is_conflict(replies[0], "minutes_differ") {
+      expect approved == [["0"]] and replies[1].status() is 200 | 201
+    } else {
+      expect approved == [["300"]] and tally(replies[0])[..2] == [4, 300]
+    }
+  })
+}
+
 test "a lead who is replaced during their call approves all of it in time, or is refused" {
   set_time_limit(5m)
   with_server(() => {
@@ -2561,11 +2588,15 @@ test "a work order's approval takes just the entries that a model does" (seed: u
         (project, caller) = (orders[rng.below(2)], people[rng.below(2)])
         from = if rng.below(2) == 0 { some(rng.below(day + 1)) } else { none }
         consultant = if rng.below(3) == 0 { some(person.id) } else { none }
-        var expected: List<Int> = [0, 0, 0]
-        for _, edit entry in filed {
+        var query = "work_order_id={project.order}&status=pending&through={days[day]}"
+        if from is some(at) { query += "&from={days[at]}" }
+        if consultant is some(id) { query += "&consultant_id={id}" }
+        var expected: List<Int> = [0, 0, 0], selected = List<Int>()
+        for entry_id, edit entry in filed {
           if entry.order != project.order or not entry.is_pending { continue }
           if entry.day > day or entry.day < (from else 0) { continue }
           if consultant is some(id) and id != entry.consultant { continue }
+          selected.push(entry_id)
           if entry.version == 1 and entry.consultant != caller.id {
             entry.note(caller.id, "approved")
             expected[0] += 1
@@ -2575,8 +2606,20 @@ test "a work order's approval takes just the entries that a model does" (seed: u
           }
         }
 
-        reply = project.approve_all(caller.api, days[day], from.map(at => days[at][..]), consultant)
-        expect tally(reply) == expected
+        expect listed(caller.api, query, "id") == selected
+        expect listed(acme.ann.api, query, "id")
+          == selected.filter(id => filed[id].consultant == acme.ann.id)
+
+        // Naming any other minutes approves nothing, so the next call still has it all to do.
+        (first_day, wrong) = (from.map(at => days[at][..]), rng.below(expected[1] * 2 + 2))
+        if wrong != expected[1] {
+          refused = project.approve_all(caller.api, days[day], first_day, consultant, wrong)
+          expect is_conflict(refused, "minutes_differ")
+        }
+
+        named = if rng.below(2) == 0 { some(expected[1]) } else { none }
+        expect tally(project.approve_all(caller.api, days[day], first_day, consultant, named))
+          == expected
       }
     }
 
