@@ -24,6 +24,7 @@ Each has the answer that the program gives today.
 16. No version is reviewed twice, and approving a work order's time never approves a correction, even when calls arrive at once.
 17. No invoice is issued while a correction that would lower its client's time up to `through` awaits review. One that's sent while the run is under way may wait for the next invoice.
 18. Restarting a retainer never drops its fee to 0 unless the partner says so.
+19. A work order's approval that names its `minutes` approves just that many or nothing, even when calls arrive at once.
 
 ## Other rules
 **Accounts**
@@ -50,6 +51,7 @@ Each has the answer that the program gives today.
 - `through`, `from` and `consultant_id` select entries on its lines as in `GET /entries`, with both days included. `through` is required and may be in the future. A `from` after it gets 400.
 - It approves each selected entry that's pending at version 1, except the caller's own. Later versions and rejected entries are left alone, even a correction of an entry that was never approved.
 - It replies 200, even with nothing to approve. `approved` and `minutes` are what this call approved, and `still_pending` counts the selected entries that then await review, at any version.
+- If `minutes` is given, a whole number from 0, and the reply's would be any other number, it gets 409 `minutes_differ`. Any other refusal comes first. It only compares the total, so other entries that add up to the same pass.
 - A call that fails approves nothing. There's no limit on the number of entries.
 
 **Lines**

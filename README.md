@@ -53,10 +53,10 @@ Money is in cents, and a rate is for an hour. A list has `items` and `next`, and
 |-|-|-|
 | Anyone signed in | `GET /clients`, `/work-orders`, `/work-orders/:id/lines` | `client_id?`, for work orders |
 | | `POST /entries` | `line_id`, `day`, `minutes`, `note?`. It gets 409 `day_full` if the person's day would pass 1,440 minutes, and so does a correction |
-| Its consultant, its lead or a partner | `GET /entries`, `/entries/:id`, `/entries/:id/history` | `line_id?`, `consultant_id?`, `status?`, `from?`, `through?`, for the list |
+| Its consultant, its lead or a partner | `GET /entries`, `/entries/:id`, `/entries/:id/history` | `work_order_id?`, `line_id?`, `consultant_id?`, `status?`, `from?`, `through?`, for the list |
 | Its consultant or a partner | `POST /entries/:id/corrections` | `minutes`, `note?` |
 | Its lead or a partner | `POST /entries/:id/approve`, `/entries/:id/reject` | `version` |
-| | `POST /work-orders/:id/approve` | `through`, `from?`, `consultant_id?`. Approves those of its entries that are pending at version 1, but not the caller's own. Returns `approved`, `minutes` and `still_pending` |
+| | `POST /work-orders/:id/approve` | `through`, `from?`, `consultant_id?`, `minutes?`. Approves those of its entries that are pending at version 1, but not the caller's own. Returns `approved`, `minutes` and `still_pending`. Send the `minutes` that you read of those entries, and it gets 409 `minutes_differ` if it would approve any other number |
 | A partner | `GET`, `POST /accounts` | `name`, `role` (`consultant` or `partner`) |
 | | `POST /accounts/:id/token` | Returns a new token, which ends the last. Account 1 gets 409: change ADMIN_TOKEN and restart |
 | | `POST /clients` | `name` |
@@ -113,7 +113,7 @@ Two smaller things are proved:
 - Which fees a term may have or inherits, that one of 0 minutes removes later ones, and that a restart never drops a fee to 0 unasked.
 - Loading and saving fees, and that a run, its preview, `GET /unbilled` and a line's months all agree with a model of them. That fees change nothing about how time is billed, and that the list's cost doesn't grow with billed fees.
 - That nothing takes a person's day above 1,440 minutes, even when calls arrive at once. The server checks this and the database doesn't, so a copy of an older build can still pass the limit.
-- Which entries a work order's approval takes, and its reply, both against a model. That it never approves a correction, even when calls arrive at once, and that one that fails approves nothing.
+- Which entries a work order's approval takes, and its reply, both against a model. That it never approves a correction, or other than the `minutes` that it names, even when calls arrive at once, and that one that fails approves nothing.
 - Who may do what, and that nothing sent to others depends on a line's prices or fees, or on what an entry says. They can tell from the ids that an entry exists.
 - That a replaced token lets nobody in, and that a run's cost grows in step with its entries.
 - Races, crashes and retries. Each simulated race tries only a few orders, so the scripts in test/ also race two copies of the built server, and stop requests at held locks. They need Python and psql.

@@ -79,6 +79,7 @@ pub fn find(user: User, edit tx: Tx, id: Int) -> Entry {
 fn show_entry(user: User, edit tx: Tx, id: Int) -> EntryReply { find(user, edit tx, id).reply() }
 
 pub data Filter is http.Query {
+  work_order_id: Int? = none,
   line_id: Int? = none,
   consultant_id: Int? = none,
   status: Status? = none,
@@ -93,6 +94,13 @@ pub fn Filter.condition(self) -> sql.Where<Entries> {
   if @status is some(status) { wanted = "{wanted} and status = {status}" }
   if @from is some(day) { wanted = "{wanted} and day >= {day}" }
   if @through is some(day) { wanted = "{wanted} and day <= {day}" }
+  if @work_order_id is some(id) {
+    wanted = """
+      {wanted}
+      and line_id in (select line.id from {access.line_titles()} line where line.work_order_id = {id})
+      """
+  }
+
   wanted
 }
 

@@ -99,23 +99,29 @@ fn change(
 
 // ## A work order's entries at once
 
-data Selection is Json { through: Date, from: Date? = none, consultant_id: Int? = none }
+type Total = Int where it >= 0
+
+// Naming the minutes keeps a lead from approving time that was logged since they looked.
+data Selection is Json {
+  through: Date,
+  from: Date? = none,
+  consultant_id: Int? = none,
+  minutes: Total? = none,
+}
+
 data Tally is Json { approved: Int, minutes: Int, still_pending: Int }
 data Approved is Row { id: Int, minutes: Minutes }
 
 // Approves the selected entries that are pending at version 1, apart from the user's own.
 fn approve_all(user: User, edit tx: Tx, id: Int, selection: Selection) -> Tally {
   access.check_may_review(user, work_orders.find(edit tx, id))
-  Selection { through, from, consultant_id } = selection
+  Selection { through, from, consultant_id, .. } = selection
   if from is some(day) and day > through {
     fail error.bad_request("`from` is after `through`.", code: "from_after_through")
   }
 
-  filter = entries.Filter { consultant_id, from, through }
-  awaits: sql.Where<Entries> = """
-    status = 'pending' and {filter.condition()}
-    and line_id in (select line.id from {access.line_titles()} line where line.work_order_id = {id})
-    """
+  filter = entries.Filter { work_order_id: id, consultant_id, from, through }
+  awaits: sql.Where<Entries> = "status = 'pending' and {filter.condition()}"
   first_versions = access.reviewable_entries(user).where(awaits).where("version = 1")
 
   // If another call has an entry, this waits for it and then tests the entry again. So it skips one
@@ -131,5 +137,12 @@ fn approve_all(user: User, edit tx: Tx, id: Int, selection: Selection) -> Tally 
 
   // Those statements reach none of the team's entries once the lead has been replaced.
   access.check_may_review(user, work_orders.find(edit tx, id))
-  Tally { approved: done.size, minutes: done.sum(entry => entry.minutes), still_pending }
+
+  // This goes by what was saved, since a sum that was read first could be stale. Failing undoes it.
+  minutes = done.sum(entry => entry.minutes)
+  if selection.minutes is some(expected) and minutes != expected {
+    fail error.conflict("That isn't how many minutes this would approve.", code: "minutes_differ")
+  }
+
+  Tally { approved: done.size, minutes, still_pending }
 }

@@ -83,7 +83,20 @@ with serve() as server, concurrent.futures.ThreadPoolExecutor(1) as pool:
         assert reply.result()[0] == 403, (row, reply.result())
         assert len(server.ok("GET", "/entries?status=pending")["items"]) == 5
 
-    # While that call waits for its first entry, others change three that it has already selected.
+    # One that names its minutes approves none if an entry is rejected while it waits. Being replaced
+    # is refused first.
+    named = (*approval[:2], {**approval[2], "minutes": 360})
+    extra = server.ok("POST", "/entries", new, ann_token)["id"]
+    with waiting_for(first, *named) as reply:
+        server.ok("POST", f"/entries/{extra}/reject", {"version": 1})
+    assert (reply.result()[0], reply.result()[1].get("code")) == (409, "minutes_differ"), reply.result()
+    server.ok("PUT", f"/work-orders/{order}/lead", {"lead_id": lead})
+    with waiting_for(first, *named, lead_token) as reply:
+        server.ok("PUT", f"/work-orders/{order}/lead", {"lead_id": 1})
+    assert reply.result()[0] == 403, reply.result()
+    assert len(server.ok("GET", "/entries?status=pending")["items"]) == 5
+
+    # While a call waits for its first entry, others change three that it has already selected.
     with waiting_for(first, *approval) as reply:
         server.ok("POST", f"/entries/{ids[1]}/corrections", {"minutes": 90}, ann_token)
         server.ok("POST", f"/entries/{ids[2]}/reject", {"version": 1})
