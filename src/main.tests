@@ -1400,6 +1400,25 @@ test "a preview lists the entries that stop a run by id, whatever their lines an
   })
 }
 
+// ## Queries on calls that can't be taken back
+
+test "a filter in the address isn't ignored by a work order's approval or a run" {
+  with_server(() => {
+    acme = add_project()
+    entry = acme.ann.log(acme.add_capped_line(1_000_000), "2026-11-03", 60).int_at("id")
+    (lead, body) = (acme.lead.api, `{"through":"2026-11-30"}`)
+    expect lead.post("/work-orders/{acme.order}/approve?consultant_id=999", body).status() == 400
+    expect status_of(entry) == "pending"
+    expect tally(acme.approve_all(lead)) == [1, 60, 0]
+
+    path = "/clients/{acme.client}/invoices"
+    expect partner().post("{path}?preview=true", body).status() == 400
+    expect partner().get(path).int_at("items.size") == 0
+    invoice = acme.bill("2026-11-30")
+    expect invoice.int_at("number") == 1 and invoice.int_at("total_cents") == 6000
+  })
+}
+
 // ## The database's own rules
 
 // Returns why the database refused these statements, when they're sent past the server.
