@@ -1419,6 +1419,42 @@ test "a filter in the address isn't ignored by a work order's approval or a run"
   })
 }
 
+// Some queries have no name or no value, and some can't be decoded.
+const query_parts: List<Text> = [
+  "through", "minutes", "limit", "x", "0", "2026-11-30", "=", "&", ";", "?", "+", "%20", "%ff", "%",
+]
+
+test "whatever follows the ? of an approval or a run, nothing is done" (seed: u64) {
+  set_time_limit(5m)
+  with_server(() => {
+    Team { project: acme, entries: ids, .. } = add_team()
+    expect review(acme.lead.api, ids[0], "approve").status() == 200
+    paths = ["/work-orders/{acme.order}/approve", "/clients/{acme.client}/invoices"]
+    body = `{"through":"2026-11-30"}`
+    var rng = random.new(seed)
+    for size in 1..=6 {
+      query = List.filled_by(size, _ => copy query_parts[rng.below(query_parts.size)]).join("")
+      for path in paths {
+        expect partner().post("{path}?{query}", body).status() == 400
+      }
+    }
+
+    // It's all still to do, and a ? with nothing after it is no query.
+    expect tally(partner().post("{paths[0]}?", body)) == [3, 180, 0]
+    invoice = partner().post("{paths[1]}?", body)
+    expect invoice.int_at("number") == 1 and invoice.int_at("total_cents") == 60_000
+  })
+}
+
+test "other routes ignore a name in the query that they don't know" {
+  with_server(() => {
+    Team { project: acme, entries: ids, .. } = add_team()
+    expect listed(partner(), "client_id=999", "id") == ids
+    expect partner().post("/entries/{ids[0]}/approve?x=1", `{"version":1}`).status() == 200
+    expect partner().get("/clients/{acme.client}/invoices?preview=true").status() == 200
+  })
+}
+
 // ## The database's own rules
 
 // Returns why the database refused these statements, when they're sent past the server.
