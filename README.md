@@ -49,6 +49,8 @@ If the line has had a fee, the term that restarts it needs `fee_cents`, even if 
 ## Routes
 Money is in cents, and a rate is for an hour. A list has `items` and `next`, and takes `?after=` and `?limit=`. A write that's repeated with the same `idempotency-key` header is only done once. A `?` marks an optional field.
 
+`POST /work-orders/:id/approve` and `POST /clients/:id/invoices` get 400 `unexpected_query`, and change nothing, if there's anything after a `?` in the address. **Every other route ignores a name there that it doesn't know,** so a mistyped filter narrows nothing.
+
 | Who | Route | Body or query |
 |-|-|-|
 | Anyone signed in | `GET /clients`, `/work-orders`, `/work-orders/:id/lines` | `client_id?`, for work orders |

@@ -12,6 +12,7 @@ import server/row_ids { Id }
 import server/verbs { Verbs }
 import ./access { Invoices, Login }
 import ./accounts { Paging }
+import ./address
 import ./clients { Lock }
 import ./drafts { Fee, Item, LineTime, Subtotal }
 import ./entries
@@ -45,10 +46,17 @@ Invoice is row_ids.Searchable {
 
 data Run is Json { through: Date }
 
-fn run_billing(partner: Staff<Login>, edit tx: Tx, id: Int, run: Run) -> Created<Invoice> {
+fn run_billing(
+  partner: Staff<Login>,
+  edit tx: Tx,
+  id: Int,
+  run: Run,
+  request: http.Request,
+) -> Created<Invoice> {
   // What's billed is worked out under the lock, and not only saved under it.
   claim before drafts.for_client(_, _, client_id, _) { clients.lock(id: client_id) returned _ }
 
+  address.check_has_no_query(request)
   lock = clients.lock(partner, edit tx, id)
   number = next_number(partner, edit tx, id, run.through)
   var draft = drafts.for_client(partner, edit tx, id, run.through)

@@ -9,6 +9,7 @@ import server/http
 import server/row
 import server/verbs { Verbs }
 import ./access { Entries, Login, User }
+import ./address
 import ./entries { Entry, EntryReply, Note }
 import ./split { Minutes }
 import ./work_orders
@@ -113,7 +114,14 @@ data Tally is Json { approved: Int, minutes: Int, still_pending: Int }
 data Approved is Row { id: Int, minutes: Minutes }
 
 // Approves the selected entries that are pending at version 1, apart from the user's own.
-fn approve_all(user: User, edit tx: Tx, id: Int, selection: Selection) -> Tally {
+fn approve_all(
+  user: User,
+  edit tx: Tx,
+  id: Int,
+  selection: Selection,
+  request: http.Request,
+) -> Tally {
+  address.check_has_no_query(request)
   access.check_may_review(user, work_orders.find(edit tx, id))
   Selection { through, from, consultant_id, .. } = selection
   if from is some(day) and day > through {
