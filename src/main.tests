@@ -227,6 +227,21 @@ test "time is logged on a real line, on a day that has begun" {
   })
 }
 
+fn is_too_early(reply: Reply) -> Bool {
+  reply.status() == 400 and reply.text_at("code") == "day_too_early"
+}
+
+test "time can't be logged before 2000" {
+  with_server(() => {
+    acme = add_project()
+    line = acme.add_capped_line(1_000_000)
+    for day in ["0026-11-03", "1999-12-31"] { expect is_too_early(acme.ann.log(line, day, 120)) }
+    expect partner().get("/entries").int_at("items.size") == 0
+    expect acme.ann.log(line, "2000-01-01", 120).status() == 201
+    expect acme.ann.api.get("/entries?from=0001-01-01").int_at("items.size") == 1
+  })
+}
+
 test "an entry is seen by its consultant, its lead and partners" {
   with_server(() => {
     (acme, bolt) = (add_project(), add_project("Bolt"))
@@ -1761,6 +1776,35 @@ test "a day that was already too long can be reviewed, billed and cut, but not a
     // Until the cut is approved, going back on it doesn't raise the day's sum.
     expect correct(ann.api, 1, 1440).status() == 200
     expect is_day_full(correct(ann.api, 3, 61))
+  })
+}
+
+// Ann has 120 minutes pending in the year 26.
+const mistyped_year: Sql = """
+  do $$ begin
+  insert into account (name, role) values ('Ann', 'consultant');
+  insert into client (name) values ('Acme');
+  insert into work_order (client_id, title, lead_id) values (1, 'Audit', 1);
+  insert into line (work_order_id, title, rate_cents, ceiling_cents) values (1, '', 6000, 1000000);
+  insert into entry (line_id, consultant_id, day, minutes, note) values (1, 2, '0026-11-03', 120, '');
+  insert into entry_event (entry_id, account_id, version, status, minutes, note)
+  select id, 2, 1, status, minutes, '' from entry;
+  end $$
+  """
+
+test "an entry that was stored before 2000 can be reviewed, billed and corrected" {
+  with_upgraded_server(mistyped_year, () => {
+    acme = Project {
+      client: 1,
+      order: 1,
+      lead: Person { id: 1, api: partner() },
+      ann: stored_ann(),
+    }
+
+    expect tally(acme.approve_all(partner(), "0026-11-30")) == [1, 120, 0]
+    expect acme.bill("0026-11-30").int_at("total_cents") == 12_000
+    acme.amend(1, 0)
+    expect acme.bill("2026-11-30").int_at("total_cents") == -12_000
   })
 }
 
