@@ -242,6 +242,29 @@ test "time can't be logged before 2000" {
   })
 }
 
+test "an entry is stored if its day is from 2000 to today, and not otherwise" (seed: u64) {
+  set_time_limit(5m)
+  with_server(() => {
+    acme = add_project()
+    line = acme.add_capped_line(5000)
+    var rng = random.new(seed), stored = List<Text>()
+    for _ in 0..20 {
+      year = [rng.below(100), rng.below(10_000), 1990 + rng.below(40)][rng.below(3)]
+      day = "{year.zero_pad(4)}-{(1 + rng.below(12)).zero_pad(2)}-{(1 + rng.below(28)).zero_pad(2)}"
+      reply = acme.ann.log(line, day, 1)
+      if year < 2000 {
+        expect is_too_early(reply)
+      } else if day > "2027-03-01" {
+        expect reply.text_at("code") == "future_day"
+      } else {
+        stored.push(day)
+      }
+    }
+
+    expect rows_at(partner().get("/entries"), "items", ["day"]) == stored
+  })
+}
+
 test "an entry is seen by its consultant, its lead and partners" {
   with_server(() => {
     (acme, bolt) = (add_project(), add_project("Bolt"))
