@@ -36,6 +36,7 @@ Each has the answer that the program gives today.
 - A consultant or a lead sees how an entry was billed, in minutes. They never see a price, but held time tells them that the line has reached its ceiling.
 - Any account can lead a work order.
 - An entry has 1 to 1,440 minutes, on a day that has begun somewhere in the world.
+- A new entry before 2000-01-01 gets 400 `day_too_early`. One that's already stored can be corrected, reviewed and billed, and filters and runs take earlier days.
 - A person's day is the sum of their entries for it, on all lines and clients. Each counts for its approved minutes, or for those of a version that awaits review if that's more. A rejected version counts for nothing.
 - A new entry or a correction gets 409 `day_full`, and changes nothing, if it raises that sum and leaves it above 1,440. Any other refusal comes first. A partner's correction counts toward the day of the entry's consultant.
 - Reviews and billing runs are never refused for a full day. A day that was stored with more than 1,440 minutes keeps its entries, which can be reviewed, billed and corrected downward.

@@ -54,7 +54,7 @@ Money is in cents, and a rate is for an hour. A list has `items` and `next`, and
 | Who | Route | Body or query |
 |-|-|-|
 | Anyone signed in | `GET /clients`, `/work-orders`, `/work-orders/:id/lines` | `client_id?`, for work orders |
-| | `POST /entries` | `line_id`, `day`, `minutes`, `note?`. It gets 409 `day_full` if the person's day would pass 1,440 minutes, and so does a correction |
+| | `POST /entries` | `line_id`, `day`, `minutes`, `note?`. It gets 409 `day_full` if the person's day would pass 1,440 minutes, and so does a correction. A day before 2000-01-01 gets 400 `day_too_early`. A later wrong year, such as 2016 for 2026, isn't caught unless the day hasn't begun |
 | Its consultant, its lead or a partner | `GET /entries`, `/entries/:id`, `/entries/:id/history` | `work_order_id?`, `line_id?`, `consultant_id?`, `status?`, `from?`, `through?`, for the list |
 | Its consultant or a partner | `POST /entries/:id/corrections` | `minutes`, `note?` |
 | Its lead or a partner | `POST /entries/:id/approve`, `/entries/:id/reject` | `version` |
@@ -116,6 +116,7 @@ Two smaller things are proved:
 - Loading and saving fees, and that a run, its preview, `GET /unbilled` and a line's months all agree with a model of them. That fees change nothing about how time is billed, and that the list's cost doesn't grow with billed fees.
 - That nothing takes a person's day above 1,440 minutes, even when calls arrive at once. The server checks this and the database doesn't, so a copy of an older build can still pass the limit.
 - Which entries a work order's approval takes, and its reply, both against a model. That it never approves a correction, or other than the `minutes` that it names, even when calls arrive at once, and that one that fails approves nothing.
+- Which days take a new entry, and that a query stops a run or a work order's approval.
 - Who may do what, and that nothing sent to others depends on a line's prices or fees, or on what an entry says. They can tell from the ids that an entry exists.
 - That a replaced token lets nobody in, and that a run's cost grows in step with its entries.
 - Races, crashes and retries. Each simulated race tries only a few orders, so the scripts in test/ also race two copies of the built server, and stop requests at held locks. They need Python and psql.

@@ -61,6 +61,10 @@ pub fn check_has_begun(day: Date) {
 
 fn log_time(user: User, edit tx: Tx, new: NewEntry) -> Created<EntryReply> {
   check_has_begun(new.day)
+  if new.day.year < 2000 {
+    fail error.bad_request("That day is before 2000-01-01.", code: "day_too_early")
+  }
+
   line = tx.find<LineTitle>(access.line_titles(), new.line_id)
     else fail error.not_found("There's no such line.")
   entry = row.required(tx.execute_one<Entry>("""
