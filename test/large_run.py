@@ -1,6 +1,7 @@
 #!/usr/bin/env python3
 # Bills a line with a long history in one run, a client with many lines and then all their fees, and
-# a line that people are working on. Then it approves a backlog in one call, and bills that.
+# a line that people are working on. Then it approves a backlog in one call, and bills that,
+# and has a correction await review for all of it.
 import concurrent.futures
 import datetime
 import time
@@ -87,7 +88,17 @@ with serve() as server:
     for _ in range(10):
         server.ok("POST", f"/work-orders/{order}/lines", body)
     add_pending(order, ann, BACKLOG // 10)
-    tally = timed("POST", f"/work-orders/{order}/approve", run, lead_token)
+    assert len(timed("GET", f"/entries?work_order_id={order}", None, lead_token)["items"]) == 200
+    approval = f"/work-orders/{order}/approve"
+    assert server.call("POST", approval, {**run, "minutes": 6}, lead_token)[1]["code"] == "minutes_differ"
+    tally = timed("POST", approval, {**run, "minutes": BACKLOG * 6}, lead_token)
     assert tally == {"approved": BACKLOG, "minutes": BACKLOG * 6, "still_pending": 0}, tally
     assert sql(f"select count(*) from entry_event where account_id = {lead}") == str(BACKLOG)
     assert timed("POST", f"/clients/{client}/invoices", run)["total_cents"] == BACKLOG // 10 * RATE
+
+    sql(f"""
+        update entry set version = 2, minutes = 5, status = 'pending'
+        where line_id in (select id from line where work_order_id = {order})""")
+    awaiting = timed("GET", f"/clients/{client}/unbilled")["awaiting_review"]
+    assert len(awaiting) == BACKLOG and awaiting == sorted(set(awaiting))
+    assert server.call("POST", f"/clients/{client}/invoices", run)[1]["code"] == "correction_pending"
