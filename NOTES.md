@@ -2,7 +2,6 @@
 
 ## Open questions about the spec
 Each has the answer that the program gives today.
-- **Does approving a work order's time include the caller's own?** No. The ticket says "whoever logged it", but rule 7 says that nobody approves their own, and the ticket doesn't lift that. So the caller's entries stay pending and count in `still_pending`, until another partner or the lead approves them.
 - **Does a restart need `fee_cents` if the pause removed the line's only fee before any invoice had it?** Yes. The ticket asks for `fee_needed` when the line has a fee in a term or on an invoice, and this line has neither. But it would restart for nothing, which rule 18 forbids. So the line remembers that a pause removed a fee. It can't know of one that an earlier build removed.
 
 ## Rules that must always hold
@@ -12,7 +11,7 @@ Each has the answer that the program gives today.
 4. A client isn't charged for time that their retainer could cover, and a retainer never covers more than its block.
 5. An issued invoice never changes. A correction is an adjustment on the next one.
 6. No minute is billed twice, even if a run is repeated, or two start at once.
-7. Only the work order's lead or a partner approves time, and nobody approves their own.
+7. Only the work order's lead or a partner approves time, and nobody approves their own, by any route.
 8. A retainer covers a month's oldest time first, and what it has covered is never charged later, unless a correction removed it.
 9. An account has one token at a time. One that has been replaced can't add an account or issue a token, even by a request that was already under way.
 10. A client whose next run would take back charged time is in `GET /unbilled`. If they have no held time and that run isn't refused, `credit_cents` is what it credits, but for rounding.
@@ -30,6 +29,7 @@ Each has the answer that the program gives today.
 **Accounts**
 - To shut someone out, replace their token and keep the new one from them. Their other requests that are under way may still finish.
 - Partners are trusted with tokens. One can issue a token for any added account, and so could sign in as them.
+- An `idempotency-key` is kept for 24 hours. `POST /accounts/:id/token` ignores it, so a repeat ends the token that the first call returned.
 
 **Timesheets**
 - Anyone with an account may log time on any line, and sees the names of all clients, work orders and lines. Only partners see money.
@@ -55,7 +55,8 @@ Each has the answer that the program gives today.
 - If `minutes` is given, a whole number from 0, and the reply's would be any other number, it gets 409 `minutes_differ`. Any other refusal comes first. It only compares the total, so other entries that add up to the same pass.
 - A call that fails approves nothing. There's no limit on the number of entries.
 
-**Lines**
+**Clients and lines**
+- Two clients can't have the same name, but names that differ only in case or spaces are different. A client can't be renamed or removed.
 - A line needs a ceiling, a retainer or both. Time beyond a retainer is charged at the line's rate, up to its ceiling if it has one.
 - A ceiling is in money, for the line's whole life. Time that a retainer covers doesn't count toward it.
 - Lines don't share a retainer, and unused hours don't roll over. Each line has its own block for each calendar month, and work draws on the month in which it was done.
@@ -91,5 +92,6 @@ Each has the answer that the program gives today.
 - Invoices are numbered from 1 for each client, with no gaps.
 - An item's kind is `work` the first time that its entry appears, `held_over` when its held time is settled, and `adjustment` when it was corrected or credited.
 - `GET /unbilled` values held time at its line's rate, before any retainer or ceiling.
+- Its `pending_minutes` is what approving all of the pending entries would add. A correction that lowers time counts against it, so it can be 0 or less while entries await review.
 - Its `credit_cents` has the charged minutes that approved corrections removed. For each line and month, it also has the block's unused minutes or the charged minutes, whichever is smaller once those corrections are made. Held time plays no part, though a run may give it the room instead. The sum is rounded once for the client.
 - Its `oldest_day` counts pending, held and corrected entries, the oldest entry with charged time in each month that's owed such a credit, and the first day of each month with a fee to bill or adjust.

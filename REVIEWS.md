@@ -1,5 +1,7 @@
 # Reviews
 
+The owner has answered the questions in both reviews of 2027-01-07, and NOTES.md has the rules. The program changed for 1 and the entry's year in 3 of the first review, and for 1, 2, 4, 5 and 7 of the second. The rest stand as built.
+
 ## 2027-01-07, at d46c440
 **No bug found.**
 
