@@ -1,9 +1,5 @@
 # Notes
 
-## Open questions about the spec
-Each has the answer that the program gives today.
-- **Does a restart need `fee_cents` if the pause removed the line's only fee before any invoice had it?** Yes. The ticket asks for `fee_needed` when the line has a fee in a term or on an invoice, and this line has neither. But it would restart for nothing, which rule 18 forbids. So the line remembers that a pause removed a fee. It can't know of one that an earlier build removed.
-
 ## Rules that must always hold
 1. Every approved minute is covered, charged, held or written off, and only one of these. Time that isn't approved is never billed.
 2. Billing never passes a line's ceiling.
