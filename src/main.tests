@@ -1,40 +1,26 @@
-// These tests run the real server beside an empty database, on a simulated network and a clock that
-// starts on 2027-03-01.
+// Tests of the whole server.
 import json
-import keys { FakeKeys }
 import random
 import sql
 import tasks
 import server/access_test { Customer }
-import server/db { Schema }
-import server/scenarios { Reply, TestClient, anonymous, as_user }
+import server/db
+import server/scenarios { Reply, anonymous }
 import server/test_db
 import server/two_worlds
 import ./model { FeeModel, Label, LineModel, Sheet }
-
-with scenarios
-
-const admin_token: Str = "the admin's token for tests"
-
-// The test database accepts any client, so its password is empty.
-with Keys, KeyChecks =
-  FakeKeys.with_keys([("DATABASE_URL", "".bytes), ("ADMIN_TOKEN", admin_token.bytes)])
-
-fn with_server(scene: fn()) { test_db.run(main, database.Migrations.steps, scene) }
-
-fn with_token(name: Str, token: Str) -> TestClient {
-  as_user(name).with_header("authorization", "Bearer {token}")
+import ./scenes/helpers/calls {
+  Person, Project, add_person, add_project, correct, history_of, is_all_billed, items_of, listed,
+  listed_fees, oldest_unbilled_day, partner, review, set_ceiling, set_fee, set_retainer, split_of,
+  status_of, term_json, terms_of, unbilled, with_token,
 }
-
-fn partner() -> TestClient { with_token("admin", admin_token) }
-
-data Person { id: Int, api: TestClient }
-
-fn add_person(name: Str, role: Str = "consultant") -> Person {
-  body = json.object().put("name", name).put("role", role).finish()
-  id = partner().post("/accounts", body).int_at("id")
-  Person { id, api: with_token(name, partner().post("/accounts/{id}/token", "").text_at("token")) }
+import ./scenes/helpers/replies {
+  awaiting_in, fees_of, has_fees, is_conflict, is_day_full, is_too_early, parts, rows_at, tally,
+  totals_at,
 }
+import ./scenes/helpers/setups { Team, add_invoiced_line, add_team, days, stored_ann }
+
+with main
 
 // ## Accounts and clients
 
@@ -142,16 +128,6 @@ test "a partner adds clients, each with its own name" {
 
 // ## Work orders and lines
 
-// A work order, with its client, its lead and a consultant.
-data Project { client: Int, order: Int, lead: Person, ann: Person }
-
-fn add_project(name: Str = "Acme") -> Project {
-  (lead, ann) = (add_person("{name}'s lead"), add_person("{name}'s Ann"))
-  client = partner().post("/clients", json.object().put("name", name).finish()).int_at("id")
-  body = json.object().put("client_id", client).put("title", "Audit").put("lead_id", lead.id)
-  Project { client, order: partner().post("/work-orders", body.finish()).int_at("id"), lead, ann }
-}
-
 test "a work order needs a real client and lead, and everyone can list them" {
   with_server(() => {
     (acme, bolt) = (add_project(), add_project("Bolt"))
@@ -166,20 +142,6 @@ test "a work order needs a real client and lead, and everyone can list them" {
     expect partner().get("/accounts").text_at("items.1.name") == "Acme's lead"
     expect acme.ann.api.get("/accounts").status() == 403
   })
-}
-
-// A minute on these lines costs 100 cents. `terms` has the body's other fields.
-fn Project.post_line(self, terms: Str) -> Reply {
-  partner().post("/work-orders/{@order}/lines", `{"title":"Advice","rate_cents":6000` + "{terms}}")
-}
-
-fn Project.add_capped_line(self, ceiling_cents: Int) -> Int {
-  @post_line(`,"ceiling_cents":` + "{ceiling_cents}").int_at("id")
-}
-
-// Its retainer is 100 minutes a month.
-fn Project.add_retainer_line(self) -> Int {
-  @post_line(`,"retainer":{"from_month":"2027-01","minutes":100}`).int_at("id")
 }
 
 test "a line has a ceiling or a retainer, and only partners see its price" {
@@ -202,11 +164,6 @@ test "a line has a ceiling or a retainer, and only partners see its price" {
 
 // ## Timesheets
 
-fn Person.log(self, line: Int, day: Str, minutes: Int) -> Reply {
-  body = json.object().put("line_id", line).put("day", day).put("minutes", minutes)
-  @api.post("/entries", body.finish())
-}
-
 test "time is logged on a real line, on a day that has begun" {
   with_server(() => {
     acme = add_project()
@@ -225,10 +182,6 @@ test "time is logged on a real line, on a day that has begun" {
     scenarios.wait(1h)  // It's now March 2 in Kiribati.
     expect acme.ann.log(line, "2027-03-02", 60).status() == 201
   })
-}
-
-fn is_too_early(reply: Reply) -> Bool {
-  reply.status() == 400 and reply.text_at("code") == "day_too_early"
 }
 
 test "time can't be logged before 2000" {
@@ -292,14 +245,6 @@ test "an entry is seen by its consultant, its lead and partners" {
 }
 
 // ## Reviews and corrections
-
-fn review(api: TestClient, entry: Int, verdict: Str, version: Int = 1) -> Reply {
-  api.post("/entries/{entry}/{verdict}", json.object().put("version", version).finish())
-}
-
-fn correct(api: TestClient, entry: Int, minutes: Int) -> Reply {
-  api.post("/entries/{entry}/corrections", json.object().put("minutes", minutes).finish())
-}
 
 test "only the current lead or a partner reviews, and never their own time" {
   with_server(() => {
@@ -395,10 +340,6 @@ test "an entry's history has each version, and who reviewed it" {
 
 // ## A person's day
 
-fn is_day_full(reply: Reply) -> Bool {
-  reply.status() == 409 and reply.text_at("code") == "day_full"
-}
-
 test "a person's day has at most 1,440 minutes, across all clients" {
   with_server(() => {
     (acme, bolt) = (add_project(), add_project("Bolt"))
@@ -457,18 +398,6 @@ test "any other refusal comes before that of a full day" {
 
 // ## Billing
 
-// Logs time and approves it, and returns the entry's id.
-fn Project.work(self, line: Int, day: Str, minutes: Int) -> Int {
-  id = @ann.log(line, day, minutes).int_at("id")
-  expect review(@lead.api, id, "approve").status() == 200
-  id
-}
-
-// The minutes at `path` that are covered, charged, held and written off.
-fn parts(reply: Reply, path: Str) -> List<Int> {
-  ["covered", "charged", "held", "written_off"].map(part => reply.int_at("{path}.{part}"))
-}
-
 test "a preview has the client's approved time, line by line" {
   with_server(() => {
     (acme, bolt) = (add_project(), add_project("Bolt"))
@@ -484,19 +413,6 @@ test "a preview has the client's approved time, line by line" {
     expect parts(preview, "lines.0.minutes") == [0, 50, 30, 0]
     expect parts(preview, "lines.1.minutes") == [100, 30, 0, 0]
     expect partner().get("/clients/9/unbilled").status() == 404
-  })
-}
-
-fn Project.bill(self, through: Str = "2027-02-28", api: TestClient = partner()) -> Reply {
-  api.post("/clients/{@client}/invoices", json.object().put("through", through).finish())
-}
-
-// Each of an invoice's items, as its entry, its kind and its four parts.
-fn items_of(invoice: Reply) -> List<Text> {
-  page = partner().get("/invoices/{invoice.int_at("id")}/items")
-  List.filled_by(Size(page.int_at("items.size")), i => {
-    minutes = parts(page, "items.{i}.minutes")
-    "{page.int_at("items.{i}.entry_id")} {page.text_at("items.{i}.kind")} {minutes}"
   })
 }
 
@@ -545,13 +461,6 @@ test "an invoice says what was done, by whom and at what rate" {
 }
 
 // ## Adjustments
-
-fn Project.amend(self, entry: Int, minutes: Int) {
-  version = correct(@ann.api, entry, minutes).int_at("version")
-  expect review(@lead.api, entry, "approve", version).status() == 200
-}
-
-fn split_of(entry: Int) -> List<Int> { parts(partner().get("/entries/{entry}"), "split") }
 
 test "a correction is an adjustment on the next invoice, and the last one stays as it was" {
   with_server(() => {
@@ -617,15 +526,6 @@ test "the room that a correction leaves goes to other entries" {
 
 // ## Changing what was agreed
 
-fn set_ceiling(line: Int, cents: Int) -> Reply {
-  partner().put("/lines/{line}/ceiling", json.object().put("cents", cents).finish())
-}
-
-fn set_retainer(line: Int, from_month: Str, minutes: Int) -> Reply {
-  body = json.object().put("from_month", from_month).put("minutes", minutes)
-  partner().put("/lines/{line}/retainer", body.finish())
-}
-
 test "raising a ceiling frees the oldest held time first" {
   with_server(() => {
     acme = add_project()
@@ -683,13 +583,6 @@ test "a retainer can grow or end, but not take back what it has covered" {
 }
 
 // ## Unbilled work
-
-fn unbilled(index: Int) -> List<Int> { totals_at(partner().get("/unbilled"), index) }
-
-fn totals_at(reply: Reply, index: Int) -> List<Int> {
-  fields = ["client_id", "pending_minutes", "held_minutes", "held_cents", "credit_cents"]
-  fields.map(field => reply.int_at("items.{index}.{field}"))
-}
 
 test "partners see unbilled work by client" {
   with_server(() => {
@@ -759,23 +652,10 @@ test "unbilled totals follow a correction down through each part of an entry" {
   })
 }
 
-// Returns a line whose retainer covered a first entry of 600 minutes, and which charged a second of
-// 300, with those entries.
-fn Project.add_invoiced_line(self) -> (Int, Int, Int) {
-  body = `{"title":"Advice","rate_cents":20000,"retainer":{"from_month":"2026-01","minutes":600}}`
-  line = partner().post("/work-orders/{@order}/lines", body).int_at("id")
-  (first, second) = (@work(line, "2026-03-02", 600), @work(line, "2026-03-09", 300))
-  expect @bill("2026-03-31").int_at("total_cents") == 100_000 and is_all_billed()
-  (line, first, second)
-}
-
-fn is_all_billed() -> Bool { partner().get("/unbilled").int_at("items.size") == 0 }
-fn oldest_unbilled_day() -> Text { partner().get("/unbilled").text_at("items.0.oldest_day") }
-
 test "a client who is only owed a credit from a larger retainer is listed" {
   with_server(() => {
     acme = add_project()
-    (line, _, _) = acme.add_invoiced_line()
+    (line, _, _) = add_invoiced_line(acme)
     expect set_retainer(line, "2026-04", 1200).status() == 200 and is_all_billed()
     expect set_retainer(line, "2026-03", 720).status() == 200 and not is_all_billed()
     expect unbilled(0) == [acme.client, 0, 0, 0, 40_000] and oldest_unbilled_day() == "2026-03-09"
@@ -786,7 +666,7 @@ test "a client who is only owed a credit from a larger retainer is listed" {
 test "the room that a correction leaves in a retainer is a credit, once it's approved" {
   with_server(() => {
     acme = add_project()
-    (_, first, _) = acme.add_invoiced_line()
+    (_, first, _) = add_invoiced_line(acme)
     _ = correct(acme.ann.api, first, 540)
     expect unbilled(0) == [acme.client, -60, 0, 0, 0]
     _ = review(acme.lead.api, first, "approve", 2)
@@ -798,7 +678,7 @@ test "the room that a correction leaves in a retainer is a credit, once it's app
 test "charged minutes that were removed aren't credited again as covered" {
   with_server(() => {
     acme = add_project()
-    (line, _, second) = acme.add_invoiced_line()
+    (line, _, second) = add_invoiced_line(acme)
     _ = set_retainer(line, "2026-03", 1200)
     acme.amend(second, 240)
     expect unbilled(0) == [acme.client, 0, 0, 0, 100_000]
@@ -809,7 +689,7 @@ test "charged minutes that were removed aren't credited again as covered" {
 test "held time plays no part in a credit, though the run may give it the room" {
   with_server(() => {
     acme = add_project()
-    (line, _, _) = acme.add_invoiced_line()
+    (line, _, _) = add_invoiced_line(acme)
     _ = set_retainer(line, "2026-03", 720)
     late = acme.work(line, "2026-03-05", 120)
     expect unbilled(0) == [acme.client, 0, 120, 40_000, 40_000]
@@ -823,7 +703,7 @@ test "held time plays no part in a credit, though the run may give it the room" 
 test "a credit stays listed until it's given, or its room is taken away" {
   with_server(() => {
     (acme, bolt) = (add_project(), add_project("Bolt"))
-    (line, _, _) = acme.add_invoiced_line()
+    (line, _, _) = add_invoiced_line(acme)
     for month in ["0000-01", "2026-01", "2026-04", "9999-12"] {
       expect set_retainer(line, month, 720).status() == 200
     }
@@ -836,37 +716,6 @@ test "a credit stays listed until it's given, or its room is taken away" {
 }
 
 // ## Fees
-
-// Its rate is 20,000, and its retainer is 600 minutes for 150,000 from 2026-01. `terms` has the
-// body's other fields.
-fn Project.add_fee_line(self, terms: Str = "") -> Int {
-  body = `{"title":"Advice","rate_cents":20000,`
-    + `"retainer":{"from_month":"2026-01","minutes":600,"fee_cents":150000}`
-  partner().post("/work-orders/{@order}/lines", "{body}{terms}}").int_at("id")
-}
-
-fn term_json(from_month: Str, minutes: Int, fee_cents: Int) -> Text {
-  json.object()
-    .put("from_month", from_month)
-    .put("minutes", minutes)
-    .put("fee_cents", fee_cents)
-    .finish()
-}
-
-fn set_fee(line: Int, from_month: Str, minutes: Int, fee_cents: Int) -> Reply {
-  partner().put("/lines/{line}/retainer", term_json(from_month, minutes, fee_cents))
-}
-
-// Each item of the list at `path`, as these fields with spaces between them.
-fn rows_at(reply: Reply, path: Str, fields: [Str]) -> List<Text> {
-  List.filled_by(Size(reply.int_at("{path}.size")), i => {
-    fields.map(field => reply.text_at("{path}.{i}.{field}")).join(" ")
-  })
-}
-
-fn terms_of(line: Int) -> List<Text> {
-  rows_at(partner().get("/lines/{line}"), "retainer", ["from_month", "minutes", "fee_cents"])
-}
 
 test "a fee has to be in range, in a term that has minutes and is from 2000 or later" {
   with_server(() => {
@@ -928,17 +777,6 @@ test "a term of 0 minutes removes its line's later terms, unless they have cover
     _ = set_fee(line, "2026-08", 60, 0)
     expect terms_of(line)[2..] == ["2026-04 0 0", "2026-08 60 0"]
   })
-}
-
-fn fees_of(reply: Reply) -> List<Text> { rows_at(reply, "fees", ["month", "kind", "cents"]) }
-fn has_fees(reply: Reply) -> Bool { reply.body.contains(`"fees"`) }
-
-fn listed_fees() -> List<Text> {
-  rows_at(partner().get("/unbilled"), "items", ["fee_cents", "credit_cents", "oldest_day"])
-}
-
-fn Project.preview(self, through: Str) -> Reply {
-  partner().get("/clients/{@client}/unbilled?through={through}")
 }
 
 test "a fee is billed in advance, once, however little time is used" {
@@ -1167,49 +1005,6 @@ test "a line's months are paged, from its first term to the last that's due" {
 
 // ## Approving a work order's time
 
-// Ann and Bob have logged four entries on two lines, and all are pending.
-data Team { project: Project, bob: Person, line: Int, entries: List<Int> }
-
-fn add_team() -> Team {
-  (project, bob) = (add_project(), add_person("bob"))
-  body = `{"title":"Advice","rate_cents":12000,"ceiling_cents":1000000}`
-  lines = [1, 2].map(_ => partner().post("/work-orders/{project.order}/lines", body).int_at("id"))
-  logged = [
-    project.ann.log(lines[0], "2026-11-02", 120),
-    project.ann.log(lines[1], "2026-11-06", 60),
-    project.ann.log(lines[0], "2026-11-09", 90),
-    bob.log(lines[0], "2026-11-03", 30),
-  ]
-  Team { project, bob, line: lines[0], entries: logged.map(reply => reply.int_at("id")) }
-}
-
-fn Project.approve_all(
-  self,
-  api: TestClient,
-  through: Str = "2026-11-30",
-  from: Str? = none,
-  consultant: Int? = none,
-  minutes: Int? = none,
-) -> Reply {
-  var body = json.object().put("through", through)
-  if from is some(day) { body = body.put("from", day) }
-  if consultant is some(id) { body = body.put("consultant_id", id) }
-  if minutes is some(seen) { body = body.put("minutes", seen) }
-  api.post("/work-orders/{@order}/approve", body.finish())
-}
-
-fn tally(reply: Reply) -> List<Int> {
-  expect reply.status() == 200
-  ["approved", "minutes", "still_pending"].map(field => reply.int_at(field))
-}
-
-fn status_of(entry: Int) -> Text { partner().get("/entries/{entry}").text_at("status") }
-
-fn history_of(entry: Int) -> List<Text> {
-  fields: [Str] = ["account_id", "status", "version", "minutes"]
-  rows_at(partner().get("/entries/{entry}/history"), "items", fields)
-}
-
 test "a lead approves a week's time in one call, which is in each history and is billed" {
   with_server(() => {
     Team { project: acme, bob, entries: ids, .. } = add_team()
@@ -1252,12 +1047,6 @@ test "approving a work order's time leaves corrections and rejected entries alon
     expect invoice.int_at("total_cents") == 42_000
     expect items_of(invoice) == ["{ids[0]} work [0, 120, 0, 0]", "{ids[2]} work [0, 90, 0, 0]"]
   })
-}
-
-// Adds a work order with the same client and lead.
-fn Project.add_sibling(self) -> Project {
-  body = json.object().put("client_id", @client).put("title", "Tax").put("lead_id", @lead.id)
-  Project { ..self, order: partner().post("/work-orders", body.finish()).int_at("id") }
 }
 
 test "approving a work order's time leaves its lead's other work orders alone" {
@@ -1306,12 +1095,6 @@ test "the caller's own time stays pending, for someone else to approve" {
   })
 }
 
-// A field of each entry that the caller is shown for this query.
-fn listed(api: TestClient, query: Str, field: Str) -> List<Int> {
-  page = api.get("/entries?{query}")
-  List.filled_by(Size(page.int_at("items.size")), i => page.int_at("items.{i}.{field}"))
-}
-
 test "a lead lists one work order's time, and approves no more than they saw" {
   with_server(() => {
     (acme, bob) = (add_project(), add_person("bob"))
@@ -1348,19 +1131,6 @@ test "any other refusal comes before that of the minutes, and null names none" {
 }
 
 // ## Corrections that await review
-
-fn is_conflict(reply: Reply, code: Str) -> Bool {
-  reply.status() == 409 and reply.text_at("code") == code
-}
-
-// The preview's `awaiting_review`, which is never sent empty.
-fn awaiting_in(preview: Reply) -> List<Int> {
-  expect preview.status() == 200
-  if not preview.body.contains("awaiting_review") { return [] }
-  count = Size(preview.int_at("awaiting_review.size"))
-  expect count > 0
-  List.filled_by(count, i => preview.int_at("awaiting_review.{i}"))
-}
 
 // Bills an hour of October, and returns its entry, which now has a correction to 0 that's pending.
 fn Project.withdraw_billed_hour(self, line: Int) -> Int {
@@ -1696,11 +1466,6 @@ test "the database lets no version be reviewed twice" {
 
 // ## Data from earlier releases
 
-// Starts the server on a database that has these rows, and the steps up to admin_has_no_token.
-fn with_upgraded_server(rows: Sql, scene: fn()) {
-  test_db.run(main, database.Migrations.steps[..33], inserts: [rows], scene)
-}
-
 // Each of three lines covered 600 minutes of March and charged 300. Since then, the retainers of
 // the second and the third have grown, but only the third's for that month.
 const grown_retainers: Sql = """
@@ -1782,10 +1547,6 @@ const long_day: Sql = """
   select id, 1, 1, status, minutes, '' from entry;
   end $$
   """
-
-fn stored_ann() -> Person {
-  Person { id: 2, api: with_token("ann", partner().post("/accounts/2/token", "").text_at("token")) }
-}
 
 test "a day that was already too long can be reviewed, billed and cut, but not added to" {
   with_upgraded_server(long_day, () => {
@@ -1888,7 +1649,7 @@ test "a run that races a smaller retainer stays within whichever retainer stands
 test "a retainer that grows during a run is credited by it, or listed after it" {
   with_server(() => {
     acme = add_project()
-    (line, _, _) = acme.add_invoiced_line()
+    (line, _, _) = add_invoiced_line(acme)
     _ = acme.work(line, "2026-04-01", 60)
     replies = simulate(only: [], () => {
       tasks.map_index(2, i => if i == 0 { acme.bill() } else { set_retainer(line, "2026-03", 720) })
@@ -2149,8 +1910,6 @@ test "whatever fails while a work order's time is approved, it's all approved or
 // This covers what the proofs don't: which entries and terms a run loads, and what's saved and
 // shown.
 
-const days: List<Text> = ["2027-01-30", "2027-01-31", "2027-02-01", "2027-02-02", "2027-02-03"]
-
 // One client, with the model of each of its lines, by id.
 data Books {
   project: Project,
@@ -2394,11 +2153,6 @@ test "the list has every credit that's owed, after each change" (seed: u64) {
       books.check_unbilled()
     }
   })
-}
-
-fn Project.invoiced_cents(self) -> Int {
-  page = partner().get("/clients/{@client}/invoices")
-  List.filled_by(Size(page.int_at("items.size")), i => page.int_at("items.{i}.total_cents")).sum()
 }
 
 fn approve_if_pending(entry: Int) {

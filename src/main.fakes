@@ -1,0 +1,21 @@
+// Starts the server for the tests in src/scenes/, each of whose files says `with main`. It's the
+// real one, beside its own database, on a simulated network and a clock that starts on 2027-03-01.
+import keys { FakeKeys }
+import server/db { Schema }
+import server/scenarios
+import server/test_db
+
+with scenarios
+
+pub const admin_token: Str = "the admin's token for tests"
+
+// The test database accepts any client, so its password is empty.
+with Keys, KeyChecks =
+  FakeKeys.with_keys([("DATABASE_URL", "".bytes), ("ADMIN_TOKEN", admin_token.bytes)])
+
+pub fn with_server(scene: fn()) { test_db.run(main, database.Migrations.steps, scene) }
+
+// Starts the server on a database that has these rows, and the steps up to admin_has_no_token.
+pub fn with_upgraded_server(rows: Sql, scene: fn()) {
+  test_db.run(main, database.Migrations.steps[..33], inserts: [rows], scene)
+}

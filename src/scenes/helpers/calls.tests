@@ -1,0 +1,177 @@
+// Calls the server. A helper that isn't given a caller calls as the admin, who is a partner.
+import json
+import server/scenarios { Reply, TestClient, as_user }
+import ../../main { admin_token }
+import ./replies { parts, rows_at, totals_at }
+
+// ## People
+
+pub fn with_token(name: Str, token: Str) -> TestClient {
+  as_user(name).with_header("authorization", "Bearer {token}")
+}
+
+pub fn partner() -> TestClient { with_token("admin", admin_token) }
+
+pub data Person { id: Int, api: TestClient }
+
+pub fn add_person(name: Str, role: Str = "consultant") -> Person {
+  body = json.object().put("name", name).put("role", role).finish()
+  id = partner().post("/accounts", body).int_at("id")
+  Person { id, api: with_token(name, partner().post("/accounts/{id}/token", "").text_at("token")) }
+}
+
+// ## Work orders and lines
+
+// A work order, with its client, its lead and a consultant.
+pub data Project { client: Int, order: Int, lead: Person, ann: Person }
+
+pub fn add_project(name: Str = "Acme") -> Project {
+  (lead, ann) = (add_person("{name}'s lead"), add_person("{name}'s Ann"))
+  client = partner().post("/clients", json.object().put("name", name).finish()).int_at("id")
+  body = json.object().put("client_id", client).put("title", "Audit").put("lead_id", lead.id)
+  Project { client, order: partner().post("/work-orders", body.finish()).int_at("id"), lead, ann }
+}
+
+// Adds a work order with the same client and lead.
+pub fn Project.add_sibling(self) -> Project {
+  body = json.object().put("client_id", @client).put("title", "Tax").put("lead_id", @lead.id)
+  Project { ..self, order: partner().post("/work-orders", body.finish()).int_at("id") }
+}
+
+// A minute on these lines costs 100 cents. `terms` has the body's other fields.
+pub fn Project.post_line(self, terms: Str) -> Reply {
+  partner().post("/work-orders/{@order}/lines", `{"title":"Advice","rate_cents":6000` + "{terms}}")
+}
+
+pub fn Project.add_capped_line(self, ceiling_cents: Int) -> Int {
+  @post_line(`,"ceiling_cents":` + "{ceiling_cents}").int_at("id")
+}
+
+// Its retainer is 100 minutes a month.
+pub fn Project.add_retainer_line(self) -> Int {
+  @post_line(`,"retainer":{"from_month":"2027-01","minutes":100}`).int_at("id")
+}
+
+// Its rate is 20,000, and its retainer is 600 minutes for 150,000 from 2026-01. `terms` has the
+// body's other fields.
+pub fn Project.add_fee_line(self, terms: Str = "") -> Int {
+  body = `{"title":"Advice","rate_cents":20000,`
+    + `"retainer":{"from_month":"2026-01","minutes":600,"fee_cents":150000}`
+  partner().post("/work-orders/{@order}/lines", "{body}{terms}}").int_at("id")
+}
+
+pub fn set_ceiling(line: Int, cents: Int) -> Reply {
+  partner().put("/lines/{line}/ceiling", json.object().put("cents", cents).finish())
+}
+
+pub fn set_retainer(line: Int, from_month: Str, minutes: Int) -> Reply {
+  body = json.object().put("from_month", from_month).put("minutes", minutes)
+  partner().put("/lines/{line}/retainer", body.finish())
+}
+
+pub fn term_json(from_month: Str, minutes: Int, fee_cents: Int) -> Text {
+  json.object()
+    .put("from_month", from_month)
+    .put("minutes", minutes)
+    .put("fee_cents", fee_cents)
+    .finish()
+}
+
+pub fn set_fee(line: Int, from_month: Str, minutes: Int, fee_cents: Int) -> Reply {
+  partner().put("/lines/{line}/retainer", term_json(from_month, minutes, fee_cents))
+}
+
+pub fn terms_of(line: Int) -> List<Text> {
+  rows_at(partner().get("/lines/{line}"), "retainer", ["from_month", "minutes", "fee_cents"])
+}
+
+// ## Timesheets
+
+pub fn Person.log(self, line: Int, day: Str, minutes: Int) -> Reply {
+  body = json.object().put("line_id", line).put("day", day).put("minutes", minutes)
+  @api.post("/entries", body.finish())
+}
+
+pub fn review(api: TestClient, entry: Int, verdict: Str, version: Int = 1) -> Reply {
+  api.post("/entries/{entry}/{verdict}", json.object().put("version", version).finish())
+}
+
+pub fn correct(api: TestClient, entry: Int, minutes: Int) -> Reply {
+  api.post("/entries/{entry}/corrections", json.object().put("minutes", minutes).finish())
+}
+
+pub fn Project.approve_all(
+  self,
+  api: TestClient,
+  through: Str = "2026-11-30",
+  from: Str? = none,
+  consultant: Int? = none,
+  minutes: Int? = none,
+) -> Reply {
+  var body = json.object().put("through", through)
+  if from is some(day) { body = body.put("from", day) }
+  if consultant is some(id) { body = body.put("consultant_id", id) }
+  if minutes is some(seen) { body = body.put("minutes", seen) }
+  api.post("/work-orders/{@order}/approve", body.finish())
+}
+
+// Logs time and approves it, and returns the entry's id.
+pub fn Project.work(self, line: Int, day: Str, minutes: Int) -> Int {
+  id = @ann.log(line, day, minutes).int_at("id")
+  expect review(@lead.api, id, "approve").status() == 200
+  id
+}
+
+pub fn Project.amend(self, entry: Int, minutes: Int) {
+  version = correct(@ann.api, entry, minutes).int_at("version")
+  expect review(@lead.api, entry, "approve", version).status() == 200
+}
+
+pub fn status_of(entry: Int) -> Text { partner().get("/entries/{entry}").text_at("status") }
+
+pub fn split_of(entry: Int) -> List<Int> { parts(partner().get("/entries/{entry}"), "split") }
+
+pub fn history_of(entry: Int) -> List<Text> {
+  fields: [Str] = ["account_id", "status", "version", "minutes"]
+  rows_at(partner().get("/entries/{entry}/history"), "items", fields)
+}
+
+// A field of each entry that the caller is shown for this query.
+pub fn listed(api: TestClient, query: Str, field: Str) -> List<Int> {
+  page = api.get("/entries?{query}")
+  List.filled_by(Size(page.int_at("items.size")), i => page.int_at("items.{i}.{field}"))
+}
+
+// ## Billing
+
+pub fn Project.preview(self, through: Str) -> Reply {
+  partner().get("/clients/{@client}/unbilled?through={through}")
+}
+
+pub fn Project.bill(self, through: Str = "2027-02-28", api: TestClient = partner()) -> Reply {
+  api.post("/clients/{@client}/invoices", json.object().put("through", through).finish())
+}
+
+// Each of an invoice's items, as its entry, its kind and its four parts.
+pub fn items_of(invoice: Reply) -> List<Text> {
+  page = partner().get("/invoices/{invoice.int_at("id")}/items")
+  List.filled_by(Size(page.int_at("items.size")), i => {
+    minutes = parts(page, "items.{i}.minutes")
+    "{page.int_at("items.{i}.entry_id")} {page.text_at("items.{i}.kind")} {minutes}"
+  })
+}
+
+pub fn Project.invoiced_cents(self) -> Int {
+  page = partner().get("/clients/{@client}/invoices")
+  List.filled_by(Size(page.int_at("items.size")), i => page.int_at("items.{i}.total_cents")).sum()
+}
+
+pub fn unbilled(index: Int) -> List<Int> { totals_at(partner().get("/unbilled"), index) }
+
+pub fn is_all_billed() -> Bool { partner().get("/unbilled").int_at("items.size") == 0 }
+
+pub fn oldest_unbilled_day() -> Text { partner().get("/unbilled").text_at("items.0.oldest_day") }
+
+pub fn listed_fees() -> List<Text> {
+  rows_at(partner().get("/unbilled"), "items", ["fee_cents", "credit_cents", "oldest_day"])
+}

@@ -1,0 +1,49 @@
+// Reads a reply that a test already has. None of these calls the server.
+import server/scenarios { Reply }
+
+pub fn is_conflict(reply: Reply, code: Str) -> Bool {
+  reply.status() == 409 and reply.text_at("code") == code
+}
+
+pub fn is_too_early(reply: Reply) -> Bool {
+  reply.status() == 400 and reply.text_at("code") == "day_too_early"
+}
+
+pub fn is_day_full(reply: Reply) -> Bool {
+  reply.status() == 409 and reply.text_at("code") == "day_full"
+}
+
+// Each item of the list at `path`, as these fields with spaces between them.
+pub fn rows_at(reply: Reply, path: Str, fields: [Str]) -> List<Text> {
+  List.filled_by(Size(reply.int_at("{path}.size")), i => {
+    fields.map(field => reply.text_at("{path}.{i}.{field}")).join(" ")
+  })
+}
+
+// The minutes at `path` that are covered, charged, held and written off.
+pub fn parts(reply: Reply, path: Str) -> List<Int> {
+  ["covered", "charged", "held", "written_off"].map(part => reply.int_at("{path}.{part}"))
+}
+
+pub fn tally(reply: Reply) -> List<Int> {
+  expect reply.status() == 200
+  ["approved", "minutes", "still_pending"].map(field => reply.int_at(field))
+}
+
+// The preview's `awaiting_review`, which is never sent empty.
+pub fn awaiting_in(preview: Reply) -> List<Int> {
+  expect preview.status() == 200
+  if not preview.body.contains("awaiting_review") { return [] }
+  count = Size(preview.int_at("awaiting_review.size"))
+  expect count > 0
+  List.filled_by(count, i => preview.int_at("awaiting_review.{i}"))
+}
+
+pub fn fees_of(reply: Reply) -> List<Text> { rows_at(reply, "fees", ["month", "kind", "cents"]) }
+
+pub fn has_fees(reply: Reply) -> Bool { reply.body.contains(`"fees"`) }
+
+pub fn totals_at(reply: Reply, index: Int) -> List<Int> {
+  fields = ["client_id", "pending_minutes", "held_minutes", "held_cents", "credit_cents"]
+  fields.map(field => reply.int_at("items.{index}.{field}"))
+}
