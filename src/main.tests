@@ -15,8 +15,7 @@ import ./scenes/helpers/calls {
   status_of, term_json, terms_of, unbilled, with_token,
 }
 import ./scenes/helpers/replies {
-  awaiting_in, fees_of, has_fees, is_conflict, is_day_full, is_too_early, parts, rows_at, tally,
-  totals_at,
+  awaiting_in, fees_of, has_fees, is_refused, parts, rows_at, tally, totals_at,
 }
 import ./scenes/helpers/setups { Team, add_invoiced_line, add_team, days, stored_ann }
 
@@ -55,7 +54,7 @@ test "a call can't end ADMIN_TOKEN, so its account gets no other token" {
   with_server(() => {
     pat = add_person("pat", "partner")
     expect pat.api.post("/accounts/1/token", "").status() == 409
-    expect partner().post("/accounts/1/token", "").text_at("code") == "admin_token"
+    expect is_refused(partner().post("/accounts/1/token", ""), 409, "admin_token")
   })
 }
 
@@ -121,7 +120,7 @@ test "a partner adds clients, each with its own name" {
   with_server(() => {
     expect add_person("ann").api.post("/clients", `{"name":"Acme"}`).status() == 403
     expect partner().post("/clients", `{"name":"Acme"}`).text_at("name") == "Acme"
-    expect partner().post("/clients", `{"name":"Acme"}`).text_at("code") == "name_taken"
+    expect is_refused(partner().post("/clients", `{"name":"Acme"}`), 409, "name_taken")
     expect partner().post("/clients", `{"name":""}`).status() == 400
   })
 }
@@ -148,7 +147,7 @@ test "a line has a ceiling or a retainer, and only partners see its price" {
   with_server(() => {
     acme = add_project()
     (capped, retained) = (acme.add_capped_line(5000), acme.add_retainer_line())
-    expect acme.post_line("").text_at("code") == "no_ceiling"
+    expect is_refused(acme.post_line(""), 400, "no_ceiling")
     expect acme.post_line(`,"ceiling_cents":-1`).status() == 400
     expect acme.post_line(`,"retainer":{"from_month":"2027-13","minutes":1}`).status() == 400
 
@@ -188,7 +187,10 @@ test "time can't be logged before 2000" {
   with_server(() => {
     acme = add_project()
     line = acme.add_capped_line(1_000_000)
-    for day in ["0026-11-03", "1999-12-31"] { expect is_too_early(acme.ann.log(line, day, 120)) }
+    for day in ["0026-11-03", "1999-12-31"] {
+      expect is_refused(acme.ann.log(line, day, 120), 400, "day_too_early")
+    }
+
     expect partner().get("/entries").int_at("items.size") == 0
     expect acme.ann.log(line, "2000-01-01", 120).status() == 201
     expect acme.ann.api.get("/entries?from=0001-01-01").int_at("items.size") == 1
@@ -206,9 +208,9 @@ test "an entry is stored if its day is from 2000 to today, and not otherwise" (s
       day = "{year.zero_pad(4)}-{(1 + rng.below(12)).zero_pad(2)}-{(1 + rng.below(28)).zero_pad(2)}"
       reply = acme.ann.log(line, day, 1)
       if year < 2000 {
-        expect is_too_early(reply)
+        expect is_refused(reply, 400, "day_too_early")
       } else if day > "2027-03-01" {
-        expect reply.text_at("code") == "future_day"
+        expect is_refused(reply, 400, "future_day")
       } else {
         stored.push(day)
       }
@@ -274,13 +276,13 @@ test "a correction only counts once that version is approved" {
     (ann, lead) = (acme.ann.api, acme.lead.api)
     id = acme.ann.log(acme.add_capped_line(5000), "2027-02-01", 60).int_at("id")
     expect review(lead, id, "approve").status() == 200
-    expect review(lead, id, "reject").text_at("code") == "already_reviewed"
+    expect is_refused(review(lead, id, "reject"), 409, "already_reviewed")
 
     expect correct(lead, id, 90).status() == 403
     expect correct(add_person("bo").api, id, 90).status() == 404
     corrected = ann.post("/entries/{id}/corrections", `{"minutes":90,"note":"and a call"}`)
     expect corrected.int_at("version") == 2 and corrected.int_at("approved_minutes") == 60
-    expect review(lead, id, "approve", 1).text_at("code") == "stale_version"
+    expect is_refused(review(lead, id, "approve", 1), 409, "stale_version")
     expect review(lead, id, "reject", 2).int_at("approved_minutes") == 60
 
     expect correct(partner(), id, 0).text_at("note") == "and a call"
@@ -347,14 +349,14 @@ test "a person's day has at most 1,440 minutes, across all clients" {
     (line, other) = (acme.add_capped_line(5000), bolt.add_capped_line(5000))
     expect ann.log(line, "2026-03-02", 900).status() == 201
     second = ann.log(other, "2026-03-02", 540).int_at("id")
-    expect is_day_full(ann.log(line, "2026-03-02", 1))
+    expect is_refused(ann.log(line, "2026-03-02", 1), 409, "day_full")
     expect partner().get("/entries").int_at("items.size") == 2
     expect ann.log(line, "2026-03-03", 1440).status() == 201
     expect bob.log(line, "2026-03-02", 1440).status() == 201
 
     expect review(bolt.lead.api, second, "reject").status() == 200
     expect ann.log(other, "2026-03-02", 540).status() == 201
-    expect is_day_full(correct(ann.api, second, 1))
+    expect is_refused(correct(ann.api, second, 1), 409, "day_full")
   })
 }
 
@@ -365,11 +367,11 @@ test "a correction counts toward its consultant's day, and only makes room once 
     (long, short) = (acme.work(line, "2026-03-02", 900), acme.work(line, "2026-03-02", 540))
     paths = ["/entries/{short}", "/entries/{short}/history"]
     before = paths.map(path => partner().get(path).body)
-    expect is_day_full(correct(partner(), short, 541))
+    expect is_refused(correct(partner(), short, 541), 409, "day_full")
     expect paths.map(path => partner().get(path).body) == before
 
     expect correct(acme.ann.api, long, 600).status() == 200
-    expect is_day_full(acme.ann.log(line, "2026-03-02", 300))
+    expect is_refused(acme.ann.log(line, "2026-03-02", 300), 409, "day_full")
     expect review(acme.lead.api, long, "approve", 2).status() == 200
     expect acme.ann.log(line, "2026-03-02", 300).status() == 201
   })
@@ -429,14 +431,14 @@ test "a run bills approved time up to its day, once" {
     expect first.status() == 201 and first.text_at("client") == "Acme"
     expect first.int_at("total_cents") == 6000
       and items_of(first) == ["{january} work [0, 60, 0, 0]"]
-    expect acme.bill("2027-01-31").text_at("code") == "nothing_to_bill"
-    expect acme.bill("2027-01-30").text_at("code") == "through_too_early"
-    expect acme.bill("2027-03-02").text_at("code") == "future_day"
+    expect is_refused(acme.bill("2027-01-31"), 409, "nothing_to_bill")
+    expect is_refused(acme.bill("2027-01-30"), 409, "through_too_early")
+    expect is_refused(acme.bill("2027-03-02"), 400, "future_day")
 
     second = acme.bill()
     expect second.int_at("total_cents") == 3000 and second.int_at("number") == 2
     expect items_of(second) == ["{february} work [0, 30, 30, 0]"]
-    expect acme.bill().text_at("code") == "nothing_to_bill"
+    expect is_refused(acme.bill(), 409, "nothing_to_bill")
     expect bolt.bill().int_at("number") == 1
     expect partner().get("/clients/{acme.client}/invoices").int_at("items.size") == 2
   })
@@ -472,9 +474,9 @@ test "a correction is an adjustment on the next invoice, and the last one stays 
     items = partner().get("{path}/items").body
 
     _ = correct(acme.ann.api, entry, 65)
-    expect acme.bill().text_at("code") == "nothing_to_bill"
+    expect is_refused(acme.bill(), 409, "nothing_to_bill")
     _ = correct(acme.ann.api, entry, 5)
-    expect acme.bill().text_at("code") == "correction_pending"
+    expect is_refused(acme.bill(), 409, "correction_pending")
     acme.amend(entry, 45)
     expect split_of(entry) == [0, 45, 0, 0]
     credit = acme.bill()
@@ -500,7 +502,8 @@ test "a correction that's undone before the run bills nothing" {
     expect acme.bill().status() == 201
     acme.amend(entry, 0)
     acme.amend(entry, 60)
-    expect split_of(entry) == [0, 50, 10, 0] and acme.bill().text_at("code") == "nothing_to_bill"
+    expect split_of(entry) == [0, 50, 10, 0]
+    expect is_refused(acme.bill(), 409, "nothing_to_bill")
   })
 }
 
@@ -539,7 +542,7 @@ test "raising a ceiling frees the oldest held time first" {
       == ["{oldest} held_over [0, 60, -60, 0]", "{tied} held_over [0, 30, -30, 0]"]
     expect split_of(tied_later) == [0, 0, 60, 0] and split_of(newest) == [0, 0, 60, 0]
 
-    expect set_ceiling(line, 8999).text_at("code") == "below_billed"
+    expect is_refused(set_ceiling(line, 8999), 409, "below_billed")
     expect set_ceiling(line, 9000).int_at("billed_cents") == 9000
     expect set_ceiling(9, 9000).status() == 404
   })
@@ -571,7 +574,7 @@ test "a retainer can grow or end, but not take back what it has covered" {
     (january, february) = (acme.work(line, "2027-01-31", 130), acme.work(line, "2027-02-01", 70))
     expect parts(acme.bill(), "lines.0.minutes") == [170, 30, 0, 0]
 
-    expect set_retainer(line, "2027-02", 69).text_at("code") == "below_covered"
+    expect is_refused(set_retainer(line, "2027-02", 69), 409, "below_covered")
     expect set_retainer(line, "2027-01", 120).int_at("retainer.size") == 1
     expect set_retainer(line, "2027-03", 0).int_at("retainer.size") == 2
     expect items_of(acme.bill()) == ["{january} adjustment [20, -20, 0, 0]"]
@@ -768,7 +771,7 @@ test "a term of 0 minutes removes its line's later terms, unless they have cover
     _ = acme.work(line, "2026-03-02", 60)
     expect acme.bill("2026-03-31").status() == 201
 
-    expect set_retainer(line, "2026-02", 0).text_at("code") == "below_covered"
+    expect is_refused(set_retainer(line, "2026-02", 0), 409, "below_covered")
     expect terms_of(line) == ["2026-01 600 150000", "2026-03 720 150000", "2026-07 1200 280000"]
     expect set_retainer(line, "2026-04", 0).status() == 200
     expect terms_of(line) == ["2026-01 600 150000", "2026-03 720 150000", "2026-04 0 0"]
@@ -783,14 +786,14 @@ test "a fee is billed in advance, once, however little time is used" {
   with_server(() => {
     acme = add_project()
     _ = acme.add_fee_line()
-    expect acme.bill("2025-12-30").text_at("code") == "nothing_to_bill"
+    expect is_refused(acme.bill("2025-12-30"), 409, "nothing_to_bill")
     first = acme.bill("2025-12-31")
     expect first.int_at("total_cents") == 150_000
     expect first.json_at("lines") == "[]" and first.int_at("item_count") == 0
     expect first.json_at("fees")
       == `[{"line_id":1,"work_order":"Audit","title":"Advice",`
         + `"month":"2026-01","cents":150000,"kind":"fee"}]`
-    expect acme.bill("2026-01-30").text_at("code") == "nothing_to_bill"
+    expect is_refused(acme.bill("2026-01-30"), 409, "nothing_to_bill")
 
     second = acme.bill("2026-03-31")
     expect second.int_at("total_cents") == 450_000
@@ -823,8 +826,8 @@ test "a preview refuses the days that a run would" {
     _ = acme.add_fee_line()
     expect acme.preview("0000-01-01").status() == 400 and acme.bill("0000-01-01").status() == 400
     expect acme.bill("2026-01-31").status() == 201
-    expect acme.preview("2026-01-30").text_at("code") == "through_too_early"
-    expect acme.preview("2099-01-01").text_at("code") == "future_day"
+    expect is_refused(acme.preview("2026-01-30"), 409, "through_too_early")
+    expect is_refused(acme.preview("2099-01-01"), 400, "future_day")
     for (day, status) in [("2026-01-30", 409), ("2099-01-01", 400), ("9999-12-31", 400)] {
       (preview, run) = (acme.preview(day), acme.bill(day))
       expect preview.status() == status and run.status() == status and preview.body == run.body
@@ -880,7 +883,7 @@ test "a pause only gives back its own month's fee" {
     expect acme.bill("2026-12-31").int_at("total_cents") == 138_000
 
     expect set_retainer(line, "2026-03", 0).status() == 200
-    expect is_conflict(set_retainer(line, "2026-04", 60), "fee_needed")
+    expect is_refused(set_retainer(line, "2026-04", 60), 409, "fee_needed")
     expect terms_of(line) == ["2026-01 60 9000", "2026-03 0 0"]
     expect set_fee(line, "2026-04", 60, 9000).status() == 200
     expect set_fee(line, "2026-07", 60, 12_000).status() == 200
@@ -888,7 +891,7 @@ test "a pause only gives back its own month's fee" {
 
     expect set_retainer(line, "2026-01", 0).int_at("retainer.size") == 1
     null_fee = `{"from_month":"2026-02","minutes":60,"fee_cents":null}`
-    expect is_conflict(partner().put("/lines/{line}/retainer", null_fee), "fee_needed")
+    expect is_refused(partner().put("/lines/{line}/retainer", null_fee), 409, "fee_needed")
     expect set_fee(line, "2026-02", 60, 0).status() == 200
 
     free = acme.add_retainer_line()
@@ -902,7 +905,7 @@ test "putting off a retainer's start doesn't drop a fee that was never invoiced"
   with_server(() => {
     line = add_project().add_fee_line()
     expect set_retainer(line, "2026-01", 0).int_at("retainer.size") == 1
-    expect is_conflict(set_retainer(line, "2026-02", 600), "fee_needed")
+    expect is_refused(set_retainer(line, "2026-02", 600), 409, "fee_needed")
     expect terms_of(line) == ["2026-01 0 0"]
   })
 }
@@ -917,7 +920,7 @@ test "a restart needs a fee if the line's only one is on an invoice, even one th
     expect acme.bill("2025-12-31").int_at("total_cents") == -150_000
 
     for line in [billed, unbilled_line] { expect set_retainer(line, "2026-01", 0).status() == 200 }
-    expect is_conflict(set_retainer(billed, "2026-01", 600), "fee_needed")
+    expect is_refused(set_retainer(billed, "2026-01", 600), 409, "fee_needed")
     expect set_retainer(unbilled_line, "2026-01", 600).status() == 200
   })
 }
@@ -965,7 +968,7 @@ test "a partner sees what each of a line's months gave and cost" {
     expect set_retainer(line, "2026-03", 720).int_at("retainer.1.fee_cents") == 150_000
     entry = acme.work(line, "2026-03-02", 60)
     expect acme.bill("2026-03-31").int_at("total_cents") == 600_000
-    expect set_retainer(line, "2026-02", 0).text_at("code") == "below_covered"
+    expect is_refused(set_retainer(line, "2026-02", 0), 409, "below_covered")
     expect terms_of(line) == ["2026-01 600 150000", "2026-03 720 150000"]
     expect set_retainer(line, "2026-04", 0).status() == 200
     acme.amend(entry, 30)  // This isn't invoiced yet.
@@ -1055,8 +1058,7 @@ test "approving a work order's time leaves its lead's other work orders alone" {
     other = acme.ann.log(acme.add_sibling().add_capped_line(5000), "2026-11-04", 45).int_at("id")
     expect tally(acme.approve_all(acme.lead.api, "2099-01-01")) == [4, 300, 0]
     expect status_of(other) == "pending"
-    again = review(acme.lead.api, ids[3], "approve")
-    expect again.status() == 409 and again.text_at("code") == "already_reviewed"
+    expect is_refused(review(acme.lead.api, ids[3], "approve"), 409, "already_reviewed")
   })
 }
 
@@ -1107,7 +1109,7 @@ test "a lead lists one work order's time, and approves no more than they saw" {
 
     _ = bob.log(line, "2026-11-04", 1440)
     for minutes in [60, 1530, 0] {
-      expect is_conflict(acme.approve_all(lead.api, minutes: minutes), "minutes_differ")
+      expect is_refused(acme.approve_all(lead.api, minutes: minutes), 409, "minutes_differ")
     }
 
     expect acme.approve_all(lead.api, minutes: -1).status() == 400
@@ -1125,7 +1127,7 @@ test "any other refusal comes before that of the minutes, and null names none" {
     expect Project { ..acme, order: 999 }.approve_all(lead, minutes: 1).status() == 404
     expect acme.approve_all(lead, from: "2026-12-01", minutes: 1).status() == 400
     expect lead.post(path, `{"through":"2026-11-30","minutes":299.5}`).status() == 400
-    expect is_conflict(acme.approve_all(lead, minutes: Int.max_value()), "minutes_differ")
+    expect is_refused(acme.approve_all(lead, minutes: Int.max_value()), 409, "minutes_differ")
     expect tally(lead.post(path, `{"through":"2026-11-30","minutes":null}`)) == [4, 300, 0]
   })
 }
@@ -1148,9 +1150,9 @@ test "an hour that's moved on a full line isn't written off" {
     moved = acme.ann.log(line, "2026-10-06", 60).int_at("id")
     expect tally(acme.approve_all(acme.lead.api)) == [1, 60, 1]
 
-    expect is_conflict(acme.bill("2026-11-30"), "correction_pending")
-    expect is_conflict(acme.bill("2026-10-30"), "through_too_early")
-    expect acme.bill("2099-01-01").text_at("code") == "future_day"
+    expect is_refused(acme.bill("2026-11-30"), 409, "correction_pending")
+    expect is_refused(acme.bill("2026-10-30"), 409, "through_too_early")
+    expect is_refused(acme.bill("2099-01-01"), 400, "future_day")
     expect awaiting_in(acme.preview("2026-11-30")) == [first]
 
     expect review(acme.lead.api, first, "approve", 2).status() == 200
@@ -1167,10 +1169,10 @@ test "an hour that's moved isn't charged again unless its correction is rejected
     acme = add_project()
     line = acme.add_capped_line(1_000_000)
     first = acme.withdraw_billed_hour(line)
-    expect is_conflict(acme.bill("2026-11-30"), "correction_pending")
+    expect is_refused(acme.bill("2026-11-30"), 409, "correction_pending")
 
     _ = acme.work(line, "2026-10-06", 60)
-    expect is_conflict(acme.bill("2026-11-30"), "correction_pending")
+    expect is_refused(acme.bill("2026-11-30"), 409, "correction_pending")
     expect acme.preview("2026-11-30").int_at("total_cents") == 6000
     expect review(acme.lead.api, first, "reject", 2).status() == 200
     expect acme.bill("2026-11-30").int_at("total_cents") == 6000
@@ -1191,7 +1193,7 @@ test "only a correction that lowers the client's time up to a run's day stops it
     expect correct(bolt.ann.api, others, 0).status() == 200
 
     expect acme.bill("2026-11-30").int_at("total_cents") == 12_000
-    expect is_conflict(acme.bill("2026-12-01"), "correction_pending")
+    expect is_refused(acme.bill("2026-12-01"), 409, "correction_pending")
   })
 }
 
@@ -1555,11 +1557,11 @@ test "a day that was already too long can be reviewed, billed and cut, but not a
     invoice = partner().post("/clients/1/invoices", `{"through":"2026-03-31"}`)
     expect invoice.int_at("total_cents") == 294_000
     expect correct(ann.api, 1, 1000).status() == 200
-    expect is_day_full(ann.log(1, "2026-03-02", 1))
+    expect is_refused(ann.log(1, "2026-03-02", 1), 409, "day_full")
 
     // Until the cut is approved, going back on it doesn't raise the day's sum.
     expect correct(ann.api, 1, 1440).status() == 200
-    expect is_day_full(correct(ann.api, 3, 61))
+    expect is_refused(correct(ann.api, 3, 61), 409, "day_full")
   })
 }
 
@@ -1611,9 +1613,7 @@ test "ten runs at once bill each fee once" {
     _ = acme.add_fee_line()
     replies = tasks.map_index(10, _ => acme.bill("2026-01-31"))
     expect replies.count(reply => reply.status() == 201) == 1
-    expect replies.count(
-      reply => reply.status() == 409 and reply.text_at("code") == "nothing_to_bill"
-    ) == 9
+    expect replies.count(reply => is_refused(reply, 409, "nothing_to_bill")) == 9
     expect test_db.rows("select total_cents from invoice") == [["300000"]]
   })
 }
@@ -1681,7 +1681,7 @@ test "a term that races a pause keeps the fee, or is refused" {
       tasks.map_index(2, i => set_retainer(line, "2026-03", if i == 0 { 720 } else { 0 }))
     })
 
-    expect is_conflict(replies[0], "fee_needed")
+    expect is_refused(replies[0], 409, "fee_needed")
       or replies[0].int_at("retainer.1.fee_cents") == 150_000
     expect terms_of(line) == ["2026-01 600 150000", "2026-03 0 0"]
   })
@@ -1720,7 +1720,7 @@ test "a correction that's approved during a run is on that invoice or the next" 
     })
 
     expect replies[1].status() == 200
-    if is_conflict(replies[0], "correction_pending") {
+    if is_refused(replies[0], 409, "correction_pending") {
       expect minutes == 45 and acme.bill().status() == 201
     } else {
       outcome = (minutes, replies[0].int_at("total_cents"), acme.bill().status())
@@ -1775,7 +1775,8 @@ test "of ten entries of 480 minutes that are sent at once, three fit in the day"
     ann = add_person("ann")
     lines = List.filled_by(10, i => add_project("Client {i}").add_capped_line(5000))
     replies = tasks.map_index(10, i => ann.log(lines[i], "2026-03-02", 480))
-    expect replies.count(reply => reply.status() == 201) == 3 and replies.count(is_day_full) == 7
+    expect replies.count(reply => reply.status() == 201) == 3
+    expect replies.count(reply => is_refused(reply, 409, "day_full")) == 7
   })
 }
 
@@ -1790,7 +1791,7 @@ test "two people's corrections at once can't both have a day's last room" {
     // This opens a connection for each, so that neither gets ahead while the other connects.
     _ = tasks.map_index(2, i => correct(callers[i], ids[i], 600))
     replies = simulate(only: [], () => tasks.map_index(2, i => correct(callers[i], ids[i], 840)))
-    expect replies.count(is_day_full) == 1
+    expect replies.count(reply => is_refused(reply, 409, "day_full")) == 1
     expect test_db.rows("select sum(minutes) from entry") == [["1440"]]
   })
 }
@@ -1840,7 +1841,7 @@ test "a work order's approval that races a correction and a rejection overrides 
     expect is_in_time or history_of(ids[0]) == corrected_first
 
     is_rejected = replies[2].status() == 200
-    expect is_rejected or replies[2].text_at("code") == "already_reviewed"
+    expect is_rejected or is_refused(replies[2], 409, "already_reviewed")
     verdict = if is_rejected { "1 rejected 1 30" } else { "{lead.id} approved 1 30" }
     expect history_of(ids[3]) == ["{bob.id} pending 1 30", verdict]
 
@@ -1869,7 +1870,7 @@ test "whatever races an approval that names its minutes, it approves just those 
     approved = test_db.rows("""
       select coalesce(sum(minutes), 0) from entry_event where account_id = 2 and status = 'approved'
       """)
-    if is_conflict(replies[0], "minutes_differ") {
+    if is_refused(replies[0], 409, "minutes_differ") {
       expect approved == [["0"]] and replies[1].status() is 200 | 201
     } else {
       expect approved == [["300"]] and tally(replies[0])[..2] == [4, 300]
@@ -1994,7 +1995,7 @@ fn Books.clear_way_for_run(edit self, through: Int) {
   for _, edit line in @lines {
     for edit sheet in line.sheets {
       if not sheet.stops_run(through) { continue }
-      expect is_conflict(@project.bill(days[through]), "correction_pending")
+      expect is_refused(@project.bill(days[through]), 409, "correction_pending")
       version = partner().get("/entries/{sheet.id}").int_at("version")
       expect review(partner(), sheet.id, "approve", version).status() == 200
       sheet.approved = sheet.awaiting.take() else panic("it stops a run")
@@ -2005,7 +2006,7 @@ fn Books.clear_way_for_run(edit self, through: Int) {
 // Runs billing on the server and in the model, and expects the same invoice.
 fn Books.bill(edit self, through: Int) {
   if through < @through {
-    expect @project.bill(days[through]).text_at("code") == "through_too_early"
+    expect is_refused(@project.bill(days[through]), 409, "through_too_early")
     return
   }
 
@@ -2037,7 +2038,7 @@ fn Books.bill(edit self, through: Int) {
   }
 
   if items.is_empty() {
-    expect invoice.text_at("code") == "nothing_to_bill"
+    expect is_refused(invoice, 409, "nothing_to_bill")
     return
   }
 
@@ -2223,7 +2224,7 @@ fn Project.bill_fees(self, edit models: Map<Int, FeeModel>, through: Str, due: I
   (preview, invoice, owed) = (@preview(through), @bill(through), owed_fees(models, due))
   if owed.is_empty() {
     expect preview.int_at("total_cents") == 0 and not has_fees(preview)
-    expect invoice.text_at("code") == "nothing_to_bill"
+    expect is_refused(invoice, 409, "nothing_to_bill")
     return
   }
 
@@ -2267,7 +2268,7 @@ test "the server's fees agree with the model" (seed: u64) {
           if models[line].set_term(month, minutes, fee) {
             expect reply.int_at("retainer.size") == models[line].terms.size
           } else {
-            expect is_conflict(reply, "fee_needed")
+            expect is_refused(reply, 409, "fee_needed")
           }
         }
 
@@ -2399,7 +2400,7 @@ test "a day refuses just what would raise it above 1,440 minutes" (seed: u64) {
       }
 
       if day_sum(next, day) > max(day_sum(logged, day), 1440) {
-        expect is_day_full(reply)
+        expect is_refused(reply, 409, "day_full")
       } else {
         expect reply.status() is 200 | 201
         logged = next
@@ -2490,7 +2491,7 @@ test "a work order's approval takes just the entries that a model does" (seed: u
         (first_day, wrong) = (from.map(at => days[at][..]), rng.below(expected[1] * 2 + 2))
         if wrong != expected[1] {
           refused = project.approve_all(caller.api, days[day], first_day, consultant, wrong)
-          expect is_conflict(refused, "minutes_differ")
+          expect is_refused(refused, 409, "minutes_differ")
         }
 
         named = if rng.below(2) == 0 { some(expected[1]) } else { none }

@@ -1,16 +1,8 @@
 // Reads a reply that a test already has. None of these calls the server.
 import server/scenarios { Reply }
 
-pub fn is_conflict(reply: Reply, code: Str) -> Bool {
-  reply.status() == 409 and reply.text_at("code") == code
-}
-
-pub fn is_too_early(reply: Reply) -> Bool {
-  reply.status() == 400 and reply.text_at("code") == "day_too_early"
-}
-
-pub fn is_day_full(reply: Reply) -> Bool {
-  reply.status() == 409 and reply.text_at("code") == "day_full"
+pub fn is_refused(reply: Reply, status: Int, code: Str) -> Bool {
+  reply.status() == status and reply.text_at("code") == code
 }
 
 // Each item of the list at `path`, as these fields with spaces between them.
