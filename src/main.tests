@@ -15,7 +15,7 @@ import ./scenes/helpers/calls {
   status_of, term_json, terms_of, unbilled, with_token,
 }
 import ./scenes/helpers/replies {
-  awaiting_in, fees_of, has_fees, is_refused, parts, rows_at, tally, totals_at,
+  awaiting_in, fees_of, has_fees, is_refused, list_at, parts, rows_at, tally, totals_in,
 }
 import ./scenes/helpers/setups { Team, add_invoiced_line, add_team, days, stored_ann }
 
@@ -329,11 +329,7 @@ test "an entry's history has each version, and who reviewed it" {
     _ = review(partner(), id, "reject", 2)
 
     history = acme.ann.api.get("/entries/{id}/history")
-    events = List.filled_by(Size(history.int_at("items.size")), i => {
-      (who, minutes) = (history.int_at("items.{i}.account_id"), history.int_at("items.{i}.minutes"))
-      "{who} {history.text_at("items.{i}.status")} {minutes}"
-    })
-
+    events = rows_at(history, "items", ["account_id", "status", "minutes"])
     (ann, lead) = (acme.ann.id, acme.lead.id)
     expect events == ["{ann} pending 60", "{lead} approved 60", "{ann} pending 90", "1 rejected 90"]
     expect add_person("bo").api.get("/entries/{id}/history").status() == 404
@@ -2044,12 +2040,8 @@ fn Books.bill(edit self, through: Int) {
 
   expect items_of(invoice) == items and invoice.int_at("number") == @invoices.size + 1
   expect invoice.int_at("total_cents") == subtotals.sum(subtotal => subtotal.1)
-  expect subtotals == List.filled_by(Size(invoice.int_at("lines.size")), i => {
-    (
-      invoice.int_at("lines.{i}.line_id"),
-      invoice.int_at("lines.{i}.cents"),
-      invoice.int_at("lines.{i}.still_held"),
-    )
+  expect subtotals == list_at(invoice, "lines").map(line => {
+    (line.int_at("line_id"), line.int_at("cents"), line.int_at("still_held"))
   })
 
   @through = through
@@ -2090,7 +2082,7 @@ fn Books.check_unbilled(self) {
 
   expect partner().get("/clients/{@project.client}/unbilled").int_at("total_cents") == next_cents
   list = partner().get("/unbilled")
-  rows = List.filled_by(Size(list.int_at("items.size")), i => totals_at(list, i))
+  rows = list_at(list, "items").map(totals_in)
   listed_at = rows.find_where(row => row[0] == @project.client)
   shown = listed_at.map(at => copy rows[at][2..]) else [0, 0, 0]
 
@@ -2294,9 +2286,9 @@ test "the server's fees agree with the model" (seed: u64) {
 
 // A due month's minutes and fee, or none if it's before the line's first term.
 fn agreed_for(line: Int, month: Str) -> (Int, Int)? {
-  page = partner().get("/lines/{line}/months")
-  at = try rows_at(page, "items", ["month"]).find_where(each => each == month)
-  (page.int_at("items.{at}.minutes"), page.int_at("items.{at}.fee_cents"))
+  months = list_at(partner().get("/lines/{line}/months"), "items")
+  agreed = try months.first_where(each => each.text_at("month") == month)
+  (agreed.int_at("minutes"), agreed.int_at("fee_cents"))
 }
 
 // This knows no rule for refusing a term. The partner never asks for a fee of 0.
@@ -2348,8 +2340,7 @@ test "two lines that differ only in their fees bill their time alike" (seed: u64
 
       billed = lines.map(line => {
         page = partner().get("/entries?line_id={line}")
-        splits =
-          List.filled_by(Size(page.int_at("items.size")), i => parts(page, "items.{i}.invoiced"))
+        splits = list_at(page, "items").map(entry => parts(entry, "invoiced"))
         (splits, partner().get("/lines/{line}").int_at("billed_cents"))
       })
 

@@ -2,7 +2,7 @@
 import json
 import server/scenarios { Reply, TestClient, as_user }
 import ../../main { admin_token }
-import ./replies { parts, rows_at, totals_at }
+import ./replies { list_at, parts, rows_at, totals_in }
 
 // ## People
 
@@ -138,8 +138,7 @@ pub fn history_of(entry: Int) -> List<Text> {
 
 // A field of each entry that the caller is shown for this query.
 pub fn listed(api: TestClient, query: Str, field: Str) -> List<Int> {
-  page = api.get("/entries?{query}")
-  List.filled_by(Size(page.int_at("items.size")), i => page.int_at("items.{i}.{field}"))
+  list_at(api.get("/entries?{query}"), "items").map(entry => entry.int_at(field))
 }
 
 // ## Billing
@@ -155,18 +154,20 @@ pub fn Project.bill(self, through: Str = "2027-02-28", api: TestClient = partner
 // Each of an invoice's items, as its entry, its kind and its four parts.
 pub fn items_of(invoice: Reply) -> List<Text> {
   page = partner().get("/invoices/{invoice.int_at("id")}/items")
-  List.filled_by(Size(page.int_at("items.size")), i => {
-    minutes = parts(page, "items.{i}.minutes")
-    "{page.int_at("items.{i}.entry_id")} {page.text_at("items.{i}.kind")} {minutes}"
+  list_at(page, "items").map(item => {
+    "{item.int_at("entry_id")} {item.text_at("kind")} {parts(item, "minutes")}"
   })
 }
 
 pub fn Project.invoiced_cents(self) -> Int {
   page = partner().get("/clients/{@client}/invoices")
-  List.filled_by(Size(page.int_at("items.size")), i => page.int_at("items.{i}.total_cents")).sum()
+  list_at(page, "items").sum(invoice => invoice.int_at("total_cents"))
 }
 
-pub fn unbilled(index: Int) -> List<Int> { totals_at(partner().get("/unbilled"), index) }
+// The id and totals of the client at this place in `GET /unbilled`.
+pub fn unbilled(index: Int) -> List<Int> {
+  totals_in(list_at(partner().get("/unbilled"), "items")[index])
+}
 
 pub fn is_all_billed() -> Bool { partner().get("/unbilled").int_at("items.size") == 0 }
 

@@ -5,11 +5,16 @@ pub fn is_refused(reply: Reply, status: Int, code: Str) -> Bool {
   reply.status() == status and reply.text_at("code") == code
 }
 
+// Each item of the list at `path`, to be read as if it were a reply's whole body.
+pub fn list_at(reply: Reply, path: Str) -> List<Reply> {
+  List.filled_by(Size(reply.int_at("{path}.size")), i => {
+    Reply { ..reply, body: reply.json_at("{path}.{i}") }
+  })
+}
+
 // Each item of the list at `path`, as these fields with spaces between them.
 pub fn rows_at(reply: Reply, path: Str, fields: [Str]) -> List<Text> {
-  List.filled_by(Size(reply.int_at("{path}.size")), i => {
-    fields.map(field => reply.text_at("{path}.{i}.{field}")).join(" ")
-  })
+  list_at(reply, path).map(item => fields.map(field => item.text_at(field)).join(" "))
 }
 
 // The minutes at `path` that are covered, charged, held and written off.
@@ -26,16 +31,17 @@ pub fn tally(reply: Reply) -> List<Int> {
 pub fn awaiting_in(preview: Reply) -> List<Int> {
   expect preview.status() == 200
   if not preview.body.contains("awaiting_review") { return [] }
-  count = Size(preview.int_at("awaiting_review.size"))
-  expect count > 0
-  List.filled_by(count, i => preview.int_at("awaiting_review.{i}"))
+  ids = list_at(preview, "awaiting_review").map(id => id.int_at(""))
+  expect not ids.is_empty()
+  ids
 }
 
 pub fn fees_of(reply: Reply) -> List<Text> { rows_at(reply, "fees", ["month", "kind", "cents"]) }
 
 pub fn has_fees(reply: Reply) -> Bool { reply.body.contains(`"fees"`) }
 
-pub fn totals_at(reply: Reply, index: Int) -> List<Int> {
+// One client's id and totals, from an item of `GET /unbilled`.
+pub fn totals_in(item: Reply) -> List<Int> {
   fields = ["client_id", "pending_minutes", "held_minutes", "held_cents", "credit_cents"]
-  fields.map(field => reply.int_at("items.{index}.{field}"))
+  fields.map(field => item.int_at(field))
 }
