@@ -10,9 +10,9 @@ import server/test_db
 import server/two_worlds
 import ./model { FeeModel, Label, LineModel, Sheet }
 import ./scenes/helpers/calls {
-  Person, Project, add_person, add_project, correct, history_of, is_all_billed, items_of, listed,
-  listed_fees, oldest_unbilled_day, partner, review, set_ceiling, set_fee, set_retainer, split_of,
-  status_of, term_json, terms_of, unbilled, with_token,
+  LineBody, Person, Project, Term, add_person, add_project, capped_at, correct, free_retainer,
+  history_of, is_all_billed, items_of, listed, listed_fees, oldest_unbilled_day, paid_retainer,
+  partner, review, set_ceiling, set_retainer, split_of, status_of, terms_of, unbilled, with_token,
 }
 import ./scenes/helpers/replies {
   awaiting_in, fees_of, has_fees, is_refused, list_at, parts, rows_at, tally, totals_in,
@@ -146,10 +146,11 @@ test "a work order needs a real client and lead, and everyone can list them" {
 test "a line has a ceiling or a retainer, and only partners see its price" {
   with_server(() => {
     acme = add_project()
-    (capped, retained) = (acme.add_capped_line(5000), acme.add_retainer_line())
-    expect is_refused(acme.post_line(""), 400, "no_ceiling")
-    expect acme.post_line(`,"ceiling_cents":-1`).status() == 400
-    expect acme.post_line(`,"retainer":{"from_month":"2027-13","minutes":1}`).status() == 400
+    (capped, retained) = (acme.add_line(capped_at(5000)), acme.add_line(free_retainer))
+    expect is_refused(acme.post_line(LineBody {}), 400, "no_ceiling")
+    expect acme.post_line(capped_at(-1)).status() == 400
+    no_such_month = Term { from_month: "2027-13", minutes: 1 }
+    expect acme.post_line(LineBody { retainer: no_such_month }).status() == 400
 
     expect partner().get("/lines/{capped}").int_at("ceiling_cents") == 5000
     expect partner().get("/lines/{retained}").json_at("retainer")
@@ -166,7 +167,7 @@ test "a line has a ceiling or a retainer, and only partners see its price" {
 test "time is logged on a real line, on a day that has begun" {
   with_server(() => {
     acme = add_project()
-    line = acme.add_capped_line(5000)
+    line = acme.add_line(capped_at(5000))
     logged = acme.ann.log(line, "2027-03-01", 1440)
     expect logged.text_at("status") == "pending" and logged.int_at("approved_minutes") == 0
     expect acme.ann.log(9, "2027-03-01", 60).status() == 404
@@ -186,7 +187,7 @@ test "time is logged on a real line, on a day that has begun" {
 test "time can't be logged before 2000" {
   with_server(() => {
     acme = add_project()
-    line = acme.add_capped_line(1_000_000)
+    line = acme.add_line(capped_at(1_000_000))
     for day in ["0026-11-03", "1999-12-31"] {
       expect is_refused(acme.ann.log(line, day, 120), 400, "day_too_early")
     }
@@ -201,7 +202,7 @@ test "an entry is stored if its day is from 2000 to today, and not otherwise" (s
   set_time_limit(5m)
   with_server(() => {
     acme = add_project()
-    line = acme.add_capped_line(5000)
+    line = acme.add_line(capped_at(5000))
     var rng = random.new(seed), stored = List<Text>()
     for _ in 0..20 {
       year = [rng.below(100), rng.below(10_000), 1990 + rng.below(40)][rng.below(3)]
@@ -223,7 +224,7 @@ test "an entry is stored if its day is from 2000 to today, and not otherwise" (s
 test "an entry is seen by its consultant, its lead and partners" {
   with_server(() => {
     (acme, bolt) = (add_project(), add_project("Bolt"))
-    line = acme.add_capped_line(5000)
+    line = acme.add_line(capped_at(5000))
     id = acme.ann.log(line, "2027-02-01", 60).int_at("id")
     _ = bolt.ann.log(line, "2027-02-03", 30)
     for api in [acme.ann.api, acme.lead.api, partner()] {
@@ -251,7 +252,7 @@ test "an entry is seen by its consultant, its lead and partners" {
 test "only the current lead or a partner reviews, and never their own time" {
   with_server(() => {
     (acme, bolt, pat) = (add_project(), add_project("Bolt"), add_person("pat", "partner"))
-    line = acme.add_capped_line(5000)
+    line = acme.add_line(capped_at(5000))
     ids = [acme.ann, acme.lead, pat].map(person => person.log(line, "2027-02-01", 60).int_at("id"))
     for verdict in ["approve", "reject"] {
       expect review(acme.ann.api, ids[0], verdict).status() == 403
@@ -274,7 +275,7 @@ test "a correction only counts once that version is approved" {
   with_server(() => {
     acme = add_project()
     (ann, lead) = (acme.ann.api, acme.lead.api)
-    id = acme.ann.log(acme.add_capped_line(5000), "2027-02-01", 60).int_at("id")
+    id = acme.ann.log(acme.add_line(capped_at(5000)), "2027-02-01", 60).int_at("id")
     expect review(lead, id, "approve").status() == 200
     expect is_refused(review(lead, id, "reject"), 409, "already_reviewed")
 
@@ -293,7 +294,7 @@ test "a correction only counts once that version is approved" {
 test "an approval that races a correction doesn't approve the new minutes" {
   with_server(() => {
     acme = add_project()
-    id = acme.ann.log(acme.add_capped_line(5000), "2027-02-01", 60).int_at("id")
+    id = acme.ann.log(acme.add_line(capped_at(5000)), "2027-02-01", 60).int_at("id")
     statuses = simulate(only: [], () => tasks.map_index(2, i => {
       if i == 0 { return review(acme.lead.api, id, "approve").status() }
       correct(acme.ann.api, id, 600).status()
@@ -308,7 +309,7 @@ test "an approval that races a correction doesn't approve the new minutes" {
 test "once a partner is told that the lead has changed, the last lead approves nothing" {
   with_server(() => {
     acme = add_project()
-    id = acme.ann.log(acme.add_capped_line(5000), "2027-02-01", 60).int_at("id")
+    id = acme.ann.log(acme.add_line(capped_at(5000)), "2027-02-01", 60).int_at("id")
     replies = simulate(only: [], () => tasks.map_index(2, i => {
       if i == 0 { return review(acme.lead.api, id, "approve") }
       expect partner().put("/work-orders/{acme.order}/lead", `{"lead_id":1}`).status() == 200
@@ -324,7 +325,7 @@ test "once a partner is told that the lead has changed, the last lead approves n
 test "an entry's history has each version, and who reviewed it" {
   with_server(() => {
     acme = add_project()
-    id = acme.work(acme.add_capped_line(5000), "2027-02-01", 60)
+    id = acme.work(acme.add_line(capped_at(5000)), "2027-02-01", 60)
     _ = correct(acme.ann.api, id, 90)
     _ = review(partner(), id, "reject", 2)
 
@@ -342,7 +343,7 @@ test "a person's day has at most 1,440 minutes, across all clients" {
   with_server(() => {
     (acme, bolt) = (add_project(), add_project("Bolt"))
     (ann, bob) = (acme.ann, bolt.ann)
-    (line, other) = (acme.add_capped_line(5000), bolt.add_capped_line(5000))
+    (line, other) = (acme.add_line(capped_at(5000)), bolt.add_line(capped_at(5000)))
     expect ann.log(line, "2026-03-02", 900).status() == 201
     second = ann.log(other, "2026-03-02", 540).int_at("id")
     expect is_refused(ann.log(line, "2026-03-02", 1), 409, "day_full")
@@ -359,7 +360,7 @@ test "a person's day has at most 1,440 minutes, across all clients" {
 test "a correction counts toward its consultant's day, and only makes room once it's approved" {
   with_server(() => {
     acme = add_project()
-    line = acme.add_capped_line(5000)
+    line = acme.add_line(capped_at(5000))
     (long, short) = (acme.work(line, "2026-03-02", 900), acme.work(line, "2026-03-02", 540))
     paths = ["/entries/{short}", "/entries/{short}/history"]
     before = paths.map(path => partner().get(path).body)
@@ -376,7 +377,7 @@ test "a correction counts toward its consultant's day, and only makes room once 
 test "any other refusal comes before that of a full day" {
   with_server(() => {
     acme = add_project()
-    (ann, line) = (acme.ann, acme.add_capped_line(5000))
+    (ann, line) = (acme.ann, acme.add_line(capped_at(5000)))
     (id, _) = (acme.work(line, "2026-03-02", 900), acme.work(line, "2026-03-02", 540))
     expect ann.log(9, "2026-03-02", 1).status() == 404
     expect ann.log(line, "2026-03-02", 1441).status() == 400
@@ -399,12 +400,12 @@ test "any other refusal comes before that of a full day" {
 test "a preview has the client's approved time, line by line" {
   with_server(() => {
     (acme, bolt) = (add_project(), add_project("Bolt"))
-    (capped, retained) = (acme.add_capped_line(5000), acme.add_retainer_line())
-    _ = acme.add_retainer_line()
+    (capped, retained) = (acme.add_line(capped_at(5000)), acme.add_line(free_retainer))
+    _ = acme.add_line(free_retainer)
     _ = acme.work(capped, "2027-02-01", 80)
     _ = acme.work(retained, "2027-03-01", 130)
     _ = acme.ann.log(retained, "2027-02-02", 60)
-    _ = bolt.work(bolt.add_capped_line(5000), "2027-02-01", 10)
+    _ = bolt.work(bolt.add_line(capped_at(5000)), "2027-02-01", 10)
 
     preview = partner().get("/clients/{acme.client}/unbilled")
     expect preview.int_at("total_cents") == 8000 and preview.int_at("lines.size") == 2
@@ -417,11 +418,11 @@ test "a preview has the client's approved time, line by line" {
 test "a run bills approved time up to its day, once" {
   with_server(() => {
     (acme, bolt) = (add_project(), add_project("Bolt"))
-    line = acme.add_capped_line(9000)
+    line = acme.add_line(capped_at(9000))
     (february, january) = (acme.work(line, "2027-02-01", 60), acme.work(line, "2027-01-31", 60))
     _ = acme.ann.log(line, "2027-01-04", 60)
     _ = review(acme.lead.api, acme.ann.log(line, "2027-01-05", 60).int_at("id"), "reject")
-    _ = bolt.work(bolt.add_capped_line(9000), "2027-01-04", 10)
+    _ = bolt.work(bolt.add_line(capped_at(9000)), "2027-01-04", 10)
 
     first = acme.bill("2027-01-31")
     expect first.status() == 201 and first.text_at("client") == "Acme"
@@ -443,8 +444,7 @@ test "a run bills approved time up to its day, once" {
 test "an invoice says what was done, by whom and at what rate" {
   with_server(() => {
     acme = add_project()
-    body = `{"title":"Advice","rate_cents":9000,"ceiling_cents":100000}`
-    line = partner().post("/work-orders/{acme.order}/lines", body).int_at("id")
+    line = acme.add_line(LineBody { rate_cents: 9000, ceiling_cents: 100_000 })
     _ = acme.work(line, "2027-02-01", 60)
     invoice = acme.bill()
     expect invoice.text_at("through") == "2027-02-28" and invoice.int_at("item_count") == 1
@@ -463,7 +463,7 @@ test "an invoice says what was done, by whom and at what rate" {
 test "a correction is an adjustment on the next invoice, and the last one stays as it was" {
   with_server(() => {
     acme = add_project()
-    entry = acme.work(acme.add_capped_line(100_000), "2027-02-01", 60)
+    entry = acme.work(acme.add_line(capped_at(100_000)), "2027-02-01", 60)
     expect split_of(entry) == [0, 0, 60, 0]
     first = acme.bill()
     path = "/invoices/{first.int_at("id")}"
@@ -494,7 +494,7 @@ test "a correction is an adjustment on the next invoice, and the last one stays 
 test "a correction that's undone before the run bills nothing" {
   with_server(() => {
     acme = add_project()
-    entry = acme.work(acme.add_capped_line(5000), "2027-02-01", 60)
+    entry = acme.work(acme.add_line(capped_at(5000)), "2027-02-01", 60)
     expect acme.bill().status() == 201
     acme.amend(entry, 0)
     acme.amend(entry, 60)
@@ -506,7 +506,7 @@ test "a correction that's undone before the run bills nothing" {
 test "the room that a correction leaves goes to other entries" {
   with_server(() => {
     acme = add_project()
-    lines = [acme.add_capped_line(10_000), acme.add_retainer_line()]
+    lines = [acme.add_line(capped_at(10_000)), acme.add_line(free_retainer)]
     early = lines.map(line => acme.work(line, "2027-02-01", 100))
     late = lines.map(line => acme.work(line, "2027-02-02", 60))
     expect acme.bill().int_at("total_cents") == 16_000
@@ -528,7 +528,7 @@ test "the room that a correction leaves goes to other entries" {
 test "raising a ceiling frees the oldest held time first" {
   with_server(() => {
     acme = add_project()
-    line = acme.add_capped_line(0)
+    line = acme.add_line(capped_at(0))
     (newest, oldest) = (acme.work(line, "2027-02-03", 60), acme.work(line, "2026-12-31", 60))
     (tied, tied_later) = (acme.work(line, "2027-02-02", 60), acme.work(line, "2027-02-02", 60))
     expect acme.bill().int_at("lines.0.still_held") == 240
@@ -547,7 +547,7 @@ test "raising a ceiling frees the oldest held time first" {
 test "held time is written off once it's too old, and a higher ceiling doesn't bring it back" {
   with_server(() => {
     acme = add_project()
-    line = acme.post_line(`,"ceiling_cents":1000,"hold_days":30`).int_at("id")
+    line = acme.add_line(LineBody { ceiling_cents: 1000, hold_days: 30 })
     (older, newer) = (acme.work(line, "2027-01-01", 60), acme.work(line, "2027-01-20", 60))
     expect parts(acme.bill("2027-01-30"), "lines.0.minutes") == [0, 10, 110, 0]
     expect items_of(acme.bill("2027-01-31")) == ["{older} held_over [0, 0, -50, 50]"]
@@ -566,7 +566,7 @@ test "held time is written off once it's too old, and a higher ceiling doesn't b
 test "a retainer can grow or end, but not take back what it has covered" {
   with_server(() => {
     acme = add_project()
-    line = acme.add_retainer_line()
+    line = acme.add_line(free_retainer)
     (january, february) = (acme.work(line, "2027-01-31", 130), acme.work(line, "2027-02-01", 70))
     expect parts(acme.bill(), "lines.0.minutes") == [170, 30, 0, 0]
 
@@ -586,7 +586,7 @@ test "a retainer can grow or end, but not take back what it has covered" {
 test "partners see unbilled work by client" {
   with_server(() => {
     (acme, bolt) = (add_project(), add_project("Bolt"))
-    (line, retained) = (acme.add_capped_line(5000), bolt.add_retainer_line())
+    (line, retained) = (acme.add_line(capped_at(5000)), bolt.add_line(free_retainer))
     _ = acme.work(line, "2027-02-01", 80)
     _ = acme.ann.log(line, "2027-01-20", 15)
     entry = bolt.work(retained, "2027-02-01", 130)
@@ -612,7 +612,7 @@ test "partners see unbilled work by client" {
 test "rejected time isn't unbilled work" {
   with_server(() => {
     acme = add_project()
-    line = acme.add_capped_line(5000)
+    line = acme.add_line(capped_at(5000))
     _ = review(acme.lead.api, acme.ann.log(line, "2027-01-04", 60).int_at("id"), "reject")
     expect partner().get("/unbilled").int_at("items.size") == 0
 
@@ -628,8 +628,8 @@ test "rejected time isn't unbilled work" {
 test "unbilled totals follow a correction down through each part of an entry" {
   with_server(() => {
     acme = add_project()
-    terms = `,"ceiling_cents":3000,"hold_days":0,"retainer":{"from_month":"2027-01","minutes":40}`
-    line = acme.post_line(terms).int_at("id")
+    retainer = Term { from_month: "2027-01", minutes: 40 }
+    line = acme.add_line(LineBody { ceiling_cents: 3000, hold_days: 0, retainer })
     entry = acme.work(line, "2027-02-01", 90)
     expect parts(acme.bill(), "lines.0.minutes") == [40, 30, 0, 20]
     expect partner().get("/unbilled").int_at("items.size") == 0
@@ -707,7 +707,7 @@ test "a credit stays listed until it's given, or its room is taken away" {
       expect set_retainer(line, month, 720).status() == 200
     }
 
-    _ = bolt.work(bolt.add_retainer_line(), "2027-02-01", 10)
+    _ = bolt.work(bolt.add_line(free_retainer), "2027-02-01", 10)
     expect bolt.bill().status() == 201 and acme.bill("2026-01-31").status() == 409
     expect unbilled(0) == [acme.client, 0, 0, 0, 40_000]
     expect set_retainer(line, "2026-03", 600).status() == 200 and is_all_billed()
@@ -719,33 +719,34 @@ test "a credit stays listed until it's given, or its room is taken away" {
 test "a fee has to be in range, in a term that has minutes and is from 2000 or later" {
   with_server(() => {
     acme = add_project()
-    line = acme.add_fee_line()
-    for term in [
-      term_json("2026-01", 600, -1),
-      term_json("2026-01", 600, 1_000_000_000_001),
-      term_json("2026-01", 0, 1),
-      term_json("1999-12", 600, 1),
+    line = acme.add_line(paid_retainer)
+    for (from_month, minutes, fee_cents) in [
+      ("2026-01", 600, -1),
+      ("2026-01", 600, 1_000_000_000_001),
+      ("2026-01", 0, 1),
+      ("1999-12", 600, 1),
     ] {
-      expect partner().put("/lines/{line}/retainer", term).status() == 400
-      expect acme.post_line(`,"retainer":` + term).status() == 400
+      expect set_retainer(line, from_month, minutes, fee_cents).status() == 400
+      retainer = Term { from_month, minutes, fee_cents }
+      expect acme.post_line(LineBody { retainer }).status() == 400
     }
 
     expect terms_of(line) == ["2026-01 600 150000"]
     expect partner().get("/work-orders/{acme.order}/lines").int_at("items.size") == 1
-    expect set_fee(line, "2000-01", 1, 1_000_000_000_000).status() == 200
-    expect set_fee(line, "1999-12", 600, 0).status() == 200
-    expect set_fee(line, "2026-02", 0, 0).status() == 200
+    expect set_retainer(line, "2000-01", 1, fee_cents: 1_000_000_000_000).status() == 200
+    expect set_retainer(line, "1999-12", 600, fee_cents: 0).status() == 200
+    expect set_retainer(line, "2026-02", 0, fee_cents: 0).status() == 200
   })
 }
 
 test "a term without a fee takes the one that its month had" {
   with_server(() => {
-    line = add_project().add_fee_line()
-    _ = set_fee(line, "2026-07", 1200, 280_000)
-    _ = set_fee(line, "2026-05", 600, 0)
+    line = add_project().add_line(paid_retainer)
+    _ = set_retainer(line, "2026-07", 1200, fee_cents: 280_000)
+    _ = set_retainer(line, "2026-05", 600, fee_cents: 0)
     for month in ["2025-12", "2026-03", "2026-06", "2026-07"] { _ = set_retainer(line, month, 720) }
     _ = set_retainer(line, "2026-09", 0)
-    _ = set_fee(line, "2026-01", 600, 1)
+    _ = set_retainer(line, "2026-01", 600, fee_cents: 1)
     expect terms_of(line) == [
       "2025-12 720 0",
       "2026-01 600 1",
@@ -761,8 +762,8 @@ test "a term without a fee takes the one that its month had" {
 test "a term of 0 minutes removes its line's later terms, unless they have covered time" {
   with_server(() => {
     acme = add_project()
-    (line, other) = (acme.add_fee_line(), acme.add_fee_line())
-    for each in [line, other] { _ = set_fee(each, "2026-07", 1200, 280_000) }
+    (line, other) = (acme.add_line(paid_retainer), acme.add_line(paid_retainer))
+    for each in [line, other] { _ = set_retainer(each, "2026-07", 1200, fee_cents: 280_000) }
     _ = set_retainer(line, "2026-03", 720)
     _ = acme.work(line, "2026-03-02", 60)
     expect acme.bill("2026-03-31").status() == 201
@@ -773,7 +774,7 @@ test "a term of 0 minutes removes its line's later terms, unless they have cover
     expect terms_of(line) == ["2026-01 600 150000", "2026-03 720 150000", "2026-04 0 0"]
     expect terms_of(other) == ["2026-01 600 150000", "2026-07 1200 280000"]
 
-    _ = set_fee(line, "2026-08", 60, 0)
+    _ = set_retainer(line, "2026-08", 60, fee_cents: 0)
     expect terms_of(line)[2..] == ["2026-04 0 0", "2026-08 60 0"]
   })
 }
@@ -781,7 +782,7 @@ test "a term of 0 minutes removes its line's later terms, unless they have cover
 test "a fee is billed in advance, once, however little time is used" {
   with_server(() => {
     acme = add_project()
-    _ = acme.add_fee_line()
+    _ = acme.add_line(paid_retainer)
     expect is_refused(acme.bill("2025-12-30"), 409, "nothing_to_bill")
     first = acme.bill("2025-12-31")
     expect first.int_at("total_cents") == 150_000
@@ -802,7 +803,7 @@ test "a fee is billed in advance, once, however little time is used" {
 test "fees don't count toward a ceiling" {
   with_server(() => {
     acme = add_project()
-    line = acme.add_fee_line(`,"ceiling_cents":50000`)
+    line = acme.add_line(LineBody { ..paid_retainer, ceiling_cents: 50_000 })
     _ = acme.work(line, "2026-01-12", 900)
     _ = acme.work(line, "2026-02-02", 60)
     for reply in [acme.preview("2026-01-31"), acme.bill("2026-01-31")] {
@@ -819,7 +820,7 @@ test "fees don't count toward a ceiling" {
 test "a preview refuses the days that a run would" {
   with_server(() => {
     acme = add_project()
-    _ = acme.add_fee_line()
+    _ = acme.add_line(paid_retainer)
     expect acme.preview("0000-01-01").status() == 400 and acme.bill("0000-01-01").status() == 400
     expect acme.bill("2026-01-31").status() == 201
     expect is_refused(acme.preview("2026-01-30"), 409, "through_too_early")
@@ -839,12 +840,12 @@ test "a preview refuses the days that a run would" {
 test "a changed fee is an adjustment on the next invoice, and the last one stays as it was" {
   with_server(() => {
     acme = add_project()
-    line = acme.add_fee_line()
+    line = acme.add_line(paid_retainer)
     _ = acme.work(line, "2026-01-12", 900)
     first = acme.bill("2026-01-31")
     expect first.int_at("total_cents") == 400_000
 
-    _ = set_fee(line, "2026-01", 900, 210_000)
+    _ = set_retainer(line, "2026-01", 900, fee_cents: 210_000)
     second = acme.bill("2026-02-28")
     expect second.int_at("total_cents") == 230_000 and second.int_at("lines.0.cents") == -100_000
     expect fees_of(second)
@@ -856,8 +857,8 @@ test "a changed fee is an adjustment on the next invoice, and the last one stays
 test "a client who leaves gets back what they paid in advance, and isn't billed for a renewal" {
   with_server(() => {
     acme = add_project()
-    line = acme.add_fee_line()
-    _ = set_fee(line, "2026-07", 1200, 280_000)
+    line = acme.add_line(paid_retainer)
+    _ = set_retainer(line, "2026-07", 1200, fee_cents: 280_000)
     expect acme.bill("2026-04-30").int_at("total_cents") == 750_000
     _ = set_retainer(line, "2026-05", 0)
     expect terms_of(line) == ["2026-01 600 150000", "2026-05 0 0"]
@@ -873,24 +874,24 @@ test "a client who leaves gets back what they paid in advance, and isn't billed 
 test "a pause only gives back its own month's fee" {
   with_server(() => {
     acme = add_project()
-    terms = `,"ceiling_cents":1000000,"retainer":` + term_json("2026-01", 60, 9000)
-    line = acme.post_line(terms).int_at("id")
-    _ = set_fee(line, "2026-07", 60, 12_000)
+    retainer = Term { from_month: "2026-01", minutes: 60, fee_cents: 9000 }
+    line = acme.add_line(LineBody { ceiling_cents: 1_000_000, retainer })
+    _ = set_retainer(line, "2026-07", 60, fee_cents: 12_000)
     expect acme.bill("2026-12-31").int_at("total_cents") == 138_000
 
     expect set_retainer(line, "2026-03", 0).status() == 200
     expect is_refused(set_retainer(line, "2026-04", 60), 409, "fee_needed")
     expect terms_of(line) == ["2026-01 60 9000", "2026-03 0 0"]
-    expect set_fee(line, "2026-04", 60, 9000).status() == 200
-    expect set_fee(line, "2026-07", 60, 12_000).status() == 200
+    expect set_retainer(line, "2026-04", 60, fee_cents: 9000).status() == 200
+    expect set_retainer(line, "2026-07", 60, fee_cents: 12_000).status() == 200
     expect acme.bill("2026-12-31").int_at("total_cents") == -9000
 
     expect set_retainer(line, "2026-01", 0).int_at("retainer.size") == 1
     null_fee = `{"from_month":"2026-02","minutes":60,"fee_cents":null}`
     expect is_refused(partner().put("/lines/{line}/retainer", null_fee), 409, "fee_needed")
-    expect set_fee(line, "2026-02", 60, 0).status() == 200
+    expect set_retainer(line, "2026-02", 60, fee_cents: 0).status() == 200
 
-    free = acme.add_retainer_line()
+    free = acme.add_line(free_retainer)
     expect set_retainer(free, "2027-02", 0).status() == 200
     expect set_retainer(free, "2027-03", 60).status() == 200
     expect terms_of(free) == ["2027-01 100 0", "2027-02 0 0", "2027-03 60 0"]
@@ -899,7 +900,7 @@ test "a pause only gives back its own month's fee" {
 
 test "putting off a retainer's start doesn't drop a fee that was never invoiced" {
   with_server(() => {
-    line = add_project().add_fee_line()
+    line = add_project().add_line(paid_retainer)
     expect set_retainer(line, "2026-01", 0).int_at("retainer.size") == 1
     expect is_refused(set_retainer(line, "2026-02", 600), 409, "fee_needed")
     expect terms_of(line) == ["2026-01 0 0"]
@@ -909,10 +910,10 @@ test "putting off a retainer's start doesn't drop a fee that was never invoiced"
 test "a restart needs a fee if the line's only one is on an invoice, even one that was given back" {
   with_server(() => {
     acme = add_project()
-    (billed, unbilled_line) = (acme.add_fee_line(), acme.add_fee_line())
-    _ = set_fee(unbilled_line, "2026-01", 600, 0)
+    (billed, unbilled_line) = (acme.add_line(paid_retainer), acme.add_line(paid_retainer))
+    _ = set_retainer(unbilled_line, "2026-01", 600, fee_cents: 0)
     expect acme.bill("2025-12-31").int_at("total_cents") == 150_000
-    _ = set_fee(billed, "2026-01", 600, 0)
+    _ = set_retainer(billed, "2026-01", 600, fee_cents: 0)
     expect acme.bill("2025-12-31").int_at("total_cents") == -150_000
 
     for line in [billed, unbilled_line] { expect set_retainer(line, "2026-01", 0).status() == 200 }
@@ -924,11 +925,11 @@ test "a restart needs a fee if the line's only one is on an invoice, even one th
 test "adjustments that add up to 0 are still invoiced" {
   with_server(() => {
     acme = add_project()
-    line = acme.add_fee_line()
+    line = acme.add_line(paid_retainer)
     _ = set_retainer(line, "2026-03", 0)
     expect acme.bill("2026-02-28").int_at("total_cents") == 300_000
-    _ = set_fee(line, "2026-01", 600, 140_000)
-    _ = set_fee(line, "2026-02", 600, 160_000)
+    _ = set_retainer(line, "2026-01", 600, fee_cents: 140_000)
+    _ = set_retainer(line, "2026-02", 600, fee_cents: 160_000)
     expect listed_fees() == ["0 0 2026-01-01"]
 
     again = acme.bill("2026-02-28")
@@ -940,7 +941,7 @@ test "adjustments that add up to 0 are still invoiced" {
 test "a client is listed again when the next month falls due" {
   with_server(() => {
     acme = add_project()
-    _ = acme.add_fee_line()
+    _ = acme.add_line(paid_retainer)
     expect listed_fees() == ["{15 * 150_000} 0 2026-01-01"]
     expect acme.bill("2027-01-31").status() == 201 and listed_fees() == ["150000 0 2027-03-01"]
     expect acme.bill("2027-02-28").status() == 201 and is_all_billed()
@@ -960,7 +961,7 @@ fn months_in(page: Reply) -> List<Text> {
 test "a partner sees what each of a line's months gave and cost" {
   with_server(() => {
     acme = add_project()
-    line = acme.add_fee_line()
+    line = acme.add_line(paid_retainer)
     expect set_retainer(line, "2026-03", 720).int_at("retainer.1.fee_cents") == 150_000
     entry = acme.work(line, "2026-03-02", 60)
     expect acme.bill("2026-03-31").int_at("total_cents") == 600_000
@@ -983,13 +984,13 @@ test "a partner sees what each of a line's months gave and cost" {
 
 test "a line's months are paged, from its first term to the last that's due" {
   with_server(() => {
-    line = add_project().add_capped_line(5000)
+    line = add_project().add_line(capped_at(5000))
     path = "/lines/{line}/months"
     expect partner().get(path).body == `{"items":[]}`
-    _ = set_fee(line, "2027-04", 60, 5)
+    _ = set_retainer(line, "2027-04", 60, fee_cents: 5)
     expect partner().get(path).body == `{"items":[]}`
 
-    _ = set_fee(line, "2027-01", 30, 2)
+    _ = set_retainer(line, "2027-01", 30, fee_cents: 2)
     first = partner().get("{path}?limit=2")
     expect months_in(first) == ["2027-01 30 0 2 0", "2027-02 30 0 2 0"]
     rest = "{path}?after={first.text_at("next")}"
@@ -1051,7 +1052,8 @@ test "approving a work order's time leaves corrections and rejected entries alon
 test "approving a work order's time leaves its lead's other work orders alone" {
   with_server(() => {
     Team { project: acme, entries: ids, .. } = add_team()
-    other = acme.ann.log(acme.add_sibling().add_capped_line(5000), "2026-11-04", 45).int_at("id")
+    other =
+      acme.ann.log(acme.add_sibling().add_line(capped_at(5000)), "2026-11-04", 45).int_at("id")
     expect tally(acme.approve_all(acme.lead.api, "2099-01-01")) == [4, 300, 0]
     expect status_of(other) == "pending"
     expect is_refused(review(acme.lead.api, ids[3], "approve"), 409, "already_reviewed")
@@ -1096,9 +1098,9 @@ test "the caller's own time stays pending, for someone else to approve" {
 test "a lead lists one work order's time, and approves no more than they saw" {
   with_server(() => {
     (acme, bob) = (add_project(), add_person("bob"))
-    (ann, lead, line) = (acme.ann, acme.lead, acme.add_capped_line(1_000_000))
+    (ann, lead, line) = (acme.ann, acme.lead, acme.add_line(capped_at(1_000_000)))
     _ = ann.log(line, "2026-11-03", 60)
-    _ = ann.log(acme.add_sibling().add_capped_line(1_000_000), "2026-11-03", 45)
+    _ = ann.log(acme.add_sibling().add_line(capped_at(1_000_000)), "2026-11-03", 45)
     _ = lead.log(line, "2026-11-03", 30)
     expect [lead, ann, bob].map(each => listed(each.api, "work_order_id={acme.order}", "minutes"))
       == [[60, 30], [60], []]
@@ -1141,7 +1143,7 @@ fn Project.withdraw_billed_hour(self, line: Int) -> Int {
 test "an hour that's moved on a full line isn't written off" {
   with_server(() => {
     acme = add_project()
-    line = acme.post_line(`,"ceiling_cents":6000,"hold_days":30`).int_at("id")
+    line = acme.add_line(LineBody { ceiling_cents: 6000, hold_days: 30 })
     first = acme.withdraw_billed_hour(line)
     moved = acme.ann.log(line, "2026-10-06", 60).int_at("id")
     expect tally(acme.approve_all(acme.lead.api)) == [1, 60, 1]
@@ -1163,7 +1165,7 @@ test "an hour that's moved on a full line isn't written off" {
 test "an hour that's moved isn't charged again unless its correction is rejected" {
   with_server(() => {
     acme = add_project()
-    line = acme.add_capped_line(1_000_000)
+    line = acme.add_line(capped_at(1_000_000))
     first = acme.withdraw_billed_hour(line)
     expect is_refused(acme.bill("2026-11-30"), 409, "correction_pending")
 
@@ -1178,14 +1180,14 @@ test "an hour that's moved isn't charged again unless its correction is rejected
 test "only a correction that lowers the client's time up to a run's day stops it" {
   with_server(() => {
     (acme, bolt) = (add_project(), add_project("Bolt"))
-    line = acme.add_capped_line(1_000_000)
+    line = acme.add_line(capped_at(1_000_000))
     for (day, minutes) in [("2026-11-02", 90), ("2026-11-03", 60), ("2026-12-01", 0)] {
       expect correct(acme.ann.api, acme.work(line, day, 60), minutes).status() == 200
     }
 
     unreviewed = acme.ann.log(line, "2026-11-04", 60).int_at("id")
     expect correct(acme.ann.api, unreviewed, 30).status() == 200
-    others = bolt.work(bolt.add_capped_line(1_000_000), "2026-11-02", 60)
+    others = bolt.work(bolt.add_line(capped_at(1_000_000)), "2026-11-02", 60)
     expect correct(bolt.ann.api, others, 0).status() == 200
 
     expect acme.bill("2026-11-30").int_at("total_cents") == 12_000
@@ -1196,7 +1198,7 @@ test "only a correction that lowers the client's time up to a run's day stops it
 test "a preview lists the entries that stop a run by id, whatever their lines and days" {
   with_server(() => {
     acme = add_project()
-    lines = [acme.add_capped_line(1_000_000), acme.add_sibling().add_capped_line(1_000_000)]
+    lines = [acme.add_line(capped_at(1_000_000)), acme.add_sibling().add_line(capped_at(1_000_000))]
     ids = [(1, "2026-11-03"), (0, "2026-11-30"), (0, "2026-11-02")].map(
       ((at, day)) => acme.work(lines[at], day, 60)
     )
@@ -1211,7 +1213,7 @@ test "a preview lists the entries that stop a run by id, whatever their lines an
 test "a filter in the address isn't ignored by a work order's approval or a run" {
   with_server(() => {
     acme = add_project()
-    entry = acme.ann.log(acme.add_capped_line(1_000_000), "2026-11-03", 60).int_at("id")
+    entry = acme.ann.log(acme.add_line(capped_at(1_000_000)), "2026-11-03", 60).int_at("id")
     (lead, body) = (acme.lead.api, `{"through":"2026-11-30"}`)
     expect lead.post("/work-orders/{acme.order}/approve?consultant_id=999", body).status() == 400
     expect status_of(entry) == "pending"
@@ -1279,8 +1281,8 @@ fn refusal_of(statements: [sql.Statement]) -> Text {
 test "the database keeps an invoice as it is, and a line under its ceiling" {
   with_server(() => {
     acme = add_project()
-    line = acme.add_capped_line(5000)
-    _ = acme.add_capped_line(5000)
+    line = acme.add_line(capped_at(5000))
+    _ = acme.add_line(capped_at(5000))
     _ = acme.work(line, "2027-02-01", 60)
     _ = acme.ann.log(line, "2027-02-02", 60)
     expect acme.bill().status() == 201
@@ -1309,7 +1311,7 @@ test "the database keeps an invoice as it is, and a line under its ceiling" {
 test "the database keeps an invoice's fees as they are" {
   with_server(() => {
     acme = add_project()
-    _ = acme.add_fee_line()
+    _ = acme.add_line(paid_retainer)
     expect acme.bill("2025-12-31").status() == 201
 
     expect refusal_of(["update invoice_fee set title = ''"]).contains("invoice_fee_is_final")
@@ -1341,7 +1343,7 @@ fn refusal_of_fee(through: Str, month: Str, cents: Int) -> Text {
 test "the database only lets a month be billed once it's due, and at its agreed fee" {
   with_server(() => {
     acme = add_project()
-    _ = acme.add_fee_line()
+    _ = acme.add_line(paid_retainer)
     expect acme.bill("2025-12-31").status() == 201
     for refusal in [
       refusal_of_fee("2026-01-31", "2026-01", 150_000),
@@ -1386,7 +1388,7 @@ fn refusal_of_run(entry: Int, covered: Int, charged: Int, cents: Int) -> Text {
 test "the database keeps each month within its retainer, and charges at the line's rate" {
   with_server(() => {
     acme = add_project()
-    line = acme.add_retainer_line()
+    line = acme.add_line(free_retainer)
     _ = acme.work(line, "2027-01-31", 90)
     _ = acme.work(line, "2027-02-01", 70)
     expect parts(acme.bill(), "lines.0.minutes") == [160, 0, 0, 0]
@@ -1426,7 +1428,7 @@ fn refusal_of_approval(entry: Int, account: Int) -> Text {
 test "the database only counts time that its lead or a partner approved, and never their own" {
   with_server(() => {
     (acme, bolt, pat) = (add_project(), add_project("Bolt"), add_person("pat", "partner"))
-    line = acme.add_capped_line(100_000)
+    line = acme.add_line(capped_at(100_000))
     ids = [acme.ann, acme.lead, pat].map(person => person.log(line, "2027-02-01", 60).int_at("id"))
     expect refusal_of(["update entry set approved_minutes = 60"]).contains("last_approval")
     expect refusal_of_run(ids[0], 0, 60, 6000).contains("of_approved_time")
@@ -1525,7 +1527,7 @@ test "a retainer from before there were fees has none, until one is set" {
         `"minutes":{"covered":60,"charged":0,"held":0,"written_off":0},"cents":0,"still_held":0}]}`,
       ].join("")
 
-    _ = set_fee(1, "2026-09", 1200, 280_000)
+    _ = set_retainer(1, "2026-09", 1200, fee_cents: 280_000)
     invoice = partner().post("/clients/1/invoices", `{"through":"2026-08-31"}`)
     expect invoice.int_at("total_cents") == 280_000 and fees_of(invoice) == ["2026-09 fee 280000"]
   })
@@ -1595,7 +1597,7 @@ test "an entry that was stored before 2000 can be reviewed, billed and corrected
 test "two runs at once issue one invoice" {
   with_server(() => {
     acme = add_project()
-    _ = acme.work(acme.add_capped_line(100_000), "2027-02-01", 60)
+    _ = acme.work(acme.add_line(capped_at(100_000)), "2027-02-01", 60)
     statuses = simulate(only: [], () => tasks.map_index(2, _ => acme.bill().status()))
     expect statuses.sorted() == [201, 409]
     expect test_db.rows("select total_cents from invoice") == [["6000"]]
@@ -1606,7 +1608,7 @@ test "ten runs at once bill each fee once" {
   set_time_limit(5m)
   with_server(() => {
     acme = add_project()
-    _ = acme.add_fee_line()
+    _ = acme.add_line(paid_retainer)
     replies = tasks.map_index(10, _ => acme.bill("2026-01-31"))
     expect replies.count(reply => reply.status() == 201) == 1
     expect replies.count(reply => is_refused(reply, 409, "nothing_to_bill")) == 9
@@ -1617,7 +1619,7 @@ test "ten runs at once bill each fee once" {
 test "a run that races a lower ceiling stays under whichever ceiling stands" {
   with_server(() => {
     acme = add_project()
-    line = acme.add_capped_line(6000)
+    line = acme.add_line(capped_at(6000))
     _ = acme.work(line, "2027-02-01", 60)
     replies = simulate(only: [], () => {
       tasks.map_index(2, i => if i == 0 { acme.bill() } else { set_ceiling(line, 1000) })
@@ -1631,7 +1633,7 @@ test "a run that races a lower ceiling stays under whichever ceiling stands" {
 test "a run that races a smaller retainer stays within whichever retainer stands" {
   with_server(() => {
     acme = add_project()
-    line = acme.add_retainer_line()
+    line = acme.add_line(free_retainer)
     _ = acme.work(line, "2027-02-01", 60)
     replies = simulate(only: [], () => {
       tasks.map_index(2, i => if i == 0 { acme.bill() } else { set_retainer(line, "2027-01", 10) })
@@ -1659,7 +1661,7 @@ test "a retainer that grows during a run is credited by it, or listed after it" 
 test "a fee that changes during a run is billed by it, or listed after it" {
   with_server(() => {
     acme = add_project()
-    line = acme.add_fee_line()
+    line = acme.add_line(paid_retainer)
     replies = simulate(only: [], () => {
       tasks.map_index(2, i => if i == 0 { acme.bill() } else { set_retainer(line, "2027-03", 0) })
     })
@@ -1671,7 +1673,7 @@ test "a fee that changes during a run is billed by it, or listed after it" {
 
 test "a term that races a pause keeps the fee, or is refused" {
   with_server(() => {
-    line = add_project().add_fee_line()
+    line = add_project().add_line(paid_retainer)
     _ = tasks.map_index(2, _ => partner().get("/lines/{line}"))
     replies = simulate(only: [], () => {
       tasks.map_index(2, i => set_retainer(line, "2026-03", if i == 0 { 720 } else { 0 }))
@@ -1686,7 +1688,7 @@ test "a term that races a pause keeps the fee, or is refused" {
 test "once a partner is told that time is held for ever, no run writes it off" {
   with_server(() => {
     acme = add_project()
-    line = acme.post_line(`,"ceiling_cents":0,"hold_days":0`).int_at("id")
+    line = acme.add_line(LineBody { ceiling_cents: 0, hold_days: 0 })
     _ = acme.work(line, "2027-02-01", 60)
     replies = simulate(only: [], () => tasks.map_index(2, i => {
       if i == 0 { return acme.bill() }
@@ -1703,7 +1705,7 @@ test "once a partner is told that time is held for ever, no run writes it off" {
 test "a correction that's approved during a run is on that invoice or the next" {
   with_server(() => {
     acme = add_project()
-    line = acme.add_capped_line(100_000)
+    line = acme.add_line(capped_at(100_000))
     entry = acme.work(line, "2027-02-01", 60)
     minutes = each(45, 75)
     _ = correct(acme.ann.api, entry, minutes)
@@ -1731,7 +1733,7 @@ test "a run that races the approvals of a moved hour doesn't charge it twice" {
   set_time_limit(5m)
   with_server(() => {
     acme = add_project()
-    lines = [1, 2].map(_ => acme.add_capped_line(1_000_000))
+    lines = [1, 2].map(_ => acme.add_line(capped_at(1_000_000)))
     first = acme.withdraw_billed_hour(lines[each(0, 1)])
     moved = acme.ann.log(lines[each(0, 1)], "2026-10-06", 60).int_at("id")
     approvals = each([(first, 2), (moved, 1)], [(moved, 1), (first, 2)])
@@ -1756,7 +1758,7 @@ test "whatever fails during a run, its retry gets the one invoice" {
   set_time_limit(5m)
   with_server(() => {
     acme = add_project()
-    entry = acme.work(acme.add_capped_line(5000), "2027-02-01", 60)
+    entry = acme.work(acme.add_line(capped_at(5000)), "2027-02-01", 60)
     retrying = partner().with_header("idempotency-key", "february")
     _ = simulate(() => acme.bill(api: retrying))
     expect acme.bill(api: retrying).int_at("total_cents") == 5000
@@ -1769,7 +1771,7 @@ test "of ten entries of 480 minutes that are sent at once, three fit in the day"
   set_time_limit(5m)
   with_server(() => {
     ann = add_person("ann")
-    lines = List.filled_by(10, i => add_project("Client {i}").add_capped_line(5000))
+    lines = List.filled_by(10, i => add_project("Client {i}").add_line(capped_at(5000)))
     replies = tasks.map_index(10, i => ann.log(lines[i], "2026-03-02", 480))
     expect replies.count(reply => reply.status() == 201) == 3
     expect replies.count(reply => is_refused(reply, 409, "day_full")) == 7
@@ -1780,7 +1782,7 @@ test "two people's corrections at once can't both have a day's last room" {
   set_time_limit(5m)
   with_server(() => {
     acme = add_project()
-    line = acme.add_capped_line(5000)
+    line = acme.add_line(capped_at(5000))
     ids = [1, 2].map(_ => acme.work(line, "2026-03-02", 600))
     callers = [copy acme.ann.api, add_person("pat", "partner").api]
 
@@ -1795,7 +1797,7 @@ test "two people's corrections at once can't both have a day's last room" {
 test "a retry doesn't log time twice" {
   with_server(() => {
     acme = add_project()
-    line = acme.add_capped_line(5000)
+    line = acme.add_line(capped_at(5000))
     ann = Person { ..acme.ann, api: acme.ann.api.with_header("idempotency-key", "monday") }
     _ = simulate(only: [:lost_reply], () => ann.log(line, "2027-02-01", 60))
     expect ann.log(line, "2027-02-01", 60).status() == 201
@@ -1924,14 +1926,8 @@ fn corrected(take sheet: Sheet) -> Sheet {
 }
 
 fn Books.add_line(edit self, rate: Int, ceiling: Int?, block: Int?) {
-  var body = json.object().put("title", "Advice").put("rate_cents", rate)
-  if ceiling is some(cents) { body = body.put("ceiling_cents", cents) }
-  if block is some(minutes) {
-    body =
-      body.object("retainer", json.object().put("from_month", "2027-01").put("minutes", minutes))
-  }
-
-  id = partner().post("/work-orders/{@project.order}/lines", body.finish()).int_at("id")
+  retainer = block.map(minutes => Term { from_month: "2027-01", minutes })
+  id = @project.add_line(LineBody { rate_cents: rate, ceiling_cents: ceiling, retainer })
   @lines[id] = LineModel { rate, ceiling, terms: [block, none] }
 }
 
@@ -2161,8 +2157,8 @@ test "however three hours are moved, they cost three hours and never more" (seed
   with_server(() => {
     acme = add_project()
     orders = [copy acme, acme.add_sibling()]
-    full = acme.post_line(`,"ceiling_cents":18000,"hold_days":0`).int_at("id")
-    lines = [full, full, orders[1].add_capped_line(1_000_000)]
+    full = acme.add_line(LineBody { ceiling_cents: 18_000, hold_days: 0 })
+    lines = [full, full, orders[1].add_line(capped_at(1_000_000))]
     var rng = random.new(seed)
     var worked = Map.of([0, 1, 2], at => (acme.work(full, days[at], 60), 60))
     expect acme.bill(days[2]).int_at("total_cents") == 18_000
@@ -2235,7 +2231,8 @@ test "the server's fees agree with the model" (seed: u64) {
   set_time_limit(5m)
   with_server(() => {
     acme = add_project()
-    var rng = random.new(seed), models = Map.of([1, 2], _ => (acme.add_capped_line(0), FeeModel {}))
+    var rng = random.new(seed)
+    var models = Map.of([1, 2], _ => (acme.add_line(capped_at(0)), FeeModel {}))
     for (through, due) in [
       ("2026-09-30", 1),
       ("2026-11-29", 2),
@@ -2251,12 +2248,7 @@ test "the server's fees agree with the model" (seed: u64) {
         } else {
           (line, month, minutes) = (models.keys()[rng.below(2)], rng.below(7), rng.below(4))
           fee = if minutes == 0 or rng.below(4) == 0 { none } else { some(rng.below(4) * 100) }
-          reply = if fee is some(cents) {
-            set_fee(line, fee_months[month], minutes, cents)
-          } else {
-            set_retainer(line, fee_months[month], minutes)
-          }
-
+          reply = set_retainer(line, fee_months[month], minutes, fee)
           if models[line].set_term(month, minutes, fee) {
             expect reply.int_at("retainer.size") == models[line].terms.size
           } else {
@@ -2298,14 +2290,14 @@ test "once a line has been given a fee, a month that was paused never comes back
     acme = add_project()
     var rng = random.new(seed)
     for _ in 0..5 {
-      line = acme.add_capped_line(0)
+      line = acme.add_line(capped_at(0))
       var is_priced = false
       for _ in 0..8 {
         month = fee_months[rng.below(4)]
         match rng.below(8) {
           0 => expect acme.bill().status() is 201 | 409
           1..=2 => {
-            expect set_fee(line, month, 60, 9000).status() == 200
+            expect set_retainer(line, month, 60, fee_cents: 9000).status() == 200
             is_priced = true
           }
           3..=4 => expect set_retainer(line, month, 0).status() == 200
@@ -2328,12 +2320,12 @@ test "two lines that differ only in their fees bill their time alike" (seed: u64
   set_time_limit(5m)
   with_server(() => {
     acme = add_project()
-    lines = [1, 2].map(_ => acme.post_line(`,"ceiling_cents":3000,"hold_days":2`).int_at("id"))
+    lines = [1, 2].map(_ => acme.add_line(LineBody { ceiling_cents: 3000, hold_days: 2 }))
     var rng = random.new(seed)
     for through in days {
       (month, block) = ("2027-0{1 + rng.below(2)}", rng.below(30))
-      expect set_fee(lines[0], month, block, block * 1000).status()
-        == set_fee(lines[1], month, block, 0).status()
+      expect set_retainer(lines[0], month, block, fee_cents: block * 1000).status()
+        == set_retainer(lines[1], month, block, fee_cents: 0).status()
       (day, minutes) = (days[rng.below(days.size)], 1 + rng.below(40))
       for line in lines { _ = acme.work(line, day, minutes) }
       expect acme.bill(through).status() is 201 | 409
@@ -2431,7 +2423,7 @@ test "a work order's approval takes just the entries that a model does" (seed: u
   with_server(() => {
     acme = add_project()
     orders = [copy acme, acme.add_sibling()]
-    lines = [0, 0, 1].map(at => (orders[at].order, orders[at].add_capped_line(5000)))
+    lines = [0, 0, 1].map(at => (orders[at].order, orders[at].add_line(capped_at(5000))))
     people = [copy acme.lead, add_person("pat", "partner"), copy acme.ann]
     var rng = random.new(seed), filed = Map<Int, Filed>()
     for step in 0..40 {
@@ -2499,7 +2491,7 @@ test "a work order's approval takes just the entries that a model does" (seed: u
 
 fn set_up_project(name: Str) -> Customer {
   project = add_project(name)
-  line = project.add_retainer_line()
+  line = project.add_line(free_retainer)
   body = json.object().put("line_id", line).put("day", "2027-02-01").put("minutes", 120)
   ids = [1, 2, 3].map(n => {
     project.ann.api.post("/entries", (copy body).put("note", "{name}'s note {n}").finish())
@@ -2545,13 +2537,12 @@ test "nothing that a consultant or a lead is sent depends on a line's prices" {
   set_time_limit(5m)
   two_worlds.run(with_server, worlds => {
     acme = add_project()
-    path = "/work-orders/{acme.order}/lines"
     line = worlds
       .secretly_either(
         owner: partner(),
         outsiders: [acme.ann.api, acme.lead.api, anonymous()],
-        () => partner().post(path, `{"title":"Advice","rate_cents":6000,"ceiling_cents":5000}`),
-        () => partner().post(path, `{"title":"Advice","rate_cents":18000,"ceiling_cents":15000}`),
+        () => acme.post_line(LineBody { rate_cents: 6000, ceiling_cents: 5000 }),
+        () => acme.post_line(LineBody { rate_cents: 18_000, ceiling_cents: 15_000 }),
       )
       .int_at("id")
     entry = acme.work(line, "2027-02-01", 60)
@@ -2571,12 +2562,12 @@ test "nothing that a consultant or a lead is sent depends on a retainer's fee" {
   set_time_limit(5m)
   two_worlds.run(with_server, worlds => {
     acme = add_project()
-    line = acme.add_retainer_line()
+    line = acme.add_line(free_retainer)
     _ = worlds.secretly_either(
       owner: partner(),
       outsiders: [acme.ann.api, acme.lead.api, anonymous()],
-      () => set_fee(line, "2027-01", 100, 0),
-      () => set_fee(line, "2027-01", 100, 150_000),
+      () => set_retainer(line, "2027-01", 100, fee_cents: 0),
+      () => set_retainer(line, "2027-01", 100, fee_cents: 150_000),
     )
     _ = acme.work(line, "2027-02-01", 160)
     expect acme.bill().status() == 201
@@ -2588,7 +2579,7 @@ test "nothing that others are sent depends on what an entry says" {
   set_time_limit(5m)
   two_worlds.run(with_server, worlds => {
     (acme, bolt) = (add_project(), add_project("Bolt"))
-    line = acme.add_capped_line(5000)
+    line = acme.add_line(capped_at(5000))
     entry = worlds
       .secretly_either(
         owner: acme.ann.api,

@@ -1,5 +1,5 @@
 // Calls the server. A helper that isn't given a caller calls as the admin, who is a partner.
-import json
+import json { Json }
 import server/scenarios { Reply, TestClient, as_user }
 import ../../main { admin_token }
 import ./replies { list_at, parts, rows_at, totals_in }
@@ -38,47 +38,40 @@ pub fn Project.add_sibling(self) -> Project {
   Project { ..self, order: partner().post("/work-orders", body.finish()).int_at("id") }
 }
 
-// A minute on these lines costs 100 cents. `terms` has the body's other fields.
-pub fn Project.post_line(self, terms: Str) -> Reply {
-  partner().post("/work-orders/{@order}/lines", `{"title":"Advice","rate_cents":6000` + "{terms}}")
+// These two are bodies as a client sends them. They have no limits, so that a test can send a bad
+// one.
+pub data Term is Json { from_month: Text, minutes: Int, fee_cents: Int? = none }
+
+pub data LineBody is Json {
+  title: Text = "Advice",
+  rate_cents: Int = 6000,  // so a minute costs 100 cents
+  ceiling_cents: Int? = none,
+  retainer: Term? = none,
+  hold_days: Int? = none,
 }
 
-pub fn Project.add_capped_line(self, ceiling_cents: Int) -> Int {
-  @post_line(`,"ceiling_cents":` + "{ceiling_cents}").int_at("id")
+pub fn capped_at(cents: Int) -> LineBody { LineBody { ceiling_cents: cents } }
+
+pub const free_retainer = LineBody { retainer: Term { from_month: "2027-01", minutes: 100 } }
+
+pub const paid_retainer = LineBody {
+  rate_cents: 20_000,
+  retainer: Term { from_month: "2026-01", minutes: 600, fee_cents: 150_000 },
 }
 
-// Its retainer is 100 minutes a month.
-pub fn Project.add_retainer_line(self) -> Int {
-  @post_line(`,"retainer":{"from_month":"2027-01","minutes":100}`).int_at("id")
+pub fn Project.post_line(self, line: LineBody) -> Reply {
+  partner().post("/work-orders/{@order}/lines", json.encode(line))
 }
 
-// Its rate is 20,000, and its retainer is 600 minutes for 150,000 from 2026-01. `terms` has the
-// body's other fields.
-pub fn Project.add_fee_line(self, terms: Str = "") -> Int {
-  body = `{"title":"Advice","rate_cents":20000,`
-    + `"retainer":{"from_month":"2026-01","minutes":600,"fee_cents":150000}`
-  partner().post("/work-orders/{@order}/lines", "{body}{terms}}").int_at("id")
-}
+// Returns the line's id.
+pub fn Project.add_line(self, line: LineBody) -> Int { @post_line(line).int_at("id") }
 
 pub fn set_ceiling(line: Int, cents: Int) -> Reply {
   partner().put("/lines/{line}/ceiling", json.object().put("cents", cents).finish())
 }
 
-pub fn set_retainer(line: Int, from_month: Str, minutes: Int) -> Reply {
-  body = json.object().put("from_month", from_month).put("minutes", minutes)
-  partner().put("/lines/{line}/retainer", body.finish())
-}
-
-pub fn term_json(from_month: Str, minutes: Int, fee_cents: Int) -> Text {
-  json.object()
-    .put("from_month", from_month)
-    .put("minutes", minutes)
-    .put("fee_cents", fee_cents)
-    .finish()
-}
-
-pub fn set_fee(line: Int, from_month: Str, minutes: Int, fee_cents: Int) -> Reply {
-  partner().put("/lines/{line}/retainer", term_json(from_month, minutes, fee_cents))
+pub fn set_retainer(line: Int, from_month: Str, minutes: Int, fee_cents: Int? = none) -> Reply {
+  partner().put("/lines/{line}/retainer", json.encode(Term { from_month, minutes, fee_cents }))
 }
 
 pub fn terms_of(line: Int) -> List<Text> {

@@ -1,5 +1,7 @@
 // What the tests of several subjects begin with.
-import ./calls { Person, Project, add_person, add_project, is_all_billed, partner, with_token }
+import ./calls {
+  LineBody, Person, Project, Term, add_person, add_project, is_all_billed, partner, with_token,
+}
 
 pub const days: List<Text> = ["2027-01-30", "2027-01-31", "2027-02-01", "2027-02-02", "2027-02-03"]
 
@@ -8,8 +10,8 @@ pub data Team { project: Project, bob: Person, line: Int, entries: List<Int> }
 
 pub fn add_team() -> Team {
   (project, bob) = (add_project(), add_person("bob"))
-  body = `{"title":"Advice","rate_cents":12000,"ceiling_cents":1000000}`
-  lines = [1, 2].map(_ => partner().post("/work-orders/{project.order}/lines", body).int_at("id"))
+  lines =
+    [1, 2].map(_ => project.add_line(LineBody { rate_cents: 12_000, ceiling_cents: 1_000_000 }))
   logged = [
     project.ann.log(lines[0], "2026-11-02", 120),
     project.ann.log(lines[1], "2026-11-06", 60),
@@ -22,8 +24,8 @@ pub fn add_team() -> Team {
 // Returns a line whose retainer covered a first entry of 600 minutes, and which charged a second of
 // 300, with those entries.
 pub fn add_invoiced_line(project: Project) -> (Int, Int, Int) {
-  body = `{"title":"Advice","rate_cents":20000,"retainer":{"from_month":"2026-01","minutes":600}}`
-  line = partner().post("/work-orders/{project.order}/lines", body).int_at("id")
+  retainer = Term { from_month: "2026-01", minutes: 600 }
+  line = project.add_line(LineBody { rate_cents: 20_000, retainer })
   (first, second) = (project.work(line, "2026-03-02", 600), project.work(line, "2026-03-09", 300))
   expect project.bill("2026-03-31").int_at("total_cents") == 100_000 and is_all_billed()
   (line, first, second)
