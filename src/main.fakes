@@ -15,7 +15,17 @@ with Keys, KeyChecks =
 
 pub fn with_server(scene: fn()) { test_db.run(main, database.Migrations.steps, scene) }
 
-// Starts the server on a database that has these rows, and the steps up to admin_has_no_token.
+// Account 2 is Ann, and the admin leads work order 1 of client 1.
+const first_rows: Sql = """
+  do $$ begin
+  insert into account (name, role) values ('Ann', 'consultant');
+  insert into client (name) values ('Acme');
+  insert into work_order (client_id, title, lead_id) values (1, 'Audit', 1);
+  end $$
+  """
+
+// Starts the server on an early release's database, which has the steps up to admin_has_no_token.
+// It holds `first_rows`, and then these.
 pub fn with_upgraded_server(rows: Sql, scene: fn()) {
-  test_db.run(main, database.Migrations.steps[..33], inserts: [rows], scene)
+  test_db.run(main, database.Migrations.steps[..33], inserts: [first_rows, rows], scene)
 }

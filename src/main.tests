@@ -10,14 +10,15 @@ import server/test_db
 import server/two_worlds
 import ./model { FeeModel, Label, LineModel, Sheet }
 import ./scenes/helpers/calls {
-  LineBody, Person, Project, Term, add_person, add_project, capped_at, correct, free_retainer,
-  history_of, is_all_billed, items_of, listed, listed_fees, oldest_unbilled_day, paid_retainer,
-  partner, review, set_ceiling, set_retainer, split_of, status_of, terms_of, unbilled, with_token,
+  LineBody, Person, Project, Term, add_person, add_project, admin, capped_at, correct,
+  free_retainer, history_of, is_all_billed, items_of, listed, listed_fees, oldest_unbilled_day,
+  paid_retainer, partner, review, set_ceiling, set_retainer, split_of, status_of, terms_of,
+  unbilled, with_token,
 }
 import ./scenes/helpers/replies {
   awaiting_in, fees_of, has_fees, is_refused, list_at, parts, rows_at, tally, totals_in,
 }
-import ./scenes/helpers/setups { Team, add_invoiced_line, add_team, days, stored_ann }
+import ./scenes/helpers/setups { Team, add_invoiced_line, add_team, days, stored_project }
 
 with main
 
@@ -64,9 +65,8 @@ type Grant = token_for(Who) | new_account
 // Every call signs in at once, with its partner's first token, and then they arrive one by one.
 test "a token that has been ended lets nobody in" (calls: [(Who, Grant); 5]) {
   with_server(() => {
-    admin = Person { id: 1, api: partner() }
     partners = [
-      admin,
+      admin(),
       add_person("pat", "partner"),
       add_person("quinn", "partner"),
       add_person("ray", "partner"),
@@ -1470,9 +1470,6 @@ test "the database lets no version be reviewed twice" {
 // the second and the third have grown, but only the third's for that month.
 const grown_retainers: Sql = """
   do $$ begin
-  insert into account (name, role) values ('Ann', 'consultant');
-  insert into client (name) values ('Acme');
-  insert into work_order (client_id, title, lead_id) values (1, 'Audit', 1);
   insert into line (work_order_id, title, rate_cents) select 1, '', 6000 from generate_series(1, 3);
   insert into retainer_term values (1, '2026-01', 600), (2, '2026-01', 900), (2, '2026-02', 600),
     (2, '2026-04', 900), (3, '2026-01', 600), (3, '2026-03', 720);
@@ -1499,9 +1496,6 @@ test "a credit that was owed before an upgrade is listed, and only its term stay
 // The retainer stopped for May and June. Its hour in July was covered, and invoiced.
 const paused_retainer: Sql = """
   do $$ begin
-  insert into account (name, role) values ('Ann', 'consultant');
-  insert into client (name) values ('Acme');
-  insert into work_order (client_id, title, lead_id) values (1, 'Audit', 1);
   insert into line (work_order_id, title, rate_cents) values (1, 'Advice', 20000);
   insert into retainer_term values (1, '2026-01', 600), (1, '2026-05', 0), (1, '2026-07', 1200);
   insert into invoice (client_id, client, number, through, issued_at, total_cents, item_count)
@@ -1528,7 +1522,7 @@ test "a retainer from before there were fees has none, until one is set" {
       ].join("")
 
     _ = set_retainer(1, "2026-09", 1200, fee_cents: 280_000)
-    invoice = partner().post("/clients/1/invoices", `{"through":"2026-08-31"}`)
+    invoice = stored_project().bill("2026-08-31")
     expect invoice.int_at("total_cents") == 280_000 and fees_of(invoice) == ["2026-09 fee 280000"]
   })
 }
@@ -1536,9 +1530,6 @@ test "a retainer from before there were fees has none, until one is set" {
 // Ann has two approved entries of 1,440 minutes and a pending one of 60, all on one day.
 const long_day: Sql = """
   do $$ begin
-  insert into account (name, role) values ('Ann', 'consultant');
-  insert into client (name) values ('Acme');
-  insert into work_order (client_id, title, lead_id) values (1, 'Audit', 1);
   insert into line (work_order_id, title, rate_cents, ceiling_cents) values (1, '', 6000, 1000000);
   insert into entry (line_id, consultant_id, day, minutes, note, status, approved_minutes)
   values (1, 2, '2026-03-02', 1440, '', 'approved', 1440),
@@ -1550,10 +1541,10 @@ const long_day: Sql = """
 
 test "a day that was already too long can be reviewed, billed and cut, but not added to" {
   with_upgraded_server(long_day, () => {
-    ann = stored_ann()
+    acme = stored_project()
+    ann = acme.ann
     expect review(partner(), 3, "approve").status() == 200
-    invoice = partner().post("/clients/1/invoices", `{"through":"2026-03-31"}`)
-    expect invoice.int_at("total_cents") == 294_000
+    expect acme.bill("2026-03-31").int_at("total_cents") == 294_000
     expect correct(ann.api, 1, 1000).status() == 200
     expect is_refused(ann.log(1, "2026-03-02", 1), 409, "day_full")
 
@@ -1566,9 +1557,6 @@ test "a day that was already too long can be reviewed, billed and cut, but not a
 // Ann has 120 minutes pending in the year 26.
 const mistyped_year: Sql = """
   do $$ begin
-  insert into account (name, role) values ('Ann', 'consultant');
-  insert into client (name) values ('Acme');
-  insert into work_order (client_id, title, lead_id) values (1, 'Audit', 1);
   insert into line (work_order_id, title, rate_cents, ceiling_cents) values (1, '', 6000, 1000000);
   insert into entry (line_id, consultant_id, day, minutes, note) values (1, 2, '0026-11-03', 120, '');
   insert into entry_event (entry_id, account_id, version, status, minutes, note)
@@ -1578,13 +1566,7 @@ const mistyped_year: Sql = """
 
 test "an entry that was stored before 2000 can be reviewed, billed and corrected" {
   with_upgraded_server(mistyped_year, () => {
-    acme = Project {
-      client: 1,
-      order: 1,
-      lead: Person { id: 1, api: partner() },
-      ann: stored_ann(),
-    }
-
+    acme = stored_project()
     expect tally(acme.approve_all(partner(), "0026-11-30")) == [1, 120, 0]
     expect acme.bill("0026-11-30").int_at("total_cents") == 12_000
     acme.amend(1, 0)
@@ -2353,7 +2335,7 @@ fn day_sum(logged: Map<Int, Logged>, day: Int) -> Int {
 test "a day refuses just what would raise it above 1,440 minutes" (seed: u64) {
   set_time_limit(5m)
   with_upgraded_server(long_day, () => {
-    ann = stored_ann()
+    ann = stored_project().ann
     var rng = random.new(seed)
     var logged = Map.of_pairs([
       (1, Logged { day: 2, approved: 1440 }),

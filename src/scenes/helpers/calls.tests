@@ -14,10 +14,16 @@ pub fn partner() -> TestClient { with_token("admin", admin_token) }
 
 pub data Person { id: Int, api: TestClient }
 
+pub fn admin() -> Person { Person { id: 1, api: partner() } }
+
+// Gives the account a new token.
+pub fn sign_in_as(name: Str, id: Int) -> Person {
+  Person { id, api: with_token(name, partner().post("/accounts/{id}/token", "").text_at("token")) }
+}
+
 pub fn add_person(name: Str, role: Str = "consultant") -> Person {
   body = json.object().put("name", name).put("role", role).finish()
-  id = partner().post("/accounts", body).int_at("id")
-  Person { id, api: with_token(name, partner().post("/accounts/{id}/token", "").text_at("token")) }
+  sign_in_as(name, partner().post("/accounts", body).int_at("id"))
 }
 
 // ## Work orders and lines

@@ -1,6 +1,6 @@
 // What the tests of several subjects begin with.
 import ./calls {
-  LineBody, Person, Project, Term, add_person, add_project, is_all_billed, partner, with_token,
+  LineBody, Person, Project, Term, add_person, add_project, admin, is_all_billed, sign_in_as,
 }
 
 pub const days: List<Text> = ["2027-01-30", "2027-01-31", "2027-02-01", "2027-02-02", "2027-02-03"]
@@ -31,6 +31,7 @@ pub fn add_invoiced_line(project: Project) -> (Int, Int, Int) {
   (line, first, second)
 }
 
-pub fn stored_ann() -> Person {
-  Person { id: 2, api: with_token("ann", partner().post("/accounts/2/token", "").text_at("token")) }
+// The project that `with_upgraded_server` has stored.
+pub fn stored_project() -> Project {
+  Project { client: 1, order: 1, lead: admin(), ann: sign_in_as("ann", 2) }
 }
