@@ -12,13 +12,15 @@ import ./model { FeeModel, Label, LineModel, Sheet }
 import ./scenes/helpers/calls {
   LineBody, Person, Project, Term, add_person, add_project, admin, capped_at, correct,
   free_retainer, history_of, is_all_billed, items_of, listed, listed_fees, oldest_unbilled_day,
-  paid_retainer, partner, review, set_ceiling, set_retainer, split_of, status_of, terms_of,
-  unbilled, with_token,
+  paid_retainer, partner, review, set_ceiling, set_hold, set_retainer, split_of, status_of,
+  terms_of, unbilled, with_token,
 }
 import ./scenes/helpers/replies {
   awaiting_in, fees_of, has_fees, is_refused, list_at, parts, rows_at, tally, totals_in,
 }
-import ./scenes/helpers/setups { Team, add_invoiced_line, add_team, days, stored_project }
+import ./scenes/helpers/setups {
+  Team, add_invoiced_line, add_team, days, open_connections, stored_project,
+}
 
 with main
 
@@ -132,8 +134,8 @@ test "a work order needs a real client and lead, and everyone can list them" {
     (acme, bolt) = (add_project(), add_project("Bolt"))
     expect partner().post("/work-orders", `{"client_id":9,"title":"A","lead_id":1}`).status() == 404
     expect partner().post("/work-orders", `{"client_id":1,"title":"A","lead_id":9}`).status() == 404
-    expect partner().put("/work-orders/{bolt.order}/lead", `{"lead_id":9}`).status() == 404
-    expect partner().put("/work-orders/{bolt.order}/lead", `{"lead_id":1}`).status() == 200
+    expect bolt.set_lead(9).status() == 404
+    expect bolt.set_lead(1).status() == 200
 
     listed = acme.ann.api.get("/work-orders?client_id={bolt.client}")
     expect listed.int_at("items.size") == 1 and listed.int_at("items.0.lead_id") == 1
@@ -264,8 +266,7 @@ test "only the current lead or a partner reviews, and never their own time" {
     expect review(pat.api, ids[1], "approve").int_at("approved_minutes") == 60
     expect review(acme.lead.api, ids[2], "reject").int_at("approved_minutes") == 0
 
-    new_lead = json.object().put("lead_id", bolt.lead.id).finish()
-    expect partner().put("/work-orders/{acme.order}/lead", new_lead).status() == 200
+    expect acme.set_lead(bolt.lead.id).status() == 200
     expect review(acme.lead.api, ids[0], "approve").status() == 404
     expect review(bolt.lead.api, ids[0], "approve").status() == 200
   })
@@ -312,7 +313,7 @@ test "once a partner is told that the lead has changed, the last lead approves n
     id = acme.ann.log(acme.add_line(capped_at(5000)), "2027-02-01", 60).int_at("id")
     replies = simulate(only: [], () => tasks.map_index(2, i => {
       if i == 0 { return review(acme.lead.api, id, "approve") }
-      expect partner().put("/work-orders/{acme.order}/lead", `{"lead_id":1}`).status() == 200
+      expect acme.set_lead(1).status() == 200
       partner().get("/entries/{id}")
     }))
 
@@ -407,7 +408,7 @@ test "a preview has the client's approved time, line by line" {
     _ = acme.ann.log(retained, "2027-02-02", 60)
     _ = bolt.work(bolt.add_line(capped_at(5000)), "2027-02-01", 10)
 
-    preview = partner().get("/clients/{acme.client}/unbilled")
+    preview = acme.preview()
     expect preview.int_at("total_cents") == 8000 and preview.int_at("lines.size") == 2
     expect parts(preview, "lines.0.minutes") == [0, 50, 30, 0]
     expect parts(preview, "lines.1.minutes") == [100, 30, 0, 0]
@@ -552,13 +553,13 @@ test "held time is written off once it's too old, and a higher ceiling doesn't b
     expect parts(acme.bill("2027-01-30"), "lines.0.minutes") == [0, 10, 110, 0]
     expect items_of(acme.bill("2027-01-31")) == ["{older} held_over [0, 0, -50, 50]"]
 
-    expect partner().put(`/lines/1/hold`, `{}`).status() == 400
-    expect partner().put(`/lines/9/hold`, `{"days":1}`).status() == 404
-    expect partner().put("/lines/{line}/hold", `{"days":null}`).status() == 200
+    expect partner().put("/lines/{line}/hold", `{}`).status() == 400
+    expect set_hold(9, 1).status() == 404
+    expect set_hold(line, none).status() == 200
     expect set_ceiling(line, 3000).status() == 200
     expect items_of(acme.bill()) == ["{newer} held_over [0, 20, -20, 0]"]
 
-    expect partner().put("/lines/{line}/hold", `{"days":0}`).status() == 200
+    expect set_hold(line, 0).status() == 200
     expect items_of(acme.bill()) == ["{newer} held_over [0, 0, -40, 40]"]
   })
 }
@@ -600,12 +601,12 @@ test "partners see unbilled work by client" {
     expect acme.bill().status() == 201 and bolt.bill().status() == 201
     expect unbilled(0) == [acme.client, 15, 30, 3000, 0]
     expect partner().get("/unbilled").int_at("items.size") == 1
-    expect partner().get("/clients/{acme.client}/unbilled").int_at("lines.0.still_held") == 30
+    expect acme.preview().int_at("lines.0.still_held") == 30
 
     bolt.amend(entry, 90)
     _ = correct(bolt.ann.api, entry, 85)
     expect unbilled(1) == [bolt.client, -5, 0, 0, 3000]
-    expect partner().get("/clients/{bolt.client}/unbilled").int_at("total_cents") == -3000
+    expect bolt.preview().int_at("total_cents") == -3000
   })
 }
 
@@ -950,7 +951,7 @@ test "a client is listed again when the next month falls due" {
     expect is_all_billed()
     scenarios.move_clock(1h)  // It's now March 31 in Kiribati.
     expect listed_fees() == ["150000 0 2027-04-01"]
-    expect fees_of(partner().get("/clients/{acme.client}/unbilled")) == ["2027-04 fee 150000"]
+    expect fees_of(acme.preview()) == ["2027-04 fee 150000"]
   })
 }
 
@@ -1656,7 +1657,7 @@ test "a fee that changes during a run is billed by it, or listed after it" {
 test "a term that races a pause keeps the fee, or is refused" {
   with_server(() => {
     line = add_project().add_line(paid_retainer)
-    _ = tasks.map_index(2, _ => partner().get("/lines/{line}"))
+    open_connections(2, _ => partner().get("/lines/{line}"))
     replies = simulate(only: [], () => {
       tasks.map_index(2, i => set_retainer(line, "2026-03", if i == 0 { 720 } else { 0 }))
     })
@@ -1674,7 +1675,7 @@ test "once a partner is told that time is held for ever, no run writes it off" {
     _ = acme.work(line, "2027-02-01", 60)
     replies = simulate(only: [], () => tasks.map_index(2, i => {
       if i == 0 { return acme.bill() }
-      expect partner().put("/lines/{line}/hold", `{"days":null}`).status() == 200
+      expect set_hold(line, none).status() == 200
       partner().get("/clients/{acme.client}/invoices")
     }))
 
@@ -1719,9 +1720,7 @@ test "a run that races the approvals of a moved hour doesn't charge it twice" {
     first = acme.withdraw_billed_hour(lines[each(0, 1)])
     moved = acme.ann.log(lines[each(0, 1)], "2026-10-06", 60).int_at("id")
     approvals = each([(first, 2), (moved, 1)], [(moved, 1), (first, 2)])
-
-    // This opens a connection for each, so that neither gets ahead while the other connects.
-    _ = tasks.map_index(2, _ => acme.preview("2026-11-30"))
+    open_connections(2, _ => acme.preview("2026-11-30"))
     _ = simulate(only: [], () => tasks.map_index(2, i => if i == 0 {
       expect acme.bill("2026-11-30").status() is 201 | 409
     } else {
@@ -1767,9 +1766,7 @@ test "two people's corrections at once can't both have a day's last room" {
     line = acme.add_line(capped_at(5000))
     ids = [1, 2].map(_ => acme.work(line, "2026-03-02", 600))
     callers = [copy acme.ann.api, add_person("pat", "partner").api]
-
-    // This opens a connection for each, so that neither gets ahead while the other connects.
-    _ = tasks.map_index(2, i => correct(callers[i], ids[i], 600))
+    open_connections(2, i => correct(callers[i], ids[i], 600))
     replies = simulate(only: [], () => tasks.map_index(2, i => correct(callers[i], ids[i], 840)))
     expect replies.count(reply => is_refused(reply, 409, "day_full")) == 1
     expect test_db.rows("select sum(minutes) from entry") == [["1440"]]
@@ -1802,9 +1799,7 @@ test "a work order's approval that races a correction and a rejection overrides 
   with_server(() => {
     Team { project: acme, bob, entries: ids, .. } = add_team()
     (ann, lead) = (acme.ann, acme.lead)
-
-    // This opens a connection for each, so that none gets ahead while another connects.
-    _ = tasks.map_index(3, _ => acme.approve_all(lead.api, "2026-01-01"))
+    open_connections(3, _ => acme.approve_all(lead.api, "2026-01-01"))
     replies = simulate(only: [], () => tasks.map_index(3, i => match i {
       0 => acme.approve_all(lead.api)
       1 => correct(ann.api, ids[0], 600)
@@ -1836,7 +1831,7 @@ test "whatever races an approval that names its minutes, it approves just those 
   with_server(() => {
     Team { project: acme, bob, line, entries: ids } = add_team()
     rival = each("log", "correct", "reject", "approve")
-    _ = tasks.map_index(2, _ => acme.approve_all(acme.lead.api, "2026-01-01"))
+    open_connections(2, _ => acme.approve_all(acme.lead.api, "2026-01-01"))
     replies = simulate(only: [], () => tasks.map_index(2, i => {
       if i == 0 { return acme.approve_all(acme.lead.api, minutes: 300) }
       match rival {
@@ -1862,10 +1857,10 @@ test "a lead who is replaced during their call approves all of it in time, or is
   set_time_limit(5m)
   with_server(() => {
     acme = add_team().project
-    _ = tasks.map_index(2, _ => acme.approve_all(acme.lead.api, "2026-01-01"))
+    open_connections(2, _ => acme.approve_all(acme.lead.api, "2026-01-01"))
     replies = simulate(only: [], () => tasks.map_index(2, i => {
       if i == 0 { return acme.approve_all(acme.lead.api) }
-      expect partner().put("/work-orders/{acme.order}/lead", `{"lead_id":1}`).status() == 200
+      expect acme.set_lead(1).status() == 200
       partner().get("/entries?status=approved")
     }))
 
@@ -1950,8 +1945,7 @@ fn change_line(project: Project, id: Int, edit line: LineModel, edit rng: random
     }
     else => {
       line.hold_days = if minutes < 10 { some(day) } else { none }
-      body = `{"days":` + "{line.hold_days.map(n => "{n}") else "null"}}"
-      expect partner().put("/lines/{id}/hold", body).status() == 200
+      expect set_hold(id, line.hold_days).status() == 200
     }
   }
 }
@@ -2058,7 +2052,7 @@ fn Books.check_unbilled(self) {
     }
   }
 
-  expect partner().get("/clients/{@project.client}/unbilled").int_at("total_cents") == next_cents
+  expect @project.preview().int_at("total_cents") == next_cents
   list = partner().get("/unbilled")
   rows = list_at(list, "items").map(totals_in)
   listed_at = rows.find_where(row => row[0] == @project.client)

@@ -44,6 +44,10 @@ pub fn Project.add_sibling(self) -> Project {
   Project { ..self, order: partner().post("/work-orders", body.finish()).int_at("id") }
 }
 
+pub fn Project.set_lead(self, lead_id: Int) -> Reply {
+  partner().put("/work-orders/{@order}/lead", json.object().put("lead_id", lead_id).finish())
+}
+
 // These two are bodies as a client sends them. They have no limits, so that a test can send a bad
 // one.
 pub data Term is Json { from_month: Text, minutes: Int, fee_cents: Int? = none }
@@ -74,6 +78,11 @@ pub fn Project.add_line(self, line: LineBody) -> Int { @post_line(line).int_at("
 
 pub fn set_ceiling(line: Int, cents: Int) -> Reply {
   partner().put("/lines/{line}/ceiling", json.object().put("cents", cents).finish())
+}
+
+// With none, time is held for ever.
+pub fn set_hold(line: Int, days: Int?) -> Reply {
+  partner().put("/lines/{line}/hold", `{"days":` + json.encode(days) + "}")
 }
 
 pub fn set_retainer(line: Int, from_month: Str, minutes: Int, fee_cents: Int? = none) -> Reply {
@@ -142,8 +151,9 @@ pub fn listed(api: TestClient, query: Str, field: Str) -> List<Int> {
 
 // ## Billing
 
-pub fn Project.preview(self, through: Str) -> Reply {
-  partner().get("/clients/{@client}/unbilled?through={through}")
+pub fn Project.preview(self, through: Str? = none) -> Reply {
+  query = through.map(day => "?through={day}") else ""
+  partner().get("/clients/{@client}/unbilled{query}")
 }
 
 pub fn Project.bill(self, through: Str = "2027-02-28", api: TestClient = partner()) -> Reply {

@@ -1,4 +1,6 @@
 // What the tests of several subjects begin with.
+import tasks
+import server/scenarios { Reply }
 import ./calls {
   LineBody, Person, Project, Term, add_person, add_project, admin, is_all_billed, sign_in_as,
 }
@@ -34,4 +36,11 @@ pub fn add_invoiced_line(project: Project) -> (Int, Int, Int) {
 // The project that `with_upgraded_server` has stored.
 pub fn stored_project() -> Project {
   Project { client: 1, order: 1, lead: admin(), ann: sign_in_as("ann", 2) }
+}
+
+// Call this before a race, with a call that leaves the race's outcome open. Making it `count` times
+// at once gives the server a connection to the database for each racer, so that none gets ahead
+// while another connects.
+pub fn open_connections(count: Size, call: concurrent fn(Int) -> Reply) {
+  _ = tasks.map_index(count, i => call(i))
 }
