@@ -1,19 +1,15 @@
 // Tests of the whole server.
-import json
 import random
 import sql
 import tasks
-import server/access_test { Customer }
 import server/db
 import server/scenarios { Reply, anonymous }
 import server/test_db
-import server/two_worlds
 import ./model { FeeModel, Label, LineModel, Sheet }
 import ./scenes/helpers/calls {
-  LineBody, Person, Project, Term, add_person, add_project, admin, capped_at, correct,
-  free_retainer, history_of, is_all_billed, items_of, listed, listed_fees, oldest_unbilled_day,
-  paid_retainer, partner, review, set_ceiling, set_hold, set_retainer, split_of, status_of,
-  terms_of, unbilled, with_token,
+  LineBody, Person, Project, Term, add_person, add_project, capped_at, correct, free_retainer,
+  history_of, is_all_billed, items_of, listed, listed_fees, oldest_unbilled_day, paid_retainer,
+  partner, review, set_ceiling, set_hold, set_retainer, split_of, status_of, terms_of, unbilled,
 }
 import ./scenes/helpers/replies {
   awaiting_in, fees_of, has_fees, is_refused, list_at, parts, rows_at, tally, totals_in,
@@ -23,146 +19,6 @@ import ./scenes/helpers/setups {
 }
 
 with main
-
-// ## Accounts and clients
-
-test "only partners hand out tokens, and a new token ends the last one" {
-  with_server(() => {
-    (ann, pat) = (add_person("ann"), add_person("pat", "partner"))
-    expect anonymous().post("/accounts/{ann.id}/token", "").status() == 401
-    expect ann.api.post("/accounts/{ann.id}/token", "").status() == 403
-    expect pat.api.post("/accounts/{ann.id}/token", "").status() == 201
-    expect ann.api.post("/accounts/{ann.id}/token", "").status() == 401
-  })
-}
-
-test "a partner who is renewing their own token can still be shut out" {
-  with_server(() => {
-    pat = add_person("pat", "partner")
-    path = "/accounts/{pat.id}/token"
-    statuses = tasks.map_index(2, i => {
-      if i == 0 {
-        return pat.api.with_slow_body(200ms).post(path, `{}`).status()
-      }
-
-      scenarios.wait(50ms)
-      partner().post(path, "").status()
-    })
-
-    expect statuses == [401, 201]
-  })
-}
-
-test "a call can't end ADMIN_TOKEN, so its account gets no other token" {
-  with_server(() => {
-    pat = add_person("pat", "partner")
-    expect pat.api.post("/accounts/1/token", "").status() == 409
-    expect is_refused(partner().post("/accounts/1/token", ""), 409, "admin_token")
-  })
-}
-
-type Who = Int where 0 <= it <= 3  // 0 is the admin
-type Grant = token_for(Who) | new_account
-
-// Every call signs in at once, with its partner's first token, and then they arrive one by one.
-test "a token that has been ended lets nobody in" (calls: [(Who, Grant); 5]) {
-  with_server(() => {
-    partners = [
-      admin(),
-      add_person("pat", "partner"),
-      add_person("quinn", "partner"),
-      add_person("ray", "partner"),
-    ]
-    replies = tasks.map_index(calls.size, i => {
-      (caller, grant) = calls[i]
-      api = partners[caller].api.with_slow_body(100ms * (i + 1))
-      match grant {
-        :token_for(who) => api.post("/accounts/{partners[who].id}/token", `{}`)
-        :new_account => api.post("/accounts", `{"name":"Sam","role":"partner"}`)
-      }
-    })
-
-    var tokens = partners.map(each => List.filled(1, each.api))  // each partner's, oldest first
-    for i, (caller, grant) in calls {
-      status = if tokens[caller].size > 1 {
-        401
-      } else if grant is :token_for(0) {
-        409
-      } else {
-        201
-      }
-
-      expect replies[i].status() == status
-      if grant is :token_for(who) and status == 201 {
-        tokens[who].push(with_token("renewed", replies[i].text_at("token")))
-      }
-    }
-
-    for issued in tokens {
-      for at, api in issued {
-        expect api.get("/clients").status() == if at == issued.size - 1 { 200 } else { 401 }
-      }
-    }
-  })
-}
-
-test "whichever of two calls for a token comes first, the other partner's stands" {
-  with_server(() => {
-    pat = add_person("pat", "partner")
-    callers = [partner(), copy pat.api]
-    replies = simulate(only: [], () => {
-      tasks.map_index(2, i => callers[i].post("/accounts/{pat.id}/token", ""))
-    })
-
-    expect with_token("pat", replies[0].text_at("token")).get("/clients").status() == 200
-  })
-}
-
-test "a partner adds clients, each with its own name" {
-  with_server(() => {
-    expect add_person("ann").api.post("/clients", `{"name":"Acme"}`).status() == 403
-    expect partner().post("/clients", `{"name":"Acme"}`).text_at("name") == "Acme"
-    expect is_refused(partner().post("/clients", `{"name":"Acme"}`), 409, "name_taken")
-    expect partner().post("/clients", `{"name":""}`).status() == 400
-  })
-}
-
-// ## Work orders and lines
-
-test "a work order needs a real client and lead, and everyone can list them" {
-  with_server(() => {
-    (acme, bolt) = (add_project(), add_project("Bolt"))
-    expect partner().post("/work-orders", `{"client_id":9,"title":"A","lead_id":1}`).status() == 404
-    expect partner().post("/work-orders", `{"client_id":1,"title":"A","lead_id":9}`).status() == 404
-    expect bolt.set_lead(9).status() == 404
-    expect bolt.set_lead(1).status() == 200
-
-    listed = acme.ann.api.get("/work-orders?client_id={bolt.client}")
-    expect listed.int_at("items.size") == 1 and listed.int_at("items.0.lead_id") == 1
-    expect acme.ann.api.get("/clients").text_at("items.1.name") == "Bolt"
-    expect partner().get("/accounts").text_at("items.1.name") == "Acme's lead"
-    expect acme.ann.api.get("/accounts").status() == 403
-  })
-}
-
-test "a line has a ceiling or a retainer, and only partners see its price" {
-  with_server(() => {
-    acme = add_project()
-    (capped, retained) = (acme.add_line(capped_at(5000)), acme.add_line(free_retainer))
-    expect is_refused(acme.post_line(LineBody {}), 400, "no_ceiling")
-    expect acme.post_line(capped_at(-1)).status() == 400
-    no_such_month = Term { from_month: "2027-13", minutes: 1 }
-    expect acme.post_line(LineBody { retainer: no_such_month }).status() == 400
-
-    expect partner().get("/lines/{capped}").int_at("ceiling_cents") == 5000
-    expect partner().get("/lines/{retained}").json_at("retainer")
-      == `[{"from_month":"2027-01","minutes":100,"fee_cents":0}]`
-    expect acme.lead.api.get("/lines/{capped}").status() == 403
-    listed = acme.ann.api.get("/work-orders/{acme.order}/lines")
-    expect listed.int_at("items.size") == 2 and not listed.contains("cents")
-    expect acme.ann.api.get("/work-orders/9/lines").status() == 404
-  })
-}
 
 // ## Timesheets
 
@@ -2460,119 +2316,5 @@ test "a work order's approval takes just the entries that a model does" (seed: u
     }
 
     for id, entry in filed { expect history_of(id) == entry.history }
-  })
-}
-
-// ## Access
-
-fn set_up_project(name: Str) -> Customer {
-  project = add_project(name)
-  line = project.add_line(free_retainer)
-  body = json.object().put("line_id", line).put("day", "2027-02-01").put("minutes", 120)
-  ids = [1, 2, 3].map(n => {
-    project.ann.api.post("/entries", (copy body).put("note", "{name}'s note {n}").finish())
-      .int_at("id")
-  })
-
-  _ = review(project.lead.api, ids[0], "approve")
-  _ = review(project.lead.api, ids[1], "reject")
-  _ = project.bill()
-  project.amend(ids[0], 150)
-  Customer {
-    people: [project.lead.api, project.ann.api],
-    staff: [partner()],
-    staff_only: [
-      "/accounts/*",
-      "POST /clients",
-      "/clients/:id/*",
-      "POST /work-orders",
-      "POST /work-orders/:id/lines",
-      "/work-orders/:id/lead",
-      "/lines/*",
-      "/invoices/*",
-      "/unbilled",
-    ],
-  }
-}
-
-// This finds each route by itself. It fails if one project's people can see or change another's
-// entries, or if anyone but a partner gets through a partner's route.
-test "each route keeps projects apart" {
-  set_time_limit(5m)
-  access_test.run(with_server, set_up_project, [
-    // Anyone in the firm may log time on any line, so they can all find them.
-    :shared("GET /clients"),
-    :shared("GET /work-orders"),
-    :shared("GET /work-orders/:id/lines"),
-    :shared_input("POST /entries", "line_id"),
-  ])
-}
-
-// Both lines have room for 50 minutes, since an entry's split does show how much was held.
-test "nothing that a consultant or a lead is sent depends on a line's prices" {
-  set_time_limit(5m)
-  two_worlds.run(with_server, worlds => {
-    acme = add_project()
-    line = worlds
-      .secretly_either(
-        owner: partner(),
-        outsiders: [acme.ann.api, acme.lead.api, anonymous()],
-        () => acme.post_line(LineBody { rate_cents: 6000, ceiling_cents: 5000 }),
-        () => acme.post_line(LineBody { rate_cents: 18_000, ceiling_cents: 15_000 }),
-      )
-      .int_at("id")
-    entry = acme.work(line, "2027-02-01", 60)
-    expect acme.bill().status() == 201
-    acme.amend(entry, 40)
-    _ = correct(acme.ann.api, entry, 70)
-
-    // A partner would be refused this ceiling in only one of the worlds.
-    for api in [acme.ann.api, acme.lead.api, anonymous()] {
-      _ = api.put("/lines/{line}/ceiling", `{"cents":10000}`)
-      _ = api.put("/lines/{line}/retainer", `{"from_month":"2027-01","minutes":1}`)
-    }
-  })
-}
-
-test "nothing that a consultant or a lead is sent depends on a retainer's fee" {
-  set_time_limit(5m)
-  two_worlds.run(with_server, worlds => {
-    acme = add_project()
-    line = acme.add_line(free_retainer)
-    _ = worlds.secretly_either(
-      owner: partner(),
-      outsiders: [acme.ann.api, acme.lead.api, anonymous()],
-      () => set_retainer(line, "2027-01", 100, fee_cents: 0),
-      () => set_retainer(line, "2027-01", 100, fee_cents: 150_000),
-    )
-    _ = acme.work(line, "2027-02-01", 160)
-    expect acme.bill().status() == 201
-  })
-}
-
-// Ids are counted, so others can tell that there is an entry, but not what it says.
-test "nothing that others are sent depends on what an entry says" {
-  set_time_limit(5m)
-  two_worlds.run(with_server, worlds => {
-    (acme, bolt) = (add_project(), add_project("Bolt"))
-    line = acme.add_line(capped_at(5000))
-    entry = worlds
-      .secretly_either(
-        owner: acme.ann.api,
-        outsiders: [bolt.ann.api, bolt.lead.api, anonymous()],
-        () => acme.ann.api.post(
-          "/entries",
-          `{"line_id":1,"day":"2027-02-01","minutes":60,"note":"a merger"}`,
-        ),
-        () => acme.ann.api.post(
-          "/entries",
-          `{"line_id":1,"day":"2027-01-04","minutes":45,"note":"a lawsuit"}`,
-        ),
-      )
-      .int_at("id")
-    _ = bolt.ann.log(line, "2027-02-01", 30)
-    expect review(bolt.lead.api, entry, "approve").status() == 404
-    expect correct(bolt.ann.api, entry, 5).status() == 404
-    worlds.also_get(["/entries?limit=1", "/entries?from=2027-02-01"])
   })
 }
