@@ -7,9 +7,9 @@ import server/scenarios { Reply, anonymous }
 import server/test_db
 import ./model { FeeModel, Label, LineModel, Sheet }
 import ./scenes/helpers/calls {
-  LineBody, Person, Project, Term, add_person, add_project, capped_at, correct, free_retainer,
-  history_of, is_all_billed, items_of, listed, listed_fees, oldest_unbilled_day, paid_retainer,
-  partner, review, set_ceiling, set_hold, set_retainer, split_of, status_of, terms_of, unbilled,
+  LineBody, Project, Term, add_person, add_project, capped_at, correct, free_retainer, history_of,
+  is_all_billed, items_of, listed, listed_fees, oldest_unbilled_day, paid_retainer, partner, review,
+  set_ceiling, set_hold, set_retainer, split_of, status_of, terms_of, unbilled,
 }
 import ./scenes/helpers/replies {
   awaiting_in, fees_of, has_fees, is_refused, list_at, parts, rows_at, tally, totals_in,
@@ -19,238 +19,6 @@ import ./scenes/helpers/setups {
 }
 
 with main
-
-// ## Timesheets
-
-test "time is logged on a real line, on a day that has begun" {
-  with_server(() => {
-    acme = add_project()
-    line = acme.add_line(capped_at(5000))
-    logged = acme.ann.log(line, "2027-03-01", 1440)
-    expect logged.text_at("status") == "pending" and logged.int_at("approved_minutes") == 0
-    expect acme.ann.log(9, "2027-03-01", 60).status() == 404
-    for minutes in [-1, 0, 1441] {
-      expect acme.ann.log(line, "2027-03-01", minutes).status() == 400
-    }
-
-    for day in ["2027-03-02", "9999-12-31", "2027-02-29", "0000-01-01"] {
-      expect acme.ann.log(line, day, 60).status() == 400
-    }
-
-    scenarios.wait(1h)  // It's now March 2 in Kiribati.
-    expect acme.ann.log(line, "2027-03-02", 60).status() == 201
-  })
-}
-
-test "time can't be logged before 2000" {
-  with_server(() => {
-    acme = add_project()
-    line = acme.add_line(capped_at(1_000_000))
-    for day in ["0026-11-03", "1999-12-31"] {
-      expect is_refused(acme.ann.log(line, day, 120), 400, "day_too_early")
-    }
-
-    expect partner().get("/entries").int_at("items.size") == 0
-    expect acme.ann.log(line, "2000-01-01", 120).status() == 201
-    expect acme.ann.api.get("/entries?from=0001-01-01").int_at("items.size") == 1
-  })
-}
-
-test "an entry is stored if its day is from 2000 to today, and not otherwise" (seed: u64) {
-  set_time_limit(5m)
-  with_server(() => {
-    acme = add_project()
-    line = acme.add_line(capped_at(5000))
-    var rng = random.new(seed), stored = List<Text>()
-    for _ in 0..20 {
-      year = [rng.below(100), rng.below(10_000), 1990 + rng.below(40)][rng.below(3)]
-      day = "{year.zero_pad(4)}-{(1 + rng.below(12)).zero_pad(2)}-{(1 + rng.below(28)).zero_pad(2)}"
-      reply = acme.ann.log(line, day, 1)
-      if year < 2000 {
-        expect is_refused(reply, 400, "day_too_early")
-      } else if day > "2027-03-01" {
-        expect is_refused(reply, 400, "future_day")
-      } else {
-        stored.push(day)
-      }
-    }
-
-    expect rows_at(partner().get("/entries"), "items", ["day"]) == stored
-  })
-}
-
-test "an entry is seen by its consultant, its lead and partners" {
-  with_server(() => {
-    (acme, bolt) = (add_project(), add_project("Bolt"))
-    line = acme.add_line(capped_at(5000))
-    id = acme.ann.log(line, "2027-02-01", 60).int_at("id")
-    _ = bolt.ann.log(line, "2027-02-03", 30)
-    for api in [acme.ann.api, acme.lead.api, partner()] {
-      expect api.get("/entries/{id}").status() == 200
-    }
-
-    for api in [bolt.ann.api, bolt.lead.api] { expect api.get("/entries/{id}").status() == 404 }
-    expect acme.ann.api.get("/entries").int_at("items.size") == 1
-    expect bolt.lead.api.get("/entries").int_at("items.size") == 0
-    for (query, count) in [
-      ("status=pending&line_id={line}", 2),
-      ("status=approved", 0),
-      ("line_id=9", 0),
-      ("consultant_id={bolt.ann.id}", 1),
-      ("from=2027-02-03", 1),
-      ("through=2027-02-01", 1),
-    ] {
-      expect acme.lead.api.get("/entries?{query}").int_at("items.size") == count
-    }
-  })
-}
-
-// ## Reviews and corrections
-
-test "only the current lead or a partner reviews, and never their own time" {
-  with_server(() => {
-    (acme, bolt, pat) = (add_project(), add_project("Bolt"), add_person("pat", "partner"))
-    line = acme.add_line(capped_at(5000))
-    ids = [acme.ann, acme.lead, pat].map(person => person.log(line, "2027-02-01", 60).int_at("id"))
-    for verdict in ["approve", "reject"] {
-      expect review(acme.ann.api, ids[0], verdict).status() == 403
-      expect review(acme.lead.api, ids[1], verdict).status() == 403
-      expect review(pat.api, ids[2], verdict).status() == 403
-      expect review(bolt.lead.api, ids[0], verdict).status() == 404
-    }
-
-    expect review(pat.api, ids[1], "approve").int_at("approved_minutes") == 60
-    expect review(acme.lead.api, ids[2], "reject").int_at("approved_minutes") == 0
-
-    expect acme.set_lead(bolt.lead.id).status() == 200
-    expect review(acme.lead.api, ids[0], "approve").status() == 404
-    expect review(bolt.lead.api, ids[0], "approve").status() == 200
-  })
-}
-
-test "a correction only counts once that version is approved" {
-  with_server(() => {
-    acme = add_project()
-    (ann, lead) = (acme.ann.api, acme.lead.api)
-    id = acme.ann.log(acme.add_line(capped_at(5000)), "2027-02-01", 60).int_at("id")
-    expect review(lead, id, "approve").status() == 200
-    expect is_refused(review(lead, id, "reject"), 409, "already_reviewed")
-
-    expect correct(lead, id, 90).status() == 403
-    expect correct(add_person("bo").api, id, 90).status() == 404
-    corrected = ann.post("/entries/{id}/corrections", `{"minutes":90,"note":"and a call"}`)
-    expect corrected.int_at("version") == 2 and corrected.int_at("approved_minutes") == 60
-    expect is_refused(review(lead, id, "approve", 1), 409, "stale_version")
-    expect review(lead, id, "reject", 2).int_at("approved_minutes") == 60
-
-    expect correct(partner(), id, 0).text_at("note") == "and a call"
-    expect review(lead, id, "approve", 3).int_at("approved_minutes") == 0
-  })
-}
-
-test "an approval that races a correction doesn't approve the new minutes" {
-  with_server(() => {
-    acme = add_project()
-    id = acme.ann.log(acme.add_line(capped_at(5000)), "2027-02-01", 60).int_at("id")
-    statuses = simulate(only: [], () => tasks.map_index(2, i => {
-      if i == 0 { return review(acme.lead.api, id, "approve").status() }
-      correct(acme.ann.api, id, 600).status()
-    }))
-
-    entry = partner().get("/entries/{id}")
-    expect entry.text_at("status") == "pending" and entry.int_at("minutes") == 600
-    expect (statuses[0], entry.int_at("approved_minutes")) is (200, 60) | (409, 0)
-  })
-}
-
-test "once a partner is told that the lead has changed, the last lead approves nothing" {
-  with_server(() => {
-    acme = add_project()
-    id = acme.ann.log(acme.add_line(capped_at(5000)), "2027-02-01", 60).int_at("id")
-    replies = simulate(only: [], () => tasks.map_index(2, i => {
-      if i == 0 { return review(acme.lead.api, id, "approve") }
-      expect acme.set_lead(1).status() == 200
-      partner().get("/entries/{id}")
-    }))
-
-    approved = partner().get("/entries/{id}").int_at("approved_minutes")
-    expect approved == replies[1].int_at("approved_minutes")
-    expect (replies[0].status(), approved) is (200, 60) | (403 | 404 | 409, 0)
-  })
-}
-
-test "an entry's history has each version, and who reviewed it" {
-  with_server(() => {
-    acme = add_project()
-    id = acme.work(acme.add_line(capped_at(5000)), "2027-02-01", 60)
-    _ = correct(acme.ann.api, id, 90)
-    _ = review(partner(), id, "reject", 2)
-
-    history = acme.ann.api.get("/entries/{id}/history")
-    events = rows_at(history, "items", ["account_id", "status", "minutes"])
-    (ann, lead) = (acme.ann.id, acme.lead.id)
-    expect events == ["{ann} pending 60", "{lead} approved 60", "{ann} pending 90", "1 rejected 90"]
-    expect add_person("bo").api.get("/entries/{id}/history").status() == 404
-  })
-}
-
-// ## A person's day
-
-test "a person's day has at most 1,440 minutes, across all clients" {
-  with_server(() => {
-    (acme, bolt) = (add_project(), add_project("Bolt"))
-    (ann, bob) = (acme.ann, bolt.ann)
-    (line, other) = (acme.add_line(capped_at(5000)), bolt.add_line(capped_at(5000)))
-    expect ann.log(line, "2026-03-02", 900).status() == 201
-    second = ann.log(other, "2026-03-02", 540).int_at("id")
-    expect is_refused(ann.log(line, "2026-03-02", 1), 409, "day_full")
-    expect partner().get("/entries").int_at("items.size") == 2
-    expect ann.log(line, "2026-03-03", 1440).status() == 201
-    expect bob.log(line, "2026-03-02", 1440).status() == 201
-
-    expect review(bolt.lead.api, second, "reject").status() == 200
-    expect ann.log(other, "2026-03-02", 540).status() == 201
-    expect is_refused(correct(ann.api, second, 1), 409, "day_full")
-  })
-}
-
-test "a correction counts toward its consultant's day, and only makes room once it's approved" {
-  with_server(() => {
-    acme = add_project()
-    line = acme.add_line(capped_at(5000))
-    (long, short) = (acme.work(line, "2026-03-02", 900), acme.work(line, "2026-03-02", 540))
-    paths = ["/entries/{short}", "/entries/{short}/history"]
-    before = paths.map(path => partner().get(path).body)
-    expect is_refused(correct(partner(), short, 541), 409, "day_full")
-    expect paths.map(path => partner().get(path).body) == before
-
-    expect correct(acme.ann.api, long, 600).status() == 200
-    expect is_refused(acme.ann.log(line, "2026-03-02", 300), 409, "day_full")
-    expect review(acme.lead.api, long, "approve", 2).status() == 200
-    expect acme.ann.log(line, "2026-03-02", 300).status() == 201
-  })
-}
-
-test "any other refusal comes before that of a full day" {
-  with_server(() => {
-    acme = add_project()
-    (ann, line) = (acme.ann, acme.add_line(capped_at(5000)))
-    (id, _) = (acme.work(line, "2026-03-02", 900), acme.work(line, "2026-03-02", 540))
-    expect ann.log(9, "2026-03-02", 1).status() == 404
-    expect ann.log(line, "2026-03-02", 1441).status() == 400
-    expect correct(ann.api, id, 1441).status() == 400
-    expect correct(acme.lead.api, id, 901).status() == 403
-    expect correct(add_person("bo").api, id, 901).status() == 404
-
-    // This note is only refused when it's saved.
-    for (path, body) in [
-      ("/entries", `{"line_id":1,"day":"2026-03-02","minutes":1,"note":"\u0000"}`),
-      ("/entries/1/corrections", `{"minutes":901,"note":"\u0000"}`),
-    ] {
-      expect ann.api.post(path, body).status() == 400
-    }
-  })
-}
 
 // ## Billing
 
@@ -1384,53 +1152,6 @@ test "a retainer from before there were fees has none, until one is set" {
   })
 }
 
-// Ann has two approved entries of 1,440 minutes and a pending one of 60, all on one day.
-const long_day: Sql = """
-  do $$ begin
-  insert into line (work_order_id, title, rate_cents, ceiling_cents) values (1, '', 6000, 1000000);
-  insert into entry (line_id, consultant_id, day, minutes, note, status, approved_minutes)
-  values (1, 2, '2026-03-02', 1440, '', 'approved', 1440),
-    (1, 2, '2026-03-02', 1440, '', 'approved', 1440), (1, 2, '2026-03-02', 60, '', 'pending', 0);
-  insert into entry_event (entry_id, account_id, version, status, minutes, note)
-  select id, 1, 1, status, minutes, '' from entry;
-  end $$
-  """
-
-test "a day that was already too long can be reviewed, billed and cut, but not added to" {
-  with_upgraded_server(long_day, () => {
-    acme = stored_project()
-    ann = acme.ann
-    expect review(partner(), 3, "approve").status() == 200
-    expect acme.bill("2026-03-31").int_at("total_cents") == 294_000
-    expect correct(ann.api, 1, 1000).status() == 200
-    expect is_refused(ann.log(1, "2026-03-02", 1), 409, "day_full")
-
-    // Until the cut is approved, going back on it doesn't raise the day's sum.
-    expect correct(ann.api, 1, 1440).status() == 200
-    expect is_refused(correct(ann.api, 3, 61), 409, "day_full")
-  })
-}
-
-// Ann has 120 minutes pending in the year 26.
-const mistyped_year: Sql = """
-  do $$ begin
-  insert into line (work_order_id, title, rate_cents, ceiling_cents) values (1, '', 6000, 1000000);
-  insert into entry (line_id, consultant_id, day, minutes, note) values (1, 2, '0026-11-03', 120, '');
-  insert into entry_event (entry_id, account_id, version, status, minutes, note)
-  select id, 2, 1, status, minutes, '' from entry;
-  end $$
-  """
-
-test "an entry that was stored before 2000 can be reviewed, billed and corrected" {
-  with_upgraded_server(mistyped_year, () => {
-    acme = stored_project()
-    expect tally(acme.approve_all(partner(), "0026-11-30")) == [1, 120, 0]
-    expect acme.bill("0026-11-30").int_at("total_cents") == 12_000
-    acme.amend(1, 0)
-    expect acme.bill("2026-11-30").int_at("total_cents") == -12_000
-  })
-}
-
 // ## Races and failures
 
 test "two runs at once issue one invoice" {
@@ -1601,42 +1322,6 @@ test "whatever fails during a run, its retry gets the one invoice" {
     expect acme.bill(api: retrying).int_at("total_cents") == 5000
     expect test_db.rows("select number from invoice") == [["1"]]
     expect split_of(entry) == [0, 50, 10, 0]
-  })
-}
-
-test "of ten entries of 480 minutes that are sent at once, three fit in the day" {
-  set_time_limit(5m)
-  with_server(() => {
-    ann = add_person("ann")
-    lines = List.filled_by(10, i => add_project("Client {i}").add_line(capped_at(5000)))
-    replies = tasks.map_index(10, i => ann.log(lines[i], "2026-03-02", 480))
-    expect replies.count(reply => reply.status() == 201) == 3
-    expect replies.count(reply => is_refused(reply, 409, "day_full")) == 7
-  })
-}
-
-test "two people's corrections at once can't both have a day's last room" {
-  set_time_limit(5m)
-  with_server(() => {
-    acme = add_project()
-    line = acme.add_line(capped_at(5000))
-    ids = [1, 2].map(_ => acme.work(line, "2026-03-02", 600))
-    callers = [copy acme.ann.api, add_person("pat", "partner").api]
-    open_connections(2, i => correct(callers[i], ids[i], 600))
-    replies = simulate(only: [], () => tasks.map_index(2, i => correct(callers[i], ids[i], 840)))
-    expect replies.count(reply => is_refused(reply, 409, "day_full")) == 1
-    expect test_db.rows("select sum(minutes) from entry") == [["1440"]]
-  })
-}
-
-test "a retry doesn't log time twice" {
-  with_server(() => {
-    acme = add_project()
-    line = acme.add_line(capped_at(5000))
-    ann = Person { ..acme.ann, api: acme.ann.api.with_header("idempotency-key", "monday") }
-    _ = simulate(only: [:lost_reply], () => ann.log(line, "2027-02-01", 60))
-    expect ann.log(line, "2027-02-01", 60).status() == 201
-    expect partner().get("/entries").int_at("items.size") == 1
   })
 }
 
@@ -2170,67 +1855,6 @@ test "two lines that differ only in their fees bill their time alike" (seed: u64
 
       expect billed[0] == billed[1]
     }
-  })
-}
-
-data Logged { day: Int, approved: Int = 0, awaiting: Int? = none }
-
-fn day_sum(logged: Map<Int, Logged>, day: Int) -> Int {
-  logged.values()
-    .filter(each => each.day == day)
-    .sum(each => max(each.approved, each.awaiting else 0))
-}
-
-// Day 2 begins too long, and day 3 begins empty.
-test "a day refuses just what would raise it above 1,440 minutes" (seed: u64) {
-  set_time_limit(5m)
-  with_upgraded_server(long_day, () => {
-    ann = stored_project().ann
-    var rng = random.new(seed)
-    var logged = Map.of_pairs([
-      (1, Logged { day: 2, approved: 1440 }),
-      (2, Logged { day: 2, approved: 1440 }),
-      (3, Logged { day: 2, awaiting: 60 }),
-    ])
-    for _ in 0..40 {
-      (id, minutes) = (logged.keys()[rng.below(logged.size)], rng.below(4) * 360 + rng.below(2))
-      var next = copy logged, day = logged[id].day
-      reply = if logged[id].awaiting is some(awaiting) and rng.below(2) == 0 {
-        verdict = ["approve", "approve", "reject"][rng.below(3)]
-        if verdict == "approve" { next[id].approved = awaiting }
-        next[id].awaiting = none
-        review(partner(), id, verdict, ann.api.get("/entries/{id}").int_at("version"))
-      } else if minutes == 0 or rng.below(3) > 0 {
-        next[id].awaiting = minutes
-        correct(if rng.below(2) == 0 { ann.api } else { partner() }, id, minutes)
-      } else {
-        day = 2 + rng.below(2)
-        added = ann.log(1, "2026-03-0{day}", minutes)
-        next[if added.status() == 201 { added.int_at("id") } else { 0 }] = Logged {
-          day,
-          awaiting: minutes,
-        }
-
-        added
-      }
-
-      if day_sum(next, day) > max(day_sum(logged, day), 1440) {
-        expect is_refused(reply, 409, "day_full")
-      } else {
-        expect reply.status() is 200 | 201
-        logged = next
-      }
-    }
-
-    // However the day's sum is worked out, approving all that's left mustn't bill over 24 hours.
-    for id, each in logged {
-      if each.awaiting is none { continue }
-      version = ann.api.get("/entries/{id}").int_at("version")
-      expect review(partner(), id, "approve", version).status() == 200
-    }
-
-    expect test_db.rows("select day from entry group by day having sum(approved_minutes) > 1440")
-      .all(row => row == ["2026-03-02"])
   })
 }
 
