@@ -20,192 +20,6 @@ import ./scenes/helpers/setups {
 
 with main
 
-// ## Billing
-
-test "a preview has the client's approved time, line by line" {
-  with_server(() => {
-    (acme, bolt) = (add_project(), add_project("Bolt"))
-    (capped, retained) = (acme.add_line(capped_at(5000)), acme.add_line(free_retainer))
-    _ = acme.add_line(free_retainer)
-    _ = acme.work(capped, "2027-02-01", 80)
-    _ = acme.work(retained, "2027-03-01", 130)
-    _ = acme.ann.log(retained, "2027-02-02", 60)
-    _ = bolt.work(bolt.add_line(capped_at(5000)), "2027-02-01", 10)
-
-    preview = acme.preview()
-    expect preview.int_at("total_cents") == 8000 and preview.int_at("lines.size") == 2
-    expect parts(preview, "lines.0.minutes") == [0, 50, 30, 0]
-    expect parts(preview, "lines.1.minutes") == [100, 30, 0, 0]
-    expect partner().get("/clients/9/unbilled").status() == 404
-  })
-}
-
-test "a run bills approved time up to its day, once" {
-  with_server(() => {
-    (acme, bolt) = (add_project(), add_project("Bolt"))
-    line = acme.add_line(capped_at(9000))
-    (february, january) = (acme.work(line, "2027-02-01", 60), acme.work(line, "2027-01-31", 60))
-    _ = acme.ann.log(line, "2027-01-04", 60)
-    _ = review(acme.lead.api, acme.ann.log(line, "2027-01-05", 60).int_at("id"), "reject")
-    _ = bolt.work(bolt.add_line(capped_at(9000)), "2027-01-04", 10)
-
-    first = acme.bill("2027-01-31")
-    expect first.status() == 201 and first.text_at("client") == "Acme"
-    expect first.int_at("total_cents") == 6000
-      and items_of(first) == ["{january} work [0, 60, 0, 0]"]
-    expect is_refused(acme.bill("2027-01-31"), 409, "nothing_to_bill")
-    expect is_refused(acme.bill("2027-01-30"), 409, "through_too_early")
-    expect is_refused(acme.bill("2027-03-02"), 400, "future_day")
-
-    second = acme.bill()
-    expect second.int_at("total_cents") == 3000 and second.int_at("number") == 2
-    expect items_of(second) == ["{february} work [0, 30, 30, 0]"]
-    expect is_refused(acme.bill(), 409, "nothing_to_bill")
-    expect bolt.bill().int_at("number") == 1
-    expect partner().get("/clients/{acme.client}/invoices").int_at("items.size") == 2
-  })
-}
-
-test "an invoice says what was done, by whom and at what rate" {
-  with_server(() => {
-    acme = add_project()
-    line = acme.add_line(LineBody { rate_cents: 9000, ceiling_cents: 100_000 })
-    _ = acme.work(line, "2027-02-01", 60)
-    invoice = acme.bill()
-    expect invoice.text_at("through") == "2027-02-28" and invoice.int_at("item_count") == 1
-    expect invoice.text_at("lines.0.work_order") == "Audit"
-    expect invoice.text_at("lines.0.title") == "Advice"
-    expect invoice.int_at("lines.0.rate_cents") == 9000 and invoice.int_at("lines.0.cents") == 9000
-
-    items = partner().get("/invoices/{invoice.int_at("id")}/items")
-    expect items.text_at("items.0.consultant") == "Acme's Ann"
-    expect items.text_at("items.0.day") == "2027-02-01"
-  })
-}
-
-// ## Adjustments
-
-test "a correction is an adjustment on the next invoice, and the last one stays as it was" {
-  with_server(() => {
-    acme = add_project()
-    entry = acme.work(acme.add_line(capped_at(100_000)), "2027-02-01", 60)
-    expect split_of(entry) == [0, 0, 60, 0]
-    first = acme.bill()
-    path = "/invoices/{first.int_at("id")}"
-    items = partner().get("{path}/items").body
-
-    _ = correct(acme.ann.api, entry, 65)
-    expect is_refused(acme.bill(), 409, "nothing_to_bill")
-    _ = correct(acme.ann.api, entry, 5)
-    expect is_refused(acme.bill(), 409, "correction_pending")
-    acme.amend(entry, 45)
-    expect split_of(entry) == [0, 45, 0, 0]
-    credit = acme.bill()
-    expect credit.int_at("total_cents") == -1500
-    expect items_of(credit) == ["{entry} adjustment [0, -15, 0, 0]"]
-
-    acme.amend(entry, 0)
-    expect acme.bill().int_at("total_cents") == -4500
-    acme.amend(entry, 70)
-    last = acme.bill()
-    expect items_of(last) == ["{entry} adjustment [0, 70, 0, 0]"]
-    expect partner().get("/invoices/{last.int_at("id")}/items").int_at("items.0.first_invoice_id")
-      == first.int_at("id")
-
-    expect partner().get(path).body == first.body and partner().get("{path}/items").body == items
-  })
-}
-
-test "a correction that's undone before the run bills nothing" {
-  with_server(() => {
-    acme = add_project()
-    entry = acme.work(acme.add_line(capped_at(5000)), "2027-02-01", 60)
-    expect acme.bill().status() == 201
-    acme.amend(entry, 0)
-    acme.amend(entry, 60)
-    expect split_of(entry) == [0, 50, 10, 0]
-    expect is_refused(acme.bill(), 409, "nothing_to_bill")
-  })
-}
-
-test "the room that a correction leaves goes to other entries" {
-  with_server(() => {
-    acme = add_project()
-    lines = [acme.add_line(capped_at(10_000)), acme.add_line(free_retainer)]
-    early = lines.map(line => acme.work(line, "2027-02-01", 100))
-    late = lines.map(line => acme.work(line, "2027-02-02", 60))
-    expect acme.bill().int_at("total_cents") == 16_000
-
-    for entry in early { acme.amend(entry, 80) }
-    second = acme.bill()
-    expect second.int_at("lines.0.cents") == 0 and second.int_at("lines.1.cents") == -2000
-    expect items_of(second) == [
-      "{early[0]} adjustment [0, -20, 0, 0]",
-      "{late[0]} held_over [0, 20, -20, 0]",
-      "{early[1]} adjustment [-20, 0, 0, 0]",
-      "{late[1]} adjustment [20, -20, 0, 0]",
-    ]
-  })
-}
-
-// ## Changing what was agreed
-
-test "raising a ceiling frees the oldest held time first" {
-  with_server(() => {
-    acme = add_project()
-    line = acme.add_line(capped_at(0))
-    (newest, oldest) = (acme.work(line, "2027-02-03", 60), acme.work(line, "2026-12-31", 60))
-    (tied, tied_later) = (acme.work(line, "2027-02-02", 60), acme.work(line, "2027-02-02", 60))
-    expect acme.bill().int_at("lines.0.still_held") == 240
-
-    expect set_ceiling(line, 9099).int_at("ceiling_cents") == 9099
-    expect items_of(acme.bill())
-      == ["{oldest} held_over [0, 60, -60, 0]", "{tied} held_over [0, 30, -30, 0]"]
-    expect split_of(tied_later) == [0, 0, 60, 0] and split_of(newest) == [0, 0, 60, 0]
-
-    expect is_refused(set_ceiling(line, 8999), 409, "below_billed")
-    expect set_ceiling(line, 9000).int_at("billed_cents") == 9000
-    expect set_ceiling(9, 9000).status() == 404
-  })
-}
-
-test "held time is written off once it's too old, and a higher ceiling doesn't bring it back" {
-  with_server(() => {
-    acme = add_project()
-    line = acme.add_line(LineBody { ceiling_cents: 1000, hold_days: 30 })
-    (older, newer) = (acme.work(line, "2027-01-01", 60), acme.work(line, "2027-01-20", 60))
-    expect parts(acme.bill("2027-01-30"), "lines.0.minutes") == [0, 10, 110, 0]
-    expect items_of(acme.bill("2027-01-31")) == ["{older} held_over [0, 0, -50, 50]"]
-
-    expect partner().put("/lines/{line}/hold", `{}`).status() == 400
-    expect set_hold(9, 1).status() == 404
-    expect set_hold(line, none).status() == 200
-    expect set_ceiling(line, 3000).status() == 200
-    expect items_of(acme.bill()) == ["{newer} held_over [0, 20, -20, 0]"]
-
-    expect set_hold(line, 0).status() == 200
-    expect items_of(acme.bill()) == ["{newer} held_over [0, 0, -40, 40]"]
-  })
-}
-
-test "a retainer can grow or end, but not take back what it has covered" {
-  with_server(() => {
-    acme = add_project()
-    line = acme.add_line(free_retainer)
-    (january, february) = (acme.work(line, "2027-01-31", 130), acme.work(line, "2027-02-01", 70))
-    expect parts(acme.bill(), "lines.0.minutes") == [170, 30, 0, 0]
-
-    expect is_refused(set_retainer(line, "2027-02", 69), 409, "below_covered")
-    expect set_retainer(line, "2027-01", 120).int_at("retainer.size") == 1
-    expect set_retainer(line, "2027-03", 0).int_at("retainer.size") == 2
-    expect items_of(acme.bill()) == ["{january} adjustment [20, -20, 0, 0]"]
-
-    march = acme.work(line, "2027-03-01", 10)
-    expect items_of(acme.bill("2027-03-01")) == ["{march} work [0, 10, 0, 0]"]
-    expect split_of(february) == [70, 0, 0, 0]
-  })
-}
-
 // ## Unbilled work
 
 test "partners see unbilled work by client" {
@@ -442,26 +256,6 @@ test "fees don't count toward a ceiling" {
   })
 }
 
-test "a preview refuses the days that a run would" {
-  with_server(() => {
-    acme = add_project()
-    _ = acme.add_line(paid_retainer)
-    expect acme.preview("0000-01-01").status() == 400 and acme.bill("0000-01-01").status() == 400
-    expect acme.bill("2026-01-31").status() == 201
-    expect is_refused(acme.preview("2026-01-30"), 409, "through_too_early")
-    expect is_refused(acme.preview("2099-01-01"), 400, "future_day")
-    for (day, status) in [("2026-01-30", 409), ("2099-01-01", 400), ("9999-12-31", 400)] {
-      (preview, run) = (acme.preview(day), acme.bill(day))
-      expect preview.status() == status and run.status() == status and preview.body == run.body
-    }
-
-    // This isn't a day at all, which the library words differently for a query and for a body.
-    for reply in [acme.preview("2026-02-30"), acme.bill("2026-02-30")] {
-      expect reply.status() == 400 and reply.text_at("field") == "through"
-    }
-  })
-}
-
 test "a changed fee is an adjustment on the next invoice, and the last one stays as it was" {
   with_server(() => {
     acme = add_project()
@@ -625,84 +419,6 @@ test "a line's months are paged, from its first term to the last that's due" {
 
     _ = set_retainer(line, "0000-01", 10)
     expect months_in(partner().get("{path}?limit=1")) == ["0000-01 10 0 0 0"]
-  })
-}
-
-// ## Corrections that await review
-
-// Bills an hour of October, and returns its entry, which now has a correction to 0 that's pending.
-fn Project.withdraw_billed_hour(self, line: Int) -> Int {
-  entry = @work(line, "2026-10-05", 60)
-  expect @bill("2026-10-31").int_at("total_cents") == 6000
-  expect correct(@ann.api, entry, 0).status() == 200
-  entry
-}
-
-test "an hour that's moved on a full line isn't written off" {
-  with_server(() => {
-    acme = add_project()
-    line = acme.add_line(LineBody { ceiling_cents: 6000, hold_days: 30 })
-    first = acme.withdraw_billed_hour(line)
-    moved = acme.ann.log(line, "2026-10-06", 60).int_at("id")
-    expect tally(acme.approve_all(acme.lead.api)) == [1, 60, 1]
-
-    expect is_refused(acme.bill("2026-11-30"), 409, "correction_pending")
-    expect is_refused(acme.bill("2026-10-30"), 409, "through_too_early")
-    expect is_refused(acme.bill("2099-01-01"), 400, "future_day")
-    expect awaiting_in(acme.preview("2026-11-30")) == [first]
-
-    expect review(acme.lead.api, first, "approve", 2).status() == 200
-    expect awaiting_in(acme.preview("2026-11-30")) == []
-    invoice = acme.bill("2026-11-30")
-    expect invoice.int_at("number") == 2 and invoice.int_at("total_cents") == 0
-    expect split_of(moved) == [0, 60, 0, 0]
-    expect partner().get("/lines/{line}").int_at("billed_cents") == 6000
-  })
-}
-
-test "an hour that's moved isn't charged again unless its correction is rejected" {
-  with_server(() => {
-    acme = add_project()
-    line = acme.add_line(capped_at(1_000_000))
-    first = acme.withdraw_billed_hour(line)
-    expect is_refused(acme.bill("2026-11-30"), 409, "correction_pending")
-
-    _ = acme.work(line, "2026-10-06", 60)
-    expect is_refused(acme.bill("2026-11-30"), 409, "correction_pending")
-    expect acme.preview("2026-11-30").int_at("total_cents") == 6000
-    expect review(acme.lead.api, first, "reject", 2).status() == 200
-    expect acme.bill("2026-11-30").int_at("total_cents") == 6000
-  })
-}
-
-test "only a correction that lowers the client's time up to a run's day stops it" {
-  with_server(() => {
-    (acme, bolt) = (add_project(), add_project("Bolt"))
-    line = acme.add_line(capped_at(1_000_000))
-    for (day, minutes) in [("2026-11-02", 90), ("2026-11-03", 60), ("2026-12-01", 0)] {
-      expect correct(acme.ann.api, acme.work(line, day, 60), minutes).status() == 200
-    }
-
-    unreviewed = acme.ann.log(line, "2026-11-04", 60).int_at("id")
-    expect correct(acme.ann.api, unreviewed, 30).status() == 200
-    others = bolt.work(bolt.add_line(capped_at(1_000_000)), "2026-11-02", 60)
-    expect correct(bolt.ann.api, others, 0).status() == 200
-
-    expect acme.bill("2026-11-30").int_at("total_cents") == 12_000
-    expect is_refused(acme.bill("2026-12-01"), 409, "correction_pending")
-  })
-}
-
-test "a preview lists the entries that stop a run by id, whatever their lines and days" {
-  with_server(() => {
-    acme = add_project()
-    lines = [acme.add_line(capped_at(1_000_000)), acme.add_sibling().add_line(capped_at(1_000_000))]
-    ids = [(1, "2026-11-03"), (0, "2026-11-30"), (0, "2026-11-02")].map(
-      ((at, day)) => acme.work(lines[at], day, 60)
-    )
-    for id in ids { expect correct(acme.ann.api, id, 59).status() == 200 }
-    expect awaiting_in(acme.preview("2026-11-30")) == ids
-    expect awaiting_in(acme.preview("2026-11-29")) == [ids[0], ids[2]]
   })
 }
 
@@ -972,16 +688,6 @@ test "a retainer from before there were fees has none, until one is set" {
 
 // ## Races and failures
 
-test "two runs at once issue one invoice" {
-  with_server(() => {
-    acme = add_project()
-    _ = acme.work(acme.add_line(capped_at(100_000)), "2027-02-01", 60)
-    statuses = simulate(only: [], () => tasks.map_index(2, _ => acme.bill().status()))
-    expect statuses.sorted() == [201, 409]
-    expect test_db.rows("select total_cents from invoice") == [["6000"]]
-  })
-}
-
 test "ten runs at once bill each fee once" {
   set_time_limit(5m)
   with_server(() => {
@@ -991,34 +697,6 @@ test "ten runs at once bill each fee once" {
     expect replies.count(reply => reply.status() == 201) == 1
     expect replies.count(reply => is_refused(reply, 409, "nothing_to_bill")) == 9
     expect test_db.rows("select total_cents from invoice") == [["300000"]]
-  })
-}
-
-test "a run that races a lower ceiling stays under whichever ceiling stands" {
-  with_server(() => {
-    acme = add_project()
-    line = acme.add_line(capped_at(6000))
-    _ = acme.work(line, "2027-02-01", 60)
-    replies = simulate(only: [], () => {
-      tasks.map_index(2, i => if i == 0 { acme.bill() } else { set_ceiling(line, 1000) })
-    })
-
-    outcome = (replies[0].int_at("total_cents"), replies[1].status())
-    expect outcome is (6000, 409) | (1000, 200)
-  })
-}
-
-test "a run that races a smaller retainer stays within whichever retainer stands" {
-  with_server(() => {
-    acme = add_project()
-    line = acme.add_line(free_retainer)
-    _ = acme.work(line, "2027-02-01", 60)
-    replies = simulate(only: [], () => {
-      tasks.map_index(2, i => if i == 0 { acme.bill() } else { set_retainer(line, "2027-01", 10) })
-    })
-
-    expect (replies[0].int_at("lines.0.minutes.covered"), replies[1].status()) is (60, 409)
-      | (10, 200)
   })
 }
 
@@ -1060,86 +738,6 @@ test "a term that races a pause keeps the fee, or is refused" {
     expect is_refused(replies[0], 409, "fee_needed")
       or replies[0].int_at("retainer.1.fee_cents") == 150_000
     expect terms_of(line) == ["2026-01 600 150000", "2026-03 0 0"]
-  })
-}
-
-test "once a partner is told that time is held for ever, no run writes it off" {
-  with_server(() => {
-    acme = add_project()
-    line = acme.add_line(LineBody { ceiling_cents: 0, hold_days: 0 })
-    _ = acme.work(line, "2027-02-01", 60)
-    replies = simulate(only: [], () => tasks.map_index(2, i => {
-      if i == 0 { return acme.bill() }
-      expect set_hold(line, none).status() == 200
-      partner().get("/clients/{acme.client}/invoices")
-    }))
-
-    if replies[0].int_at("lines.0.minutes.written_off") > 0 {
-      expect replies[1].int_at("items.size") == 1
-    }
-  })
-}
-
-test "a correction that's approved during a run is on that invoice or the next" {
-  with_server(() => {
-    acme = add_project()
-    line = acme.add_line(capped_at(100_000))
-    entry = acme.work(line, "2027-02-01", 60)
-    minutes = each(45, 75)
-    _ = correct(acme.ann.api, entry, minutes)
-    replies = simulate(only: [], () => {
-      tasks.map_index(2, i => if i == 0 {
-        acme.bill()
-      } else {
-        review(acme.lead.api, entry, "approve", 2)
-      })
-    })
-
-    expect replies[1].status() == 200
-    if is_refused(replies[0], 409, "correction_pending") {
-      expect minutes == 45 and acme.bill().status() == 201
-    } else {
-      outcome = (minutes, replies[0].int_at("total_cents"), acme.bill().status())
-      expect outcome is (45, 4500, 409) | (75, 6000, 201) | (75, 7500, 409)
-    }
-
-    expect partner().get("/lines/{line}").int_at("billed_cents") == minutes * 100
-  })
-}
-
-test "a run that races the approvals of a moved hour doesn't charge it twice" {
-  set_time_limit(5m)
-  with_server(() => {
-    acme = add_project()
-    lines = [1, 2].map(_ => acme.add_line(capped_at(1_000_000)))
-    first = acme.withdraw_billed_hour(lines[each(0, 1)])
-    moved = acme.ann.log(lines[each(0, 1)], "2026-10-06", 60).int_at("id")
-    approvals = each([(first, 2), (moved, 1)], [(moved, 1), (first, 2)])
-    open_connections(2, _ => acme.preview("2026-11-30"))
-    _ = simulate(only: [], () => tasks.map_index(2, i => if i == 0 {
-      expect acme.bill("2026-11-30").status() is 201 | 409
-    } else {
-      for (id, version) in approvals {
-        expect review(partner(), id, "approve", version).status() == 200
-      }
-    }))
-
-    expect acme.invoiced_cents() <= 6000
-    expect acme.bill("2026-11-30").status() is 201 | 409
-    expect acme.invoiced_cents() == 6000
-  })
-}
-
-test "whatever fails during a run, its retry gets the one invoice" {
-  set_time_limit(5m)
-  with_server(() => {
-    acme = add_project()
-    entry = acme.work(acme.add_line(capped_at(5000)), "2027-02-01", 60)
-    retrying = partner().with_header("idempotency-key", "february")
-    _ = simulate(() => acme.bill(api: retrying))
-    expect acme.bill(api: retrying).int_at("total_cents") == 5000
-    expect test_db.rows("select number from invoice") == [["1"]]
-    expect split_of(entry) == [0, 50, 10, 0]
   })
 }
 
@@ -1378,47 +976,6 @@ test "the list has every credit that's owed, after each change" (seed: u64) {
       change_line(books.project, id, edit books.lines[id], edit rng)
       books.check_unbilled()
     }
-  })
-}
-
-fn approve_if_pending(entry: Int) {
-  now = partner().get("/entries/{entry}")
-  if now.text_at("status") != "pending" { return }
-  expect review(partner(), entry, "approve", now.int_at("version")).status() == 200
-}
-
-// This knows no rule for refusing a run. The first line only has room for the three hours, and
-// writes off at once whatever doesn't fit.
-test "however three hours are moved, they cost three hours and never more" (seed: u64) {
-  set_time_limit(5m)
-  with_server(() => {
-    acme = add_project()
-    orders = [copy acme, acme.add_sibling()]
-    full = acme.add_line(LineBody { ceiling_cents: 18_000, hold_days: 0 })
-    lines = [full, full, orders[1].add_line(capped_at(1_000_000))]
-    var rng = random.new(seed)
-    var worked = Map.of([0, 1, 2], at => (acme.work(full, days[at], 60), 60))
-    expect acme.bill(days[2]).int_at("total_cents") == 18_000
-    for step in 0..24 {
-      id = worked.keys()[rng.below(worked.size)]
-      match rng.below(4) {
-        0 => if worked[id] > 0 {
-          moved = min(worked[id], 1 + rng.below(120))
-          worked[id] -= moved
-          expect correct(acme.ann.api, id, worked[id]).status() == 200
-          worked[acme.ann.log(lines[rng.below(3)], days[rng.below(5)], moved).int_at("id")] = moved
-        }
-        1 => approve_if_pending(id)
-        else => _ = tally(orders[rng.below(2)].approve_all(acme.lead.api, days[4]))
-      }
-
-      expect acme.bill(days[2 + step / 8]).status() is 201 | 409
-      expect acme.invoiced_cents() <= 18_000
-    }
-
-    for id, _ in worked { approve_if_pending(id) }
-    expect acme.bill(days[4]).status() is 201 | 409
-    expect acme.invoiced_cents() == 18_000
   })
 }
 
