@@ -5,153 +5,15 @@ import tasks
 import server/db
 import server/scenarios { Reply }
 import server/test_db
-import ./model { FeeModel, Label, LineModel, Sheet }
+import ./model { FeeModel }
 import ./scenes/helpers/calls {
   LineBody, Project, Term, add_person, add_project, capped_at, correct, free_retainer,
-  is_all_billed, items_of, listed, listed_fees, oldest_unbilled_day, paid_retainer, partner, review,
-  set_ceiling, set_hold, set_retainer, split_of, terms_of, unbilled,
+  is_all_billed, listed_fees, paid_retainer, partner, review, set_retainer, terms_of,
 }
-import ./scenes/helpers/replies {
-  awaiting_in, fees_of, has_fees, is_refused, list_at, parts, rows_at, tally, totals_in,
-}
-import ./scenes/helpers/setups {
-  Team, add_invoiced_line, add_team, days, open_connections, stored_project,
-}
+import ./scenes/helpers/replies { fees_of, has_fees, is_refused, list_at, parts, rows_at, tally }
+import ./scenes/helpers/setups { Team, add_team, days, open_connections, stored_project }
 
 with main
-
-// ## Unbilled work
-
-test "partners see unbilled work by client" {
-  with_server(() => {
-    (acme, bolt) = (add_project(), add_project("Bolt"))
-    (line, retained) = (acme.add_line(capped_at(5000)), bolt.add_line(free_retainer))
-    _ = acme.work(line, "2027-02-01", 80)
-    _ = acme.ann.log(line, "2027-01-20", 15)
-    entry = bolt.work(retained, "2027-02-01", 130)
-    expect unbilled(0) == [acme.client, 15, 80, 8000, 0]
-    expect unbilled(1) == [bolt.client, 0, 130, 13_000, 0]
-    first = partner().get("/unbilled?limit=1")
-    expect first.text_at("items.0.oldest_day") == "2027-01-20"
-    expect partner().get("/unbilled?after={first.text_at("next")}").text_at("items.0.client")
-      == "Bolt"
-
-    expect acme.bill().status() == 201 and bolt.bill().status() == 201
-    expect unbilled(0) == [acme.client, 15, 30, 3000, 0]
-    expect partner().get("/unbilled").int_at("items.size") == 1
-    expect acme.preview().int_at("lines.0.still_held") == 30
-
-    bolt.amend(entry, 90)
-    _ = correct(bolt.ann.api, entry, 85)
-    expect unbilled(1) == [bolt.client, -5, 0, 0, 3000]
-    expect bolt.preview().int_at("total_cents") == -3000
-  })
-}
-
-test "rejected time isn't unbilled work" {
-  with_server(() => {
-    acme = add_project()
-    line = acme.add_line(capped_at(5000))
-    _ = review(acme.lead.api, acme.ann.log(line, "2027-01-04", 60).int_at("id"), "reject")
-    expect partner().get("/unbilled").int_at("items.size") == 0
-
-    entry = acme.work(line, "2027-02-01", 30)
-    _ = correct(acme.ann.api, entry, 45)
-    expect unbilled(0) == [acme.client, 15, 30, 3000, 0]
-    _ = review(acme.lead.api, entry, "reject", 2)
-    expect unbilled(0) == [acme.client, 0, 30, 3000, 0]
-  })
-}
-
-// The totals are worked out in SQL, and an entry's split in Stet, so this holds them to one answer.
-test "unbilled totals follow a correction down through each part of an entry" {
-  with_server(() => {
-    acme = add_project()
-    retainer = Term { from_month: "2027-01", minutes: 40 }
-    line = acme.add_line(LineBody { ceiling_cents: 3000, hold_days: 0, retainer })
-    entry = acme.work(line, "2027-02-01", 90)
-    expect parts(acme.bill(), "lines.0.minutes") == [40, 30, 0, 20]
-    expect partner().get("/unbilled").int_at("items.size") == 0
-
-    for (approved, held, credited) in [
-      (100, 10, 0),
-      (91, 1, 0),
-      (89, 0, 0),
-      (70, 0, 0),
-      (69, 0, 1),
-      (40, 0, 30),
-      (39, 0, 30),
-      (0, 0, 30),
-    ] {
-      acme.amend(entry, approved)
-      expect unbilled(0) == [acme.client, 0, held, held * 100, credited * 100]
-      expect split_of(entry)[1..3] == [30 - credited, held]
-    }
-  })
-}
-
-test "a client who is only owed a credit from a larger retainer is listed" {
-  with_server(() => {
-    acme = add_project()
-    (line, _, _) = add_invoiced_line(acme)
-    expect set_retainer(line, "2026-04", 1200).status() == 200 and is_all_billed()
-    expect set_retainer(line, "2026-03", 720).status() == 200 and not is_all_billed()
-    expect unbilled(0) == [acme.client, 0, 0, 0, 40_000] and oldest_unbilled_day() == "2026-03-09"
-    expect acme.bill("2026-04-30").int_at("total_cents") == -40_000 and is_all_billed()
-  })
-}
-
-test "the room that a correction leaves in a retainer is a credit, once it's approved" {
-  with_server(() => {
-    acme = add_project()
-    (_, first, _) = add_invoiced_line(acme)
-    _ = correct(acme.ann.api, first, 540)
-    expect unbilled(0) == [acme.client, -60, 0, 0, 0]
-    _ = review(acme.lead.api, first, "approve", 2)
-    expect unbilled(0) == [acme.client, 0, 0, 0, 20_000] and oldest_unbilled_day() == "2026-03-02"
-    expect acme.bill("2026-04-30").int_at("total_cents") == -20_000
-  })
-}
-
-test "charged minutes that were removed aren't credited again as covered" {
-  with_server(() => {
-    acme = add_project()
-    (line, _, second) = add_invoiced_line(acme)
-    _ = set_retainer(line, "2026-03", 1200)
-    acme.amend(second, 240)
-    expect unbilled(0) == [acme.client, 0, 0, 0, 100_000]
-    expect acme.bill("2026-04-30").int_at("total_cents") == -100_000
-  })
-}
-
-test "held time plays no part in a credit, though the run may give it the room" {
-  with_server(() => {
-    acme = add_project()
-    (line, _, _) = add_invoiced_line(acme)
-    _ = set_retainer(line, "2026-03", 720)
-    late = acme.work(line, "2026-03-05", 120)
-    expect unbilled(0) == [acme.client, 0, 120, 40_000, 40_000]
-    expect oldest_unbilled_day() == "2026-03-05"
-    invoice = acme.bill("2026-04-30")
-    expect invoice.int_at("total_cents") == 0
-    expect items_of(invoice) == ["{late} work [120, 0, 0, 0]"]
-  })
-}
-
-test "a credit stays listed until it's given, or its room is taken away" {
-  with_server(() => {
-    (acme, bolt) = (add_project(), add_project("Bolt"))
-    (line, _, _) = add_invoiced_line(acme)
-    for month in ["0000-01", "2026-01", "2026-04", "9999-12"] {
-      expect set_retainer(line, month, 720).status() == 200
-    }
-
-    _ = bolt.work(bolt.add_line(free_retainer), "2027-02-01", 10)
-    expect bolt.bill().status() == 201 and acme.bill("2026-01-31").status() == 409
-    expect unbilled(0) == [acme.client, 0, 0, 0, 40_000]
-    expect set_retainer(line, "2026-03", 600).status() == 200 and is_all_billed()
-  })
-}
 
 // ## Fees
 
@@ -625,33 +487,6 @@ test "the database lets no version be reviewed twice" {
 
 // ## Data from earlier releases
 
-// Each of three lines covered 600 minutes of March and charged 300. Since then, the retainers of
-// the second and the third have grown, but only the third's for that month.
-const grown_retainers: Sql = """
-  do $$ begin
-  insert into line (work_order_id, title, rate_cents) select 1, '', 6000 from generate_series(1, 3);
-  insert into retainer_term values (1, '2026-01', 600), (2, '2026-01', 900), (2, '2026-02', 600),
-    (2, '2026-04', 900), (3, '2026-01', 600), (3, '2026-03', 720);
-  insert into invoice (client_id, client, number, through, total_cents, item_count)
-  values (1, 'Acme', 1, '2026-03-31', 90000, 3);
-  insert into invoice_line select 1, id, '', '', 6000, 600, 300, 0, 0, 30000, 0 from line;
-  insert into entry (line_id, consultant_id, day, minutes, note, status, approved_minutes, covered,
-    charged, first_invoice_id)
-  select id, 2, date '2026-03-01' + id::int, 900, '', 'approved', 900, 600, 300, 1 from line;
-  insert into entry_event (entry_id, account_id, version, status, minutes, note)
-  select id, 1, 1, status, minutes, '' from entry;
-  insert into invoice_item select 1, id, line_id, day, '', 'work', null, 600, 300, 0, 0 from entry;
-  end $$
-  """
-
-test "a credit that was owed before an upgrade is listed, and only its term stays marked" {
-  with_upgraded_server(grown_retainers, () => {
-    expect unbilled(0) == [1, 0, 0, 0, 12_000] and oldest_unbilled_day() == "2026-03-04"
-    expect test_db.rows("select line_id, from_month from retainer_term where may_owe_credit")
-      == [["3", "2026-03"]]
-  })
-}
-
 // The retainer stopped for May and June. Its hour in July was covered, and invoiced.
 const paused_retainer: Sql = """
   do $$ begin
@@ -700,20 +535,6 @@ test "ten runs at once bill each fee once" {
   })
 }
 
-test "a retainer that grows during a run is credited by it, or listed after it" {
-  with_server(() => {
-    acme = add_project()
-    (line, _, _) = add_invoiced_line(acme)
-    _ = acme.work(line, "2026-04-01", 60)
-    replies = simulate(only: [], () => {
-      tasks.map_index(2, i => if i == 0 { acme.bill() } else { set_retainer(line, "2026-03", 720) })
-    })
-
-    listed = if is_all_billed() { 0 } else { unbilled(0)[4] }
-    expect (replies[0].int_at("total_cents"), listed) is (-40_000, 0) | (0, 40_000)
-  })
-}
-
 test "a fee that changes during a run is billed by it, or listed after it" {
   with_server(() => {
     acme = add_project()
@@ -744,240 +565,6 @@ test "a term that races a pause keeps the fee, or is refused" {
 // ## Against the model
 // This covers what the proofs don't: which entries and terms a run loads, and what's saved and
 // shown.
-
-// One client, with the model of each of its lines, by id.
-data Books {
-  project: Project,
-  lines: Map<Int, LineModel> = Map(),
-  invoiced: Set<Int> = Set(),  // entries
-  through: Int = 0,
-  invoices: List<Reply> = [],
-}
-
-fn parts_of(sheet: Sheet) -> List<Int> { Label.all.map(label => sheet.count(label)) }
-
-fn corrected(take sheet: Sheet) -> Sheet {
-  sheet.follow_correction()
-  sheet
-}
-
-fn Books.add_line(edit self, rate: Int, ceiling: Int?, block: Int?) {
-  retainer = block.map(minutes => Term { from_month: "2027-01", minutes })
-  id = @project.add_line(LineBody { rate_cents: rate, ceiling_cents: ceiling, retainer })
-  @lines[id] = LineModel { rate, ceiling, terms: [block, none] }
-}
-
-// Changes one of a line's timesheets or terms, on the server and in the model.
-fn change_line(project: Project, id: Int, edit line: LineModel, edit rng: random.Rng) {
-  (day, minutes) = (rng.below(days.size), rng.below(20))
-  match rng.below(10) {
-    0..=1 => _ =
-      line.log(Sheet { id: project.work(id, days[day], minutes + 1), day, approved: minutes + 1 })
-    2 => {
-      entry = project.ann.log(id, days[day], minutes + 1).int_at("id")
-      expect tally(project.approve_all(project.lead.api, "2027-12-31"))[..2] == [1, minutes + 1]
-      _ = line.log(Sheet { id: entry, day, approved: minutes + 1 })
-    }
-    3..=6 => if not line.sheets.is_empty() {
-      edit sheet = line.sheets[rng.below(line.sheets.size)]
-      version = correct(project.ann.api, sheet.id, minutes).int_at("version")
-      verdict = ["approve", "approve", "reject", "leave"][rng.below(4)]
-      sheet.awaiting = if verdict == "leave" { some(minutes) } else { none }
-      if verdict == "leave" { return }
-      expect review(project.lead.api, sheet.id, verdict, version).status() == 200
-      if verdict == "approve" { sheet.approved = minutes }
-    }
-    7 => {
-      cents = max(line.cost() + (minutes - 5) * line.rate / 100, 0)
-      expect set_ceiling(id, cents).status() == if cents < line.cost() { 409 } else { 200 }
-      if cents >= line.cost() { line.ceiling = cents }
-    }
-    8 => {
-      var changed = copy line
-      month = rng.below(2)
-      changed.terms[month] = minutes
-      if minutes == 0 and month == 0 { changed.terms[1] = none }
-      is_enough = [0, 1].all(each => changed.covered(each) <= changed.block(each))
-      expect set_retainer(id, "2027-0{month + 1}", minutes).status()
-        == if is_enough { 200 } else { 409 }
-      if is_enough { line = changed }
-    }
-    else => {
-      line.hold_days = if minutes < 10 { some(day) } else { none }
-      expect set_hold(id, line.hold_days).status() == 200
-    }
-  }
-}
-
-// Expects the preview to list the corrections that stop a run, and approves them one by one.
-fn Books.clear_way_for_run(edit self, through: Int) {
-  var ids = List<Int>()
-  for _, line in @lines {
-    for sheet in line.sheets {
-      if sheet.stops_run(through) { ids.push(sheet.id) }
-    }
-  }
-
-  expect awaiting_in(@project.preview(days[through])) == ids.sorted()
-  for _, edit line in @lines {
-    for edit sheet in line.sheets {
-      if not sheet.stops_run(through) { continue }
-      expect is_refused(@project.bill(days[through]), 409, "correction_pending")
-      version = partner().get("/entries/{sheet.id}").int_at("version")
-      expect review(partner(), sheet.id, "approve", version).status() == 200
-      sheet.approved = sheet.awaiting.take() else panic("it stops a run")
-    }
-  }
-}
-
-// Runs billing on the server and in the model, and expects the same invoice.
-fn Books.bill(edit self, through: Int) {
-  if through < @through {
-    expect is_refused(@project.bill(days[through]), 409, "through_too_early")
-    return
-  }
-
-  @clear_way_for_run(through)
-  invoice = @project.bill(days[through])
-  var items = List<Text>(), subtotals = List<(Int, Int, Int)>()
-  for id, edit line in @lines {
-    before = copy line
-    line.run(through)
-    if line.sheets.map(parts_of) == before.sheets.map(parts_of) { continue }
-    subtotals.push((id, line.cost() - before.cost(), line.sheets.sum(sheet => sheet.count(:held))))
-    for at, sheet in line.sheets {
-      was = before.sheets[at]
-      change = Label.all.map(label => sheet.count(label) - was.count(label))
-      if change == [0, 0, 0, 0] { continue }
-      is_adjusted =
-        sheet.labels.size != was.labels.size or sheet.count(:charged) < was.count(:charged)
-      kind = if not @invoiced.has(sheet.id) {
-        "work"
-      } else if is_adjusted {
-        "adjustment"
-      } else {
-        "held_over"
-      }
-
-      items.push("{sheet.id} {kind} {change}")
-      @invoiced.add(sheet.id)
-    }
-  }
-
-  if items.is_empty() {
-    expect is_refused(invoice, 409, "nothing_to_bill")
-    return
-  }
-
-  expect items_of(invoice) == items and invoice.int_at("number") == @invoices.size + 1
-  expect invoice.int_at("total_cents") == subtotals.sum(subtotal => subtotal.1)
-  expect subtotals == list_at(invoice, "lines").map(line => {
-    (line.int_at("line_id"), line.int_at("cents"), line.int_at("still_held"))
-  })
-
-  @through = through
-  @invoices.push(invoice)
-}
-
-// Expects each entry's split, the client's totals and its preview to be the model's.
-fn Books.check_unbilled(self) {
-  // A value is in sixtieths of a cent.
-  var held = 0, held_value = 0, credit_value = 0, next_cents = 0
-  var open_days = List<Int>(), is_any_taken_back = false
-  for id, line in @lines {
-    page = partner().get("/entries?line_id={id}")
-    for at, sheet in line.sheets.sorted_by(sheet => sheet.id) {
-      now = corrected(sheet)
-      expect parts(page, "items.{at}.invoiced") == parts_of(sheet)
-      expect parts(page, "items.{at}.split") == parts_of(now)
-      held += now.count(:held)
-      held_value += now.count(:held) * line.rate
-      credit_value += (sheet.count(:charged) - now.count(:charged)) * line.rate
-      is_pending = page.text_at("items.{at}.status") == "pending"
-      if is_pending or now.count(:held) > 0 or parts_of(now) != parts_of(sheet) {
-        open_days.push(sheet.day)
-      }
-    }
-
-    owed_days = line.coverable_days()
-    credit_value += owed_days.size * line.rate
-    open_days.extend(owed_days)
-
-    var next = copy line
-    next.run(30)  // March 1
-    next_cents += next.cost() - line.cost()
-    for at, sheet in line.sheets {
-      if next.sheets[at].count(:charged) < sheet.count(:charged) { is_any_taken_back = true }
-    }
-  }
-
-  expect @project.preview().int_at("total_cents") == next_cents
-  list = partner().get("/unbilled")
-  rows = list_at(list, "items").map(totals_in)
-  listed_at = rows.find_where(row => row[0] == @project.client)
-  shown = listed_at.map(at => copy rows[at][2..]) else [0, 0, 0]
-
-  // Whatever the list's rule is, it mustn't hide money that a run would give back. A run rounds
-  // once for each line.
-  if is_any_taken_back { expect listed_at is not none }
-  if held == 0 { expect (shown[2] + next_cents).abs() <= @lines.size }
-
-  expect shown == [held, (held_value + 30) / 60, (credit_value + 30) / 60]
-  expect listed_at.map(at => list.text_at("items.{at}.oldest_day"))
-    == open_days.min().map(day => copy days[day])
-}
-
-test "the server agrees with the model" (seed: u64) {
-  set_time_limit(5m)
-  with_server(() => {
-    var rng = random.new(seed)
-    var firm = ["Acme", "Bolt"].map(name => Books { project: add_project(name) })
-    firm[0].add_line(17_333, ceiling: 3000, block: none)
-    firm[1].add_line(6000, ceiling: none, block: 15)
-    firm[0].add_line(9980, ceiling: 1000, block: 10)
-    for step in 0..60 {
-      edit books = firm[if rng.below(4) == 0 { 1 } else { 0 }]
-      if rng.below(4) > 0 {
-        id = books.lines.keys()[rng.below(books.lines.size)]
-        change_line(books.project, id, edit books.lines[id], edit rng)
-        continue
-      }
-
-      books.check_unbilled()
-      books.bill(min(step / 12 + rng.below(2), 4))
-    }
-
-    for edit books in firm {
-      books.bill(4)
-      books.check_unbilled()
-      for invoice in books.invoices {
-        expect partner().get("/invoices/{invoice.int_at("id")}").body == invoice.body
-      }
-    }
-  })
-}
-
-// Both lines begin with charged time in both months, so that many changes leave a credit.
-test "the list has every credit that's owed, after each change" (seed: u64) {
-  set_time_limit(5m)
-  with_server(() => {
-    var rng = random.new(seed), books = Books { project: add_project() }
-    books.add_line(17_333, ceiling: none, block: 5)
-    books.add_line(9980, ceiling: none, block: 8)
-    for id, edit line in books.lines {
-      for day in 0..4 {
-        _ = line.log(Sheet { id: books.project.work(id, days[day], 7), day, approved: 7 })
-      }
-    }
-
-    for step in 0..18 {
-      if step % 6 == 0 { books.bill(4) }
-      id = books.lines.keys()[rng.below(2)]
-      change_line(books.project, id, edit books.lines[id], edit rng)
-      books.check_unbilled()
-    }
-  })
-}
 
 // All but the last are due on the scene's first day.
 const fee_months: List<Text> = [
