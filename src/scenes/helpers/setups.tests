@@ -5,7 +5,13 @@ import ./calls {
   LineBody, Person, Project, Term, add_person, add_project, admin, is_all_billed, sign_in_as,
 }
 
+// The days that tests draw from. The model knows each by its place here.
 pub const days: List<Text> = ["2027-01-30", "2027-01-31", "2027-02-01", "2027-02-02", "2027-02-03"]
+
+// All but the last are due on the scene's first day.
+pub const fee_months: List<Text> = [
+  "2026-10", "2026-11", "2026-12", "2027-01", "2027-02", "2027-03", "2027-04",
+]
 
 // Ann and Bob have logged four entries on two lines, and all are pending.
 pub data Team { project: Project, bob: Person, line: Int, entries: List<Int> }
