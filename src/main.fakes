@@ -1,6 +1,7 @@
 // Starts the server for the tests in src/scenes/, each of whose files says `with main`. It's the
 // real one, beside its own database, on a simulated network and a clock that starts on 2027-03-01.
 import keys { FakeKeys }
+import sql
 import server/db { Schema }
 import server/scenarios
 import server/test_db

@@ -1,16 +1,15 @@
-// Tests of the whole server.
+// The rules that the database keeps by itself, tried with statements that go past the server.
 import sql
 import server/db
 import server/test_db
-import ./scenes/helpers/calls {
+import ../main { with_server }
+import ./helpers/calls {
   add_person, add_project, capped_at, correct, free_retainer, paid_retainer, review,
 }
-import ./scenes/helpers/replies { parts, tally }
-import ./scenes/helpers/setups { Team, add_team }
+import ./helpers/replies { parts, tally }
+import ./helpers/setups { Team, add_team }
 
 with main
-
-// ## The database's own rules
 
 // Returns why the database refused these statements, when they're sent past the server.
 fn refusal_of(statements: [sql.Statement]) -> Text {
