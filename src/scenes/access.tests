@@ -1,5 +1,4 @@
 // Who may call each route, and what the replies give away.
-import json
 import server/access_test { Customer }
 import server/scenarios { anonymous }
 import server/two_worlds
@@ -13,10 +12,8 @@ with main
 fn set_up_project(name: Str) -> Customer {
   project = add_project(name)
   line = project.add_line(free_retainer)
-  body = json.object().put("line_id", line).put("day", "2027-02-01").put("minutes", 120)
   ids = [1, 2, 3].map(n => {
-    project.ann.api.post("/entries", (copy body).put("note", "{name}'s note {n}").finish())
-      .int_at("id")
+    project.ann.log(line, "2027-02-01", 120, note: "{name}'s note {n}").int_at("id")
   })
 
   _ = review(project.lead.api, ids[0], "approve")
@@ -105,14 +102,8 @@ test "nothing that others are sent depends on what an entry says" {
       .secretly_either(
         owner: acme.ann.api,
         outsiders: [bolt.ann.api, bolt.lead.api, anonymous()],
-        () => acme.ann.api.post(
-          "/entries",
-          `{"line_id":1,"day":"2027-02-01","minutes":60,"note":"a merger"}`,
-        ),
-        () => acme.ann.api.post(
-          "/entries",
-          `{"line_id":1,"day":"2027-01-04","minutes":45,"note":"a lawsuit"}`,
-        ),
+        () => acme.ann.log(line, "2027-02-01", 60, note: "a merger"),
+        () => acme.ann.log(line, "2027-01-04", 45, note: "a lawsuit"),
       )
       .int_at("id")
     _ = bolt.ann.log(line, "2027-02-01", 30)

@@ -25,6 +25,15 @@ test "a call can't end ADMIN_TOKEN, so its account gets no other token" {
   })
 }
 
+test "asking for a token twice with one key ends the first token" {
+  with_server(() => {
+    ann = add_person("ann")
+    retrying = partner().with_header("idempotency-key", "for Ann")
+    tokens = [1, 2].map(_ => retrying.post("/accounts/{ann.id}/token", "").text_at("token"))
+    expect tokens.map(token => with_token("ann", token).get("/clients").status()) == [401, 200]
+  })
+}
+
 // ## Races
 
 test "a partner who is renewing their own token can still be shut out" {

@@ -3,7 +3,7 @@
 import tasks
 import ../main { with_server }
 import ./helpers/calls {
-  LineBody, add_project, capped_at, free_retainer, items_of, partner, set_ceiling, set_hold,
+  LineBody, Term, add_project, capped_at, free_retainer, items_of, partner, set_ceiling, set_hold,
   set_retainer, split_of,
 }
 import ./helpers/replies { is_refused, parts }
@@ -63,6 +63,25 @@ test "a retainer can grow or end, but not take back what it has covered" {
     march = acme.work(line, "2027-03-01", 10)
     expect items_of(acme.bill("2027-03-01")) == ["{march} work [0, 10, 0, 0]"]
     expect split_of(february) == [70, 0, 0, 0]
+  })
+}
+
+test "a block that was mistyped too large is set back by taking its covered time away first" {
+  with_server(() => {
+    acme = add_project()
+    retainer = Term { from_month: "2026-01", minutes: 60 }
+    line = acme.add_line(LineBody { ceiling_cents: 1_000_000, retainer })
+    entry = acme.work(line, "2026-11-03", 600)
+    expect acme.bill("2026-11-30").int_at("total_cents") == 54_000
+    expect set_retainer(line, "2026-01", 600).status() == 200
+    expect acme.bill("2026-11-30").int_at("total_cents") == -54_000
+    expect is_refused(set_retainer(line, "2026-01", 60), 409, "below_covered")
+
+    acme.amend(entry, 60)
+    expect acme.bill("2026-11-30").int_at("total_cents") == 0
+    expect set_retainer(line, "2026-01", 60).status() == 200
+    acme.amend(entry, 600)
+    expect acme.bill("2026-11-30").int_at("total_cents") == 54_000
   })
 }
 

@@ -4,9 +4,9 @@ import server/test_db
 import ../main { with_server }
 import ./helpers/calls {
   LineBody, add_project, capped_at, correct, free_retainer, items_of, paid_retainer, partner,
-  review, split_of,
+  review, set_ceiling, split_of,
 }
-import ./helpers/replies { is_refused, parts }
+import ./helpers/replies { is_refused, parts, rows_at }
 
 with main
 
@@ -153,6 +153,30 @@ test "the room that a correction leaves goes to other entries" {
       "{early[1]} adjustment [-20, 0, 0, 0]",
       "{late[1]} adjustment [20, -20, 0, 0]",
     ]
+  })
+}
+
+test "written-off time that's removed and comes back is new time, and invoices are paged" {
+  with_server(() => {
+    acme = add_project()
+    line = acme.add_line(LineBody { ceiling_cents: 6000, hold_days: 0 })
+    entry = acme.work(line, "2026-11-03", 120)
+    first = acme.bill("2026-11-30")
+    expect first.int_at("total_cents") == 6000 and parts(first, "lines.0.minutes") == [0, 60, 0, 60]
+
+    acme.amend(entry, 60)
+    second = acme.bill("2026-11-30")
+    expect second.int_at("total_cents") == 0 and parts(second, "lines.0.minutes") == [0, 0, 0, -60]
+
+    acme.amend(entry, 120)
+    expect set_ceiling(line, 12_000).status() == 200
+    expect acme.bill("2026-11-30").int_at("total_cents") == 6000
+
+    path = "/clients/{acme.client}/invoices?limit=2"
+    page = partner().get(path)
+    expect rows_at(page, "items", ["number"]) == ["1", "2"]
+    last = partner().get("{path}&after={page.text_at("next")}")
+    expect rows_at(last, "items", ["number"]) == ["3"] and not last.body.contains(`"next"`)
   })
 }
 

@@ -99,6 +99,23 @@ test "a restart needs a fee if the line's only one is on an invoice, even one th
   })
 }
 
+test "a pause that's refused removes no fee, so a later restart needs none" {
+  with_server(() => {
+    acme = add_project()
+    retainer = Term { from_month: "2026-01", minutes: 60 }
+    line = acme.add_line(LineBody { ceiling_cents: 1_000_000, retainer })
+    expect set_retainer(line, "2026-07", 60, fee_cents: 9000).status() == 200
+    _ = acme.work(line, "2026-02-02", 60)
+    expect acme.bill("2026-02-28").int_at("total_cents") == 0
+    expect is_refused(set_retainer(line, "2026-02", 0), 409, "below_covered")
+
+    expect set_retainer(line, "2026-07", 60, fee_cents: 0).status() == 200
+    expect set_retainer(line, "2026-04", 0).status() == 200
+    expect set_retainer(line, "2026-05", 60).status() == 200
+    expect terms_of(line) == ["2026-01 60 0", "2026-04 0 0", "2026-05 60 0"]
+  })
+}
+
 // ## Races
 
 test "a term that races a pause keeps the fee, or is refused" {

@@ -2,8 +2,8 @@
 // know.
 import random
 import ../main { with_server }
-import ./helpers/calls { add_project, capped_at, listed, partner, review, status_of }
-import ./helpers/replies { tally }
+import ./helpers/calls { Project, add_project, capped_at, listed, partner, review, status_of }
+import ./helpers/replies { is_refused, tally }
 import ./helpers/setups { Team, add_team }
 
 with main
@@ -22,6 +22,23 @@ test "a filter in the address isn't ignored by a work order's approval or a run"
     expect partner().get(path).int_at("items.size") == 0
     invoice = acme.bill("2026-11-30")
     expect invoice.int_at("number") == 1 and invoice.int_at("total_cents") == 6000
+  })
+}
+
+test "a query is refused before the caller, the days or the client are looked at" {
+  with_server(() => {
+    acme = add_project()
+    (approval, backward) =
+      ("/work-orders/{acme.order}/approve", `{"from":"2026-12-01","through":"2026-11-30"}`)
+    expect is_refused(acme.ann.api.post("{approval}?x=1", backward), 400, "unexpected_query")
+    expect acme.ann.api.post(approval, backward).status() == 403
+    expect is_refused(acme.lead.api.post(approval, backward), 400, "from_after_through")
+
+    run = partner().post("/clients/999/invoices?x=1", `{"through":"2099-01-01"}`)
+    expect is_refused(run, 400, "unexpected_query")
+    unknown = Project { ..acme, client: 999 }
+    expect unknown.bill("2099-01-01").status() == 404
+    expect unknown.preview("2099-01-01").status() == 404
   })
 }
 

@@ -2,7 +2,7 @@
 import tasks
 import ../main { with_server }
 import ./helpers/calls { add_person, add_project, capped_at, correct, partner, review }
-import ./helpers/replies { is_refused, rows_at }
+import ./helpers/replies { is_refused, rows_at, tally }
 
 with main
 
@@ -37,7 +37,7 @@ test "a correction only counts once that version is approved" {
 
     expect correct(lead, id, 90).status() == 403
     expect correct(add_person("bo").api, id, 90).status() == 404
-    corrected = ann.post("/entries/{id}/corrections", `{"minutes":90,"note":"and a call"}`)
+    corrected = correct(ann, id, 90, note: "and a call")
     expect corrected.int_at("version") == 2 and corrected.int_at("approved_minutes") == 60
     expect is_refused(review(lead, id, "approve", 1), 409, "stale_version")
     expect review(lead, id, "reject", 2).int_at("approved_minutes") == 60
@@ -59,6 +59,21 @@ test "an entry's history has each version, and who reviewed it" {
     (ann, lead) = (acme.ann.id, acme.lead.id)
     expect events == ["{ann} pending 60", "{lead} approved 60", "{ann} pending 90", "1 rejected 90"]
     expect add_person("bo").api.get("/entries/{id}/history").status() == 404
+  })
+}
+
+test "a partner may approve their own correction, and the history has each version's note" {
+  with_server(() => {
+    (acme, pat) = (add_project(), add_person("pat", "partner"))
+    line = acme.add_line(capped_at(1_000_000))
+    id = acme.ann.log(line, "2026-11-03", 60, note: "draft").int_at("id")
+    expect tally(acme.approve_all(acme.lead.api)) == [1, 60, 0]
+    expect correct(pat.api, id, 90, note: "final").status() == 200
+    expect review(pat.api, id, "approve", 2).status() == 200
+
+    expect rows_at(partner().get("/entries/{id}/history"), "items", ["account_id", "note"])
+      == ["{acme.ann.id} draft", "{acme.lead.id} draft", "{pat.id} final", "{pat.id} final"]
+    expect acme.bill("2026-11-30").int_at("total_cents") == 9000
   })
 }
 

@@ -66,6 +66,15 @@ test "an entry is stored if its day is from 2000 to today, and not otherwise" (s
   })
 }
 
+test "a note has at most 1,000 characters" {
+  with_server(() => {
+    acme = add_project()
+    line = acme.add_line(capped_at(1_000_000))
+    expect acme.ann.log(line, "2026-11-03", 60, note: "é".repeat(1000)).status() == 201
+    expect acme.ann.log(line, "2026-11-03", 60, note: "é".repeat(1001)).status() == 400
+  })
+}
+
 test "an entry is seen by its consultant, its lead and partners" {
   with_server(() => {
     (acme, bolt) = (add_project(), add_project("Bolt"))
@@ -102,6 +111,17 @@ test "a retry doesn't log time twice" {
     _ = simulate(only: [:lost_reply], () => ann.log(line, "2027-02-01", 60))
     expect ann.log(line, "2027-02-01", 60).status() == 201
     expect partner().get("/entries").int_at("items.size") == 1
+  })
+}
+
+test "a key that has been used can't log other time" {
+  with_server(() => {
+    acme = add_project()
+    line = acme.add_line(capped_at(1_000_000))
+    ann = Person { ..acme.ann, api: acme.ann.api.with_header("idempotency-key", "monday") }
+    expect ann.log(line, "2026-11-03", 60).status() == 201
+    expect ann.log(line, "2026-11-03", 90).status() == 409
+    expect rows_at(partner().get("/entries"), "items", ["minutes"]) == ["60"]
   })
 }
 

@@ -50,3 +50,37 @@ test "a line has a ceiling or a retainer, and only partners see its price" {
     expect acme.ann.api.get("/work-orders/9/lines").status() == 404
   })
 }
+
+test "a line shows null for a ceiling or a hold that it doesn't have" {
+  with_server(() => {
+    added = add_project().post_line(free_retainer)
+    for reply in [added, partner().get("/lines/{added.int_at("id")}")] {
+      expect reply.body
+        == `{"id":1,"work_order_id":1,"title":"Advice","rate_cents":6000,`
+          + `"ceiling_cents":null,"hold_days":null,`
+          + `"retainer":[{"from_month":"2027-01","minutes":100,"fee_cents":0}],"billed_cents":0}`
+    }
+  })
+}
+
+test "a line's title, rate and hold may reach their limits, and not pass them" {
+  with_server(() => {
+    acme = add_project()
+    largest = LineBody {
+      title: "é".repeat(100),
+      rate_cents: 100_000_000,
+      ceiling_cents: 1_000_000,
+      hold_days: 100_000,
+    }
+
+    expect acme.post_line(largest).status() == 201
+    for line in [
+      LineBody { ..largest, title: "é".repeat(101) },
+      LineBody { ..largest, rate_cents: 100_000_001 },
+      LineBody { ..largest, hold_days: 100_001 },
+      LineBody { ..largest, rate_cents: 0 },
+    ] {
+      expect acme.post_line(line).status() == 400
+    }
+  })
+}

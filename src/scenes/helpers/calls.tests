@@ -95,8 +95,9 @@ pub fn terms_of(line: Int) -> List<Text> {
 
 // ## Timesheets
 
-pub fn Person.log(self, line: Int, day: Str, minutes: Int) -> Reply {
-  body = json.object().put("line_id", line).put("day", day).put("minutes", minutes)
+pub fn Person.log(self, line: Int, day: Str, minutes: Int, note: Str? = none) -> Reply {
+  var body = json.object().put("line_id", line).put("day", day).put("minutes", minutes)
+  if note is some(text) { body = body.put("note", text) }
   @api.post("/entries", body.finish())
 }
 
@@ -104,8 +105,10 @@ pub fn review(api: TestClient, entry: Int, verdict: Str, version: Int = 1) -> Re
   api.post("/entries/{entry}/{verdict}", json.object().put("version", version).finish())
 }
 
-pub fn correct(api: TestClient, entry: Int, minutes: Int) -> Reply {
-  api.post("/entries/{entry}/corrections", json.object().put("minutes", minutes).finish())
+pub fn correct(api: TestClient, entry: Int, minutes: Int, note: Str? = none) -> Reply {
+  var body = json.object().put("minutes", minutes)
+  if note is some(text) { body = body.put("note", text) }
+  api.post("/entries/{entry}/corrections", body.finish())
 }
 
 pub fn Project.approve_all(
