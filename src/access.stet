@@ -8,8 +8,8 @@ import sql { Row }
 import time { Date }
 import server/auth
 import server/db { Tx }
-import server/http { MaybeStaff, SignedIn, Staff }
-import server/row_ids { Id }
+import server/http { MaybeStaff, Staff }
+import server/row_ids
 import server/tables
 import ./clients { Lock }
 import ./work_orders { WorkOrder }

@@ -7,7 +7,7 @@ import server/http { Created, SignedIn, Staff }
 import server/row_ids { Id }
 import server/verbs { Verbs }
 import ./access { Clients, Login }
-import ./accounts { Name, Paging }
+import ./requests { Name, Paging }
 
 pub fn add_routes(edit router: http.Router<Login>) {
   router.change("POST /clients", add_client)

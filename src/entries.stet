@@ -10,7 +10,8 @@ import server/row
 import server/row_ids { Id }
 import server/verbs { Verbs }
 import ./access { Entries, LineTitle, Login, User }
-import ./accounts { Paging }
+import ./calendar
+import ./requests { Paging }
 import ./split { Minutes, Split }
 
 pub fn add_routes(edit router: http.Router<Login>) {
@@ -50,21 +51,9 @@ pub type Note = Text where it.char_count() <= 1000
 type Worked = Minutes where it >= 1
 data NewEntry is Json { line_id: Int, day: Date, minutes: Worked, note: Note = "" }
 
-// Returns the latest day that has begun anywhere, which is 14 hours ahead of UTC.
-pub fn latest_day() -> Date { time.date(Clock.now() + 14h) }
-
-pub fn check_has_begun(day: Date) {
-  if day > latest_day() {
-    fail error.bad_request("That day hasn't begun.", code: "future_day")
-  }
-}
-
 fn log_time(user: User, edit tx: Tx, new: NewEntry) -> Created<EntryReply> {
-  check_has_begun(new.day)
-  if new.day.year < 2000 {
-    fail error.bad_request("That day is before 2000-01-01.", code: "day_too_early")
-  }
-
+  calendar.check_has_begun(new.day)
+  calendar.check_is_not_too_early(new.day)
   line = tx.find<LineTitle>(access.line_titles(), new.line_id)
     else fail error.not_found("There's no such line.")
   entry = row.required(tx.execute_one<Entry>("""

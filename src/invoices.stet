@@ -11,13 +11,12 @@ import server/row
 import server/row_ids { Id }
 import server/verbs { Verbs }
 import ./access { Invoices, Login }
-import ./accounts { Paging }
-import ./address
+import ./calendar
 import ./clients { Lock }
 import ./drafts { Fee, Item, LineTime, Subtotal }
-import ./entries
 import ./fees
 import ./lines { mark_fees_settled }
+import ./requests { Paging }
 
 pub fn add_routes(edit router: http.Router<Login>) {
   router.with(drafts.limits, group => group.change("POST /clients/:id/invoices", run_billing))
@@ -56,7 +55,7 @@ fn run_billing(
   // What's billed is worked out under the lock, and not only saved under it.
   claim before drafts.for_client(_, _, client_id, _) { clients.lock(id: client_id) returned _ }
 
-  address.check_has_no_query(request)
+  requests.check_has_no_query(request)
   lock = clients.lock(partner, edit tx, id)
   number = next_number(partner, edit tx, id, run.through)
   var draft = drafts.for_client(partner, edit tx, id, run.through)
@@ -96,7 +95,7 @@ fn run_billing(
 
 // Returns the number of the client's next invoice, or fails if that can't be through this day.
 pub fn next_number(partner: Staff<Login>, edit tx: Tx, client_id: Int, through: Date) -> Int {
-  entries.check_has_begun(through)
+  calendar.check_has_begun(through)
   last = tx.one<Heading>("""
     select * from {access.invoices(partner)} where client_id = {client_id} order by number desc limit 1
     """)

@@ -9,12 +9,12 @@ import server/row
 import server/row_ids { Id }
 import server/verbs { Verbs }
 import ./access { LineTitle, Lines, Login, RetainerTerms }
-import ./accounts { Name, Paging }
 import ./allocation { Days }
+import ./calendar
 import ./ceiling { Cents, Rate }
 import ./clients { Lock }
-import ./entries
 import ./fees { Difference }
+import ./requests { Name, Paging }
 import ./retainer { Block, Term }
 import ./work_orders
 
@@ -113,7 +113,7 @@ pub fn mark_fees_settled(
 }
 
 data NewTerm is Json { from_month: YearMonth, minutes: Block, fee_cents: Cents? = none }
-  where (@fee_cents else 0) == 0 or (@minutes > 0 and @from_month.year >= 2000),
+  where (@fee_cents else 0) == 0 or (@minutes > 0 and @from_month.year >= calendar.earliest_year),
     "can't have a fee with 0 minutes, or from before 2000-01"
 
 // A fee that's left out is the one that the month had under the `earlier` terms.
@@ -240,7 +240,7 @@ fn set_retainer(partner: Staff<Login>, edit tx: Tx, id: Int, new: NewTerm) -> Li
   }
 
   // Nor may there be one to say which of the new term's months were already billed at its fee.
-  today = entries.latest_day()
+  today = calendar.latest_day()
   owed = unbilled_fees(partner, edit tx, id, line.retainer, today)
   terms = access.locked_retainer_terms(lock).where("line_id = {id}")
   mark_fees_settled(edit tx, terms, owed.first()?.month else fees.first_not_due(today))

@@ -6,11 +6,11 @@ import server/db { Page, Tx }
 import server/http { Staff }
 import server/verbs { Verbs }
 import ./access { Login }
-import ./accounts { Paging }
+import ./calendar
 import ./ceiling { Cents }
-import ./entries
 import ./fees
 import ./lines
+import ./requests { Paging }
 import ./retainer { Block }
 
 pub fn add_routes(edit router: http.Router<Login>) {
@@ -30,7 +30,7 @@ data Invoiced is Row { month: YearMonth, covered_minutes: Int, fee_cents: Int }
 fn list_months(partner: Staff<Login>, edit tx: Tx, id: Int, paging: Paging) -> Page<Month> {
   _ = lines.find(partner, edit tx, id)
   terms = lines.retainer_of(partner, edit tx, id)
-  due = terms.first().map(first => fees.due_from(first.from_month, entries.latest_day())) else []
+  due = terms.first().map(first => fees.due_from(first.from_month, calendar.latest_day())) else []
   rows: sql.Rows<Invoiced> = """
     select month, sum(covered) as covered_minutes, sum(cents)::bigint as fee_cents
     from (

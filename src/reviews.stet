@@ -9,8 +9,8 @@ import server/http
 import server/row
 import server/verbs { Verbs }
 import ./access { Entries, Login, User }
-import ./address
 import ./entries { Entry, EntryReply, Note }
+import ./requests
 import ./split { Minutes }
 import ./work_orders
 
@@ -121,7 +121,7 @@ fn approve_all(
   selection: Selection,
   request: http.Request,
 ) -> Tally {
-  address.check_has_no_query(request)
+  requests.check_has_no_query(request)
   access.check_may_review(user, work_orders.find(edit tx, id))
   Selection { through, from, consultant_id, .. } = selection
   if from is some(day) and day > through {

@@ -6,12 +6,12 @@ import server/db { Page, Tx }
 import server/http { Staff }
 import server/verbs { Verbs }
 import ./access { Login }
-import ./accounts { Paging }
+import ./calendar
 import ./clients
 import ./drafts { Fee, Subtotal }
-import ./entries
 import ./fees
 import ./invoices
+import ./requests { Paging }
 
 pub fn add_routes(edit router: http.Router<Login>) {
   router.query("GET /unbilled", by_client)
@@ -37,7 +37,7 @@ fn by_client(partner: Staff<Login>, edit tx: Tx, paging: Paging) -> Page<Unbille
   // Postgres overestimates this query, and would spend half a second compiling it each time.
   _ = tx.one<Text>("select set_config('jit', 'off', true)")
 
-  owed = fees_owed(partner, fees.first_not_due(entries.latest_day()))
+  owed = fees_owed(partner, fees.first_not_due(calendar.latest_day()))
   rows: sql.Rows<Unbilled> = """
     select client.id as client_id, client.name as client, min(open.day) as oldest_day,
       sum(open.pending) as pending_minutes, sum(open.held) as held_minutes,
@@ -143,7 +143,7 @@ data PlannedRun is http.Query { through: Date? = none }
 // Shows what a billing run would do. By default, that's one that takes all of the approved time.
 fn preview(partner: Staff<Login>, edit tx: Tx, id: Int, run: PlannedRun) -> Preview {
   _ = clients.find(partner, edit tx, id)
-  through = run.through else entries.latest_day()
+  through = run.through else calendar.latest_day()
   _ = invoices.next_number(partner, edit tx, id, through)  // to refuse the days that a run would
   draft = drafts.for_client(partner, edit tx, id, through)
   lines = draft.lines.map(line => line.subtotal)

@@ -8,8 +8,9 @@ import server/row
 import server/row_ids { Id }
 import server/verbs { Verbs }
 import ./access { Login, WorkOrders }
-import ./accounts { Name, Paging }
+import ./accounts
 import ./clients
+import ./requests { Name, Paging }
 
 pub fn add_routes(edit router: http.Router<Login>) {
   router.change("POST /work-orders", add_work_order)
