@@ -1,5 +1,6 @@
 // The lines of a work order, and what was agreed for each: its rate, ceiling and retainer.
 import error
+import format
 import json { Json }
 import sql { Row }
 import time { Date, YearMonth }
@@ -36,18 +37,9 @@ pub data Line is Row {
   hold_days: Days?,
 }
 
-data LineReply {
-  id: Id<Lines>,
-  work_order_id: Int,
-  title: Text,
-  rate_cents: Rate,
-  ceiling_cents: Cents?,
-  hold_days: Days?,
-  retainer: List<Term>,
-  billed_cents: Int,
-}
+pub Line is Json { writes_null = true }
 
-LineReply is Json { writes_null = true }
+data LineReply is Json { line: format.Flat<Line>, retainer: List<Term>, billed_cents: Int }
 LineReply is row_ids.Searchable { skip retainer }
 
 pub fn find(partner: Staff<Login>, edit tx: Tx, id: Int) -> Line {
@@ -62,19 +54,10 @@ pub fn retainer_of(partner: Staff<Login>, edit tx: Tx, line_id: Int) -> List<Ter
 }
 
 fn show_line(partner: Staff<Login>, edit tx: Tx, id: Int) -> LineReply {
-  Line { id: line_id, work_order_id, title, rate_cents, ceiling_cents, hold_days } =
-    find(partner, edit tx, id)
-  retainer = retainer_of(partner, edit tx, id)
-  billed_cents = billed_on(partner, edit tx, id)
   LineReply {
-    id: line_id,
-    work_order_id,
-    title,
-    rate_cents,
-    ceiling_cents,
-    hold_days,
-    retainer,
-    billed_cents,
+    line: format.Flat(find(partner, edit tx, id)),
+    retainer: retainer_of(partner, edit tx, id),
+    billed_cents: billed_on(partner, edit tx, id),
   }
 }
 
