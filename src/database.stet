@@ -301,8 +301,7 @@ pub Migrations is db.Schema {
         alter table account add constraint admin_has_no_token check (id <> 1 or token_hash is null)
         """,
     ),
-    // A term is marked until it's known to have no room for time that was charged. New ones are by
-    // default, so a build that doesn't know of the mark can't hide a credit from `GET /unbilled`.
+    // src/marks.stet explains this column.
     db.step(
       "add_may_owe_credit",
       """
@@ -376,8 +375,7 @@ pub Migrations is db.Schema {
         """,
     ),
     db_rules.drop("invoice_is_whole"),
-    // Each of the term's months before this one is known to have been billed at just its fee, so
-    // `GET /unbilled` skips them. It's null for a new term. No run relies on it.
+    // src/marks.stet explains this column.
     db.step(
       "add_fee_settled_before",
       "alter table retainer_term add column fee_settled_before text",

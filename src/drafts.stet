@@ -8,7 +8,7 @@ import ./access { Login }
 import ./allocation { Agreement, Days }
 import ./bill { Change, Kind }
 import ./ceiling { Cents, Rate }
-import ./fees
+import ./fees { Difference }
 import ./lines
 import ./retainer { Term }
 import ./split { Minutes, Split }
@@ -97,7 +97,7 @@ pub fn for_client(partner: Staff<Login>, edit tx: Tx, client_id: Int, through: D
     worked = time_on(partner, edit tx, line, terms, through)
     draft.awaiting_review.extend(worked.awaiting_review)
     if not worked.items.is_empty() or worked.subtotal.still_held > 0 { draft.lines.push(worked) }
-    for owed in lines.unbilled_fees(partner, edit tx, line.id, terms, through) {
+    for owed in unbilled_fees(partner, edit tx, line.id, terms, through) {
       draft.fees.push(Fee {
         line_id: line.id,
         work_order: line.work_order,
@@ -181,4 +181,21 @@ fn time_on(
 
   awaiting_review = rows.filter(row => row.is_being_lowered).map(row => row.id)
   LineTime { subtotal, items, awaiting_review }
+}
+
+data BilledFee is Row { month: YearMonth, cents: Int }
+
+pub fn unbilled_fees(
+  partner: Staff<Login>,
+  edit tx: Tx,
+  line_id: Int,
+  terms: [Term],
+  through: Date,
+) -> List<Difference> {
+  if terms.is_empty() { return [] }  // A term is only ever removed by another.
+  billed = tx.all<BilledFee>("""
+    select month, sum(cents)::bigint as cents from {access.invoice_fees(partner)}
+    where line_id = {line_id} group by month
+    """)
+  fees.of_line(terms, Map.of(billed, each => (each.month, each.cents)), through)
 }

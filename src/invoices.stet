@@ -14,8 +14,7 @@ import ./access { Invoices, Login }
 import ./calendar
 import ./clients { Lock }
 import ./drafts { Fee, Item, LineTime, Subtotal }
-import ./fees
-import ./lines { mark_fees_settled }
+import ./marks
 import ./requests { Paging }
 
 pub fn add_routes(edit router: http.Router<Login>) {
@@ -85,11 +84,7 @@ fn run_billing(
     draft.fees.map(fee => NewFee { invoice_id, fee }),
   )
 
-  // The run looked at every line with a retainer. It covered all the charged time that it could,
-  // and billed every fee that's due.
-  terms = access.locked_retainer_terms(lock)
-  tx.execute("update {terms} set may_owe_credit = false where may_owe_credit")
-  mark_fees_settled(edit tx, terms, fees.first_not_due(run.through))
+  marks.update_after_run(lock, edit tx, run.through)
   Created(show_invoice(partner, edit tx, invoice_id))
 }
 

@@ -3,18 +3,18 @@ import error
 import format
 import json { Json }
 import sql { Row }
-import time { Date, YearMonth }
+import time { YearMonth }
 import server/db { Page, Tx }
 import server/http { Created, SignedIn, Staff }
 import server/row
 import server/row_ids { Id }
 import server/verbs { Verbs }
-import ./access { LineTitle, Lines, Login, RetainerTerms }
+import ./access { LineTitle, Lines, Login }
 import ./allocation { Days }
 import ./calendar
 import ./ceiling { Cents, Rate }
 import ./clients { Lock }
-import ./fees { Difference }
+import ./marks
 import ./requests { Name, Paging }
 import ./retainer { Block, Term }
 import ./work_orders
@@ -65,34 +65,6 @@ fn billed_on(partner: Staff<Login>, edit tx: Tx, line_id: Int) -> Int {
   row.required(tx.one<Int>("""
     select coalesce(sum(cents), 0)::bigint from {access.invoice_lines(partner)} where line_id = {line_id}
     """))
-}
-
-data BilledFee is Row { month: YearMonth, cents: Int }
-
-pub fn unbilled_fees(
-  partner: Staff<Login>,
-  edit tx: Tx,
-  line_id: Int,
-  terms: [Term],
-  through: Date,
-) -> List<Difference> {
-  if terms.is_empty() { return [] }  // A term is only ever removed by another.
-  billed = tx.all<BilledFee>("""
-    select month, sum(cents)::bigint as cents from {access.invoice_fees(partner)}
-    where line_id = {line_id} group by month
-    """)
-  fees.of_line(terms, Map.of(billed, each => (each.month, each.cents)), through)
-}
-
-// Notes that these terms have no fee to bill or adjust before `month`.
-pub fn mark_fees_settled(
-  edit tx: Tx,
-  terms: sql.Writable<RetainerTerms, sql.Everyone>,
-  month: YearMonth,
-) {
-  tx.execute("""
-    update {terms} set fee_settled_before = {month} where fee_settled_before is distinct from {month}
-    """)
 }
 
 data NewTerm is Json { from_month: YearMonth, minutes: Block, fee_cents: Cents? = none }
@@ -177,7 +149,7 @@ fn set_hold(partner: Staff<Login>, edit tx: Tx, id: Int, new: NewHold) -> LineRe
   show_line(partner, edit tx, id)
 }
 
-data BilledMonth is Row { month: YearMonth, covered: Int, charged: Int }
+pub data BilledMonth is Row { month: YearMonth, covered: Int, charged: Int }
 
 fn BilledMonth.block(self, terms: [Term]) -> Int { retainer.block_in(terms, @month) }
 
@@ -214,18 +186,6 @@ fn set_retainer(partner: Staff<Login>, edit tx: Tx, id: Int, new: NewTerm) -> Li
     fail error.conflict("More than that has already been covered.", code: "below_covered")
   }
 
-  // With no credit to give, there may never be another run to take the mark off.
-  if not months.any(each => each.charged > 0 and each.covered < each.block(line.retainer)) {
-    tx.execute("""
-      update {access.locked_retainer_terms(lock)} set may_owe_credit = false
-      where line_id = {id} and may_owe_credit
-      """)
-  }
-
-  // Nor may there be one to say which of the new term's months were already billed at its fee.
-  today = calendar.latest_day()
-  owed = unbilled_fees(partner, edit tx, id, line.retainer, today)
-  terms = access.locked_retainer_terms(lock).where("line_id = {id}")
-  mark_fees_settled(edit tx, terms, owed.first()?.month else fees.first_not_due(today))
+  marks.update_after_new_term(partner, lock, edit tx, id, line.retainer, months)
   line
 }

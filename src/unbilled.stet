@@ -11,6 +11,7 @@ import ./clients
 import ./drafts { Fee, Subtotal }
 import ./fees
 import ./invoices
+import ./marks
 import ./requests { Paging }
 
 pub fn add_routes(edit router: http.Router<Login>) {
@@ -71,7 +72,7 @@ fn coverable(partner: Staff<Login>) -> sql.Rows<Coverable> {
   """
     select distinct span.line_id, used.day,
       least(block.minutes - used.covered, used.charged) as minutes
-    from {spans_to_check(partner)} span
+    from {marks.spans_that_may_owe_credit(partner)} span
     cross join lateral (
       select sum(least(covered, approved_minutes)) as covered,
         sum(least(charged, greatest(approved_minutes - covered, 0))) as charged,
@@ -88,22 +89,6 @@ fn coverable(partner: Staff<Login>) -> sql.Rows<Coverable> {
     """
 }
 
-// One or more whole months of a line.
-data Span is Row { line_id: Int, starts: Date, ends: Date }
-
-// A run leaves no room in a month that has charged time. Only a correction to covered time or a
-// change to the retainer can make some, so the rest of the firm's history is never read.
-fn spans_to_check(partner: Staff<Login>) -> sql.Rows<Span> {
-  """
-    select line_id, date_trunc('month', day::timestamp)::date as starts,
-      date_trunc('month', day + interval '1 month')::date as ends
-    from {access.entries(partner)} where is_unbilled and approved_minutes < covered
-    union
-    select line_id, to_date(min(from_month), 'YYYY-MM'), date 'infinity'
-    from {access.retainer_terms(partner)} where may_owe_credit group by line_id
-    """
-}
-
 // A month's fee less what has been billed for it, if that isn't 0. `day` is the month's first.
 data FeeOwed is Row { line_id: Int, day: Date, cents: Int }
 
@@ -111,10 +96,7 @@ data FeeOwed is Row { line_id: Int, day: Date, cents: Int }
 fn fees_owed(partner: Staff<Login>, first_not_due: YearMonth) -> sql.Rows<FeeOwed> {
   """
     select term.line_id, owed.day, owed.cents
-    from (
-      select line_id, fee_cents, greatest(from_month, fee_settled_before) as starts,
-        least(lead(from_month) over (partition by line_id order by from_month), {first_not_due}) as ends
-      from {access.retainer_terms(partner)}) term
+    from {marks.spans_that_may_owe_fees(partner, first_not_due)} term
     cross join lateral (
       select amount.day, sum(amount.cents)::bigint as cents
       from (
