@@ -9,8 +9,8 @@ import ./allocation { Agreement, Days }
 import ./bill { Change, Kind }
 import ./ceiling { Cents, Rate }
 import ./fees { Difference }
-import ./lines
 import ./retainer { Term }
+import ./retainer_terms
 import ./split { Minutes, Split }
 
 // For the routes that draft, since that reads the whole history of each line that's open. Showing
@@ -93,7 +93,7 @@ pub fn for_client(partner: Staff<Login>, edit tx: Tx, client_id: Int, through: D
 
   var draft = Draft {}
   for line in open_lines {
-    terms = lines.retainer_of(partner, edit tx, line.id)
+    terms = retainer_terms.of_line(partner, edit tx, line.id)
     worked = time_on(partner, edit tx, line, terms, through)
     draft.awaiting_review.extend(worked.awaiting_review)
     if not worked.items.is_empty() or worked.subtotal.still_held > 0 { draft.lines.push(worked) }

@@ -18,8 +18,8 @@ import ./calendar
 import ./clients { Lock }
 import ./drafts
 import ./fees
-import ./lines { BilledMonth }
 import ./retainer { Term, block_in }
+import ./retainer_terms { BilledMonth }
 
 // ## Writing them
 

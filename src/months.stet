@@ -12,6 +12,7 @@ import ./fees
 import ./lines
 import ./requests { Paging }
 import ./retainer { Block }
+import ./retainer_terms
 
 pub fn add_routes(edit router: http.Router<Login>) {
   router.query("GET /lines/:id/months", list_months)
@@ -29,7 +30,7 @@ data Invoiced is Row { month: YearMonth, covered_minutes: Int, fee_cents: Int }
 
 fn list_months(partner: Staff<Login>, edit tx: Tx, id: Int, paging: Paging) -> Page<Month> {
   _ = lines.find(partner, edit tx, id)
-  terms = lines.retainer_of(partner, edit tx, id)
+  terms = retainer_terms.of_line(partner, edit tx, id)
   due = terms.first().map(first => fees.due_from(first.from_month, calendar.latest_day())) else []
   rows: sql.Rows<Invoiced> = """
     select month, sum(covered) as covered_minutes, sum(cents)::bigint as fee_cents
