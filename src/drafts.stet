@@ -50,11 +50,12 @@ pub data Fee is Json, Row {
 }
 
 // A reply leaves `fees` or `awaiting_review` out if there are none.
-pub fn shown<T>(take all: List<T>) -> List<T>? {
+pub fn none_if_empty<T>(take all: List<T>) -> List<T>? {
   if all.is_empty() { none } else { all }
 }
 
-pub data LineTime { subtotal: Subtotal, items: List<Item>, awaiting_review: List<Int> }
+// What an invoice saves of one line's time.
+pub data LineTime { subtotal: Subtotal, items: List<Item> }
 
 pub data Draft {
   lines: List<LineTime> = [],       // each that has time to bill, or time that stays held
@@ -66,36 +67,17 @@ pub fn Draft.total_cents(self) -> Int {
   @lines.sum(line => line.subtotal.cents) + @fees.sum(fee => fee.cents)
 }
 
-data OpenLine is Row {
-  id: Int,
-  work_order: Text,
-  title: Text,
-  rate_cents: Rate,
-  ceiling_cents: Cents?,
-  hold_days: Days?,
-}
-
 // An entry whose correction would lower its time, and awaits review. The rest may have been logged
 // again elsewhere, so billing it as it stands could charge that twice or write it off.
 const is_being_lowered: Sql = "status = 'pending' and minutes < approved_minutes"
 
 pub fn for_client(partner: Staff<Login>, edit tx: Tx, client_id: Int, through: Date) -> Draft {
-  // A line with a retainer may have a fee due, or room for time that was charged.
-  open_lines = tx.all<OpenLine>("""
-    select line.id, work_order.title as work_order, line.title, rate_cents, ceiling_cents, hold_days
-    from {access.lines(partner)} join {access.work_orders(partner)} on work_order.id = line.work_order_id
-    where work_order.client_id = {client_id} and (
-      exists (select 1 from {access.entries(partner)} where entry.line_id = line.id and is_unbilled)
-      or exists (select 1 from {access.retainer_terms(partner)} where retainer_term.line_id = line.id)
-      or exists (select 1 from {access.entries(partner)} where entry.line_id = line.id and ({is_being_lowered})))
-    order by line.id
-    """)
-
   var draft = Draft {}
-  for line in open_lines {
+  for line in open_lines(partner, edit tx, client_id) {
     terms = retainer_terms.of_line(partner, edit tx, line.id)
-    worked = time_on(partner, edit tx, line, terms, through)
-    draft.awaiting_review.extend(worked.awaiting_review)
+    rows = billable_entries(partner, edit tx, line.id, through)
+    draft.awaiting_review.extend(rows.filter(row => row.is_being_lowered).map(row => row.id))
+    worked = time_on(line, terms, rows, through)
     if not worked.items.is_empty() or worked.subtotal.still_held > 0 { draft.lines.push(worked) }
     for owed in unbilled_fees(partner, edit tx, line.id, terms, through) {
       draft.fees.push(Fee {
@@ -113,6 +95,31 @@ pub fn for_client(partner: Staff<Login>, edit tx: Tx, client_id: Int, through: D
   draft
 }
 
+data OpenLine is Row {
+  id: Int,
+  work_order: Text,
+  title: Text,
+  rate_cents: Rate,
+  ceiling_cents: Cents?,
+  hold_days: Days?,
+}
+
+// A line is open, and a run has to look at it, if it has any of these:
+// - an entry with time that's held, or that was approved or corrected since it was last billed
+// - a retainer, which may have a fee due, or room for time that was charged
+// - an entry that's being lowered, which stops the run even if the line has nothing to bill
+fn open_lines(partner: Staff<Login>, edit tx: Tx, client_id: Int) -> List<OpenLine> {
+  tx.all<OpenLine>("""
+    select line.id, work_order.title as work_order, line.title, rate_cents, ceiling_cents, hold_days
+    from {access.lines(partner)} join {access.work_orders(partner)} on work_order.id = line.work_order_id
+    where work_order.client_id = {client_id} and (
+      exists (select 1 from {access.entries(partner)} where entry.line_id = line.id and is_unbilled)
+      or exists (select 1 from {access.retainer_terms(partner)} where retainer_term.line_id = line.id)
+      or exists (select 1 from {access.entries(partner)} where entry.line_id = line.id and ({is_being_lowered})))
+    order by line.id
+    """)
+}
+
 data Billable is Row {
   id: Int,
   day: Date,
@@ -123,24 +130,26 @@ data Billable is Row {
   is_being_lowered: Bool,
 }
 
-fn time_on(
+fn billable_entries(
   partner: Staff<Login>,
   edit tx: Tx,
-  line: OpenLine,
-  terms: [Term],
+  line_id: Int,
   through: Date,
-) -> LineTime {
+) -> List<Billable> {
   // The ceiling and the retainer are measured against these, so they include every entry that was
   // ever invoiced. None of those is after `through`, which never goes back. Reviews don't wait for
   // a run, so one statement reads both the minutes and whether they're being lowered.
-  rows = tx.all<Billable>("""
+  tx.all<Billable>("""
     select entry.id, day, account.name as consultant, approved_minutes,
       covered, charged, held, written_off, first_invoice_id, ({is_being_lowered}) as is_being_lowered
     from {access.entries(partner)} join {access.accounts(partner)} on account.id = entry.consultant_id
-    where line_id = {line.id} and day <= {through}
+    where line_id = {line_id} and day <= {through}
       and (approved_minutes > 0 or first_invoice_id is not null)
     order by day, entry.id
     """)
+}
+
+fn time_on(line: OpenLine, terms: [Term], rows: [Billable], through: Date) -> LineTime {
   agreed = Agreement {
     rate: line.rate_cents,
     ceiling: line.ceiling_cents,
@@ -179,12 +188,12 @@ fn time_on(
     still_held: billed.still_held,
   }
 
-  awaiting_review = rows.filter(row => row.is_being_lowered).map(row => row.id)
-  LineTime { subtotal, items, awaiting_review }
+  LineTime { subtotal, items }
 }
 
 data BilledFee is Row { month: YearMonth, cents: Int }
 
+// What a run through this day would bill or give back in fees, on a line with these terms.
 pub fn unbilled_fees(
   partner: Staff<Login>,
   edit tx: Tx,

@@ -142,7 +142,7 @@ fn show_invoice(partner: Staff<Login>, edit tx: Tx, id: Int) -> Invoice {
   billed_fees = tx.all<Fee>(
     "select * from {access.invoice_fees(partner)} where invoice_id = {id} order by line_id, month"
   )
-  Invoice { heading: format.Flat(heading), lines, fees: drafts.shown(billed_fees) }
+  Invoice { heading: format.Flat(heading), lines, fees: drafts.none_if_empty(billed_fees) }
 }
 
 fn list_invoices(partner: Staff<Login>, edit tx: Tx, id: Int, paging: Paging) -> Page<Heading> {

@@ -133,7 +133,7 @@ fn preview(partner: Staff<Login>, edit tx: Tx, id: Int, run: PlannedRun) -> Prev
     through,
     total_cents: draft.total_cents(),
     lines,
-    fees: drafts.shown(draft.fees),
-    awaiting_review: drafts.shown(draft.awaiting_review),
+    fees: drafts.none_if_empty(draft.fees),
+    awaiting_review: drafts.none_if_empty(draft.awaiting_review),
   }
 }
