@@ -13,7 +13,7 @@ import server/verbs { Verbs }
 import ./access { Invoices, Login }
 import ./calendar
 import ./clients { Lock }
-import ./drafts { Fee, Item, LineTime, Subtotal }
+import ./drafts { Draft, Fee, Item, LineTime, Subtotal }
 import ./marks
 import ./requests { Paging }
 
@@ -24,7 +24,7 @@ pub fn add_routes(edit router: http.Router<Login>) {
   router.query("GET /invoices/:id/items", list_items)
 }
 
-data Heading is Json, Row {
+pub data Heading is Json, Row {
   id: Id<Invoices>,
   client_id: Int,
   client: Text,
@@ -42,6 +42,8 @@ Invoice is row_ids.Searchable {
   skip fees
 }
 
+// ## A billing run
+
 data Run is Json { through: Date }
 
 fn run_billing(
@@ -56,8 +58,34 @@ fn run_billing(
 
   requests.check_has_no_query(request)
   lock = clients.lock(partner, edit tx, id)
-  number = next_number(partner, edit tx, id, run.through)
+  last = last_issued(partner, edit tx, id)
+  check_through(run.through, last)
+
   var draft = drafts.for_client(partner, edit tx, id, run.through)
+  draft.lines.retain(line => not line.items.is_empty())  // Time that only stays held isn't billed.
+  check_can_issue(draft)
+
+  number = (last?.number else 0) + 1
+  invoice_id = save_invoice(lock, edit tx, number, run.through, draft)
+  marks.update_after_run(lock, edit tx, run.through)
+  Created(show_invoice(partner, edit tx, invoice_id))
+}
+
+pub fn last_issued(partner: Staff<Login>, edit tx: Tx, client_id: Int) -> Heading? {
+  tx.one<Heading>("""
+    select * from {access.invoices(partner)} where client_id = {client_id} order by number desc limit 1
+    """)
+}
+
+// Fails if the invoice that follows `last` can't be through this day.
+pub fn check_through(through: Date, last: Heading?) {
+  calendar.check_has_begun(through)
+  if last is some(previous) and through < previous.through {
+    fail error.conflict("The last invoice already goes past that day.", code: "through_too_early")
+  }
+}
+
+fn check_can_issue(draft: Draft) {
   if not draft.awaiting_review.is_empty() {
     fail error.conflict(
       "A correction that lowers this client's time awaits review. The preview lists its entry.",
@@ -65,50 +93,37 @@ fn run_billing(
     )
   }
 
-  draft.lines.retain(line => not line.items.is_empty())
   if draft.lines.is_empty() and draft.fees.is_empty() {
     fail error.conflict("There's nothing to bill.", code: "nothing_to_bill")
   }
+}
 
+// ## Saving an invoice
+
+data SubtotalRow is Row { invoice_id: Int, subtotal: Subtotal }
+data ItemRow is Row { invoice_id: Int, item: Item }
+data FeeRow is Row { invoice_id: Int, fee: Fee }
+
+// Returns the invoice's id.
+fn save_invoice(lock: Lock, edit tx: Tx, number: Int, through: Date, draft: Draft) -> Int {
   item_count = draft.lines.sum(line => line.items.size)
   invoice_id = row.required(tx.execute_one<Int>("""
     insert into {access.locked_invoices(lock)}
       (client_id, client, number, through, total_cents, item_count, fee_count)
-    values ({id}, {lock.client_name}, {number}, {run.through}, {draft.total_cents()}, {item_count},
-      {draft.fees.size})
+    values ({lock.client_id}, {lock.client_name}, {number}, {through}, {draft.total_cents()},
+      {item_count}, {draft.fees.size})
     returning id
     """))
   save_time(lock, edit tx, invoice_id, draft.lines)
-  _ = tx.insert_all(
-    access.locked_invoice_fees(lock),
-    draft.fees.map(fee => NewFee { invoice_id, fee }),
-  )
-
-  marks.update_after_run(lock, edit tx, run.through)
-  Created(show_invoice(partner, edit tx, invoice_id))
+  fees = draft.fees.map(fee => FeeRow { invoice_id, fee })
+  _ = tx.insert_all(access.locked_invoice_fees(lock), fees)
+  invoice_id
 }
-
-// Returns the number of the client's next invoice, or fails if that can't be through this day.
-pub fn next_number(partner: Staff<Login>, edit tx: Tx, client_id: Int, through: Date) -> Int {
-  calendar.check_has_begun(through)
-  last = tx.one<Heading>("""
-    select * from {access.invoices(partner)} where client_id = {client_id} order by number desc limit 1
-    """)
-  if last is some(previous) and through < previous.through {
-    fail error.conflict("The last invoice already goes past that day.", code: "through_too_early")
-  }
-
-  (last?.number else 0) + 1
-}
-
-data NewLine is Row { invoice_id: Int, subtotal: Subtotal }
-data NewItem is Row { invoice_id: Int, item: Item }
-data NewFee is Row { invoice_id: Int, fee: Fee }
 
 fn save_time(lock: Lock, edit tx: Tx, invoice_id: Int, billed: [LineTime]) {
   (lines, items) = (access.locked_invoice_lines(lock), access.locked_invoice_items(lock))
-  _ = tx.insert_all(lines, billed.map(line => NewLine { invoice_id, subtotal: line.subtotal }))
-  _ = tx.insert_all(items, billed.flat_map(line => line.items.map(item => NewItem {
+  _ = tx.insert_all(lines, billed.map(line => SubtotalRow { invoice_id, subtotal: line.subtotal }))
+  _ = tx.insert_all(items, billed.flat_map(line => line.items.map(item => ItemRow {
     invoice_id,
     item,
   })))
@@ -128,6 +143,8 @@ fn save_time(lock: Lock, edit tx: Tx, invoice_id: Int, billed: [LineTime]) {
     where id in (select item.entry_id from {items} item where item.invoice_id = {invoice_id})
     """)
 }
+
+// ## Reading invoices
 
 fn find(partner: Staff<Login>, edit tx: Tx, id: Int) -> Heading {
   tx.find<Heading>(access.invoices(partner), id)

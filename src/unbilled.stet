@@ -126,7 +126,7 @@ data PlannedRun is http.Query { through: Date? = none }
 fn preview(partner: Staff<Login>, edit tx: Tx, id: Int, run: PlannedRun) -> Preview {
   _ = clients.find(partner, edit tx, id)
   through = run.through else calendar.latest_day()
-  _ = invoices.next_number(partner, edit tx, id, through)  // to refuse the days that a run would
+  invoices.check_through(through, invoices.last_issued(partner, edit tx, id))
   draft = drafts.for_client(partner, edit tx, id, through)
   lines = draft.lines.map(line => line.subtotal)
   Preview {
