@@ -5,7 +5,7 @@ import concurrent.futures
 import random
 import threading
 
-from service import PARTNER, add_pending, serve, sql
+from service import PARTNER, add_entries, serve, sql
 
 ENTRIES = 5000
 RUN = {"through": "2024-12-31"}
@@ -38,7 +38,7 @@ with serve(0) as one, serve(1) as two, concurrent.futures.ThreadPoolExecutor(15)
     client, order = one.add_order("Acme", lead)
     body = {"title": "Advice", "rate_cents": 6000, "ceiling_cents": ENTRIES * 600}
     lines = [one.ok("POST", f"/work-orders/{order}/lines", body)["id"] for _ in range(2)]
-    add_pending(order, ann, ENTRIES // 2)
+    add_entries(order, ann, ENTRIES // 2, is_approved=False)
 
     is_over = threading.Event()
     others = [pool.submit(meddle, (one, two)[n % 2], n) for n in range(4)] + [pool.submit(bill, two)]

@@ -18,27 +18,18 @@ def sql(statement):
     return subprocess.check_output(command, text=True).strip()
 
 
-# Gives each of a work order's lines this many approved entries of 6 minutes, on one day after
-# another from 2015-01-02. Putting them straight into the database is quicker than logging them.
-def add_entries(order, consultant, count):
+# Gives each of a work order's lines this many entries of 6 minutes, on one day after another from
+# 2015-01-02. Putting them straight into the database is quicker than logging them.
+def add_entries(order, consultant, count, is_approved=True):
+    status, approved_minutes, account = ("approved", 6, 1) if is_approved else ("pending", 0, consultant)
     sql(f"""
         with added as (
           insert into entry (line_id, consultant_id, day, minutes, note, status, approved_minutes)
-          select line.id, {consultant}, date '2015-01-01' + n % 3650, 6, repeat('n', 1000), 'approved', 6
+          select line.id, {consultant}, date '2015-01-01' + n % 3650, 6, repeat('n', 1000),
+            '{status}', {approved_minutes}
           from line, generate_series(1, {count}) n where work_order_id = {order} returning *)
         insert into entry_event (entry_id, account_id, version, status, minutes, note)
-        select id, 1, version, status, minutes, note from added""")
-
-
-# Like add_entries, but these await review.
-def add_pending(order, consultant, count):
-    sql(f"""
-        with added as (
-          insert into entry (line_id, consultant_id, day, minutes, note)
-          select line.id, {consultant}, date '2015-01-01' + n % 3650, 6, repeat('n', 1000)
-          from line, generate_series(1, {count}) n where work_order_id = {order} returning *)
-        insert into entry_event (entry_id, account_id, version, status, minutes, note)
-        select id, consultant_id, version, status, minutes, note from added""")
+        select id, {account}, version, status, minutes, note from added""")
 
 
 # A connection may not report its counts until it has closed.
