@@ -20,6 +20,9 @@ THROUGH = {"through": "2026-11-30"}
 # This stops a run once it has read the time on its first line with a retainer, and is to read its fees.
 AFTER_FIRST_LINE = "lock table invoice_fee; select 1"
 
+# This stops a review once it has saved its entries, and before it starts to write their history.
+BEFORE_HISTORY = "lock table entry_event in share mode; select 1"
+
 
 # A foreign key doesn't wait for this, so only a request that takes the client's lock does.
 def client_lock(project):
@@ -115,6 +118,17 @@ def a_lead_replaced_during_a_review_is_refused(server):
         assert server.ok("GET", f"/entries/{entry}")["approved_minutes"] == 0
 
 
+# By then the lead can't see the entry. The review mustn't be saved with no record of it.
+def a_lead_replaced_just_before_a_review_is_recorded_is_refused(server):
+    for verdict in ["approve", "reject"]:
+        project = Project(server)
+        entry = project.log_hour()
+        with waiting_for(server, BEFORE_HISTORY, review_request(entry, verdict, project.lead_token)) as reply:
+            project.replace_lead()
+        expect(reply, 409)
+        assert project.pending() == [entry]
+
+
 def a_run_takes_its_clients_lock_before_it_reads_and_a_review_does_not(server):
     project = Project(server)
     entry = project.log_hour()
@@ -138,10 +152,10 @@ def each_change_to_what_was_agreed_takes_the_clients_lock(server):
 
 
 def a_lead_replaced_while_approving_a_work_order_is_refused(server):
-    for is_saved in [False, True]:
+    for stage in ["saving", "saved", "recording"]:
         project = Project(server)
         ids = [project.log_hour() for _ in range(5)]
-        lock = lead_lock(project) if is_saved else entry_lock(ids[0])
+        lock = {"saving": entry_lock(ids[0]), "saved": BEFORE_HISTORY, "recording": lead_lock(project)}[stage]
         with waiting_for(server, lock, project.approve_all_request(project.lead_token)) as reply:
             project.replace_lead()
         expect(reply, 403)
@@ -209,6 +223,7 @@ def main():
     with serve() as server:
         for scene in [
             a_lead_replaced_during_a_review_is_refused,
+            a_lead_replaced_just_before_a_review_is_recorded_is_refused,
             a_run_takes_its_clients_lock_before_it_reads_and_a_review_does_not,
             each_change_to_what_was_agreed_takes_the_clients_lock,
             a_lead_replaced_while_approving_a_work_order_is_refused,
