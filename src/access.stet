@@ -182,10 +182,14 @@ fn is_led_by(lead_id: Int) -> sql.Where<Entries> {
     """
 }
 
+// Everyone logs their own time, and nobody else's.
+pub fn own_entries(user: User) -> sql.Writable<Entries, sql.Everyone> {
+  Entries.rows().restrict_to("consultant_id = {account_id(user)}")
+}
+
 // A partner may correct anyone's, since its consultant may have left.
 pub fn correctable_entries(user: User) -> sql.Writable<Entries, sql.Everyone> {
-  if user.staff is not none { return Entries.rows() }
-  Entries.rows().restrict_to("consultant_id = {account_id(user)}")
+  if user.staff is not none { Entries.rows() } else { own_entries(user) }
 }
 
 // One person's day, on every line. Whoever may log or correct their time may see all of it.
@@ -202,6 +206,13 @@ pub fn reviewable_entries(user: User) -> sql.Writable<Entries, sql.Everyone> {
   me = account_id(user)
   others = Entries.rows().where("consultant_id <> {me}")
   if user.staff is not none { others } else { others.where(is_led_by(me)) }
+}
+
+// For copying what this transaction has saved into the history, and never for showing. It mustn't
+// ask again who may see them, or a lead who has just been replaced could leave a review with no
+// record.
+pub fn just_saved_entries(which: sql.Where<Entries>) -> sql.Rows<Entries> {
+  Entries.rows().where(which).read_only()
 }
 
 pub fn check_may_review(user: User, order: WorkOrder) {

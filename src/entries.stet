@@ -42,7 +42,7 @@ pub data Entry is Json, Row {
 // approved until the next billing run.
 pub data EntryReply is Json { entry: format.Flat<Entry>, split: Split }
 
-fn Entry.reply(self) -> EntryReply {
+pub fn Entry.reply(self) -> EntryReply {
   EntryReply { entry: format.Flat(self), split: @invoiced.corrected_to(@approved_minutes) }
 }
 
@@ -57,11 +57,12 @@ fn log_time(user: User, edit tx: Tx, new: NewEntry) -> Created<EntryReply> {
   line = tx.find<LineTitle>(access.line_titles(), new.line_id)
     else fail error.not_found("There's no such line.")
   entry = row.required(tx.execute_one<Entry>("""
-    insert into {access.correctable_entries(user)} (line_id, consultant_id, day, minutes, note)
+    insert into {access.own_entries(user)} (line_id, consultant_id, day, minutes, note)
     values ({line.id}, {access.account_id(user)}, {new.day}, {new.minutes}, {new.note}) returning *
     """))
   check_day_has_room(edit tx, entry, counted_before: 0)
-  Created(record(user, edit tx, entry))
+  record(user, edit tx, "id = {entry.id}")
+  Created(entry.reply())
 }
 
 pub fn find(user: User, edit tx: Tx, id: Int) -> Entry {
@@ -127,21 +128,14 @@ pub fn check_day_has_room(edit tx: Tx, entry: Entry, counted_before: Minutes) {
 
 // ## History
 
-// Notes who left the entry as it now is, and returns the reply to them.
-pub fn record(user: User, edit tx: Tx, entry: Entry) -> EntryReply {
-  tx.execute("""
-    insert into {access.entry_events(user)} (entry_id, account_id, version, status, minutes, note)
-    values ({entry.id}, {access.account_id(user)}, {entry.version}, {entry.status}, {entry.minutes}, {entry.note})
-    """)
-  entry.reply()
-}
-
-// Does the same for entries that have just been saved, whose notes stay in the database.
-pub fn record_all(user: User, edit tx: Tx, ids: [Int]) {
+// Adds these entries to their history as they've just been saved, and says that the user did it.
+// Their notes stay in the database, since a whole backlog's might not fit in memory. This takes a
+// condition because Postgres keeps its plan for one id, but makes a new one for each list of ids.
+pub fn record(user: User, edit tx: Tx, which: sql.Where<Entries>) {
   tx.execute("""
     insert into {access.entry_events(user)} (entry_id, account_id, version, status, minutes, note)
     select id, {access.account_id(user)}, version, status, minutes, note
-    from {access.visible_entries(user)} where id = any({ids})
+    from {access.just_saved_entries(which)}
     """)
 }
 

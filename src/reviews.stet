@@ -95,7 +95,8 @@ fn change(
   after = changed(before)
   tx.save(permitted, before, after)
   entries.check_day_has_room(edit tx, after, before.counted())
-  entries.record(user, edit tx, after)
+  entries.record(user, edit tx, "id = {id}")
+  after.reply()
 }
 
 // ## A work order's entries at once
@@ -139,11 +140,11 @@ fn approve_all(
     where id in (select id from {first_versions} order by id for no key update)
     returning id, minutes
     """)
-  entries.record_all(user, edit tx, done.map(entry => entry.id))
+  entries.record(user, edit tx, "id = any({done.map(entry => entry.id)})")
   left = access.visible_entries(user).where(awaits)
   still_pending = row.required(tx.one<Int>("select count(*) from {left}"))
 
-  // Those statements reach none of the team's entries once the lead has been replaced.
+  // Once the lead has been replaced, approving and counting reach none of the team's entries.
   access.check_may_review(user, work_orders.find(edit tx, id))
 
   // This goes by what was saved, since a sum that was read first could be stale. Failing undoes it.
