@@ -111,10 +111,33 @@ data Selection is Json {
   minutes: Total? = none,
 }
 
-data Tally is Json { approved: Int, minutes: Int, still_pending: Int }
-data Approved is Row { id: Int, minutes: Minutes }
+fn Selection.check_days(self) {
+  if @from is some(day) and day > @through {
+    fail error.bad_request("`from` is after `through`.", code: "from_after_through")
+  }
+}
 
-// Approves the selected entries that are pending at version 1, apart from the user's own.
+fn Selection.check_minutes(self, approved_minutes: Int) {
+  if @minutes is some(expected) and approved_minutes != expected {
+    fail error.conflict("That isn't how many minutes this would approve.", code: "minutes_differ")
+  }
+}
+
+// The work order's selected entries that await review, at any version.
+fn Selection.pending_on(self, work_order_id: Int) -> sql.Where<Entries> {
+  filter = entries.Filter {
+    work_order_id,
+    consultant_id: @consultant_id,
+    from: @from,
+    through: @through,
+  }
+
+  "status = 'pending' and {filter.condition()}"
+}
+
+data Tally is Json { approved: Int, minutes: Int, still_pending: Int }
+
+// Callers can tell the order of these refusals, so keep it.
 fn approve_all(
   user: User,
   edit tx: Tx,
@@ -124,14 +147,29 @@ fn approve_all(
 ) -> Tally {
   requests.check_has_no_query(request)
   access.check_may_review(user, work_orders.find(edit tx, id))
-  Selection { through, from, consultant_id, .. } = selection
-  if from is some(day) and day > through {
-    fail error.bad_request("`from` is after `through`.", code: "from_after_through")
+  selection.check_days()
+
+  pending = selection.pending_on(id)
+  done = approve_first_versions(user, edit tx, pending)
+  tally = Tally {
+    approved: done.size,
+    minutes: done.sum(entry => entry.minutes),
+    still_pending: count_visible(user, edit tx, pending),
   }
 
-  filter = entries.Filter { work_order_id: id, consultant_id, from, through }
-  awaits: sql.Where<Entries> = "status = 'pending' and {filter.condition()}"
-  first_versions = access.reviewable_entries(user).where(awaits).where("version = 1")
+  // Failing here undoes the approvals. If the lead has been replaced, the tally may have missed the
+  // team's entries, so that comes first. The minutes are those that were saved, since a sum that
+  // was read beforehand could be stale.
+  access.check_may_review(user, work_orders.find(edit tx, id))
+  selection.check_minutes(tally.minutes)
+  tally
+}
+
+data Approved is Row { id: Int, minutes: Minutes }
+
+// Approves those of the `pending` entries that are at version 1, apart from the user's own.
+fn approve_first_versions(user: User, edit tx: Tx, pending: sql.Where<Entries>) -> List<Approved> {
+  first_versions = access.reviewable_entries(user).where(pending).where("version = 1")
 
   // If another call has an entry, this waits for it and then tests the entry again. So it skips one
   // that was just reviewed or corrected. Locking in order of id keeps two of these from a deadlock.
@@ -141,17 +179,9 @@ fn approve_all(
     returning id, minutes
     """)
   entries.record(user, edit tx, "id = any({done.map(entry => entry.id)})")
-  left = access.visible_entries(user).where(awaits)
-  still_pending = row.required(tx.one<Int>("select count(*) from {left}"))
+  done
+}
 
-  // Once the lead has been replaced, approving and counting reach none of the team's entries.
-  access.check_may_review(user, work_orders.find(edit tx, id))
-
-  // This goes by what was saved, since a sum that was read first could be stale. Failing undoes it.
-  minutes = done.sum(entry => entry.minutes)
-  if selection.minutes is some(expected) and minutes != expected {
-    fail error.conflict("That isn't how many minutes this would approve.", code: "minutes_differ")
-  }
-
-  Tally { approved: done.size, minutes, still_pending }
+fn count_visible(user: User, edit tx: Tx, which: sql.Where<Entries>) -> Int {
+  row.required(tx.one<Int>("select count(*) from {access.visible_entries(user).where(which)}"))
 }
