@@ -77,11 +77,13 @@ fn insert(lock: Lock, edit tx: Tx, line_id: Int, term: Term) {
     """)
 }
 
+// `terms` are consecutive, and in order.
 fn delete(lock: Lock, edit tx: Tx, line_id: Int, terms: [Term]) {
-  months = terms.map(term => term.from_month)
+  if terms.is_empty() { return }
+  (first, last) = (terms[0], terms[terms.size - 1])
   tx.execute("""
     delete from {access.locked_retainer_terms(lock)}
-    where line_id = {line_id} and from_month = any({months}::text[])
+    where line_id = {line_id} and from_month between {first.from_month} and {last.from_month}
     """)
 }
 
