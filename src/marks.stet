@@ -5,10 +5,11 @@
 // - `fee_settled_before` is a month. Each of the term's months before it is known to have been
 //   billed at just its fee. It's null until any is.
 //
-// A new term gets true and null from its table's defaults, so even a build that doesn't know of the
-// marks can't hide anything. Terms are replaced and never updated, and this file only narrows where
-// the list looks. Any other way to make room in a month has to set `may_owe_credit`. Any that
-// changes a term's fee in place, or gives it more months, has to set `fee_settled_before` to null.
+// Setting a term always inserts a new row, which gets true and null from the table's defaults. So
+// even a build that doesn't know of the marks can't hide anything from the list.
+//
+// If you add another way to make room in a month, it has to set `may_owe_credit`. If you change a
+// term's fee in place, or give it more months, set `fee_settled_before` to null.
 import sql { Row }
 import time { Date, YearMonth }
 import server/db { Tx }

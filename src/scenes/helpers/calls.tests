@@ -101,6 +101,7 @@ pub fn Person.log(self, line: Int, day: Str, minutes: Int, note: Str? = none) ->
   @api.post("/entries", body.finish())
 }
 
+// `verdict` is "approve" or "reject".
 pub fn review(api: TestClient, entry: Int, verdict: Str, version: Int = 1) -> Reply {
   api.post("/entries/{entry}/{verdict}", json.object().put("version", version).finish())
 }
@@ -133,6 +134,7 @@ pub fn Project.work(self, line: Int, day: Str, minutes: Int) -> Int {
   id
 }
 
+// Corrects an entry, and approves the correction.
 pub fn Project.amend(self, entry: Int, minutes: Int) {
   version = correct(@ann.api, entry, minutes).int_at("version")
   expect review(@lead.api, entry, "approve", version).status() == 200
@@ -185,6 +187,7 @@ pub fn is_all_billed() -> Bool { partner().get("/unbilled").int_at("items.size")
 
 pub fn oldest_unbilled_day() -> Text { partner().get("/unbilled").text_at("items.0.oldest_day") }
 
+// The fees, the credit and the oldest day of each client in `GET /unbilled`.
 pub fn listed_fees() -> List<Text> {
   rows_at(partner().get("/unbilled"), "items", ["fee_cents", "credit_cents", "oldest_day"])
 }

@@ -22,6 +22,7 @@ pub fn parts(reply: Reply, path: Str) -> List<Int> {
   ["covered", "charged", "held", "written_off"].map(part => reply.int_at("{path}.{part}"))
 }
 
+// The three numbers that a work order's approval replies with.
 pub fn tally(reply: Reply) -> List<Int> {
   expect reply.status() == 200
   ["approved", "minutes", "still_pending"].map(field => reply.int_at(field))
